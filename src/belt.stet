@@ -1,0 +1,160 @@
+// The belt: a bounded queue of plates, kept in a ring.
+import ./fingerprint { Fingerprint }
+import ./menu { Dish }
+
+pub const max_capacity = 100_000_000
+
+pub type Capacity = Int where 1 <= it <= max_capacity
+
+// A batch of up to this many plates goes on the belt in a single store.
+const tray_size = 8
+
+// What stands in a slot that has no plate.
+const filler = Dish.avocado
+
+// A row of plates that's made ready once, to be appended many times. `tray` has the first few
+// again, padded to a fixed size.
+pub type Batch {
+  pub readonly plates: List<Dish>,
+  tray: [Dish; tray_size],
+  fingerprint: Fingerprint,
+}
+  claim every i in 0..min(@plates.size, tray_size) { @tray[i] == @plates[i] }
+
+pub fn Batch.new(take plates: List<Dish>) -> Batch {
+  claim result.plates == old plates
+
+  var tray = [filler; tray_size]
+  for i in 0..min(plates.size, tray_size) { tray[i] = plates[i] }
+  Batch { fingerprint: Fingerprint.of(plates), plates, tray }
+}
+
+// The plates start at slot `head`, and wrap round to slot 0. The ring is a tray longer than the
+// capacity, so that a tray's padding always lands on empty slots.
+pub type Belt {
+  slots: List<Dish>,
+  head: Size,
+  pub readonly size: Size,
+  pub readonly capacity: Capacity,
+  fingerprint: Fingerprint,
+}
+  claim @slots.size == @capacity + tray_size and @head < @slots.size and @size <= @capacity
+
+// The plates from front to back, which is all that other modules' claims know about a belt.
+pub spec fn Belt.plates(self) -> [Dish] {
+  claim result.size == @size
+
+  end = @head + @size
+  if end <= @slots.size {
+    @slots[@head..end]
+  } else {
+    @slots[@head..] + @slots[..end - @slots.size]
+  }
+}
+
+pub fn Belt.new(capacity: Capacity) -> Belt {
+  claim result.size == 0 and result.capacity == capacity
+
+  slots = List.filled(capacity + tray_size, filler)
+  Belt { slots, head: 0, size: 0, capacity, fingerprint: Fingerprint.of([]) }
+}
+
+// Returns the plate that has `position` others in front of it.
+pub inline fn Belt.at(self, position: Size) -> Dish {
+  require position < @size
+  claim result == @plates()[position]
+
+  @slots[wrapped(@head + position, @slots.size)]
+}
+
+pub inline fn Belt.remove(edit self, count: Size) {
+  require count <= @size
+
+  // The plates that leave are the ones that came first, and the rest keep their order.
+  claim @plates() == (old self).plates()[count..]
+  claim @capacity == old @capacity
+
+  for position in 0..count {
+    @fingerprint.remove_first(@slots[wrapped(@head + position, @slots.size)])
+  }
+
+  @head = wrapped(@head + count, @slots.size)
+  @size -= count
+}
+
+pub inline fn Belt.append(edit self, batch: Batch) {
+  require @size + batch.plates.size <= @capacity
+
+  // The new plates go behind the old ones, and none of those is overwritten.
+  claim @plates() == (old self).plates() + batch.plates
+  claim @capacity == old @capacity
+
+  tail = wrapped(@head + @size, @slots.size)
+  if batch.plates.size <= tray_size and tail + tray_size <= @slots.size {
+    @slots[tail..tail + tray_size].copy_from(batch.tray)
+  } else {
+    before_end = min(batch.plates.size, @slots.size - tail)
+    @slots[tail..tail + before_end].copy_from(batch.plates[..before_end])
+    @slots[..batch.plates.size - before_end].copy_from(batch.plates[before_end..])
+  }
+
+  @size += batch.plates.size
+  @fingerprint.append(batch.fingerprint)
+}
+
+// Replaces the plates with the batch's.
+pub fn Belt.load(edit self, batch: Batch) {
+  require batch.plates.size <= @capacity
+  claim @plates() == batch.plates and @capacity == old @capacity
+
+  @slots[..batch.plates.size].copy_from(batch.plates)
+  @head = 0
+  @size = batch.plates.size
+  @fingerprint = batch.fingerprint
+}
+
+// Replaces the plates with another belt's. Unlike an assignment, it doesn't copy the empty slots.
+pub fn Belt.copy_from(edit self, other: Belt) {
+  require other.size <= @capacity
+  claim @plates() == other.plates() and @capacity == old @capacity
+
+  before_end = min(other.size, other.slots.size - other.head)
+  @slots[..before_end].copy_from(other.slots[other.head..other.head + before_end])
+  @slots[before_end..other.size].copy_from(other.slots[..other.size - before_end])
+  @head = 0
+  @size = other.size
+  @fingerprint = other.fingerprint
+}
+
+// Whether two belts have the same plates in the same order. The fingerprints only save time: they
+// can rule a match out, but it takes the plates themselves to rule one in.
+pub inline fn Belt.matches(self, other: Belt) -> Bool {
+  claim if result { @plates() == other.plates() }
+
+  @fingerprint.matches(other.fingerprint) and @has_same_plates(other)
+}
+
+fn Belt.has_same_plates(self, other: Belt) -> Bool {
+  claim result == (@plates() == other.plates())
+
+  if @size != other.size { return false }
+  for position in 0..@size {
+    if @at(position) != other.at(position) { return false }
+  }
+
+  true
+}
+
+pub fn Belt.to_list(self) -> List<Dish> {
+  claim result == @plates()
+
+  before_end = min(@size, @slots.size - @head)
+  var plates = copy @slots[@head..@head + before_end]
+  plates.extend(@slots[..@size - before_end])
+  plates
+}
+
+// This is `slot % ring_size` without a division, for a slot that's less than a lap past the end.
+inline fn wrapped(slot: Size, ring_size: Size) -> Size {
+  if slot >= ring_size { slot - ring_size } else { slot }
+}
