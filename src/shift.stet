@@ -1,0 +1,189 @@
+// Runs the chef on one order, and finds out how that ends. It holds two belts and no history.
+import ./belt { Batch, Belt, Capacity }
+import ./chef { Chef }
+import ./menu { Dish }
+
+// How many steps a run may take. The most is over a month's work, and keeps step numbers in range.
+pub type Allowance = Int where 0 <= it <= 1_000_000_000_000_000
+
+pub data Shift { chef: read Chef, order: read Batch, capacity: Capacity, allowance: Allowance }
+  where order.plates.size <= capacity
+
+// Each number is a count of steps made. `again` is the first at which the belt repeated itself.
+pub type Ending =
+  | stopped(steps: Size, plates: List<Dish>)
+  | overflowed(steps: Size)
+  | looping(first: Size, again: Size)
+  | out_of_time
+
+// The plates after some steps, on a plain list with no limit.
+pub spec fn Shift.plates_after(self, steps: Int) -> [Dish] {
+  if steps <= 0 { @order.plates } else { @chef.next(@plates_after(steps - 1)) }
+}
+
+// Whether the chef gets through this many steps without stopping or overflowing the belt.
+pub spec fn Shift.lasts(self, steps: Int) -> Bool {
+  if steps <= 0 { return true }
+  @lasts(steps - 1)
+    and not @chef.stops_at(@plates_after(steps - 1))
+    and @plates_after(steps).size <= @capacity
+}
+
+// What has to be true of the run for an ending to be reported.
+pub spec fn Shift.ends_with(self, ending: Ending) -> Bool {
+  match ending {
+    :stopped(steps, plates) => steps <= @allowance
+      and @lasts(steps)
+      and plates == @plates_after(steps)
+      and @chef.stops_at(plates)
+    :overflowed(steps) =>
+      steps < @allowance and @lasts(steps) and @plates_after(steps + 1).size > @capacity
+    :looping(first, again) =>
+      first < again <= @allowance and @lasts(again) and @plates_after(first) == @plates_after(again)
+    :out_of_time => @lasts(@allowance) and not @chef.stops_at(@plates_after(@allowance))
+  }
+}
+
+// Nobody gives up on rules that would have worked: a run that's called a loop never ends.
+pub proof fn a_loop_never_ends(shift: Shift, first: Size, again: Size, steps: Int) {
+  require shift.ends_with(:looping(first, again))
+  claim shift.lasts(steps)
+
+  repeats(shift, first, again, steps)
+}
+
+proof fn repeats(shift: Shift, first: Int, again: Int, steps: Int) {
+  require 0 <= first < again and shift.lasts(again)
+  require shift.plates_after(first) == shift.plates_after(again)
+  claim shift.lasts(steps)
+  claim if steps >= again {
+    shift.plates_after(steps) == shift.plates_after(steps - (again - first))
+  }
+
+  decreases max(steps, 0)
+
+  if steps <= again {
+    lasts_fewer(shift, steps, again)
+  } else {
+    repeats(shift, first, again, steps - 1)
+    lasts_fewer(shift, steps - (again - first), steps - 1)
+  }
+}
+
+proof fn lasts_fewer(shift: Shift, fewer: Int, steps: Int) {
+  require fewer <= steps and shift.lasts(steps)
+  claim shift.lasts(fewer)
+}
+
+spec fn Shift.is_at(self, belt: Belt, steps: Int) -> Bool {
+  belt.capacity == @capacity and @lasts(steps) and belt.plates() == @plates_after(steps)
+}
+
+// This is Brent's method. The run is cut into legs that double in length, and each step is compared
+// with a landmark, which is the belt as that leg began. A loop is caught once a leg begins inside
+// it and is as long as it.
+pub fn Shift.run(self) -> Ending {
+  claim @ends_with(result)
+  claim terminates
+
+  var belt = @start(), landmark = Belt.new(@capacity), steps: Size = 0
+  while steps < @allowance {
+    invariant steps <= @allowance and @is_at(belt, steps) and landmark.capacity == @capacity
+    decreases @allowance - steps
+
+    landmark.copy_from(belt)
+    leg = @walk(edit belt, landmark, steps, min(2 * steps + 1, @allowance))
+    match leg.end {
+      :stopped => return :stopped(leg.steps, belt.to_list())
+      :overflowed => return :overflowed(leg.steps)
+      :came_back => {
+        return @first_repeat(leg.steps - steps, edit belt, edit landmark)
+          else panic("the belt came back, so it has a first repeat")
+      }
+      :arrived => steps = leg.steps
+    }
+  }
+
+  if @chef.is_done(belt) { return :stopped(steps, belt.to_list()) }
+
+  // A repeat can be too late or too long for any leg to have caught it. But then the belt is in its
+  // loop by now, and one more leg brings it back. Nothing else that happens in that leg counts.
+  landmark.copy_from(belt)
+  leg = @walk(edit belt, landmark, steps, 2 * steps)
+  if leg.end is not :came_back { return :out_of_time }
+  @first_repeat(leg.steps - steps, edit belt, edit landmark) else :out_of_time
+}
+
+pub fn Shift.start(self) -> Belt {
+  claim result.capacity == @capacity and result.plates() == @order.plates
+
+  var belt = Belt.new(@capacity)
+  belt.load(@order)
+  belt
+}
+
+type LegEnd = arrived | came_back | stopped | overflowed
+
+// `steps` counts from the start of the run.
+data Leg { end: LegEnd, steps: Size }
+
+// Works from step `from` to step `to`, unless the run ends or the belt matches the landmark first.
+fn Shift.walk(self, edit belt: Belt, landmark: Belt, from: Size, to: Size) -> Leg {
+  proved require from <= to and @is_at(belt, from)
+  claim from <= result.steps <= to and @is_at(belt, result.steps)
+  claim match result.end {
+    :arrived => result.steps == to
+    :came_back => result.steps > from and belt.plates() == landmark.plates()
+    :stopped => @chef.stops_at(belt.plates())
+    :overflowed => result.steps < to and @plates_after(result.steps + 1).size > @capacity
+  }
+
+  claim never allocates
+
+  for steps in from..to {
+    invariant @is_at(belt, steps)
+
+    match @chef.step(edit belt) {
+      :stopped => return Leg { end: :stopped, steps }
+      :overflowed => return Leg { end: :overflowed, steps }
+      :worked => if belt.matches(landmark) { return Leg { end: :came_back, steps: steps + 1 } }
+    }
+  }
+
+  Leg { end: :arrived, steps: to }
+}
+
+// Finds where a loop of the given length begins, by running the order again on two belts that are
+// that far apart. Returns none if they don't meet within the allowance.
+fn Shift.first_repeat(self, period: Size, edit ahead: Belt, edit behind: Belt) -> Ending? {
+  proved require 0 < period <= @allowance
+  proved require ahead.capacity == @capacity and behind.capacity == @capacity
+  claim if result is some(ending) { @ends_with(ending) }
+
+  ahead.load(@order)
+  behind.load(@order)
+  for steps in 0..period {
+    invariant @is_at(ahead, steps)
+
+    @replay_step(edit ahead)
+  }
+
+  var first: Size = 0
+  while not ahead.matches(behind) {
+    invariant first + period <= @allowance and @is_at(behind, first)
+    invariant @is_at(ahead, first + period)
+    decreases @allowance - first
+
+    if first + period == @allowance { return none }
+    @replay_step(edit ahead)
+    @replay_step(edit behind)
+    first += 1
+  }
+
+  :looping(first, first + period)
+}
+
+// Makes a step that an earlier pass over the same order has already made.
+pub inline fn Shift.replay_step(self, edit belt: Belt) {
+  if @chef.step(edit belt) is not :worked { panic("a replay went differently from its run") }
+}

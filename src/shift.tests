@@ -1,0 +1,86 @@
+import ./chef { Handful, Rules }
+
+// With so few dishes and such small limits, every ending is common.
+type Few = Int where 0 <= it <= 2
+type Row = List<Few> where it.size <= 5
+
+data Game {
+  rules: [Row?; 3],
+  order: List<Few>,
+  handful: Int where 1 <= it <= 3,
+  spare_room: Int where 0 <= it <= 20,
+  allowance: Int where 0 <= it <= 150,
+}
+
+fn dishes(row: [Few]) -> List<Dish> { row.map(number => Dish.all[number]) }
+
+fn Game.capacity(self) -> Capacity { max(@order.size + @spare_room, 1) }
+
+fn Game.run(self) -> Ending {
+  var rules = Rules.new()
+  for number, rule in @rules {
+    if rule is some(row) { rules.set(Dish.all[number], dishes(row)) }
+  }
+
+  chef = Chef { rules, handful: @handful }
+  order = Batch.new(dishes(@order))
+  Shift { chef, order, capacity: @capacity(), allowance: @allowance }.run()
+}
+
+// The plain version keeps the belt in a list, and remembers every belt that it has seen.
+fn Game.run_plainly(self) -> Ending {
+  var plates = copy @order, seen = Map<List<Few>, Size>(), steps: Size = 0
+  loop {
+    if seen.get(plates) is some(first) { return :looping(first, steps) }
+    seen[plates] = steps
+    if plates.size < @handful { return :stopped(steps, dishes(plates)) }
+    rule = @rules[plates[0]] else return :stopped(steps, dishes(plates))
+    if steps == @allowance { return :out_of_time }
+    plates.remove_range(0, @handful)
+    plates.extend(rule)
+    if plates.size > @capacity() { return :overflowed(steps) }
+    steps += 1
+  }
+}
+
+test "it agrees with the plain version" (game: Game) { expect game.run() == game.run_plainly() }
+
+// Post's tag system, 0 -> 00 and 1 -> 1101 with a handful of three, on copies of 100.
+fn post(copies: Size, spare_room: Int, allowance: Int) -> Game {
+  order: List<Few> = List.filled_by(3 * copies, i => if i % 3 == 0 { 1 } else { 0 })
+  Game { rules: [[0, 0], [1, 1, 0, 1], none], order, handful: 3, spare_room, allowance }
+}
+
+test "it agrees with the plain version wherever the allowance or the belt ends" {
+  game = post(each(1..=6), each(0, 3, 9, 13, 20), each(0..=60))
+  expect game.run() == game.run_plainly()
+}
+
+test "a repeat on the last step is a loop, and one a step later is out of time" {
+  expect post(2, 20, 21).run() == :looping(15, 21)
+  expect post(2, 20, 20).run() == :out_of_time
+}
+
+test "a chef who stops on the last step is in time" {
+  game = Game { rules: [[1], none, none], order: [0, 0], handful: 1, spare_room: 0, allowance: 2 }
+  expect game.run() == :stopped(2, dishes([1, 1]))
+  expect Game { ..game, allowance: 1 }.run() == :out_of_time
+}
+
+test "an overflow that would come after the last step is out of time" {
+  game = Game { rules: [[0, 0], none, none], order: [0], handful: 1, spare_room: 4, allowance: 5 }
+  expect game.run() == :overflowed(4)
+  expect Game { ..game, allowance: 4 }.run() == :out_of_time
+}
+
+// The rules swap the two dishes of a Thue-Morse row. After one lap the fingerprint is back where it
+// began, but every plate is different.
+test "a fingerprint that repeats isn't a loop" {
+  var rules = Rules.new()
+  rules.set(:avocado, [:bonito])
+  rules.set(:bonito, [:avocado])
+  chef = Chef { rules, handful: 1 }
+  order = Batch.new(List.filled_by(2048, i => Dish.all[u64(i).count_ones() % 2]))
+  expect Shift { chef, order, capacity: 2048, allowance: 4095 }.run() == :out_of_time
+  expect Shift { chef, order, capacity: 2048, allowance: 4096 }.run() == :looping(0, 4096)
+}
