@@ -1,0 +1,104 @@
+// Reads and writes rules and rows of plates.
+//
+//   # A comment runs to the end of its line.
+//   roll -> tuna tuna egg     dishes by name
+//   S -> TTE; W ->            or by their capitals, and a rule may append nothing
+//   G -> RT*3                 a word with a count is repeated: RTRTRT
+import ./belt { max_capacity }
+import ./chef { Rules }
+import ./menu { Dish }
+
+pub type Mistake =
+  | unknown_dish(Text)
+  | bad_count(Text)
+  | too_long
+  | no_arrow
+  | not_one_dish
+  | second_rule(Dish)
+
+pub fn Mistake.message(self) -> Text {
+  match self {
+    :unknown_dish(word) =>
+      "\"{word}\" isn't on the menu. Write a name such as tuna, or capitals such as TTE"
+    :bad_count(word) => "\"{word}\" needs a whole number after its *"
+    :too_long => "no belt holds more than {max_capacity.with_commas()} plates"
+    :no_arrow => "a rule needs an arrow, as in: roll -> tuna tuna"
+    :not_one_dish => "a rule has exactly one dish before its arrow"
+    :second_rule(dish) => "{dish.name} already has a rule"
+  }
+}
+
+pub data BadRule { line_number: Int, mistake: Mistake }
+
+pub fn parse_rules(text: Str) -> Rules {
+  var rules = Rules.new()
+  for index, line in text.lines() {
+    for rule in line.cut('#').0.split(';') {
+      if rule.is_blank() { continue }
+      add_rule(edit rules, rule) catch mistake { fail BadRule { line_number: index + 1, mistake } }
+    }
+  }
+
+  rules
+}
+
+fn add_rule(edit rules: Rules, rule: Str) {
+  (front, some(appended)) = rule.cut_text("->") else fail Mistake.no_arrow
+  [dish] = parse_row(front) else fail Mistake.not_one_dish
+  if rules.get(dish) is not none { fail Mistake.second_rule(dish) }
+  rules.set(dish, parse_row(appended))
+}
+
+pub fn parse_row(text: Str) -> List<Dish> {
+  var plates = List<Dish>()
+  for word in text.words() {
+    (spelling, digits) = word.cut('*')
+    dishes = parse_dishes(spelling) else fail Mistake.unknown_dish(word)
+    count = parse_count(digits else "1", word)
+    if count > (max_capacity - plates.size) / dishes.size { fail Mistake.too_long }
+    for _ in 0..count { plates.extend(dishes) }
+  }
+
+  plates
+}
+
+// Names are in lower case, so that a misspelled one is never read as a row of capitals.
+fn parse_dishes(spelling: Str) -> List<Dish>? {
+  claim if result is some(dishes) { not dishes.is_empty() }
+
+  if spelling.is_empty() { return none }
+  if Dish.from_name(spelling) is some(dish) { return [dish] }
+  var dishes = List<Dish>()
+  for letter in spelling.bytes { dishes.push(try Dish.from_letter(letter)) }
+  dishes
+}
+
+fn parse_count(digits: Str, word: Str) -> Int {
+  if digits.is_empty() or not digits.bytes.all(byte => byte.is_digit()) {
+    fail Mistake.bad_count(word)
+  }
+
+  digits.to_int() else fail Mistake.too_long
+}
+
+// Shorter runs of one dish are easier to read written out.
+const shortest_counted_run = 7
+
+// Writes plates as `parse_row` reads them, such as "R*12 GW". It stops with " ..." if it's run past
+// `width` characters.
+pub fn row_text(plates: [Dish], width: Size) -> Text {
+  var text = "", at = 0, follows_count = false
+  while at < plates.size {
+    if text.size >= width { return "{text} ..." }
+    dish = plates[at]
+    run = plates[at..].find_where(other => other != dish) else plates.size - at
+    is_counted = run >= shortest_counted_run
+    if at > 0 and (is_counted or follows_count) { text.add(" ") }
+    letter = "{Char(dish.letter())}"
+    text.add(if is_counted { "{letter}*{run}" } else { letter.repeat(run) })
+    follows_count = is_counted
+    at += run
+  }
+
+  text
+}

@@ -1,0 +1,58 @@
+fn rule_for(rules: Rules, dish: Dish) -> List<Dish>? { rules.get(dish)?.plates }
+
+test "names, capitals and counts" {
+  expect parse_row("tuna  egg\troll") == [:tuna, :egg, :roll]
+  expect parse_row("TE R") == [:tuna, :egg, :roll]
+  expect parse_row("TE*2 miso*0 roll*1") == [:tuna, :egg, :tuna, :egg, :roll]
+  expect parse_row(" ").is_empty()
+}
+
+test "a word that isn't a dish is refused" {
+  word = each("tunna", "Tuna", "t", "T2", "*2", "tuna,", "寿司")
+  expect parse_row("R {word}") fails Mistake.unknown_dish(word)
+}
+
+test "a count is a whole number" {
+  word = each("R*", "R*-1", "R*+1", "R*1.5", "R*2*2", "R*T")
+  expect parse_row(word) fails Mistake.bad_count(word)
+}
+
+test "a row that no belt could hold is refused before it's built" {
+  row = each("R*100000001", "RT*50000001", "T R*100000000", "R*99999999999999999999")
+  expect parse_row(row) fails :too_long
+}
+
+test "rules are split at lines and semicolons, and comments are skipped" {
+  rules = parse_rules("# Lunch; no -> rule\r\nroll -> tuna egg  # hot\r\n\nS->T*2; W ->;")
+  expect rule_for(rules, :roll) == [:tuna, :egg]
+  expect rule_for(rules, :salmon) == [:tuna, :tuna]
+  expect rule_for(rules, :wasabi) == []
+  expect Dish.all.count(dish => rules.get(dish) is not none) == 3
+}
+
+test "a bad rule is reported with its line" {
+  expect parse_rules("\nR T") fails BadRule { line_number: 2, mistake: :no_arrow }
+  expect parse_rules("RT -> T") fails BadRule { line_number: 1, mistake: :not_one_dish }
+  expect parse_rules("-> T") fails BadRule { line_number: 1, mistake: :not_one_dish }
+  expect parse_rules("R ->\nroll -> T") fails BadRule {
+    line_number: 2,
+    mistake: :second_rule(:roll),
+  }
+
+  expect parse_rules("R -> T -> S") fails BadRule { line_number: 1, mistake: :unknown_dish("->") }
+}
+
+test "long runs are written with a count, and long rows are cut" {
+  expect row_text(parse_row("R*6 G T*7 E*8 W"), 80) == "RRRRRRG T*7 E*8 W"
+  expect row_text(parse_row("RT*3"), 6) == "RTRTRT"
+  expect row_text(parse_row("RT*4"), 6) == "RTRTRT ..."
+}
+
+test "a row reads back as it was written" (runs: List<(Dish, u8)>) {
+  plates = runs.flat_map(((dish, count)) => List.filled(count % 12, dish))
+  expect parse_row(row_text(plates, 2 * plates.size)) == plates
+}
+
+test "any text is read or refused" (text: Text) {
+  _ = parse_rules(text) catch _ { Rules.new() }
+}
