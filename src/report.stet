@@ -1,0 +1,34 @@
+// Puts the end of a run into words.
+import ./menu { Dish }
+import ./notation { row_text }
+import ./shift { Ending, Shift }
+
+const row_width = 60
+
+pub fn ending_text(shift: Shift, ending: Ending) -> Text {
+  match ending {
+    :stopped(steps, plates) => "stopped after {steps_text(steps)} with {plates_text(plates)}"
+    :overflowed(steps) => "overflowed: {overflow_text(shift, steps)}"
+    :looping(first, again) => "looping: {loop_text(first, again)}"
+    :out_of_time => "out of time: {timeout_text(shift)}"
+  }
+}
+
+fn overflow_text(shift: Shift, steps: Size) -> Text {
+  "step {(steps + 1).with_commas()} needs room for more than {count_text(shift.capacity, "plate")}"
+}
+
+fn loop_text(first: Size, again: Size) -> Text {
+  earlier = if first == 0 { "at the start" } else { "after step {first.with_commas()}" }
+  "after step {again.with_commas()} the belt is as it was {earlier}"
+}
+
+fn timeout_text(shift: Shift) -> Text { "still working after {steps_text(shift.allowance)}" }
+
+pub fn plates_text(plates: [Dish]) -> Text {
+  if plates.is_empty() { "nothing" } else { row_text(plates, row_width) }
+}
+
+pub fn steps_text(steps: Int) -> Text { count_text(steps, "step") }
+
+pub fn count_text(count: Int, noun: Str) -> Text { count.with_noun(noun, "{noun}s") }
