@@ -4,13 +4,24 @@ import cli
 import io
 import system
 import ./belt { Batch, Capacity }
+import ./book
 import ./chef { Chef, Handful, Rules }
 import ./notation
+import ./pages
+import ./puzzle { Puzzle }
 import ./report
 import ./shift { Allowance, Shift }
 
-// Sushi Belt Puzzles: write the chef's rules, and fill every order.
+// Sushi Belt Puzzles: write the chef's rules, and fill every order. With no command, it explains
+// how to play. RULES is a file, or - for standard input.
+data Options { command: Command? }
+
 type Command =
+  | list                                               // list the puzzles
+  | show(puzzle: Text)                                 // read a puzzle, by its name or number
+  | check(puzzle: Text, rules: cli.FileOrDash)         // try your rules on all of its orders
+  | hint(puzzle: Text)                                 // get a nudge
+  | solution(puzzle: Text)                             // print rules that solve it
   | run(rules: cli.FileOrDash, order: Text, FreePlay)  // try any rules on an order of your own
 
 data FreePlay {
@@ -19,7 +30,7 @@ data FreePlay {
   steps: Allowance = 100_000_000,  // how many steps are allowed
 }
 
-Command is cli.Cli
+Options is cli.Cli { command as "COMMAND" }
 FreePlay is cli.Cli { handful as "--take" }
 
 type BadInput { message: Text }
@@ -49,13 +60,31 @@ fn free_play(take rules: Rules, order_text: Str, options: FreePlay) -> u8 {
   if ending is :stopped(_, _) { 0 } else { 1 }
 }
 
-fn perform(command: Command) -> u8 {
+fn find_puzzle(name: Str) -> Puzzle {
+  book.find(name) else fail BadInput { message: "there's no puzzle \"{name}\". Try: sushi list" }
+}
+
+fn check(puzzle: Puzzle, take rules: Rules) -> u8 {
+  marks = pages.marks(puzzle, Chef { rules, handful: puzzle.handful })
+  Console.print(marks.text)
+  if marks.is_solved { 0 } else { 1 }
+}
+
+fn perform(command: Command?) -> u8 {
   match command {
-    :run(rules, order, options) => free_play(read_rules(rules), order, options)
+    none => Console.print(pages.guide())
+    :list => Console.print(pages.contents())
+    :show(name) => Console.print(pages.statement(find_puzzle(name)))
+    :hint(name) => Console.print(find_puzzle(name).hint)
+    :solution(name) => Console.print(find_puzzle(name).solution)
+    :check(name, rules) => return check(find_puzzle(name), read_rules(rules))
+    :run(rules, order, options) => return free_play(read_rules(rules), order, options)
   }
+
+  0
 }
 
 fn main() -> u8 {
-  command = cli.read<Command>("sushi") catch e { return cli.report(e) }
-  perform(command) catch e { io.report(2, "sushi: {system.unquoted_line(e.message)}") }
+  options = cli.read<Options>("sushi") catch e { return cli.report(e) }
+  perform(options.command) catch e { io.report(2, "sushi: {system.unquoted_line(e.message)}") }
 }

@@ -1,9 +1,10 @@
-// Puts the end of a run into words.
+// Puts the ends of runs into words.
 import ./menu { Dish }
 import ./notation { row_text }
+import ./puzzle { Outcome }
 import ./shift { Ending, Shift }
 
-const row_width = 60
+const row_width = 30
 
 pub fn ending_text(shift: Shift, ending: Ending) -> Text {
   match ending {
@@ -12,6 +13,12 @@ pub fn ending_text(shift: Shift, ending: Ending) -> Text {
     :looping(first, again) => "looping: {loop_text(first, again)}"
     :out_of_time => "out of time: {timeout_text(shift)}"
   }
+}
+
+pub fn outcome_text(shift: Shift, outcome: Outcome) -> Text {
+  :stopped(steps, plates) = outcome.ending else return ending_text(shift, outcome.ending)
+  if outcome.verdict is :served { return "served in {steps_text(steps)}" }
+  "wrong dish: got {plates_text(plates)}"
 }
 
 fn overflow_text(shift: Shift, steps: Size) -> Text {

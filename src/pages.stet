@@ -1,0 +1,118 @@
+// The pages that the player reads: the guide, the puzzles and the marks for an attempt.
+import unicode
+import ./book
+import ./chef { Chef }
+import ./menu { Dish }
+import ./puzzle { Order, Puzzle, judge }
+import ./report { count_text, outcome_text, plates_text, steps_text }
+
+const how_to_play = """
+  SUSHI BELT PUZZLES
+
+  An order arrives as a row of plates on the belt. At each step your chef looks at
+  the front plate, takes a handful of plates off the front, and appends whatever
+  your rule for that dish says. With a handful of 2 and the rule  roll -> tuna egg :
+
+      RRRRRR  >  RRRRTE  >  RRTETE  >  TETETE
+
+  The chef stops when the front dish has no rule, or less than a handful is left.
+  What's on the belt then goes to the table, and has to be exactly what was wanted.
+  Don't overflow the belt, don't loop, and don't run out of steps.
+
+  Write one rule on each line, or put ; between them. Any dish may be used.
+
+      roll -> tuna tuna egg    # dishes by name
+      S -> TTE                 # or by their capitals
+      G -> RT*3                # RTRTRT
+      wasabi ->                # append nothing
+  """
+
+const first_moves = """
+  To begin:
+
+      sushi list
+      sushi show tuna
+      echo 'roll -> egg' | sushi check tuna -
+  """
+
+pub fn guide() -> Text {
+  var menu = List<List<Text>>()
+  for dishes in Dish.all.chunks(6) {
+    menu.push(dishes.map(dish => "{Char(dish.letter())} {dish.name}"))
+  }
+
+  "{how_to_play}\n\nThe menu:\n\n{columns(menu, "    ")}\n\n{first_moves}"
+}
+
+pub fn contents() -> Text {
+  var rows = List<List<Text>>()
+  for index, puzzle in book.puzzles() {
+    rows.push([numbered(index), puzzle.name, first_line(puzzle.task)])
+  }
+
+  columns(rows, "")
+}
+
+pub fn statement(puzzle: Puzzle) -> Text {
+  orders = puzzle.orders()
+  var rows: List<List<Text>> = [[" #", "order", "wanted"]]
+  for index, order in orders {
+    if index < 6 or index == orders.size / 2 or index == orders.size - 1 {
+      rows.push(order_cells(index, order))
+    }
+  }
+
+  handful = count_text(puzzle.handful, "plate")
+  """
+    {puzzle.task}
+
+    The chef takes {handful} at a time, and the belt holds {puzzle.capacity.with_commas()}.
+    There are {orders.size} orders, with {steps_text(puzzle.allowance)} allowed for each. Some of them:
+
+    {columns(rows, "")}
+
+    Write your rules in a file, and try them: sushi check {puzzle.name} FILE
+    """
+}
+
+pub data Marks { text: Text, is_solved: Bool }
+
+// Tries the chef on every order of the puzzle.
+pub fn marks(puzzle: Puzzle, chef: Chef) -> Marks {
+  orders = puzzle.orders()
+  var rows: List<List<Text>> = [[" #", "order", "wanted", "verdict"]], served = 0
+  for index, order in orders {
+    shift = puzzle.shift(chef, order)
+    outcome = judge(shift, order.wanted)
+    if outcome.verdict is :served { served += 1 }
+    rows.push(order_cells(index, order) + [outcome_text(shift, outcome)])
+  }
+
+  is_solved = served == orders.size
+  advice = if is_solved { what_next(puzzle) } else { "For a nudge: sushi hint {puzzle.name}" }
+  text = "{columns(rows, "")}\n\nServed {served} of {orders.size} orders. {advice}"
+  Marks { text, is_solved }
+}
+
+fn what_next(solved: Puzzle) -> Text {
+  puzzles = book.puzzles()
+  for index in 1..puzzles.size {
+    if puzzles[index - 1].name == solved.name {
+      return "Solved! Next: sushi show {puzzles[index].name}"
+    }
+  }
+
+  "Solved! That was the last puzzle. Gochisousama!"
+}
+
+fn order_cells(index: Size, order: Order) -> List<Text> {
+  [numbered(index), plates_text(order.plates.plates), plates_text(order.wanted)]
+}
+
+fn numbered(index: Size) -> Text { "{index + 1}".pad_start(2) }
+
+fn first_line(text: Str) -> Str { text.cut('\n').0 }
+
+fn columns(rows: List<List<Text>>, indent: Str) -> Text {
+  unicode.format_table(rows, []).lines().map(line => "{indent}{line}").join("\n")
+}
