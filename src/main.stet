@@ -6,11 +6,12 @@ import system
 import ./belt { Batch, Capacity }
 import ./book
 import ./chef { Chef, Handful, Rules }
+import ./film { Lines, Window }
 import ./notation
 import ./pages
-import ./puzzle { Puzzle }
+import ./puzzle { Puzzle, judge }
 import ./report
-import ./shift { Allowance, Shift }
+import ./shift { Allowance, Ending, Shift }
 
 // Sushi Belt Puzzles: write the chef's rules, and fill every order. With no command, it explains
 // how to play. RULES is a file, or - for standard input.
@@ -20,17 +21,30 @@ type Command =
   | list                                               // list the puzzles
   | show(puzzle: Text)                                 // read a puzzle, by its name or number
   | check(puzzle: Text, rules: cli.FileOrDash)         // try your rules on all of its orders
+  | watch(puzzle: Text, rules: cli.FileOrDash, Watch)  // see one order step by step
   | hint(puzzle: Text)                                 // get a nudge
   | solution(puzzle: Text)                             // print rules that solve it
   | run(rules: cli.FileOrDash, order: Text, FreePlay)  // try any rules on an order of your own
+
+const default_lines = 100
+
+data Watch {
+  order: Int?,                   // which order, by default the first that isn't served
+  from: Size = 0,                // the first step to show
+  lines: Lines = default_lines,  // how many steps to show
+}
 
 data FreePlay {
   handful: Handful = 2,            // how many plates the chef takes in each step
   belt: Capacity = 1_000_000,      // how many plates the belt holds
   steps: Allowance = 100_000_000,  // how many steps are allowed
+  watch: Bool,                     // show the belt step by step
+  from: Size = 0,                  // with --watch, the first step to show
+  lines: Lines = default_lines,    // with --watch, how many steps to show
 }
 
 Options is cli.Cli { command as "COMMAND" }
+Watch is cli.Cli
 FreePlay is cli.Cli { handful as "--take" }
 
 type BadInput { message: Text }
@@ -40,6 +54,10 @@ fn read_rules(file: cli.FileOrDash) -> Rules {
   notation.parse_rules(bytes.utf8_lossy()) catch e {
     fail BadInput { message: "line {e.line_number} of the rules: {e.mistake.message()}" }
   }
+}
+
+fn show_film(shift: Shift, ending: Ending, window: Window) {
+  film.show(shift, ending, window, line => Console.print(line))
 }
 
 fn free_play(take rules: Rules, order_text: Str, options: FreePlay) -> u8 {
@@ -56,6 +74,10 @@ fn free_play(take rules: Rules, order_text: Str, options: FreePlay) -> u8 {
   order = Batch.new(plates)
   shift = Shift { chef, order, capacity: options.belt, allowance: options.steps }
   ending = shift.run()
+  if options.watch {
+    show_film(shift, ending, Window { from: options.from, lines: options.lines })
+  }
+
   Console.print(report.ending_text(shift, ending))
   if ending is :stopped(_, _) { 0 } else { 1 }
 }
@@ -70,6 +92,23 @@ fn check(puzzle: Puzzle, take rules: Rules) -> u8 {
   if marks.is_solved { 0 } else { 1 }
 }
 
+fn watch(puzzle: Puzzle, take rules: Rules, options: Watch) -> u8 {
+  chef = Chef { rules, handful: puzzle.handful }
+  orders = puzzle.orders()
+  number = options.order else ((puzzle.first_unserved(chef) else 0) + 1)
+  if not (1 <= number <= orders.size) {
+    fail BadInput { message: "{puzzle.name} has orders 1 to {orders.size}" }
+  }
+
+  order = orders[number - 1]
+  shift = puzzle.shift(chef, order)
+  outcome = judge(shift, order.wanted)
+  Console.print("Order {number} of {orders.size} wants {report.plates_text(order.wanted)}.\n")
+  show_film(shift, outcome.ending, Window { from: options.from, lines: options.lines })
+  Console.print(report.outcome_text(shift, outcome))
+  if outcome.verdict is :served { 0 } else { 1 }
+}
+
 fn perform(command: Command?) -> u8 {
   match command {
     none => Console.print(pages.guide())
@@ -78,6 +117,7 @@ fn perform(command: Command?) -> u8 {
     :hint(name) => Console.print(find_puzzle(name).hint)
     :solution(name) => Console.print(find_puzzle(name).solution)
     :check(name, rules) => return check(find_puzzle(name), read_rules(rules))
+    :watch(name, rules, options) => return watch(find_puzzle(name), read_rules(rules), options)
     :run(rules, order, options) => return free_play(read_rules(rules), order, options)
   }
 

@@ -99,13 +99,45 @@ test "check gives a verdict on each order, and fails unless all are served" with
   with_tool(() => {
     result = run_command("check squeeze -", input: "R -> AAA; A -> T")
     lines = result.stdout.lines()
-    expect result.exit_code == 1 and lines.size == 15
+    expect result.exit_code == 1 and lines.size == 17
     expect lines[8] == " 8  R*32   T*24    served in 40 steps"
     expect lines[9] == " 9  R*36   T*27    overflowed: step 13 needs room for more than 48 plates"
-    expect lines[14] == "Served 8 of 12 orders. For a nudge: sushi hint squeeze"
+    expect lines[14] == "Served 8 of 12 orders. Not solved yet."
+    expect lines[16] == "For a nudge: sushi hint squeeze"
     expect run_command("check squeeze -", input: "R -> T").stdout.lines()[1]
       == " 1  RRRR   TTT     wrong dish: got TT"
     expect run_command("check squeeze -", input: "R -> RR").stdout.lines()[1]
       == " 1  RRRR   TTT     looping: after step 1 the belt is as it was at the start"
+  })
+}
+
+test "watch shows the first order that isn't served, or the one that's asked for" with scenarios {
+  rules = "R -> AAA; A -> T"
+  with_tool(() => {
+    failed = run_command("watch squeeze -", input: rules)
+    expect failed.exit_code == 1 and failed.stdout.starts_with("Order 9 of 12 wants T*27.\n")
+    expect failed.stdout.ends_with(
+      "(no room!)\noverflowed: step 13 needs room for more than 48 plates\n"
+    )
+    served = run_command("watch squeeze - --order 2 --from 3 --lines 2", input: rules)
+    expect served.exit_code == 0 and served.stdout.ends_with("--from 5\nserved in 10 steps\n")
+    expect run_command("watch tuna -", input: "R -> T").stdout.starts_with("Order 1 of 20")
+    for number in [0, 13, Int.min_value()] {
+      expect run_command("watch squeeze - --order {number}")
+        == refused("squeeze has orders 1 to 12")
+    }
+  })
+}
+
+test "free play can be watched" with scenarios {
+  expected = """
+    step  plates  belt    chef
+       0       2  [AA]..  A -> BC
+       1       2  [BC]..  B -> A
+       2       1   A...   stops: less than a handful
+    stopped after 2 steps with A
+    """
+  with_tool(() => {
+    expect run_command("run collatz AA --belt 4 --watch") == printed(0, expected)
   })
 }

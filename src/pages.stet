@@ -33,6 +33,7 @@ const first_moves = """
       sushi list
       sushi show tuna
       echo 'roll -> egg' | sushi check tuna -
+      echo 'roll -> egg' | sushi watch tuna - --order 4
   """
 
 pub fn guide() -> Text {
@@ -89,9 +90,17 @@ pub fn marks(puzzle: Puzzle, chef: Chef) -> Marks {
   }
 
   is_solved = served == orders.size
-  advice = if is_solved { what_next(puzzle) } else { "For a nudge: sushi hint {puzzle.name}" }
+  advice = if is_solved { what_next(puzzle) } else { what_to_try(puzzle) }
   text = "{columns(rows, "")}\n\nServed {served} of {orders.size} orders. {advice}"
   Marks { text, is_solved }
+}
+
+fn what_to_try(unsolved: Puzzle) -> Text {
+  """
+    Not solved yet.
+    To see the first that went wrong: sushi watch {unsolved.name} FILE
+    For a nudge: sushi hint {unsolved.name}
+    """
 }
 
 fn what_next(solved: Puzzle) -> Text {

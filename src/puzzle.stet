@@ -28,6 +28,11 @@ pub fn Puzzle.shift(self, chef: Chef, order: Order) -> Shift {
   Shift { chef, order: order.plates, capacity: @capacity, allowance: @allowance }
 }
 
+// Returns the index of the first order that the chef doesn't serve.
+pub fn Puzzle.first_unserved(self, chef: Chef) -> Size? {
+  @orders().find_where(order => judge(@shift(chef, order), order.wanted).verdict is not :served)
+}
+
 pub fn judge(shift: Shift, wanted: [Dish]) -> Outcome {
   claim shift.ends_with(result.ending)
 

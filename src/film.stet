@@ -1,0 +1,99 @@
+// Shows a run step by step, with a line for each belt:
+//
+//   step  plates  belt        chef
+//      0       5  [RR]RRR...  R -> T
+import ./belt { Belt }
+import ./notation { row_text }
+import ./report { steps_text }
+import ./shift { Ending, Shift }
+
+// A belt with more plates than this is drawn without its middle.
+const max_cells = 44
+const gap = " ~ "
+const back_cells = 14
+const front_cells = max_cells - gap.size - back_cells
+
+const rule_width = 16
+
+pub type Lines = Int where it >= 1
+
+// Which part of the run to show: up to `lines` belts, starting with the one after `from` steps.
+pub data Window { from: Size, lines: Lines }
+
+// The run has already been made once, so its end is known, and it's replayed up to there. A window
+// that starts past the end shows the last belt.
+pub fn show(shift: Shift, ending: Ending, window: Window, print: fn(Str)) {
+  last = last_step(shift, ending)
+  first = min(window.from, last)
+  last_shown = first + min(window.lines - 1, last - first)
+  step_width = max("step".size, "{last_shown}".size)
+  size_width = max("plates".size, "{shift.capacity}".size)
+  cells = min(shift.capacity, max_cells)
+  heading = "belt".pad_end(cells + 2)
+  print("{"step".pad_start(step_width)}  {"plates".pad_start(size_width)}  {heading}  chef")
+
+  var belt = shift.start()
+  for _ in 0..first { shift.replay_step(edit belt) }
+  for step in first..=last_shown {
+    counts = "{"{step}".pad_start(step_width)}  {"{belt.size}".pad_start(size_width)}"
+    drawing = draw(belt, cells, if shift.chef.is_done(belt) { 0 } else { shift.chef.handful })
+    print(
+      "{counts}  {drawing.pad_end(heading.size)}  {action(shift, belt)}{remark(ending, step, last)}"
+    )
+    if step < last_shown { shift.replay_step(edit belt) }
+  }
+
+  if last_shown < last {
+    print("... and {steps_text(last - last_shown)} more. To go on: --from {last_shown + 1}")
+  }
+}
+
+fn last_step(shift: Shift, ending: Ending) -> Size {
+  match ending {
+    :stopped(steps, _) | :overflowed(steps) | :looping(_, steps) => steps
+    :out_of_time => shift.allowance
+  }
+}
+
+// Brackets go round the plates that the chef is about to take, and a dot is an empty place.
+fn draw(belt: Belt, cells: Size, taken: Size) -> Text {
+  is_cut = belt.size > cells
+  front = if is_cut { front_cells } else { belt.size }
+  var drawing = ""
+  drawing.add(if taken > 0 { "[" } else { " " })
+  for position in 0..front {
+    drawing.push(belt.at(position).letter())
+    if position + 1 == taken { drawing.add("]") }
+  }
+
+  if is_cut {
+    drawing.add(gap)
+    if front < taken <= belt.size - back_cells { drawing.add("]") }
+    for position in belt.size - back_cells..belt.size {
+      drawing.push(belt.at(position).letter())
+      if position + 1 == taken { drawing.add("]") }
+    }
+  } else {
+    drawing.add(".".repeat(cells - belt.size))
+  }
+
+  if taken == 0 { drawing.add(" ") }
+  drawing
+}
+
+fn action(shift: Shift, belt: Belt) -> Text {
+  if belt.size < shift.chef.handful { return "stops: less than a handful" }
+  dish = belt.at(0)
+  rule = shift.chef.rules.get(dish) else return "stops: no rule for {dish.name}"
+  "{Char(dish.letter())} -> {row_text(rule.plates, rule_width)}".trim_end()
+}
+
+fn remark(ending: Ending, step: Size, last: Size) -> Text {
+  match ending {
+    :looping(first, _) if step == first => "  (the loop starts here)"
+    :looping(first, _) if step == last => "  (same as step {first})"
+    :overflowed(_) if step == last => "  (no room!)"
+    :out_of_time if step == last => "  (no time!)"
+    else => ""
+  }
+}
