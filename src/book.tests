@@ -41,3 +41,16 @@ test "growing the row first overflows the squeeze" {
   results = verdicts(squeeze(), "R -> AAA; A -> T")
   expect results == List.filled(8, Verdict.served) + List.filled(4, Verdict.overflowed)
 }
+
+test "the orders ask for what the tasks say" {
+  expect has_order(parity(), "R*7", "SSS") and has_order(special(), "R*5", "E*5")
+  expect has_order(raffle(), "SSRRSSGW", "T") and has_order(raffle(), "RRSSGW", "E")
+  expect has_order(hailstone(), "R*7", "T*11") and has_order(fold(), "R*24", "TTT")
+  expect has_order(banquet(), "R*4", "T*9") and has_order(tally(), "R*8 GW", "EEE")
+  expect has_order(bill(), "R*20 GW", "T*5 EE") and has_order(bill(), "RGW", "T")
+}
+
+fn has_order(puzzle: Puzzle, plates: Str, wanted: Str) -> Bool {
+  puzzle.orders()
+    .any(each => each.plates.plates == parse_row(plates) and each.wanted == parse_row(wanted))
+}
