@@ -3,6 +3,7 @@
 //   step  plates  belt        chef
 //      0       5  [RR]RRR...  R -> T
 import ./belt { Belt }
+import ./menu { Dish }
 import ./notation { row_text }
 import ./report { steps_text }
 import ./shift { Ending, Shift }
@@ -18,7 +19,7 @@ const rule_width = 16
 pub type Lines = Int where it >= 1
 
 // Which part of the run to show: up to `lines` belts, starting with the one after `from` steps.
-pub data Window { from: Size, lines: Lines }
+pub data Window { from: Size, lines: Lines, has_color: Bool = false }
 
 // The run has already been made once, so its end is known, and it's replayed up to there. A window
 // that starts past the end shows the last belt.
@@ -36,10 +37,9 @@ pub fn show(shift: Shift, ending: Ending, window: Window, print: fn(Str)) {
   for _ in 0..first { shift.replay_step(edit belt) }
   for step in first..=last_shown {
     counts = "{"{step}".pad_start(step_width)}  {"{belt.size}".pad_start(size_width)}"
-    drawing = draw(belt, cells, if shift.chef.is_done(belt) { 0 } else { shift.chef.handful })
-    print(
-      "{counts}  {drawing.pad_end(heading.size)}  {action(shift, belt)}{remark(ending, step, last)}"
-    )
+    taken = if shift.chef.is_done(belt) { 0 } else { shift.chef.handful }
+    drawing = draw(belt, cells, taken, window.has_color)
+    print("{counts}  {drawing}  {action(shift, belt)}{remark(ending, step, last)}")
     if step < last_shown { shift.replay_step(edit belt) }
   }
 
@@ -56,13 +56,13 @@ fn last_step(shift: Shift, ending: Ending) -> Size {
 }
 
 // Brackets go round the plates that the chef is about to take, and a dot is an empty place.
-fn draw(belt: Belt, cells: Size, taken: Size) -> Text {
+fn draw(belt: Belt, cells: Size, taken: Size, has_color: Bool) -> Text {
   is_cut = belt.size > cells
   front = if is_cut { front_cells } else { belt.size }
   var drawing = ""
   drawing.add(if taken > 0 { "[" } else { " " })
   for position in 0..front {
-    drawing.push(belt.at(position).letter())
+    drawing.add(plate(belt.at(position), has_color))
     if position + 1 == taken { drawing.add("]") }
   }
 
@@ -70,7 +70,7 @@ fn draw(belt: Belt, cells: Size, taken: Size) -> Text {
     drawing.add(gap)
     if front < taken <= belt.size - back_cells { drawing.add("]") }
     for position in belt.size - back_cells..belt.size {
-      drawing.push(belt.at(position).letter())
+      drawing.add(plate(belt.at(position), has_color))
       if position + 1 == taken { drawing.add("]") }
     }
   } else {
@@ -78,7 +78,13 @@ fn draw(belt: Belt, cells: Size, taken: Size) -> Text {
   }
 
   if taken == 0 { drawing.add(" ") }
+  if cells == 1 { drawing.add(" ") }  // The heading is wider than this belt.
   drawing
+}
+
+fn plate(dish: Dish, has_color: Bool) -> Text {
+  letter = Char(dish.letter())
+  if has_color { "\u{1b}[38;5;{dish.color}m{letter}\u{1b}[0m" } else { "{letter}" }
 }
 
 fn action(shift: Shift, belt: Belt) -> Text {

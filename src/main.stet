@@ -56,8 +56,9 @@ fn read_rules(file: cli.FileOrDash) -> Rules {
   }
 }
 
-fn show_film(shift: Shift, ending: Ending, window: Window) {
-  film.show(shift, ending, window, line => Console.print(line))
+fn show_film(shift: Shift, ending: Ending, from: Size, lines: Lines) {
+  has_color = Terminal.is_terminal(:output) and Env.get("NO_COLOR") is none
+  film.show(shift, ending, Window { from, lines, has_color }, line => Console.print(line))
 }
 
 fn free_play(take rules: Rules, order_text: Str, options: FreePlay) -> u8 {
@@ -74,9 +75,7 @@ fn free_play(take rules: Rules, order_text: Str, options: FreePlay) -> u8 {
   order = Batch.new(plates)
   shift = Shift { chef, order, capacity: options.belt, allowance: options.steps }
   ending = shift.run()
-  if options.watch {
-    show_film(shift, ending, Window { from: options.from, lines: options.lines })
-  }
+  if options.watch { show_film(shift, ending, options.from, options.lines) }
 
   Console.print(report.ending_text(shift, ending))
   if ending is :stopped(_, _) { 0 } else { 1 }
@@ -104,7 +103,7 @@ fn watch(puzzle: Puzzle, take rules: Rules, options: Watch) -> u8 {
   shift = puzzle.shift(chef, order)
   outcome = judge(shift, order.wanted)
   Console.print("Order {number} of {orders.size} wants {report.plates_text(order.wanted)}.\n")
-  show_film(shift, outcome.ending, Window { from: options.from, lines: options.lines })
+  show_film(shift, outcome.ending, options.from, options.lines)
   Console.print(report.outcome_text(shift, outcome))
   if outcome.verdict is :served { 0 } else { 1 }
 }

@@ -141,3 +141,11 @@ test "free play can be watched" with scenarios {
     expect run_command("run collatz AA --belt 4 --watch") == printed(0, expected)
   })
 }
+
+test "plates have colors on a terminal, unless NO_COLOR is set" with scenarios {
+  command = "run collatz AA --watch"
+  with_tool(() => {
+    expect run_command(command, has_terminal: true).stdout.contains("\u{1b}[38;5;70mA\u{1b}[0m")
+    expect not run_command("NO_COLOR=1 {command}", has_terminal: true).stdout.contains("\u{1b}")
+  })
+}

@@ -1,32 +1,34 @@
 // The dishes that a plate can hold. There's one for each letter, so a belt can be drawn as a word.
 
-pub type Dish =
-  | avocado
-  | bonito
-  | crab
-  | dumpling
-  | egg
-  | fugu
-  | ginger
-  | hamachi
-  | inari
-  | jellyfish
-  | kelp
-  | lobster
-  | miso
-  | natto
-  | octopus
-  | prawn
-  | quail
-  | roll
-  | salmon
-  | tuna
-  | urchin
-  | veggie
-  | wasabi
-  | xiaolongbao
-  | yuzu
-  | zuke
+// `color` is one of a terminal's 256.
+pub table Dish | color: u8 {
+  avocado      | 70
+  bonito       | 173
+  crab         | 196
+  dumpling     | 180
+  egg          | 220
+  fugu         | 75
+  ginger       | 211
+  hamachi      | 178
+  inari        | 136
+  jellyfish    | 141
+  kelp         | 29
+  lobster      | 160
+  miso         | 130
+  natto        | 137
+  octopus      | 133
+  prawn        | 216
+  quail        | 109
+  roll         | 37
+  salmon       | 209
+  tuna         | 197
+  urchin       | 214
+  veggie       | 34
+  wasabi       | 112
+  xiaolongbao  | 69
+  yuzu         | 184
+  zuke         | 125
+}
 
 pub const dish_count = 26
 
