@@ -30,9 +30,12 @@ pub fn Mistake.message(self) -> Text {
 
 pub data BadRule { line_number: Int, mistake: Mistake }
 
+// Some editors start a file with this.
+const byte_order_mark = "\u{feff}"
+
 pub fn parse_rules(text: Str) -> Rules {
   var rules = Rules.new()
-  for index, line in text.lines() {
+  for index, line in text.trim_prefix(byte_order_mark).lines() {
     for rule in line.cut('#').0.split(';') {
       if rule.is_blank() { continue }
       add_rule(edit rules, rule) catch mistake { fail BadRule { line_number: index + 1, mistake } }

@@ -30,6 +30,10 @@ test "rules are split at lines and semicolons, and comments are skipped" {
   expect Dish.all.count(dish => rules.get(dish) is not none) == 3
 }
 
+test "a byte-order mark is skipped" {
+  expect rule_for(parse_rules("\u{feff}R -> T"), :roll) == [:tuna]
+}
+
 test "a bad rule is reported with its line" {
   expect parse_rules("\nR T") fails BadRule { line_number: 2, mistake: :no_arrow }
   expect parse_rules("RT -> T") fails BadRule { line_number: 1, mistake: :not_one_dish }
