@@ -12,3 +12,14 @@
 4. An order is served only when the chef stops with exactly the plates that were wanted, and overflows only when the plates really don't fit.
 5. Every puzzle can be solved: it comes with a solution that passes its own orders.
 6. Tens of millions of steps take seconds, and a long run keeps only a couple of copies of the belt.
+
+## Other rules
+- The handful comes off before the new plates go on, so a full belt can still be worked. A step that doesn't fit isn't made.
+- A chef who stops right after the last allowed step is in time. An overflow that would come a step later is out of time.
+- To tell a late repeat from none, a run that uses up its steps is followed for as many again. So an out-of-time verdict takes about twice as long as the allowance suggests.
+- A belt holds at most 100,000,000 plates, and no rule or order may be longer than that. An allowance is at most 10^15 steps. In free play, an order that doesn't fit on its belt is refused.
+- Names of dishes are in lower case, and their letters are capitals. A second rule for a dish is refused.
+- A puzzle may be named by its number. Any puzzle may be played at any time, and no progress is saved.
+- `watch` shows the first order that isn't served, or else the first order. It shows 100 steps unless `--lines` says otherwise, and a `--from` past the end shows the last belt. In free play, those two options do nothing without `--watch`.
+- A belt of more than 44 plates is drawn without its middle, and a long row in a verdict is cut short with `...`.
+- Plates are colored on a terminal, unless NO_COLOR is set.
