@@ -13,6 +13,6 @@ while read -r _ name _; do
 
   "$PROGRAM" solution "$name" > my.rules
   "$PROGRAM" check "$name" my.rules > marks || { cat marks; exit 1; }
-  "$PROGRAM" watch "$name" my.rules --order 12 --lines 1000 > film || { cat film; exit 1; }
-  tail -n 2 film | grep -q 'stops: ' || { cat film; exit 1; }
+  "$PROGRAM" watch "$name" my.rules --order 12 --lines 10000 > film || { tail film; exit 1; }
+  tail -n 2 film | grep -q 'stops: ' || { tail film; exit 1; }
 done < puzzles
