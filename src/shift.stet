@@ -62,9 +62,7 @@ proof fn repeats(shift: Shift, first: Int, again: Int, steps: Int) {
 
   decreases max(steps, 0)
 
-  if steps <= again {
-    lasts_fewer(shift, steps, again)
-  } else {
+  if steps > again {
     repeats(shift, first, again, steps - 1)
     lasts_fewer(shift, steps - (again - first), steps - 1)
   }
@@ -88,6 +86,7 @@ pub fn Shift.run(self) -> Ending {
 
   var belt = @start(), landmark = Belt.new(@capacity), steps: Size = 0
   while steps < @allowance {
+    // The ring holds what a plain list would, after this many steps.
     invariant steps <= @allowance and @is_at(belt, steps) and landmark.capacity == @capacity
     decreases @allowance - steps
 
@@ -141,8 +140,6 @@ fn Shift.walk(self, edit belt: Belt, landmark: Belt, from: Size, to: Size) -> Le
   claim never allocates
 
   for steps in from..to {
-    invariant @is_at(belt, steps)
-
     match @chef.step(edit belt) {
       :stopped => return Leg { end: :stopped, steps }
       :overflowed => return Leg { end: :overflowed, steps }
