@@ -48,11 +48,11 @@ The exit code is 0 if every order was served, or in free play if the chef stoppe
 
 ## What's proved
 
-These hold for any rules, order and limits, whenever a run gives an answer.
+These hold for any rules, order and limits.
 
 - Plates leave the belt in the order they arrived. None is lost or overwritten when the belt wraps round or fills.
 - A run is called a loop only if two of its steps had exactly the same plates, and such a run would never have ended.
-- An order is served, or the wrong dish, only if the chef stopped in time with exactly the plates that were wanted, or with others. It overflows only if a step's plates didn't fit.
+- An order is served only if the chef stopped in time with exactly the plates that were wanted. It's the wrong dish only if the chef stopped with others, and it overflows only if a step's plates didn't fit.
 - A run is out of time only if it made every step that it was allowed, and still hadn't stopped.
 - No run goes on forever.
 
