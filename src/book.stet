@@ -1,5 +1,4 @@
 // The puzzles, from the easiest to the hardest.
-import ./belt { Batch }
 import ./notation { parse_row }
 import ./puzzle { Order, Puzzle }
 
@@ -33,7 +32,7 @@ pub fn find(name: Str) -> Puzzle? {
 }
 
 fn order(plates: Str, wanted: Str) -> Order {
-  Order { plates: Batch.new(parse_row(plates)), wanted: parse_row(wanted) } catch mistake {
+  Order { plates: parse_row(plates), wanted: parse_row(wanted) } catch mistake {
     panic("a puzzle's order is misspelled: {mistake.message()}")
   }
 }

@@ -51,6 +51,5 @@ test "the orders ask for what the tasks say" {
 }
 
 fn has_order(puzzle: Puzzle, plates: Str, wanted: Str) -> Bool {
-  puzzle.orders()
-    .any(each => each.plates.plates == parse_row(plates) and each.wanted == parse_row(wanted))
+  puzzle.orders().any(each => each.plates == parse_row(plates) and each.wanted == parse_row(wanted))
 }

@@ -6,6 +6,7 @@ import ./belt { Belt }
 import ./menu { Dish }
 import ./notation { row_text }
 import ./report { steps_text }
+import ./row { Row }
 import ./shift { Ending, Shift }
 
 // A belt with more plates than this is drawn without its middle.
@@ -91,7 +92,7 @@ fn action(shift: Shift, belt: Belt) -> Text {
   if belt.size < shift.chef.handful { return "stops: less than a handful" }
   dish = belt.at(0)
   rule = shift.chef.rules.get(dish) else return "stops: no rule for {dish.name}"
-  "{Char(dish.letter())} -> {row_text(rule.plates, rule_width)}".trim_end()
+  "{Char(dish.letter())} -> {row_text(Row.of(rule.plates), rule_width)}".trim_end()
 }
 
 fn remark(ending: Ending, step: Size, last: Size) -> Text {

@@ -1,4 +1,4 @@
-import ./belt { Batch, Capacity }
+import ./belt { Capacity }
 import ./chef { Chef, Handful }
 import ./notation { parse_row, parse_rules }
 
@@ -13,7 +13,7 @@ fn film(
   window: Window = whole,
 ) -> Text {
   chef = Chef { rules: parse_rules(rules), handful }
-  order = Batch.new(parse_row(plates))
+  order = parse_row(plates)
   shift = Shift { chef, order, capacity, allowance: 5 }
   var lines = List<Text>()
   show(shift, shift.run(), window, line => lines.push(line))

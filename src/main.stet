@@ -3,7 +3,7 @@
 import cli
 import io
 import system
-import ./belt { Batch, Capacity }
+import ./belt { Capacity }
 import ./book
 import ./chef { Chef, Handful, Rules }
 import ./film { Lines, Window }
@@ -72,8 +72,7 @@ fn free_play(take rules: Rules, order_text: Str, options: FreePlay) -> u8 {
   }
 
   chef = Chef { rules, handful: options.handful }
-  order = Batch.new(plates)
-  shift = Shift { chef, order, capacity: options.belt, allowance: options.steps }
+  shift = Shift { chef, order: plates, capacity: options.belt, allowance: options.steps }
   ending = shift.run()
   if options.watch { show_film(shift, ending, options.from, options.lines) }
 

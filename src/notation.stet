@@ -7,6 +7,7 @@
 import ./belt { max_capacity }
 import ./chef { Rules }
 import ./menu { Dish }
+import ./row { Piece, Row }
 
 pub type Mistake =
   | unknown_dish(Text)
@@ -47,19 +48,21 @@ pub fn parse_rules(text: Str) -> Rules {
 
 fn add_rule(edit rules: Rules, rule: Str) {
   (front, some(appended)) = rule.cut_text("->") else fail Mistake.no_arrow
-  [dish] = parse_row(front) else fail Mistake.not_one_dish
+  dishes = parse_row(front)
+  if dishes.size != 1 { fail Mistake.not_one_dish }
+  dish = dishes.to_list()[0]
   if rules.get(dish) is not none { fail Mistake.second_rule(dish) }
-  rules.set(dish, parse_row(appended))
+  rules.set(dish, parse_row(appended).to_list())
 }
 
-pub fn parse_row(text: Str) -> List<Dish> {
-  var plates = List<Dish>()
+pub fn parse_row(text: Str) -> Row {
+  var plates = Row.new()
   for word in text.words() {
     (spelling, digits) = word.cut('*')
     dishes = parse_dishes(spelling) else fail Mistake.unknown_dish(word)
     count = parse_count(digits else "1", word)
     if count > (max_capacity - plates.size) / dishes.size { fail Mistake.too_long }
-    for _ in 0..count { plates.extend(dishes) }
+    plates.append(Piece { size: count * dishes.size, word: dishes })
   }
 
   plates
@@ -89,19 +92,21 @@ const shortest_counted_run = 7
 
 // Writes plates as `parse_row` reads them, such as "R*12 GW". It stops with " ..." if it's run past
 // `width` characters.
-pub fn row_text(plates: [Dish], width: Size) -> Text {
-  var text = "", at = 0, follows_count = false
-  while at < plates.size {
-    if text.size >= width { return "{text} ..." }
-    dish = plates[at]
-    run = plates[at..].find_where(other => other != dish) else plates.size - at
+pub fn row_text(plates: Row, width: Size) -> Text {
+  var text = "", follows_count = false
+  plates.each_run((dish, run) => {
+    if text.size >= width {
+      text.add(" ...")
+      return false
+    }
+
     is_counted = run >= shortest_counted_run
-    if at > 0 and (is_counted or follows_count) { text.add(" ") }
+    if not text.is_empty() and (is_counted or follows_count) { text.add(" ") }
     letter = "{Char(dish.letter())}"
     text.add(if is_counted { "{letter}*{run}" } else { letter.repeat(run) })
     follows_count = is_counted
-    at += run
-  }
+    true
+  })
 
   text
 }

@@ -1,10 +1,10 @@
 fn rule_for(rules: Rules, dish: Dish) -> List<Dish>? { rules.get(dish)?.plates }
 
 test "names, capitals and counts" {
-  expect parse_row("tuna  egg\troll") == [:tuna, :egg, :roll]
-  expect parse_row("TE R") == [:tuna, :egg, :roll]
-  expect parse_row("TE*2 miso*0 roll*1") == [:tuna, :egg, :tuna, :egg, :roll]
-  expect parse_row(" ").is_empty()
+  expect parse_row("tuna  egg\troll").to_list() == [:tuna, :egg, :roll]
+  expect parse_row("TE R").to_list() == [:tuna, :egg, :roll]
+  expect parse_row("TE*2 miso*0 roll*1").to_list() == [:tuna, :egg, :tuna, :egg, :roll]
+  expect parse_row(" ").to_list().is_empty()
 }
 
 test "a word that isn't a dish is refused" {
@@ -54,7 +54,7 @@ test "long runs are written with a count, and long rows are cut" {
 
 test "a row reads back as it was written" (runs: List<(Dish, u8)>) {
   plates = runs.flat_map(((dish, count)) => List.filled(count % 12, dish))
-  expect parse_row(row_text(plates, 2 * plates.size)) == plates
+  expect parse_row(row_text(Row.of(plates), 2 * plates.size)).to_list() == plates
 }
 
 test "any text is read or refused" (text: Text) {

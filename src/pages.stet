@@ -115,7 +115,7 @@ fn what_next(solved: Puzzle) -> Text {
 }
 
 fn order_cells(index: Size, order: Order) -> List<Text> {
-  [numbered(index), plates_text(order.plates.plates), plates_text(order.wanted)]
+  [numbered(index), plates_text(order.plates), plates_text(order.wanted)]
 }
 
 fn numbered(index: Size) -> Text { "{index + 1}".pad_start(2) }

@@ -1,11 +1,11 @@
 // A puzzle, and the verdict on each of its orders.
-import ./belt { Batch, Capacity }
+import ./belt { Capacity }
 import ./chef { Chef, Handful }
-import ./menu { Dish }
+import ./row { Row }
 import ./shift { Allowance, Ending, Shift }
 
 // The plates that are on the belt at the start, and those that have to be there at the end.
-pub data Order { plates: Batch, wanted: List<Dish> }
+pub data Order { plates: Row, wanted: Row }
 
 pub data Puzzle {
   name: Text,
@@ -23,7 +23,7 @@ pub type Verdict = served | wrong_dish | overflowed | looping | out_of_time
 pub data Outcome { verdict: Verdict, ending: Ending }
 
 pub fn Puzzle.shift(self, chef: Chef, order: Order) -> Shift {
-  require order.plates.plates.size <= @capacity
+  require order.plates.size <= @capacity
 
   Shift { chef, order: order.plates, capacity: @capacity, allowance: @allowance }
 }
@@ -33,7 +33,7 @@ pub fn Puzzle.first_unserved(self, chef: Chef) -> Size? {
   @orders().find_where(order => judge(@shift(chef, order), order.wanted).verdict is not :served)
 }
 
-pub fn judge(shift: Shift, wanted: [Dish]) -> Outcome {
+pub fn judge(shift: Shift, wanted: Row) -> Outcome {
   claim shift.ends_with(result.ending)
 
   // Only the exact plates will do, and the chef has to have stopped.

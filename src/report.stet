@@ -1,7 +1,7 @@
 // Puts the ends of runs into words.
-import ./menu { Dish }
 import ./notation { row_text }
 import ./puzzle { Outcome }
+import ./row { Row }
 import ./shift { Ending, Shift }
 
 const row_width = 30
@@ -32,8 +32,8 @@ fn loop_text(first: Size, again: Size) -> Text {
 
 fn timeout_text(shift: Shift) -> Text { "still working after {steps_text(shift.allowance)}" }
 
-pub fn plates_text(plates: [Dish]) -> Text {
-  if plates.is_empty() { "nothing" } else { row_text(plates, row_width) }
+pub fn plates_text(plates: Row) -> Text {
+  if plates.size == 0 { "nothing" } else { row_text(plates, row_width) }
 }
 
 pub fn steps_text(steps: Int) -> Text { count_text(steps, "step") }

@@ -2,23 +2,24 @@
 import ./belt { Batch, Belt, Capacity }
 import ./chef { Chef }
 import ./menu { Dish }
+import ./row { Row }
 
 // How many steps a run may take. The most is over a month's work, and keeps step numbers in range.
 pub type Allowance = Int where 0 <= it <= 1_000_000_000_000_000
 
-pub data Shift { chef: read Chef, order: read Batch, capacity: Capacity, allowance: Allowance }
-  where order.plates.size <= capacity
+pub data Shift { chef: read Chef, order: read Row, capacity: Capacity, allowance: Allowance }
+  where order.size <= capacity
 
 // Each number is a count of steps made. `again` is the first at which the belt repeated itself.
 pub type Ending =
-  | stopped(steps: Size, plates: List<Dish>)
+  | stopped(steps: Size, plates: Row)
   | overflowed(steps: Size)
   | looping(first: Size, again: Size)
   | out_of_time
 
 // The plates after some steps, on a plain list with no limit.
 pub spec fn Shift.plates_after(self, steps: Int) -> [Dish] {
-  if steps <= 0 { @order.plates } else { @chef.next(@plates_after(steps - 1)) }
+  if steps <= 0 { @order.to_list() } else { @chef.next(@plates_after(steps - 1)) }
 }
 
 // Whether the chef gets through this many steps without stopping or overflowing the belt.
@@ -34,8 +35,8 @@ pub spec fn Shift.ends_with(self, ending: Ending) -> Bool {
   match ending {
     :stopped(steps, plates) => steps <= @allowance
       and @lasts(steps)
-      and plates == @plates_after(steps)
-      and @chef.stops_at(plates)
+      and plates.to_list() == @plates_after(steps)
+      and @chef.stops_at(plates.to_list())
     :overflowed(steps) =>
       steps < @allowance and @lasts(steps) and @plates_after(steps + 1).size > @capacity
     :looping(first, again) =>
@@ -93,7 +94,7 @@ pub fn Shift.run(self) -> Ending {
     landmark.copy_from(belt)
     leg = @walk(edit belt, landmark, steps, min(2 * steps + 1, @allowance))
     match leg.end {
-      :stopped => return :stopped(leg.steps, belt.to_list())
+      :stopped => return :stopped(leg.steps, Row.of(belt.to_list()))
       :overflowed => return :overflowed(leg.steps)
       :came_back => {
         return @first_repeat(leg.steps - steps, edit belt, edit landmark)
@@ -103,7 +104,7 @@ pub fn Shift.run(self) -> Ending {
     }
   }
 
-  if @chef.is_done(belt) { return :stopped(steps, belt.to_list()) }
+  if @chef.is_done(belt) { return :stopped(steps, Row.of(belt.to_list())) }
 
   // A repeat can be too late or too long for any leg to have caught it. But then the belt is in its
   // loop by now, and one more leg brings it back. Nothing else that happens in that leg counts.
@@ -114,10 +115,10 @@ pub fn Shift.run(self) -> Ending {
 }
 
 pub fn Shift.start(self) -> Belt {
-  claim result.capacity == @capacity and result.plates() == @order.plates
+  claim result.capacity == @capacity and result.plates() == @order.to_list()
 
   var belt = Belt.new(@capacity)
-  belt.load(@order)
+  belt.load(Batch.new(@order.to_list()))
   belt
 }
 
@@ -157,8 +158,8 @@ fn Shift.first_repeat(self, period: Size, edit ahead: Belt, edit behind: Belt) -
   proved require ahead.capacity == @capacity and behind.capacity == @capacity
   claim if result is some(ending) { @ends_with(ending) }
 
-  ahead.load(@order)
-  behind.load(@order)
+  ahead.load(Batch.new(@order.to_list()))
+  behind.load(Batch.new(@order.to_list()))
   for steps in 0..period {
     invariant @is_at(ahead, steps)
 

@@ -2,10 +2,10 @@ import ./chef { Handful, Rules }
 
 // With so few dishes and such small limits, every ending is common.
 type Few = Int where 0 <= it <= 2
-type Row = List<Few> where it.size <= 5
+type Short = List<Few> where it.size <= 5
 
 data Game {
-  rules: [Row?; 3],
+  rules: [Short?; 3],
   order: List<Few>,
   handful: Int where 1 <= it <= 3,
   spare_room: Int where 0 <= it <= 20,
@@ -23,7 +23,7 @@ fn Game.run(self) -> Ending {
   }
 
   chef = Chef { rules, handful: @handful }
-  order = Batch.new(dishes(@order))
+  order = Row.of(dishes(@order))
   Shift { chef, order, capacity: @capacity(), allowance: @allowance }.run()
 }
 
@@ -33,8 +33,8 @@ fn Game.run_plainly(self) -> Ending {
   loop {
     if seen.get(plates) is some(first) { return :looping(first, steps) }
     seen[plates] = steps
-    if plates.size < @handful { return :stopped(steps, dishes(plates)) }
-    rule = @rules[plates[0]] else return :stopped(steps, dishes(plates))
+    if plates.size < @handful { return :stopped(steps, Row.of(dishes(plates))) }
+    rule = @rules[plates[0]] else return :stopped(steps, Row.of(dishes(plates)))
     if steps == @allowance { return :out_of_time }
     plates.remove_range(0, @handful)
     plates.extend(rule)
@@ -63,7 +63,7 @@ test "a repeat on the last step is a loop, and one a step later is out of time" 
 
 test "a chef who stops on the last step is in time" {
   game = Game { rules: [[1], none, none], order: [0, 0], handful: 1, spare_room: 0, allowance: 2 }
-  expect game.run() == :stopped(2, dishes([1, 1]))
+  expect game.run() == :stopped(2, Row.of(dishes([1, 1])))
   expect Game { ..game, allowance: 1 }.run() == :out_of_time
 }
 
@@ -80,7 +80,7 @@ test "a fingerprint that repeats isn't a loop" {
   rules.set(:avocado, [:bonito])
   rules.set(:bonito, [:avocado])
   chef = Chef { rules, handful: 1 }
-  order = Batch.new(List.filled_by(2048, i => Dish.all[u64(i).count_ones() % 2]))
+  order = Row.of(List.filled_by(2048, i => Dish.all[u64(i).count_ones() % 2]))
   expect Shift { chef, order, capacity: 2048, allowance: 4095 }.run() == :out_of_time
   expect Shift { chef, order, capacity: 2048, allowance: 4096 }.run() == :looping(0, 4096)
 }

@@ -1,0 +1,65 @@
+// With two dishes and short words, different pieces often spell the same plates.
+data Part { word: List<Bool> where 1 <= it.size <= 4, start: u8, size: Int where 0 <= it <= 12 }
+
+fn Part.piece(self) -> Piece {
+  word = @word.map(is_roll => if is_roll { Dish.roll } else { Dish.tuna })
+  Piece { word, start: Int(@start) % word.size, size: @size }
+}
+
+fn row_of(parts: [Part]) -> Row {
+  var row = Row.new()
+  for part in parts { row.append(part.piece()) }
+  row
+}
+
+fn plates_of(parts: [Part]) -> List<Dish> {
+  parts
+    .map(part => part.piece())
+    .flat_map(piece => piece.word.repeat(20)[piece.start..piece.start + piece.size].list())
+}
+
+test "it has the plates that its pieces spell" (parts: List<Part>) {
+  row = row_of(parts)
+  plates = plates_of(parts)
+  expect row.size == plates.size and row.to_list() == plates and row == Row.of(plates)
+  expect row.front(row.size / 2) == plates[..plates.size / 2]
+}
+
+test "its runs are as long as they can be" (parts: List<Part>) {
+  var runs = List<List<Dish>>()
+  row_of(parts).each_run((dish, run) => {
+    runs.push(List.filled(run, dish))
+    true
+  })
+
+  expect runs.flatten() == plates_of(parts)
+  for index in 1..runs.size { expect runs[index][0] != runs[index - 1][0] }
+}
+
+test "rows are compared as plain lists are" (
+  left: List<Part>,
+  right: List<Part>,
+  both: List<Part>,
+) {
+  a = plates_of(left + both)
+  b = plates_of(right + both)
+  differences = List.filled_by(min(a.size, b.size), i => i).filter(i => a[i] != b[i])
+  expect row_of(left + both).last_difference(row_of(right + both)) == differences.last()
+  expect (row_of(left + both) == row_of(right + both)) == (a == b)
+}
+
+test "one changed plate is found wherever it is" (parts: List<Part>) {
+  for position in 0..min(row_of(parts).size, 40) {
+    var plates = plates_of(parts)
+    plates[position] = :egg
+    expect row_of(parts).last_difference(Row.of(plates)) == position
+  }
+}
+
+// Both patterns end in RTRRTR, which is as far as words of three and five can agree.
+test "patterns that agree for a long way aren't taken to be the same" {
+  var a = Row.new(), b = Row.new()
+  a.append(Piece { word: [:roll, :tuna, :roll], start: 2, size: 7 })
+  b.append(Piece { word: [:roll, :tuna, :roll, :roll, :tuna], start: 4, size: 7 })
+  expect a.last_difference(b) == 0
+}
