@@ -7,7 +7,7 @@
 import ./belt { max_capacity }
 import ./chef { Rules }
 import ./menu { Dish }
-import ./row { Piece, Row }
+import ./row { Row }
 
 pub type Mistake =
   | unknown_dish(Text)
@@ -62,7 +62,7 @@ pub fn parse_row(text: Str) -> Row {
     dishes = parse_dishes(spelling) else fail Mistake.unknown_dish(word)
     count = parse_count(digits else "1", word)
     if count > (max_capacity - plates.size) / dishes.size { fail Mistake.too_long }
-    plates.append(Piece { size: count * dishes.size, word: dishes })
+    plates.append(dishes, count * dishes.size)
   }
 
   plates

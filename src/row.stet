@@ -17,7 +17,7 @@ inline fn Piece.index(self, position: Size) -> Size {
 }
 
 // Two patterns that agree for this many plates agree forever, by the theorem of Fine and Wilf.
-inline fn telling_size(a: Piece, b: Piece) -> Size { a.word.size + b.word.size - 1 }
+inline fn telling_size(a: [Dish], b: [Dish]) -> Size { a.size + b.size - 1 }
 
 pub type Row { pieces: Deque<Piece>, pub readonly size: Size }
 
@@ -34,9 +34,102 @@ pub Row is Equal {
   fn equals(self, other: Row) -> Bool { @size == other.size and @last_difference(other) is none }
 }
 
-pub fn Row.append(edit self, take piece: Piece) {
-  @size += piece.size
-  if piece.size > 0 { @pieces.push_back(piece) }
+pub inline fn Row.piece_count(self) -> Size { @pieces.size }
+
+pub inline fn Row.first_piece(self) -> read Piece {
+  require @size > 0
+
+  @pieces[0]
+}
+
+// Appends `count` plates that spell the word over and over. Pieces that share a pattern are joined,
+// so that a row which is cut up by going round the belt comes together again.
+pub fn Row.append(edit self, word: [Dish], count: Size) {
+  require word.size > 0
+
+  if count == 0 { return }
+  @size += count
+  if edit @pieces.last() is some(last) and last.goes_on_as(word, count) {
+    last.size += count
+    return
+  }
+
+  var start: Size = 0, size = count
+  while @pieces.last() is some(last) and last.leads_up_to(word, start) {
+    start = (start - last.size).floor_mod(word.size)
+    size += last.size
+    @pieces.pop_back()
+  }
+
+  @pieces.push_back(Piece { word: copy word, start, size })
+}
+
+// Whether the piece's next `count` plates would spell the word over and over.
+inline fn Piece.goes_on_as(self, word: [Dish], count: Size) -> Bool {
+  var mine = @index(@size), theirs: Size = 0
+  for _ in 0..min(count, telling_size(@word, word)) {
+    if @word[mine] != word[theirs] { return false }
+    (mine, theirs) = (after(mine, @word), after(theirs, word))
+  }
+
+  true
+}
+
+// Whether the piece is what the word would spell on its way to `start`.
+inline fn Piece.leads_up_to(self, word: [Dish], start: Size) -> Bool {
+  var mine = @index(@size), theirs = start
+  for _ in 0..min(@size, telling_size(@word, word)) {
+    (mine, theirs) = (before(mine, @word), before(theirs, word))
+    if @word[mine] != word[theirs] { return false }
+  }
+
+  true
+}
+
+inline fn after(index: Size, word: [Dish]) -> Size {
+  if index + 1 == word.size { 0 } else { index + 1 }
+}
+
+inline fn before(index: Size, word: [Dish]) -> Size {
+  if index == 0 { word.size - 1 } else { index - 1 }
+}
+
+// Takes `count` plates off the front.
+pub inline fn Row.remove(edit self, count: Size) {
+  require count <= @size
+
+  @size -= count
+  var left = count
+  while left > 0 {
+    edit first = @pieces[0]
+    if left < first.size {
+      first.start = first.index(left)
+      first.size -= left
+      return
+    }
+
+    left -= first.size
+    @pieces.pop_front()
+  }
+}
+
+// Returns how many plates come before the first that differs from the one `period` places ahead of
+// it, or the row's size if none does.
+pub fn Row.repeats_for(self, period: Size) -> Size {
+  require period > 0
+
+  if @size <= period { return @size }
+  pattern = Piece { word: @front(period), size: @size }
+  var offset: Size = 0
+  for piece in @pieces {
+    for position in 0..min(piece.size, telling_size(piece.word, pattern.word)) {
+      if piece.at(position) != pattern.at(offset + position) { return offset + position }
+    }
+
+    offset += piece.size
+  }
+
+  @size
 }
 
 // Returns the first `count` plates.
@@ -96,7 +189,7 @@ pub fn Row.last_difference(self, other: Row) -> Size? {
     a = @pieces[mine]
     b = other.pieces[theirs]
     start = max(my_start, their_start)
-    for position in reverse max(start, end - telling_size(a, b))..end {
+    for position in reverse max(start, end - telling_size(a.word, b.word))..end {
       if a.at(position - my_start) != b.at(position - their_start) { return position }
     }
 

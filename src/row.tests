@@ -8,7 +8,10 @@ fn Part.piece(self) -> Piece {
 
 fn row_of(parts: [Part]) -> Row {
   var row = Row.new()
-  for part in parts { row.append(part.piece()) }
+  for piece in parts.map(part => part.piece()) {
+    row.append(piece.word[piece.start..] + piece.word[..piece.start], piece.size)
+  }
+
   row
 }
 
@@ -59,7 +62,36 @@ test "one changed plate is found wherever it is" (parts: List<Part>) {
 // Both patterns end in RTRRTR, which is as far as words of three and five can agree.
 test "patterns that agree for a long way aren't taken to be the same" {
   var a = Row.new(), b = Row.new()
-  a.append(Piece { word: [:roll, :tuna, :roll], start: 2, size: 7 })
-  b.append(Piece { word: [:roll, :tuna, :roll, :roll, :tuna], start: 4, size: 7 })
+  a.append([:roll, :roll, :tuna], 7)
+  b.append([:tuna, :roll, :tuna, :roll, :roll], 7)
   expect a.last_difference(b) == 0
+}
+
+test "plates leave in the order they arrived" (changes: List<(Part, u8)>) {
+  var row = Row.new(), model = List<Dish>()
+  for (part, wanted) in changes {
+    row.append(part.piece().word, part.size)
+    model.extend(part.piece().word.repeat(12)[..part.size])
+    count = min(Int(wanted) % 8, model.size)
+    row.remove(count)
+    model.remove_range(0, count)
+    expect row.to_list() == model
+  }
+}
+
+test "plates on either side of a pattern are joined to it" {
+  var row = Row.new()
+  for dish in [Dish.egg, Dish.tuna, Dish.roll, Dish.tuna] { row.append([dish], 1) }
+  row.append([:roll, :tuna], 1000)
+  row.append([:roll], 1)
+  expect row.piece_count() == 2 and row.front(4) == [:egg, :tuna, :roll, :tuna]
+}
+
+type Period = Int where 1 <= it <= 5
+
+test "it knows how long it repeats for" (parts: List<Part>, period: Period) {
+  plates = plates_of(parts)
+  var size = min(period, plates.size)
+  while size < plates.size and plates[size] == plates[size - period] { size += 1 }
+  expect row_of(parts).repeats_for(period) == size
 }
