@@ -36,6 +36,10 @@ pub Row is Equal {
 
 pub inline fn Row.piece_count(self) -> Size { @pieces.size }
 
+pub fn Row.has_word_longer_than(self, size: Size) -> Bool {
+  @pieces.any(piece => piece.word.size > size)
+}
+
 pub inline fn Row.first_piece(self) -> read Piece {
   require @size > 0
 
@@ -197,4 +201,13 @@ pub fn Row.last_difference(self, other: Row) -> Size? {
   }
 
   none
+}
+
+// Returns 0 if the rows are equal. Otherwise they stay different for at least this many steps, if
+// one chef works them both: until their last difference has left, or else the shorter one has.
+pub fn Row.steps_to_meet(self, other: Row, handful: Size) -> Size {
+  require handful > 0
+
+  if @last_difference(other) is some(position) { return position / handful + 1 }
+  if @size == other.size { 0 } else { max(min(@size, other.size) / handful, 1) }
 }

@@ -2,6 +2,7 @@
 import ./belt { Batch, Belt, Capacity }
 import ./chef { Chef }
 import ./menu { Dish }
+import ./patterns
 import ./row { Row }
 
 // How many steps a run may take. The most is over a month's work, and keeps step numbers in range.
@@ -78,10 +79,16 @@ spec fn Shift.is_at(self, belt: Belt, steps: Int) -> Bool {
   belt.capacity == @capacity and @lasts(steps) and belt.plates() == @plates_after(steps)
 }
 
+pub fn Shift.run(self) -> Ending {
+  tested claim result == @plain_run()
+
+  patterns.run(self) catch patterns.TooIrregular {} { @plain_run() }
+}
+
 // This is Brent's method. The run is cut into legs that double in length, and each step is compared
 // with a landmark, which is the belt as that leg began. A loop is caught once a leg begins inside
 // it and is as long as it.
-pub fn Shift.run(self) -> Ending {
+pub fn Shift.plain_run(self) -> Ending {
   claim @ends_with(result)
   claim terminates
 

@@ -1,4 +1,6 @@
+import sim
 import ./chef { Handful, Rules }
+import ./notation { parse_row, parse_rules }
 
 // With so few dishes and such small limits, every ending is common.
 type Few = Int where 0 <= it <= 2
@@ -83,4 +85,67 @@ test "a fingerprint that repeats isn't a loop" {
   order = Row.of(List.filled_by(2048, i => Dish.all[u64(i).count_ones() % 2]))
   expect Shift { chef, order, capacity: 2048, allowance: 4095 }.run() == :out_of_time
   expect Shift { chef, order, capacity: 2048, allowance: 4096 }.run() == :looping(0, 4096)
+}
+
+// Longer runs than the above can't remember every belt, so they're compared with `plain_run`.
+fn expect_plain_ending(
+  rules: Str,
+  order: Str,
+  handful: Handful,
+  spare_room: Size,
+  allowance: Size,
+) -> Ending {
+  chef = Chef { rules: parse_rules(rules), handful }
+  plates = parse_row(order)
+  shift = Shift { chef, order: plates, capacity: max(plates.size + spare_room, 1), allowance }
+  ending = shift.plain_run()
+  expect shift.run() == ending
+  ending
+}
+
+// Tries the limits on both sides of the step at which the run ends, too.
+fn expect_plain_endings(rules: Str, order: Str, handful: Handful, spare_room: Size, most: Size) {
+  match expect_plain_ending(rules, order, handful, spare_room, most) {
+    :stopped(steps, _) | :overflowed(steps) | :looping(_, steps) => for allowance in max(
+      steps - 1,
+      0,
+    )..=steps + 1 {
+      _ = expect_plain_ending(rules, order, handful, spare_room, allowance)
+    }
+    :out_of_time => {}
+  }
+}
+
+fn any_word(dish_count: Size, size: Size) -> Text {
+  List.filled_by(size, _ => "{Char(Dish.all[Sim.below(dish_count)].letter())}").join("")
+}
+
+// The rules append about a handful each, since other runs soon stop or overflow.
+fn any_rules(dish_count: Size, handful: Handful) -> Text {
+  spread = sim.one_of([0, 1, 1, 1, 2, Int(handful)])
+  var rules = List<Text>()
+  for dish in Dish.all[..dish_count] {
+    if Sim.below(6 * dish_count) == 0 { continue }
+    size = max(handful - spread + Sim.below(2 * spread + 1), 0)
+    rules.push("{dish.name} -> {any_word(dish_count, size)}")
+  }
+
+  rules.join("; ")
+}
+
+fn any_order(dish_count: Size) -> Text {
+  List
+    .filled_by(1 + Sim.below(3), _ => {
+      "{any_word(dish_count, 1 + Sim.below(4))}*{1 + Sim.below(sim.one_of([1, 10, 100, 400]))}"
+    })
+    .join(" ")
+}
+
+test "generated games end as they do on the plain belt" (_seed: u64) {
+  dish_count = sim.one_of([1, 2, 2, 2, 3, 3, 4, 5, 9, 26])
+  handful = sim.one_of([1, 2, 2, 3, 3, 4, 7, 20])
+  rules = any_rules(dish_count, handful)
+  order = any_order(dish_count)
+  trace((rules, order, handful))
+  expect_plain_endings(rules, order, handful, sim.one_of([0, 3, 50, 5000]), Sim.below(20_000))
 }
