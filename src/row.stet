@@ -157,6 +157,35 @@ pub fn Row.front(self, count: Size) -> List<Dish> {
 
 pub fn Row.to_list(self) -> List<Dish> { @front(@size) }
 
+// Returns each dish that the row's words have, once.
+pub fn Row.dishes(self) -> List<Dish> {
+  var dishes = List<Dish>()
+  for piece in @pieces {
+    for dish in piece.word { dishes.push_unique(dish) }
+  }
+
+  dishes
+}
+
+// Passes the plates at 0, `stride`, 2 * `stride` and so on to `visit`.
+pub inline fn Row.each_nth(self, stride: Size, visit: fn(Dish)) {
+  require stride > 0
+
+  var position: Size = 0
+  for piece in @pieces {
+    var index = piece.index(position)
+    leap = stride % piece.word.size
+    while position < piece.size {
+      visit(piece.word[index])
+      position += stride
+      index += leap
+      if index >= piece.word.size { index -= piece.word.size }
+    }
+
+    position -= piece.size
+  }
+}
+
 // Passes each stretch of one dish to `visit`, with its length, for as long as that returns true.
 pub fn Row.each_run(self, visit: fn(Dish, Size) -> Bool) {
   var dish = Dish.avocado, run: Size = 0

@@ -95,3 +95,9 @@ test "it knows how long it repeats for" (parts: List<Part>, period: Period) {
   while size < plates.size and plates[size] == plates[size - period] { size += 1 }
   expect row_of(parts).repeats_for(period) == size
 }
+
+test "it visits every so many plates" (parts: List<Part>, stride: Period) {
+  var visited = List<Dish>()
+  row_of(parts).each_nth(stride, dish => visited.push(dish))
+  expect visited == plates_of(parts).chunks(stride).map(chunk => chunk[0])
+}

@@ -1,0 +1,156 @@
+// A packed belt. The chef only ever looks at the first plate of a handful, so a tape keeps just
+// those, each as a code of a few bits. The others can be worked out again when they're needed.
+import ./belt { Capacity }
+import ./bits { Bits, max_bits }
+import ./chef { Handful, Step }
+import ./menu { Dish, dish_count }
+import ./shift { Shift }
+
+// `seen` has the codes of the plates at 0, 1, 2 … handfuls from the front. `lacking` is how many
+// plates the last handful is short of, so that many new ones will go on before one that's seen.
+pub type Tape { seen: Bits, lacking: Size, pub readonly size: Size, pub readonly steps: Size }
+
+// A rule has `handfuls * handful + extra` plates. Its codes start at `offset` in the cookbook, with
+// those that are seen if nothing is lacking, then those that are if one plate is, and so on.
+data Recipe { offset: Size, handfuls: Size, extra: Size }
+
+pub type CodeWidth = Int where 1 <= it <= 5
+
+// A shift's rules, in codes. Only the dishes that can reach the belt have a code.
+pub type Cookbook {
+  pub readonly shift: read Shift,
+  pub readonly handful: Handful,
+  capacity: Capacity,
+  pub readonly dishes: List<Dish>,
+  codes: [u8; dish_count],
+  pub readonly width: CodeWidth,
+  recipes: List<Recipe?>,
+  appended: Bits,
+  pub readonly longest_rule: Size,
+}
+
+pub fn Cookbook.new(shift: Shift) -> Cookbook {
+  handful = shift.chef.handful
+  dishes = reachable_dishes(shift)
+  width = u64(max(dishes.size - 1, 1)).bit_width()
+  var codes = [u8(0); dish_count]
+  for code, dish in dishes { codes[Int(dish)] = u8(code) }
+
+  var recipes = List<Recipe?>(), appended = Bits.new(), longest_rule: Size = 0
+  for dish in dishes {
+    rule = shift.chef.rules.get(dish) else {
+      recipes.push(none)
+      continue
+    }
+
+    size = rule.plates.size
+    longest_rule = max(longest_rule, size)
+    recipes.push(Recipe {
+      offset: appended.size(),
+      handfuls: size / handful,
+      extra: size % handful,
+    })
+
+    for lacking in 0..min(handful, size) {
+      for position in lacking..size by handful {
+        appended.push(u64(codes[Int(rule.plates[position])]), width)
+      }
+    }
+  }
+
+  capacity = shift.capacity
+  Cookbook { shift, handful, capacity, dishes, codes, width, recipes, appended, longest_rule }
+}
+
+fn reachable_dishes(shift: Shift) -> List<Dish> {
+  var dishes = shift.order.dishes(), is_listed = [false; dish_count], next: Size = 0
+  for dish in dishes { is_listed[Int(dish)] = true }
+  while next < dishes.size {
+    if shift.chef.rules.get(dishes[next]) is some(rule) {
+      for dish in rule.plates {
+        if not replace(edit is_listed[Int(dish)], true) { dishes.push(dish) }
+      }
+    }
+
+    next += 1
+  }
+
+  dishes
+}
+
+// Returns the tape that has the shift's order.
+pub fn Cookbook.start(self) -> Tape {
+  size = @shift.order.size
+  var seen = Bits.new(), pending: u64 = 0, count = 0
+  seen.make_room(size.ceil_div(@handful) * @width)
+  @shift.order.each_nth(@handful, dish => {
+    if count + @width > max_bits {
+      seen.push(pending, count)
+      (pending, count) = (0, 0)
+    }
+
+    pending |= u64(@codes[Int(dish)]) <<% count
+    count += @width
+  })
+
+  seen.push(pending, count)
+  Tape { seen, lacking: size.round_up(@handful) - size, size, steps: 0 }
+}
+
+// Returns the dish that the chef will look at after this many more steps.
+pub inline fn Cookbook.dish_at(self, tape: Tape, steps: Size) -> Dish {
+  @dishes[Int(tape.seen.read(steps * @width, @width))]
+}
+
+// How many of the tape's plates the chef will look at. After that many steps, they have all left.
+pub inline fn Cookbook.lap(self, tape: Tape) -> Size { (tape.size + tape.lacking) / @handful }
+
+pub fn Cookbook.is_done(self, tape: Tape) -> Bool {
+  tape.size < @handful or @recipes[Int(tape.seen.read(0, @width))] is none
+}
+
+// This is `Chef.step` for a tape.
+pub inline fn Cookbook.step(self, edit tape: Tape) -> Step {
+  if tape.size < @handful { return :stopped }
+  recipe = @recipes[Int(tape.seen.read(0, @width))] else return :stopped
+  rule_size = recipe.handfuls * @handful + recipe.extra
+  if tape.size - @handful + rule_size > @capacity { return :overflowed }
+
+  has_extra = Int(tape.lacking < recipe.extra)
+  var from =
+    recipe.offset + (tape.lacking * recipe.handfuls + min(tape.lacking, recipe.extra)) * @width
+  var left = (recipe.handfuls + has_extra) * @width
+  tape.seen.head += @width
+  loop {
+    count = min(left, max_bits)
+    tape.seen.push(@appended.read(from, count), count)
+    if left == count { break }
+    (from, left) = (from + count, left - count)
+  }
+
+  tape.lacking += has_extra * @handful - recipe.extra
+  tape.size += rule_size - @handful
+  tape.steps += 1
+  :worked
+}
+
+// Makes this many steps, unless the run ends first.
+pub fn Cookbook.advance(self, edit tape: Tape, steps: Size) -> Step {
+  for _ in 0..steps {
+    step = @step(edit tape)
+    if step is not :worked { return step }
+  }
+
+  :worked
+}
+
+// Whether the chef will do the same from now on with both tapes. Their unseen plates may differ.
+pub inline fn Tape.looks_like(self, other: Tape) -> Bool {
+  @size == other.size and @seen.last_difference(other.seen) is none
+}
+
+// Returns 0 if the tapes look alike. Otherwise they won't for at least this many steps.
+pub fn Cookbook.steps_to_meet(self, a: Tape, b: Tape) -> Size {
+  if a.seen.last_difference(b.seen) is some(offset) { return offset / @width + 1 }
+  if a.size == b.size { 0 } else { max(min(@lap(a), @lap(b)), 1) }
+}
