@@ -24,9 +24,9 @@ pub type Row { pieces: Deque<Piece>, pub readonly size: Size }
 pub fn Row.new() -> Row { Row { pieces: Deque(), size: 0 } }
 
 pub fn Row.of(take plates: List<Dish>) -> Row {
-  size = plates.size
-  if size == 0 { return Row.new() }
-  Row { pieces: Deque.of([Piece { word: plates, size }]), size }
+  var row = Row.new()
+  row.append_plates(plates)
+  row
 }
 
 // Rows are equal if their plates are, however they're cut into pieces.
@@ -44,6 +44,12 @@ pub inline fn Row.first_piece(self) -> read Piece {
   require @size > 0
 
   @pieces[0]
+}
+
+pub fn Row.append_plates(edit self, take plates: List<Dish>) {
+  size = plates.size
+  if size > 0 { @pieces.push_back(Piece { word: plates, size }) }
+  @size += size
 }
 
 // Appends `count` plates that spell the word over and over. Pieces that share a pattern are joined,

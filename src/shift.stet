@@ -2,6 +2,7 @@
 import ./belt { Batch, Belt, Capacity }
 import ./chef { Chef }
 import ./menu { Dish }
+import ./packed
 import ./patterns
 import ./row { Row }
 
@@ -82,7 +83,7 @@ spec fn Shift.is_at(self, belt: Belt, steps: Int) -> Bool {
 pub fn Shift.run(self) -> Ending {
   tested claim result == @plain_run()
 
-  patterns.run(self) catch patterns.TooIrregular {} { @plain_run() }
+  patterns.run(self) catch patterns.TooIrregular {} { packed.run(self) }
 }
 
 // This is Brent's method. The run is cut into legs that double in length, and each step is compared

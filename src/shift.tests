@@ -18,6 +18,7 @@ fn dishes(row: [Few]) -> List<Dish> { row.map(number => Dish.all[number]) }
 
 fn Game.capacity(self) -> Capacity { max(@order.size + @spare_room, 1) }
 
+// The patterns would take nearly all of these small games, so the other two ways are tried as well.
 fn Game.run(self) -> Ending {
   var rules = Rules.new()
   for number, rule in @rules {
@@ -26,7 +27,10 @@ fn Game.run(self) -> Ending {
 
   chef = Chef { rules, handful: @handful }
   order = Row.of(dishes(@order))
-  Shift { chef, order, capacity: @capacity(), allowance: @allowance }.run()
+  shift = Shift { chef, order, capacity: @capacity(), allowance: @allowance }
+  ending = shift.run()
+  expect packed.run(shift) == ending and shift.plain_run() == ending
+  ending
 }
 
 // The plain version keeps the belt in a list, and remembers every belt that it has seen.
@@ -85,6 +89,8 @@ test "a fingerprint that repeats isn't a loop" {
   order = Row.of(List.filled_by(2048, i => Dish.all[u64(i).count_ones() % 2]))
   expect Shift { chef, order, capacity: 2048, allowance: 4095 }.run() == :out_of_time
   expect Shift { chef, order, capacity: 2048, allowance: 4096 }.run() == :looping(0, 4096)
+  expect Shift { chef, order, capacity: 2048, allowance: 4095 }.plain_run() == :out_of_time
+  expect Shift { chef, order, capacity: 2048, allowance: 4096 }.plain_run() == :looping(0, 4096)
 }
 
 // Longer runs than the above can't remember every belt, so they're compared with `plain_run`.
@@ -100,6 +106,7 @@ fn expect_plain_ending(
   shift = Shift { chef, order: plates, capacity: max(plates.size + spare_room, 1), allowance }
   ending = shift.plain_run()
   expect shift.run() == ending
+  expect packed.run(shift) == ending
   ending
 }
 
@@ -148,4 +155,32 @@ test "generated games end as they do on the plain belt" (_seed: u64) {
   order = any_order(dish_count)
   trace((rules, order, handful))
   expect_plain_endings(rules, order, handful, sim.one_of([0, 3, 50, 5000]), Sim.below(20_000))
+}
+
+test "Post's runs end as they do on the plain belt" {
+  order = "TRR*{each(5, 7, 13, 14, 16, 21, 29, 32, 44)}"
+  expect_plain_endings("R -> RR; T -> TTRT", order, 3, each(200, 100_000), 80_000)
+}
+
+// Each of these loops is longer than the spacing of a trail's marks.
+test "long loops end as they do on the plain belt" {
+  (rules, order, handful) = each(
+    ("R -> R; T -> T; S -> R", "R*3000 S R*700 T", 1),
+    ("R -> S; S -> T; T -> R; E -> R", "RST*900 E RRT*200", 1),
+    ("R -> RE; T -> TT", "RR*2000 TG RE*300", 2),
+    ("R -> AB; A -> RR; B -> RR; T -> EE; E -> TW", "R*3000 TT", 2),
+    ("R -> R; T -> T", "R*70000 T", 1),
+  )
+
+  expect_plain_endings(rules, order, handful, 10, 150_000)
+}
+
+test "long rules and large handfuls end as they do on the plain belt" {
+  (rules, order, handful) = each(
+    ("R -> RT*150 R; T -> T*299", "R*3000", 300),
+    ("R -> RST*40; S -> ; T -> T", "RSTT*10", 41),
+    ("R -> ST*100; S -> ; T -> E", "R*3", 1),
+  )
+
+  expect_plain_endings(rules, order, handful, 3000, 5000)
 }

@@ -8,7 +8,12 @@ import ./shift { Shift }
 
 // `seen` has the codes of the plates at 0, 1, 2 … handfuls from the front. `lacking` is how many
 // plates the last handful is short of, so that many new ones will go on before one that's seen.
-pub type Tape { seen: Bits, lacking: Size, pub readonly size: Size, pub readonly steps: Size }
+pub type Tape {
+  pub readonly seen: Bits,
+  lacking: Size,
+  pub readonly size: Size,
+  pub readonly steps: Size,
+}
 
 // A rule has `handfuls * handful + extra` plates. Its codes start at `offset` in the cookbook, with
 // those that are seen if nothing is lacking, then those that are if one plate is, and so on.

@@ -1,0 +1,148 @@
+// Runs any order, on a tape. It works in legs, and only looks for a loop between them.
+import ./fingerprint { Fingerprint }
+import ./menu { Dish }
+import ./row { Row }
+import ./shift { Ending, Shift }
+import ./tape { Cookbook, Tape }
+import ./trail { Trail }
+
+// Most loops are short, so one of up to this many steps is looked for after every leg.
+const short_loop = 64
+
+// A leg adds an eighth to the run, but is at least this long, and at least a lap.
+const shortest_leg = 1024
+
+pub fn run(shift: Shift) -> Ending {
+  cookbook = Cookbook.new(shift)
+  var tape = cookbook.start(), trail = Trail.new(tape)
+  loop {
+    earlier = copy tape
+    leg = max(tape.steps / 8, max(cookbook.lap(tape), shortest_leg))
+    leg_end = min((tape.steps + leg).round_up(trail.spacing), shift.allowance)
+    while tape.steps < leg_end {
+      match cookbook.advance(edit tape, min(trail.next_step(), leg_end) - tape.steps) {
+        :stopped => return :stopped(tape.steps, plates(cookbook, tape, earlier))
+        :overflowed => return :overflowed(tape.steps)
+        :worked => if tape.steps == trail.next_step() { trail.add(tape) }
+      }
+    }
+
+    is_last = tape.steps == shift.allowance
+    if is_last and cookbook.is_done(tape) {
+      return :stopped(tape.steps, plates(cookbook, tape, earlier))
+    }
+
+    var period = short_period(cookbook, tape)
+    if period is none and (is_last or trail.is_full()) {
+      period = long_period(cookbook, tape, trail.longest_loop(cookbook, tape))
+    }
+
+    if period is some(steps) { return first_repeat(cookbook, steps, earlier) }
+    if is_last { return :out_of_time }
+    while trail.is_full() { trail.thin() }
+  }
+}
+
+// Returns how many steps bring the tape back, if that's no more than `short_loop`.
+fn short_period(cookbook: Cookbook, tape: Tape) -> Size? {
+  var scout = copy tape
+  for steps in 1..=short_loop {
+    if cookbook.step(edit scout) is not :worked { return none }
+    if scout.looks_like(tape) { return steps }
+  }
+
+  none
+}
+
+// Returns how many steps bring the tape back, if that's no more than `longest`. The fingerprints
+// only save time: it takes the plates themselves to rule a match in.
+fn long_period(cookbook: Cookbook, tape: Tape, longest: Size) -> Size? {
+  if longest == 0 { return none }
+  var scout = copy tape, wanted = Fingerprint.of([])
+  for steps in 0..cookbook.lap(tape) {
+    wanted.append(Fingerprint.of([cookbook.dish_at(tape, steps)]))
+  }
+
+  var fingerprint = copy wanted, covered = scout.seen.size()
+  for steps in 1..=longest {
+    if cookbook.is_done(scout) { return none }
+    fingerprint.remove_first(cookbook.dish_at(scout, 0))
+    if cookbook.step(edit scout) is not :worked { return none }
+    covered -= cookbook.width
+    while covered < scout.seen.size() {
+      fingerprint.append(Fingerprint.of([
+        cookbook.dishes[Int(scout.seen.read(covered, cookbook.width))],
+      ]))
+      covered += cookbook.width
+    }
+
+    if fingerprint.matches(wanted) and scout.looks_like(tape) { return steps }
+  }
+
+  none
+}
+
+// Finds where a loop of the given length begins, by running two tapes that are that far apart. They
+// start from `earlier`, unless that's already in the loop.
+fn first_repeat(cookbook: Cookbook, period: Size, earlier: Tape) -> Ending {
+  var behind = copy earlier, ahead = copy earlier
+  replay(cookbook, edit ahead, period)
+  if behind.steps > 0 and behind.looks_like(ahead) {
+    behind = cookbook.start()
+    ahead = copy behind
+    replay(cookbook, edit ahead, period)
+  }
+
+  while not behind.looks_like(ahead) {
+    steps = cookbook.steps_to_meet(behind, ahead)
+    replay(cookbook, edit behind, steps)
+    replay(cookbook, edit ahead, steps)
+  }
+
+  // The tapes look alike from here on, so they're the same once any unseen difference has left.
+  var first = behind.steps
+  if cookbook.handful > 1 {
+    first += plates(cookbook, behind, earlier)
+      .steps_to_meet(plates(cookbook, ahead, earlier), cookbook.handful)
+  }
+
+  if first + period <= cookbook.shift.allowance {
+    :looping(first, first + period)
+  } else {
+    :out_of_time
+  }
+}
+
+// Returns all of the tape's plates, seen or not, by making the steps that appended them again.
+// `earlier` is another tape from the same run, which saves starting over if it's early enough.
+fn plates(cookbook: Cookbook, tape: Tape, earlier: Tape) -> Row {
+  is_early_enough = earlier.steps + cookbook.lap(earlier) <= tape.steps
+  var behind = if is_early_enough { copy earlier } else { cookbook.start() }
+
+  // Skip the steps whose plates have all left since.
+  most_seen = max(cookbook.longest_rule.ceil_div(cookbook.handful), 1)
+  loop {
+    steps = (tape.steps - behind.steps - cookbook.lap(behind)) / most_seen
+    if steps <= 0 { break }
+    replay(cookbook, edit behind, steps)
+  }
+
+  var appended = List<Dish>()
+  while behind.steps < tape.steps {
+    rule = cookbook.shift.chef.rules.get(cookbook.dish_at(behind, 0)) else panic(went_differently)
+    appended.extend(rule.plates)
+    if cookbook.step(edit behind) is not :worked { panic(went_differently) }
+  }
+
+  // If those are too few, the rest are what's left of the order.
+  var row = if appended.size < tape.size { copy cookbook.shift.order } else { Row.new() }
+  row.append_plates(appended)
+  row.remove(row.size - tape.size)
+  row
+}
+
+const went_differently = "a replay went differently from its run"
+
+fn replay(cookbook: Cookbook, edit tape: Tape, steps: Size) {
+  if cookbook.advance(edit tape, steps) is not :worked { panic(went_differently) }
+}
