@@ -6,19 +6,28 @@ import ./shift { Ending, Shift }
 import ./tape { Cookbook, Tape }
 import ./trail { Trail }
 
-// Most loops are short, so one of up to this many steps is looked for after every leg.
+// Most loops are short. One of up to this many steps is looked for after every leg, and a step
+// longer for each lap in the leg, since a short belt can afford that.
 const short_loop = 64
+
+// A run starts with a small table of leaps, and gets a large one once it has lasted this long.
+const small_table_bits = 10
+const large_table_bits = 14
+const long_run = 1_000_000
 
 // A leg adds an eighth to the run, but is at least this long, and at least a lap.
 const shortest_leg = 1024
 
 pub fn run(shift: Shift) -> Ending {
-  cookbook = Cookbook.new(shift)
+  var cookbook = Cookbook.new(shift)
+  cookbook.prepare_leaps(small_table_bits)
   var tape = cookbook.start(), trail = Trail.new(tape)
   loop {
     earlier = copy tape
-    leg = max(tape.steps / 8, max(cookbook.lap(tape), shortest_leg))
-    leg_end = min((tape.steps + leg).round_up(trail.spacing), shift.allowance)
+    lap = max(cookbook.lap(tape), 1)
+    leg = max(tape.steps / 8, max(lap, shortest_leg))
+    leg_end = min(tape.steps + leg, shift.allowance)
+    if tape.steps < long_run <= leg_end { cookbook.prepare_leaps(large_table_bits) }
     while tape.steps < leg_end {
       match cookbook.advance(edit tape, min(trail.next_step(), leg_end) - tape.steps) {
         :stopped => return :stopped(tape.steps, plates(cookbook, tape, earlier))
@@ -32,7 +41,7 @@ pub fn run(shift: Shift) -> Ending {
       return :stopped(tape.steps, plates(cookbook, tape, earlier))
     }
 
-    var period = short_period(cookbook, tape)
+    var period = short_period(cookbook, tape, short_loop + leg / lap)
     if period is none and (is_last or trail.is_full()) {
       period = long_period(cookbook, tape, trail.longest_loop(cookbook, tape))
     }
@@ -43,10 +52,10 @@ pub fn run(shift: Shift) -> Ending {
   }
 }
 
-// Returns how many steps bring the tape back, if that's no more than `short_loop`.
-fn short_period(cookbook: Cookbook, tape: Tape) -> Size? {
+// Returns how many steps bring the tape back, if that's no more than `longest`.
+fn short_period(cookbook: Cookbook, tape: Tape, longest: Size) -> Size? {
   var scout = copy tape
-  for steps in 1..=short_loop {
+  for steps in 1..=longest {
     if cookbook.step(edit scout) is not :worked { return none }
     if scout.looks_like(tape) { return steps }
   }

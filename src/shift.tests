@@ -167,7 +167,7 @@ test "long loops end as they do on the plain belt" {
   (rules, order, handful) = each(
     ("R -> R; T -> T; S -> R", "R*3000 S R*700 T", 1),
     ("R -> S; S -> T; T -> R; E -> R", "RST*900 E RRT*200", 1),
-    ("R -> RE; T -> TT", "RR*2000 TG RE*300", 2),
+    ("R -> RE; T -> TT", "RR*4000 TG RE*300", 2),
     ("R -> AB; A -> RR; B -> RR; T -> EE; E -> TW", "R*3000 TT", 2),
     ("R -> R; T -> T", "R*70000 T", 1),
   )

@@ -3,8 +3,15 @@
 import ./belt { Capacity }
 import ./bits { Bits, max_bits }
 import ./chef { Handful, Step }
+import ./leaps { Effect, Leaps }
 import ./menu { Dish, dish_count }
 import ./shift { Shift }
+
+// This bounds the room that a tape sets aside for new codes.
+const max_steps_at_once = 16_384
+
+// When no leap can be made, this many single steps come before the next try.
+const steps_between_leaps = 16
 
 // `seen` has the codes of the plates at 0, 1, 2 … handfuls from the front. `lacking` is how many
 // plates the last handful is short of, so that many new ones will go on before one that's seen.
@@ -15,9 +22,9 @@ pub type Tape {
   pub readonly steps: Size,
 }
 
-// A rule has `handfuls * handful + extra` plates. Its codes start at `offset` in the cookbook, with
-// those that are seen if nothing is lacking, then those that are if one plate is, and so on.
-data Recipe { offset: Size, handfuls: Size, extra: Size }
+// A rule's `size` is `handfuls * handful + extra`. Its codes start at `offset` in the cookbook,
+// with those that are seen if nothing is lacking, then those that are if one plate is, and so on.
+data Recipe { offset: Size, size: Size, handfuls: Size, extra: Size }
 
 pub type CodeWidth = Int where 1 <= it <= 5
 
@@ -32,6 +39,7 @@ pub type Cookbook {
   recipes: List<Recipe?>,
   appended: Bits,
   pub readonly longest_rule: Size,
+  leaps: Leaps? = none,
 }
 
 pub fn Cookbook.new(shift: Shift) -> Cookbook {
@@ -52,6 +60,7 @@ pub fn Cookbook.new(shift: Shift) -> Cookbook {
     longest_rule = max(longest_rule, size)
     recipes.push(Recipe {
       offset: appended.size(),
+      size,
       handfuls: size / handful,
       extra: size % handful,
     })
@@ -114,17 +123,19 @@ pub fn Cookbook.is_done(self, tape: Tape) -> Bool {
   tape.size < @handful or @recipes[Int(tape.seen.read(0, @width))] is none
 }
 
+// Returns where the codes that the recipe appends to a tape are, and how many bits they take.
+inline fn Cookbook.place(self, recipe: Recipe, lacking: Size) -> (Size, Size) {
+  skipped = lacking * recipe.handfuls + min(lacking, recipe.extra)
+  (recipe.offset + skipped * @width, (recipe.handfuls + Int(lacking < recipe.extra)) * @width)
+}
+
 // This is `Chef.step` for a tape.
 pub inline fn Cookbook.step(self, edit tape: Tape) -> Step {
   if tape.size < @handful { return :stopped }
   recipe = @recipes[Int(tape.seen.read(0, @width))] else return :stopped
-  rule_size = recipe.handfuls * @handful + recipe.extra
-  if tape.size - @handful + rule_size > @capacity { return :overflowed }
+  if tape.size - @handful + recipe.size > @capacity { return :overflowed }
 
-  has_extra = Int(tape.lacking < recipe.extra)
-  var from =
-    recipe.offset + (tape.lacking * recipe.handfuls + min(tape.lacking, recipe.extra)) * @width
-  var left = (recipe.handfuls + has_extra) * @width
+  var (from, left) = @place(recipe, tape.lacking)
   tape.seen.head += @width
   loop {
     count = min(left, max_bits)
@@ -133,20 +144,47 @@ pub inline fn Cookbook.step(self, edit tape: Tape) -> Step {
     (from, left) = (from + count, left - count)
   }
 
-  tape.lacking += has_extra * @handful - recipe.extra
-  tape.size += rule_size - @handful
+  tape.lacking += Int(tape.lacking < recipe.extra) * @handful - recipe.extra
+  tape.size += recipe.size - @handful
   tape.steps += 1
   :worked
 }
 
 // Makes this many steps, unless the run ends first.
 pub fn Cookbook.advance(self, edit tape: Tape, steps: Size) -> Step {
-  for _ in 0..steps {
-    step = @step(edit tape)
-    if step is not :worked { return step }
+  end = tape.steps + steps
+  while tape.steps < end {
+    if @leaps is some(leaps) and @leap(leaps, edit tape, end - tape.steps) { continue }
+    for _ in 0..min(end - tape.steps, steps_between_leaps) {
+      step = @step(edit tape)
+      if step is not :worked { return step }
+    }
   }
 
   :worked
+}
+
+// Makes up to `max_steps`, and only those that surely have a handful to take and room for their
+// plates. Returns whether it made any.
+inline fn Cookbook.leap(self, leaps: Leaps, edit tape: Tape, max_steps: Size) -> Bool {
+  var steps = min(min(max_steps, max_steps_at_once), tape.size / @handful)
+  growth = @longest_rule - @handful
+  if steps * growth > @capacity - tape.size { steps = (@capacity - tape.size) / growth }
+  if steps < leaps.steps() { return false }
+  made = leaps.make(edit tape.seen, edit tape.lacking, steps / leaps.steps())
+  tape.steps += made * leaps.steps()
+  tape.size = tape.seen.size() / @width * @handful - tape.lacking
+  made > 0
+}
+
+// Makes a table of up to 2^`size_bits` slots for `advance` to use. A larger one makes more steps at
+// a time, but takes longer to fill.
+pub fn Cookbook.prepare_leaps(edit self, size_bits: Size) {
+  @leaps = Leaps.new(@handful, @width, @longest_rule, size_bits, (code, lacking) => {
+    recipe = try (try @recipes.get(code))
+    (from, count) = @place(recipe, lacking)
+    Effect { codes: @appended.read(from, count), count, plates: recipe.size }
+  })
 }
 
 // Whether the chef will do the same from now on with both tapes. Their unseen plates may differ.

@@ -3,7 +3,8 @@
 import ./bits { max_bits }
 import ./tape { Cookbook, Tape }
 
-const first_spacing = 512
+// This has many factors, so that it's a whole number of most tables' leaps.
+const first_spacing = 2880
 const max_marks = 4096
 
 // Tapes that look alike have the same glance and the same sketch. The glance is the quicker of the
