@@ -15,25 +15,32 @@ const small_table_bits = 10
 const large_table_bits = 14
 const long_run = 1_000_000
 
-// A leg adds an eighth to the run, but is at least this long, and at least a lap.
+// A leg adds an eighth to the run's steps, but at least this many, and at least a lap.
 const shortest_leg = 1024
+
+// A belt that has shrunk is slow, and likely to be in a loop. So a leg also ends once it has added
+// an eighth to the run's laps, and at least this many.
+const fewest_laps = 64
 
 pub fn run(shift: Shift) -> Ending {
   var cookbook = Cookbook.new(shift)
   cookbook.prepare_leaps(small_table_bits)
-  var tape = cookbook.start(), trail = Trail.new(tape)
+  var tape = cookbook.start(), trail = Trail.new(tape), laps: Size = 0
   loop {
     earlier = copy tape
-    lap = max(cookbook.lap(tape), 1)
-    leg = max(tape.steps / 8, max(lap, shortest_leg))
+    leg = max(tape.steps / 8, max(cookbook.lap(tape), shortest_leg))
     leg_end = min(tape.steps + leg, shift.allowance)
-    if tape.steps < long_run <= leg_end { cookbook.prepare_leaps(large_table_bits) }
-    while tape.steps < leg_end {
-      match cookbook.advance(edit tape, min(trail.next_step(), leg_end) - tape.steps) {
+    earlier_laps = laps
+    while tape.steps < leg_end and laps - earlier_laps <= max(earlier_laps / 8, fewest_laps) {
+      steps = min(trail.next_step(), leg_end) - tape.steps
+      if tape.steps < long_run <= tape.steps + steps { cookbook.prepare_leaps(large_table_bits) }
+      match cookbook.advance(edit tape, steps) {
         :stopped => return :stopped(tape.steps, plates(cookbook, tape, earlier))
         :overflowed => return :overflowed(tape.steps)
         :worked => if tape.steps == trail.next_step() { trail.add(tape) }
       }
+
+      laps += steps / max(cookbook.lap(tape), 1)
     }
 
     is_last = tape.steps == shift.allowance
@@ -41,7 +48,7 @@ pub fn run(shift: Shift) -> Ending {
       return :stopped(tape.steps, plates(cookbook, tape, earlier))
     }
 
-    var period = short_period(cookbook, tape, short_loop + leg / lap)
+    var period = short_period(cookbook, tape, short_loop + laps - earlier_laps)
     if period is none and (is_last or trail.is_full()) {
       period = long_period(cookbook, tape, trail.longest_loop(cookbook, tape))
     }

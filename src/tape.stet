@@ -151,7 +151,7 @@ pub inline fn Cookbook.step(self, edit tape: Tape) -> Step {
 }
 
 // Makes this many steps, unless the run ends first.
-pub fn Cookbook.advance(self, edit tape: Tape, steps: Size) -> Step {
+pub simd fn Cookbook.advance(self, edit tape: Tape, steps: Size) -> Step {
   end = tape.steps + steps
   while tape.steps < end {
     if @leaps is some(leaps) and @leap(leaps, edit tape, end - tape.steps) { continue }
