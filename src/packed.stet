@@ -10,7 +10,8 @@ import ./trail { Trail }
 // longer for each lap in the leg, since a short belt can afford that.
 const short_loop = 64
 
-// A run starts with a small table of leaps, and gets a large one once it has lasted this long.
+// A run starts with a small table of leaps, and gets a large one once it has lasted this long,
+// unless it has sweeps, which are faster still.
 const small_table_bits = 10
 const large_table_bits = 14
 const long_run = 1_000_000
@@ -25,6 +26,7 @@ const fewest_laps = 64
 pub fn run(shift: Shift) -> Ending {
   var cookbook = Cookbook.new(shift)
   cookbook.prepare_leaps(small_table_bits)
+  has_sweeps = cookbook.prepare_sweeps()
   var tape = cookbook.start(), trail = Trail.new(tape), laps: Size = 0
   loop {
     earlier = copy tape
@@ -33,7 +35,10 @@ pub fn run(shift: Shift) -> Ending {
     earlier_laps = laps
     while tape.steps < leg_end and laps - earlier_laps <= max(earlier_laps / 8, fewest_laps) {
       steps = min(trail.next_step(), leg_end) - tape.steps
-      if tape.steps < long_run <= tape.steps + steps { cookbook.prepare_leaps(large_table_bits) }
+      if not has_sweeps and tape.steps < long_run <= tape.steps + steps {
+        cookbook.prepare_leaps(large_table_bits)
+      }
+
       match cookbook.advance(edit tape, steps) {
         :stopped => return :stopped(tape.steps, plates(cookbook, tape, earlier))
         :overflowed => return :overflowed(tape.steps)

@@ -6,9 +6,13 @@ import ./chef { Handful, Step }
 import ./leaps { Effect, Leaps }
 import ./menu { Dish, dish_count }
 import ./shift { Shift }
+import ./sweeps { Sweeps, word_bits }
 
 // This bounds the room that a tape sets aside for new codes.
 const max_steps_at_once = 16_384
+
+// A sweep for fewer words than this is slower than leaps are.
+const fewest_words = 3
 
 // When no leap can be made, this many single steps come before the next try.
 const steps_between_leaps = 16
@@ -40,6 +44,7 @@ pub type Cookbook {
   appended: Bits,
   pub readonly longest_rule: Size,
   leaps: Leaps? = none,
+  sweeps: Sweeps? = none,
 }
 
 pub fn Cookbook.new(shift: Shift) -> Cookbook {
@@ -154,7 +159,7 @@ pub inline fn Cookbook.step(self, edit tape: Tape) -> Step {
 pub simd fn Cookbook.advance(self, edit tape: Tape, steps: Size) -> Step {
   end = tape.steps + steps
   while tape.steps < end {
-    if @leaps is some(leaps) and @leap(leaps, edit tape, end - tape.steps) { continue }
+    if @hurry(edit tape, end - tape.steps) { continue }
     for _ in 0..min(end - tape.steps, steps_between_leaps) {
       step = @step(edit tape)
       if step is not :worked { return step }
@@ -164,27 +169,43 @@ pub simd fn Cookbook.advance(self, edit tape: Tape, steps: Size) -> Step {
   :worked
 }
 
-// Makes up to `max_steps`, and only those that surely have a handful to take and room for their
-// plates. Returns whether it made any.
-inline fn Cookbook.leap(self, leaps: Leaps, edit tape: Tape, max_steps: Size) -> Bool {
-  var steps = min(min(max_steps, max_steps_at_once), tape.size / @handful)
+// Makes up to `max_steps` in bulk, and only those that surely have a handful to take and room for
+// their plates. Returns whether it made any.
+inline fn Cookbook.hurry(self, edit tape: Tape, max_steps: Size) -> Bool {
+  var steps = min(min(max_steps, max_steps_at_once), tape.size / @handful), made: Size = 0
   growth = @longest_rule - @handful
   if steps * growth > @capacity - tape.size { steps = (@capacity - tape.size) / growth }
-  if steps < leaps.steps() { return false }
-  made = leaps.make(edit tape.seen, edit tape.lacking, steps / leaps.steps())
-  tape.steps += made * leaps.steps()
+  words = steps * @width / word_bits
+  if words >= fewest_words and @sweeps is some(sweeps) {
+    made = sweeps.make(edit tape.seen, edit tape.lacking, words) * word_bits / @width
+  } else if @leaps is some(leaps) and steps >= leaps.steps() {
+    made = leaps.make(edit tape.seen, edit tape.lacking, steps / leaps.steps()) * leaps.steps()
+  }
+
+  if made == 0 { return false }
+  tape.steps += made
   tape.size = tape.seen.size() / @width * @handful - tape.lacking
-  made > 0
+  true
 }
 
 // Makes a table of up to 2^`size_bits` slots for `advance` to use. A larger one makes more steps at
 // a time, but takes longer to fill.
 pub fn Cookbook.prepare_leaps(edit self, size_bits: Size) {
   @leaps = Leaps.new(@handful, @width, @longest_rule, size_bits, (code, lacking) => {
-    recipe = try (try @recipes.get(code))
-    (from, count) = @place(recipe, lacking)
-    Effect { codes: @appended.read(from, count), count, plates: recipe.size }
+    @effect(code, lacking)
   })
+}
+
+// Lets `advance` use vectors, and returns whether the rules allow that.
+pub fn Cookbook.prepare_sweeps(edit self) -> Bool {
+  @sweeps = Sweeps.new(@handful, @width, @longest_rule, (code, lacking) => @effect(code, lacking))
+  @sweeps is not none
+}
+
+fn Cookbook.effect(self, code: Size, lacking: Size) -> Effect? {
+  recipe = try (try @recipes.get(code))
+  (from, count) = @place(recipe, lacking)
+  Effect { codes: @appended.read(from, count), count, plates: recipe.size }
 }
 
 // Whether the chef will do the same from now on with both tapes. Their unseen plates may differ.

@@ -1,4 +1,5 @@
 import ./chef { Chef, Rules }
+import ./notation { parse_row, parse_rules }
 import ./row { Row }
 
 data Game {
@@ -32,14 +33,15 @@ data Leaping {
   handful: Int where 1 <= it <= 9,
   spare_room: u16,
   table_bits: Int where 1 <= it <= 12,
-  strides: List<u8>,
+  wants_sweeps: Bool,
+  strides: List<u16>,
 }
 
 fn Leaping.dishes(self, numbers: [u8]) -> List<Dish> {
   numbers.map(number => Dish.all[Int(number) % @dish_count])
 }
 
-test "leaps come to the same tape as single steps" (game: Leaping) {
+test "leaps and sweeps come to the same tape as single steps" (game: Leaping) {
   var rules = Rules.new()
   for index, rule in game.rules {
     if rule is some(plates) {
@@ -48,13 +50,36 @@ test "leaps come to the same tape as single steps" (game: Leaping) {
   }
 
   chef = Chef { rules, handful: game.handful }
-  order = Row.of(game.dishes(game.order.first_items(20)).repeat(50))
+  order = Row.of(game.dishes(game.order.first_items(20)).repeat(200))
   shift = Shift { chef, order, capacity: order.size + game.spare_room + 1, allowance: 0 }
   stepping = Cookbook.new(shift)
   var leaping = Cookbook.new(shift), a = stepping.start(), b = leaping.start()
   leaping.prepare_leaps(game.table_bits)
-  for steps in game.strides.first_items(10) {
+  if game.wants_sweeps { _ = leaping.prepare_sweeps() }
+  for steps in game.strides.first_items(10).map(stride => Int(stride) % 1500) {
     expect stepping.advance(edit a, steps) == leaping.advance(edit b, steps)
+    expect a.steps == b.steps and a.lacking == b.lacking and a.looks_like(b)
+  }
+}
+
+// These rules make a sweep's words as long as they can be, or empty, or stop in the middle of one.
+test "sweeps come to the same tape as single steps, at their limits" {
+  (rules, handful) = each(
+    ("R -> RTRT; T -> SSRR; S -> TTSR", 2),
+    ("R -> RT; T -> TR", 1),
+    ("R -> ; T -> TRTTRRTT", 4),
+    ("R -> RTRTTR; T -> ", 3),
+    ("R -> RT; T -> TSR; S -> TRG", 2),
+  )
+
+  chef = Chef { rules: parse_rules(rules), handful }
+  order = parse_row("R*{each(700, 701)} TTR*1500 T*{each(500, 503)}")
+  shift = Shift { chef, order, capacity: 9000, allowance: 0 }
+  stepping = Cookbook.new(shift)
+  var sweeping = Cookbook.new(shift), a = stepping.start(), b = sweeping.start()
+  expect sweeping.prepare_sweeps()
+  for steps in [1, 100, 517, 3, 5000, 5000] {
+    expect stepping.advance(edit a, steps) == sweeping.advance(edit b, steps)
     expect a.steps == b.steps and a.lacking == b.lacking and a.looks_like(b)
   }
 }
