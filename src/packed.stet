@@ -54,7 +54,8 @@ pub fn run(shift: Shift) -> Ending {
     }
 
     var period = short_period(cookbook, tape, short_loop + laps - earlier_laps)
-    if period is none and (is_last or trail.is_full()) {
+    is_worth_a_search = trail.is_full() and tape.steps < shift.allowance / 2
+    if period is none and (is_last or is_worth_a_search) {
       period = long_period(cookbook, tape, trail.longest_loop(cookbook, tape))
     }
 

@@ -9,11 +9,13 @@ import ./shift { Ending, Shift }
 pub type TooIrregular {}
 
 // A unit of work here takes about as long as this many steps do on a packed belt.
-const steps_per_work = 200
+const steps_per_work = 512
 
-// A belt of a few pieces may fall this far behind that pace, since it catches up if it grows.
+// A belt of a few pieces may fall behind that pace, since it catches up if it grows. Its head start
+// is an eighth of the allowance, within these limits.
 const few_pieces = 16
-const head_start = 20_000
+const least_head_start = 100_000
+const most_head_start = 50_000_000
 
 // These bound the memory, and the time that one move can take.
 const max_pieces = 4096
@@ -30,6 +32,7 @@ type Runner {
   peak: Size,        // no belt so far has had more plates than this
   max_change: Size,  // no step changes the belt's size by more than this, which is at least 1
   credit: Int,       // the steps made, less the steps that their work was worth
+  head_start: Size,
   spelled: List<Dish>,
 }
 
@@ -83,6 +86,7 @@ fn Runner.new(shift: Shift) -> Runner {
     peak: size,
     max_change,
     credit: size,
+    head_start: (shift.allowance / 8).clamp(least_head_start, most_head_start),
     spelled: [],
   }
 }
@@ -172,7 +176,7 @@ inline fn Runner.has_long_front(self, belt: Row) -> Bool {
 // Makes between one step and `max_steps`, unless the run has ended.
 fn Runner.move(edit self, edit belt: Row, max_steps: Size) -> Move {
   @credit -= steps_per_work
-  if @credit < 0 and (belt.piece_count() > few_pieces or @credit < -head_start * steps_per_work)
+  if @credit < 0 and (belt.piece_count() > few_pieces or @credit < -@head_start)
       or belt.piece_count() > max_pieces {
     fail TooIrregular {}
   }

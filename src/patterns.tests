@@ -21,10 +21,20 @@ fn collatz_steps(start: Int) -> Int {
 }
 
 test "Collatz's runs take the steps that arithmetic says" {
-  start = each(2, 3, 27, 26623, 77031, 1 << 26)
+  start = each(2, 3, 26623, 77031, 1 << 26)
   steps = collatz_steps(start)
   expect ending(collatz, "A*{start}", 2, steps) == :stopped(steps, parse_row("A"))
   expect ending(collatz, "A*{start}", 2, steps - 1) == :out_of_time
+}
+
+test "a short run of many laps is left to the packed belt" {
+  steps = collatz_steps(27)
+  chef = Chef { rules: parse_rules(collatz), handful: 2 }
+  order = parse_row("A*27")
+  shift = Shift { chef, order, capacity: 100_000_000, allowance: steps }
+  expect run(shift) fails TooIrregular {}
+  expect shift.run() == :stopped(steps, parse_row("A"))
+  expect Shift { ..shift, allowance: steps - 1 }.run() == :out_of_time
 }
 
 test "a loop as long as the belt is found at its exact step" {

@@ -8,12 +8,16 @@ pub data Piece { word: Word, start: Size = 0, size: Size } where start < word.si
 
 pub inline fn Piece.at(self, position: Size) -> Dish { @word[@index(position)] }
 
-// Where in the word a plate is. Most words are short, and don't need the division.
-inline fn Piece.index(self, position: Size) -> Size {
-  claim result == (@start + position) % @word.size
+// Where in the word a plate is.
+inline fn Piece.index(self, position: Size) -> Size { wrapped(@start + position, @word) }
 
-  if @word.size <= 2 { return (@start + position) & (@word.size - 1) }
-  if @start + position < @word.size { @start + position } else { (@start + position) % @word.size }
+// Most words are short, and don't need the division.
+inline fn wrapped(index: Size, word: [Dish]) -> Size {
+  require word.size > 0
+  claim result == index % word.size
+
+  if word.size <= 2 { return index & (word.size - 1) }
+  if index < word.size { index } else { index % word.size }
 }
 
 // Two patterns that agree for this many plates agree forever, by the theorem of Fine and Wilf.
@@ -129,11 +133,20 @@ pub fn Row.repeats_for(self, period: Size) -> Size {
   require period > 0
 
   if @size <= period { return @size }
-  pattern = Piece { word: @front(period), size: @size }
+  first = @pieces[0]
+  if first.word.size == period and first.size >= period { return @follows(first.word, first.start) }
+
+  @follows(@front(period), 0)
+}
+
+// Returns how many plates at the front spell the word over and over, beginning at its `start`.
+inline fn Row.follows(self, word: [Dish], start: Size) -> Size {
   var offset: Size = 0
   for piece in @pieces {
-    for position in 0..min(piece.size, telling_size(piece.word, pattern.word)) {
-      if piece.at(position) != pattern.at(offset + position) { return offset + position }
+    var mine = piece.start, theirs = wrapped(start + offset, word)
+    for position in 0..min(piece.size, telling_size(piece.word, word)) {
+      if piece.word[mine] != word[theirs] { return offset + position }
+      (mine, theirs) = (after(mine, piece.word), after(theirs, word))
     }
 
     offset += piece.size

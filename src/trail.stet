@@ -4,7 +4,7 @@ import ./bits { max_bits }
 import ./tape { Cookbook, Tape }
 
 // This has many factors, so that it's a whole number of most tables' leaps.
-const first_spacing = 2880
+const first_spacing = 5760
 const max_marks = 4096
 
 // Tapes that look alike have the same glance and the same sketch. The glance is the quicker of the
@@ -14,7 +14,7 @@ data Mark { glance: Glance, sketch: u64 }
 const glance_bits = 17
 type Glance = Int where 0 <= it < 1 << glance_bits
 
-const sketch_samples = 16
+const sketch_samples = 8
 
 // There's a mark for every `spacing` steps, from the start.
 pub type Trail { marks: List<Mark>, pub readonly spacing: Size }
