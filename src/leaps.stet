@@ -9,14 +9,14 @@ import ./bits { BitCount, Bits, max_bits }
 const chunks_per_leap = 2
 
 // What they append has to fit in one write, behind what's already in the tail's byte.
-const max_chunk_bits = (max_bits - 7) / chunks_per_leap
+pub const max_chunk_bits = (max_bits - 7) / chunks_per_leap
 
 // A chunk's row has a slot for each angle, by its top bits, and a last one for the chunk's turn.
 type SlotBits = Int where 1 <= it <= 6
 
 // An entry has the codes to append in its highest bits, and how many bits they take in its lowest
-// byte. This count says that the chef stops in the chunk.
-const stops: u64 = 64
+// byte. This count says that the chunk has a step that the table can't make, such as a stop.
+const unknown: u64 = 64
 
 pub type Leaps {
   handful: Size,
@@ -30,7 +30,8 @@ pub type Leaps {
 pub data Effect { codes: u64, count: BitCount, plates: Size }
 
 // Returns a table of up to 2^`size_bits` slots, unless not even one step fits. Codes have `width`
-// bits. `effect` takes a code and what the tape lacks, and returns none if the chef stops.
+// bits. `effect` takes a code and what the tape lacks, and returns none for a step that has to
+// be made singly, as one does at which the chef stops.
 pub fn Leaps.new(
   handful: Size,
   width: Size,
@@ -51,7 +52,7 @@ pub fn Leaps.new(
         single.slots[slot] = step.codes.rotate_right(step.count) | u64(step.count)
         single.slots[single.turn_slot(code)] = single.angle((-step.plates).floor_mod(handful))
       } else {
-        single.slots[slot] = stops
+        single.slots[slot] = unknown
       }
     }
   }
@@ -92,8 +93,8 @@ fn Leaps.then(self, next: Leaps) -> Leaps {
       for angle in angles {
         a = @slots[(first << @slot_bits) + @slot(angle)]
         b = next.slots[(second << @slot_bits) + @slot(angle +% turn)]
-        both.slots[(chunk << @slot_bits) + @slot(angle)] = if (a | b) & stops != 0 {
-          stops
+        both.slots[(chunk << @slot_bits) + @slot(angle)] = if (a | b) & unknown != 0 {
+          unknown
         } else {
           ((a & ~255) >> Int(b & 63)) | (b +% (a & 255))
         }
@@ -107,8 +108,8 @@ fn Leaps.then(self, next: Leaps) -> Leaps {
 // How many steps each leap makes.
 pub inline fn Leaps.steps(self) -> Size { chunks_per_leap * @chunk_steps }
 
-// Makes `count` leaps, or as many as come before the chef stops, and returns how many that was.
-// The codes for all of them have to be there already.
+// Makes `count` leaps, or as many as come before a step that the table can't make, and returns how
+// many that was. The codes for all of them have to be there already.
 pub simd fn Leaps.make(self, edit seen: Bits, edit lacking: Size, count: Size) -> Size {
   require count * chunks_per_leap * @chunk_bits <= seen.size()
 

@@ -1,4 +1,5 @@
 // Runs any order, on a tape. It works in legs, and only looks for a loop between them.
+import ./chef { Step }
 import ./fingerprint { Fingerprint }
 import ./menu { Dish }
 import ./row { Row }
@@ -23,46 +24,68 @@ const shortest_leg = 1024
 // an eighth to the run's laps, and at least this many.
 const fewest_laps = 64
 
+// A loop of any length is looked for after this many steps, then each time that the run has grown
+// by this factor, and always at its end.
+const first_search = 640_000
+const search_factor = 8
+
+// `earlier` is the tape as the latest leg began.
+type Run { cookbook: Cookbook, tape: Tape, earlier: Tape, trail: Trail, laps: Size = 0 }
+
 pub fn run(shift: Shift) -> Ending {
+  var run = Run.new(shift), next_search: Size = first_search
+  loop {
+    earlier_laps = run.laps
+    step = run.walk_leg()
+    steps = run.tape.steps
+    is_last = steps == shift.allowance
+    if step is :overflowed { return :overflowed(steps) }
+    if run.cookbook.is_done(run.tape) {
+      return :stopped(steps, plates(run.cookbook, run.tape, run.earlier))
+    }
+
+    var period = short_period(run.cookbook, run.tape, short_loop + run.laps - earlier_laps)
+    if period is none and (is_last or next_search <= steps < shift.allowance / 2) {
+      period = long_period(run.cookbook, run.tape, run.trail.longest_loop(run.cookbook, run.tape))
+      next_search = search_factor * steps
+    }
+
+    if period is some(length) {
+      run.tape.clear()
+      return first_repeat(run.cookbook, length, run.earlier)
+    }
+
+    if is_last { return :out_of_time }
+  }
+}
+
+fn Run.new(shift: Shift) -> Run {
   var cookbook = Cookbook.new(shift)
   cookbook.prepare_leaps(small_table_bits)
-  has_sweeps = cookbook.prepare_sweeps()
-  var tape = cookbook.start(), trail = Trail.new(tape), laps: Size = 0
-  loop {
-    earlier = copy tape
-    leg = max(tape.steps / 8, max(cookbook.lap(tape), shortest_leg))
-    leg_end = min(tape.steps + leg, shift.allowance)
-    earlier_laps = laps
-    while tape.steps < leg_end and laps - earlier_laps <= max(earlier_laps / 8, fewest_laps) {
-      steps = min(trail.next_step(), leg_end) - tape.steps
-      if not has_sweeps and tape.steps < long_run <= tape.steps + steps {
-        cookbook.prepare_leaps(large_table_bits)
-      }
+  cookbook.prepare_sweeps()
+  tape = cookbook.start()
+  Run { trail: Trail.new(tape), earlier: tape, tape, cookbook }
+}
 
-      match cookbook.advance(edit tape, steps) {
-        :stopped => return :stopped(tape.steps, plates(cookbook, tape, earlier))
-        :overflowed => return :overflowed(tape.steps)
-        :worked => if tape.steps == trail.next_step() { trail.add(tape) }
-      }
-
-      laps += steps / max(cookbook.lap(tape), 1)
+// Makes a leg's steps, within the allowance, unless the run ends first.
+fn Run.walk_leg(edit self) -> Step {
+  @earlier = copy @tape
+  leg = max(@tape.steps / 8, max(@cookbook.lap(@tape), shortest_leg))
+  end = min(@tape.steps + leg, @cookbook.shift.allowance)
+  last_lap = @laps + max(@laps / 8, fewest_laps)
+  while @tape.steps < end and @laps <= last_lap {
+    steps = min(@trail.next_step(), end) - @tape.steps
+    if @tape.steps < long_run <= @tape.steps + steps and not @cookbook.has_sweeps() {
+      @cookbook.prepare_leaps(large_table_bits)
     }
 
-    is_last = tape.steps == shift.allowance
-    if is_last and cookbook.is_done(tape) {
-      return :stopped(tape.steps, plates(cookbook, tape, earlier))
-    }
-
-    var period = short_period(cookbook, tape, short_loop + laps - earlier_laps)
-    is_worth_a_search = trail.is_full() and tape.steps < shift.allowance / 2
-    if period is none and (is_last or is_worth_a_search) {
-      period = long_period(cookbook, tape, trail.longest_loop(cookbook, tape))
-    }
-
-    if period is some(steps) { return first_repeat(cookbook, steps, earlier) }
-    if is_last { return :out_of_time }
-    while trail.is_full() { trail.thin() }
+    step = @cookbook.advance(edit @tape, steps)
+    if step is not :worked { return step }
+    if @tape.steps == @trail.next_step() { @trail.add(@tape) }
+    @laps += steps / max(@cookbook.lap(@tape), 1)
   }
+
+  :worked
 }
 
 // Returns how many steps bring the tape back, if that's no more than `longest`.
@@ -110,6 +133,7 @@ fn first_repeat(cookbook: Cookbook, period: Size, earlier: Tape) -> Ending {
   var behind = copy earlier, ahead = copy earlier
   replay(cookbook, edit ahead, period)
   if behind.steps > 0 and behind.looks_like(ahead) {
+    ahead.clear()
     behind = cookbook.start()
     ahead = copy behind
     replay(cookbook, edit ahead, period)
@@ -138,6 +162,10 @@ fn first_repeat(cookbook: Cookbook, period: Size, earlier: Tape) -> Ending {
 // Returns all of the tape's plates, seen or not, by making the steps that appended them again.
 // `earlier` is another tape from the same run, which saves starting over if it's early enough.
 fn plates(cookbook: Cookbook, tape: Tape, earlier: Tape) -> Row {
+  if cookbook.handful == 1 {
+    return Row.of(List.filled_by(tape.size, position => cookbook.dish_at(tape, position)))
+  }
+
   is_early_enough = earlier.steps + cookbook.lap(earlier) <= tape.steps
   var behind = if is_early_enough { copy earlier } else { cookbook.start() }
 

@@ -14,9 +14,9 @@ pub const word_bits = 32
 const words_per_sweep = 16
 const sweep_bytes = 64
 
-// This count of bits says that the chef stops in the nibble. It's more than a word can have, and
-// two of them still fit in a byte.
-const stops: u8 = 100
+// This count of bits says that the nibble has a step that the table can't make. It's more than a
+// word can have, and two of them still fit in a byte.
+const unknown: u8 = 100
 
 type Lanes = [u8; sweep_bytes]
 
@@ -36,7 +36,7 @@ pub fn Sweeps.new(
   if (4 / width * longest_rule).ceil_div(handful) * width > 8 { return none }
   var sweeps = Sweeps {
     codes: [0; 64],
-    counts: [stops; 64],
+    counts: [unknown; 64],
     turns: [0; 64],
     remainders: [0; 64],
     rows: [0; 64],
@@ -95,7 +95,7 @@ data Batch {
   counts: [u32; batch_words] = [0; batch_words],
 }
 
-// Works through `count` words' worth of codes, or as many as come before the chef stops, and
+// Works through `count` words' worth of codes, or as many as come before an unknown step, and
 // returns how many that was. The codes for all of them have to be there already.
 pub simd fn Sweeps.make(self, edit seen: Bits, edit lacking: Size, count: Size) -> Size {
   require count * word_bits <= seen.size() and lacking < max_handful
@@ -207,7 +207,7 @@ inline fn Sweeps.spell(self, sweeps: Size, edit batch: Batch) {
   }
 }
 
-// Appends the first `wanted` words, or those before the chef stops, and returns how many that was.
+// Appends the first `wanted` words, or those before an unknown step, and returns how many that was.
 inline fn Batch.write(self, edit seen: Bits, wanted: Size) -> Size {
   require wanted <= batch_words
 

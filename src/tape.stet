@@ -3,7 +3,7 @@
 import ./belt { Capacity }
 import ./bits { Bits, max_bits }
 import ./chef { Handful, Step }
-import ./leaps { Effect, Leaps }
+import ./leaps { Effect, Leaps, max_chunk_bits }
 import ./menu { Dish, dish_count }
 import ./shift { Shift }
 import ./sweeps { Sweeps, word_bits }
@@ -43,6 +43,7 @@ pub type Cookbook {
   recipes: List<Recipe?>,
   appended: Bits,
   pub readonly longest_rule: Size,
+  longest_quick_rule: Size,  // the longest that fits in a table. Others take a single step
   leaps: Leaps? = none,
   sweeps: Sweeps? = none,
 }
@@ -55,6 +56,7 @@ pub fn Cookbook.new(shift: Shift) -> Cookbook {
   for code, dish in dishes { codes[Int(dish)] = u8(code) }
 
   var recipes = List<Recipe?>(), appended = Bits.new(), longest_rule: Size = 0
+  var longest_quick_rule: Size = 0
   for dish in dishes {
     rule = shift.chef.rules.get(dish) else {
       recipes.push(none)
@@ -63,6 +65,10 @@ pub fn Cookbook.new(shift: Shift) -> Cookbook {
 
     size = rule.plates.size
     longest_rule = max(longest_rule, size)
+    if size.ceil_div(handful) * width <= max_chunk_bits {
+      longest_quick_rule = max(longest_quick_rule, size)
+    }
+
     recipes.push(Recipe {
       offset: appended.size(),
       size,
@@ -78,7 +84,18 @@ pub fn Cookbook.new(shift: Shift) -> Cookbook {
   }
 
   capacity = shift.capacity
-  Cookbook { shift, handful, capacity, dishes, codes, width, recipes, appended, longest_rule }
+  Cookbook {
+    shift,
+    handful,
+    capacity,
+    dishes,
+    codes,
+    width,
+    recipes,
+    appended,
+    longest_rule,
+    longest_quick_rule,
+  }
 }
 
 fn reachable_dishes(shift: Shift) -> List<Dish> {
@@ -173,7 +190,7 @@ pub simd fn Cookbook.advance(self, edit tape: Tape, steps: Size) -> Step {
 // their plates. Returns whether it made any.
 inline fn Cookbook.hurry(self, edit tape: Tape, max_steps: Size) -> Bool {
   var steps = min(min(max_steps, max_steps_at_once), tape.size / @handful), made: Size = 0
-  growth = @longest_rule - @handful
+  growth = @longest_quick_rule - @handful
   if steps * growth > @capacity - tape.size { steps = (@capacity - tape.size) / growth }
   words = steps * @width / word_bits
   if words >= fewest_words and @sweeps is some(sweeps) {
@@ -191,22 +208,28 @@ inline fn Cookbook.hurry(self, edit tape: Tape, max_steps: Size) -> Bool {
 // Makes a table of up to 2^`size_bits` slots for `advance` to use. A larger one makes more steps at
 // a time, but takes longer to fill.
 pub fn Cookbook.prepare_leaps(edit self, size_bits: Size) {
-  @leaps = Leaps.new(@handful, @width, @longest_rule, size_bits, (code, lacking) => {
+  @leaps = Leaps.new(@handful, @width, @longest_quick_rule, size_bits, (code, lacking) => {
     @effect(code, lacking)
   })
 }
 
-// Lets `advance` use vectors, and returns whether the rules allow that.
-pub fn Cookbook.prepare_sweeps(edit self) -> Bool {
-  @sweeps = Sweeps.new(@handful, @width, @longest_rule, (code, lacking) => @effect(code, lacking))
-  @sweeps is not none
+// Lets `advance` use vectors, if the rules allow that.
+pub fn Cookbook.prepare_sweeps(edit self) {
+  @sweeps =
+    Sweeps.new(@handful, @width, @longest_quick_rule, (code, lacking) => @effect(code, lacking))
 }
+
+pub fn Cookbook.has_sweeps(self) -> Bool { @sweeps is not none }
 
 fn Cookbook.effect(self, code: Size, lacking: Size) -> Effect? {
   recipe = try (try @recipes.get(code))
+  if recipe.size > @longest_quick_rule { return none }
   (from, count) = @place(recipe, lacking)
   Effect { codes: @appended.read(from, count), count, plates: recipe.size }
 }
+
+// Takes every plate off, and frees their memory.
+pub fn Tape.clear(edit self) { (@seen, @lacking, @size) = (Bits.new(), 0, 0) }
 
 // Whether the chef will do the same from now on with both tapes. Their unseen plates may differ.
 pub inline fn Tape.looks_like(self, other: Tape) -> Bool {

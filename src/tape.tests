@@ -55,7 +55,7 @@ test "leaps and sweeps come to the same tape as single steps" (game: Leaping) {
   stepping = Cookbook.new(shift)
   var leaping = Cookbook.new(shift), a = stepping.start(), b = leaping.start()
   leaping.prepare_leaps(game.table_bits)
-  if game.wants_sweeps { _ = leaping.prepare_sweeps() }
+  if game.wants_sweeps { leaping.prepare_sweeps() }
   for steps in game.strides.first_items(10).map(stride => Int(stride) % 1500) {
     expect stepping.advance(edit a, steps) == leaping.advance(edit b, steps)
     expect a.steps == b.steps and a.lacking == b.lacking and a.looks_like(b)
@@ -67,6 +67,7 @@ test "sweeps come to the same tape as single steps, at their limits" {
   (rules, handful) = each(
     ("R -> RTRT; T -> SSRR; S -> TTSR", 2),
     ("R -> RT; T -> TR", 1),
+    ("R -> RT; T -> TS; S -> T*99", 2),
     ("R -> ; T -> TRTTRRTT", 4),
     ("R -> RTRTTR; T -> ", 3),
     ("R -> RT; T -> TSR; S -> TRG", 2),
@@ -77,7 +78,8 @@ test "sweeps come to the same tape as single steps, at their limits" {
   shift = Shift { chef, order, capacity: 9000, allowance: 0 }
   stepping = Cookbook.new(shift)
   var sweeping = Cookbook.new(shift), a = stepping.start(), b = sweeping.start()
-  expect sweeping.prepare_sweeps()
+  sweeping.prepare_sweeps()
+  expect sweeping.has_sweeps()
   for steps in [1, 100, 517, 3, 5000, 5000] {
     expect stepping.advance(edit a, steps) == sweeping.advance(edit b, steps)
     expect a.steps == b.steps and a.lacking == b.lacking and a.looks_like(b)

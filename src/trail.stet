@@ -17,7 +17,7 @@ type Glance = Int where 0 <= it < 1 << glance_bits
 const sketch_samples = 8
 
 // There's a mark for every `spacing` steps, from the start.
-pub type Trail { marks: List<Mark>, pub readonly spacing: Size }
+pub type Trail { marks: List<Mark>, spacing: Size }
 
 pub fn Trail.new(start: Tape) -> Trail { Trail { marks: [mark(start)], spacing: first_spacing } }
 
@@ -28,15 +28,12 @@ pub fn Trail.add(edit self, tape: Tape) {
   require tape.steps == @next_step()
 
   @marks.push(mark(tape))
-}
 
-// A search costs time for each mark and for each step of the spacing, so those are kept in balance.
-pub inline fn Trail.is_full(self) -> Bool { @marks.size > min(@spacing / 4, max_marks) }
-
-// Drops every other mark.
-pub fn Trail.thin(edit self) {
-  @marks = List.filled_by(@marks.size.ceil_div(2), index => @marks[2 * index])
-  @spacing *= 2
+  // A search costs time for each mark and for each step of the spacing, so they're kept in balance.
+  if @marks.size > min(@spacing / 4, max_marks) {
+    @marks = List.filled_by(@marks.size.ceil_div(2), index => @marks[2 * index])
+    @spacing *= 2
+  }
 }
 
 // If the tape has already been as it is now, its loop is at most this long. For within `spacing`
