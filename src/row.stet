@@ -28,6 +28,8 @@ pub type Row { pieces: Deque<Piece>, pub readonly size: Size }
 pub fn Row.new() -> Row { Row { pieces: Deque(), size: 0 } }
 
 pub fn Row.of(take plates: List<Dish>) -> Row {
+  claim result.to_list() == old plates
+
   var row = Row.new()
   row.append_plates(plates)
   row
@@ -174,7 +176,15 @@ pub fn Row.front(self, count: Size) -> List<Dish> {
   plates
 }
 
-pub fn Row.to_list(self) -> List<Dish> { @front(@size) }
+pub fn Row.to_list(self) -> List<Dish> {
+  if @size == 0 { return [] }
+  first = @pieces[0]
+  if first.start == 0 and first.size == @size and first.word.size == @size {
+    return copy first.word
+  }
+
+  @front(@size)
+}
 
 // Returns each dish that the row's words have, once.
 pub fn Row.dishes(self) -> List<Dish> {

@@ -1,4 +1,4 @@
-// Runs the chef on one order, and finds out how that ends. It holds two belts and no history.
+// Runs the chef on one order, and finds out how that ends. It holds a few belts and no history.
 import ./belt { Batch, Belt, Capacity }
 import ./chef { Chef }
 import ./menu { Dish }
@@ -80,12 +80,16 @@ spec fn Shift.is_at(self, belt: Belt, steps: Int) -> Bool {
   belt.capacity == @capacity and @lasts(steps) and belt.plates() == @plates_after(steps)
 }
 
+// Works on repeating patterns if the belt is regular, or else starts over on a packed belt.
 pub fn Shift.run(self) -> Ending {
+  tested claim @ends_with(result)
   tested claim result == @plain_run()
 
   patterns.run(self) catch patterns.TooIrregular {} { packed.run(self) }
 }
 
+// The plain version of `run`, which says what its answers have to be. Only the tests call it.
+//
 // This is Brent's method. The run is cut into legs that double in length, and each step is compared
 // with a landmark, which is the belt as that leg began. A loop is caught once a leg begins inside
 // it and is as long as it.
