@@ -3,7 +3,7 @@
 set -eu
 
 # Usage: expect CODE OUTPUT RULES ORDER [OPTION...]
-# Each run takes about a second at most, so the time limit only catches a change in how it scales.
+# Each run takes a few seconds at most, so the time limit only catches a change in how it scales.
 expect() {
   expected="$1 $2"
   rules=$3
@@ -33,3 +33,24 @@ expect 1 'looping: after step 20,000,000 the belt is as it was at the start' \
 # The largest belt fills exactly, and then overflows.
 expect 1 'overflowed: step 100,000,000 needs room for more than 100,000,000 plates' \
   'R -> RR' R --take 1 --belt 100000000
+
+# The load that the program was tuned on, with the answers that the plain run gave.
+expect 0 'stopped after 494,471,572 steps with A' "$collatz" 'A*26623' --belt 60000000 --steps 1000000000
+expect 1 'looping: after step 12,752,138 the belt is as it was after step 12,752,132' \
+  "$post" 'TRR*53' --take 3
+expect 0 'stopped after 1,262,754 steps with RR' "$post" 'TRR*106' --take 3
+expect 1 'out of time: still working after 300,000,000 steps' \
+  "$post" 'TRR*110' --take 3 --steps 300000000
+
+# A word this long isn't kept as a pattern, so these run on the largest packed belt.
+word=$(seq 1000 1099 | tr -d '\n' | tr 0-9 RTSRTERTRT)
+expect 1 'looping: after step 100,000,000 the belt is as it was at the start' \
+  'R -> R; T -> T; S -> S; E -> E' "$word*249999 R*400" --take 1 --belt 100000000
+expect 1 'out of time: still working after 99,999,999 steps' \
+  'R -> R; T -> T; S -> S; E -> E' "$word*249999 R*400" --take 1 --belt 100000000 --steps 99999999
+expect 1 'overflowed: step 99,999,601 needs room for more than 100,000,000 plates' \
+  'R -> RT; T -> SE; S -> ER; E -> TR' "$word" --take 1 --belt 100000000
+
+# Five dishes are too many for vector lanes, so this run is made by the largest table of leaps.
+expect 1 'looping: after step 4,346,275 the belt is as it was after step 4,346,269' \
+  "$post; A -> RR; B -> RR; C -> RR" 'TAB TCR TRR*22' --take 3
