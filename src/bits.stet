@@ -1,7 +1,5 @@
 // A queue of bits. The first bit of a number is its lowest.
 
-import hint
-
 // This many bits can be read or written at once, wherever in a byte they start.
 pub const max_bits = 56
 
@@ -35,7 +33,6 @@ pub inline fn Bits.make_room(edit self, count: Size) {
 
 // A quarter more than the bits need is kept free, so that they're seldom moved.
 fn Bits.move_to_start(edit self, room: Size) {
-  hint.no_inline()
   gone = @head >> 3
   used = (@tail >> 3) + 1 - gone
   @bytes.copy_items(gone, 0, used)

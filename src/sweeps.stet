@@ -3,7 +3,6 @@
 //
 // A sweep reads 64 bytes of codes. A running sum gives what the tape lacks at each nibble, and with
 // that each is looked up. Neighbors are then joined, until every four bytes have made one word.
-import hint
 import ./bits { Bits, max_bits }
 import ./leaps { Effect }
 
@@ -99,8 +98,6 @@ data Batch {
 // returns how many that was. The codes for all of them have to be there already.
 pub simd fn Sweeps.make(self, edit seen: Bits, edit lacking: Size, count: Size) -> Size {
   require count * word_bits <= seen.size() and lacking < max_handful
-
-  hint.no_inline()
 
   // The last sweep may read past the tail, though nothing comes of what it finds there.
   seen.make_room(64 * count + 8 * window_bytes)
