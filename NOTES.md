@@ -3,6 +3,7 @@
 ## Open questions
 - The spec lists four verdicts, and then speaks of runs that are out of time. That is taken as a fifth.
 - The spec doesn't say what a run is called if its belt first repeats just as the allowance ends. The allowance is taken as an exact line: a repeat at its last step is looping, and one a step later is out of time.
+- The spec allows "a couple of copies of the belt". A run keeps up to three while it goes on. They're packed, and together usually take less room than one plain belt. At its end it may need a fourth, and write up to two out in full.
 - The spec doesn't say who fixes the number of plates that the chef takes. Each puzzle does, and in free play the player does.
 
 ## What must always hold
@@ -16,7 +17,7 @@
 ## Other rules
 - The handful comes off before the new plates go on, so a full belt can still be worked. A step that doesn't fit isn't made.
 - A chef who stops right after the last allowed step is in time. An overflow that would come a step later is out of time.
-- To tell a late repeat from none, a run that uses up its steps is followed for as many again. So an out-of-time verdict takes about twice as long as the allowance suggests.
+- To tell a late repeat from none, a run that uses up its steps is followed a little further, and at worst for about as many steps again.
 - A belt holds at most 100,000,000 plates, and no rule or order may be longer than that. An allowance is at most 10^15 steps. In free play, an order that doesn't fit on its belt is refused.
 - Names of dishes are in lower case, and their letters are capitals. A second rule for a dish is refused.
 - A puzzle may be named by its number. Any puzzle may be played at any time, and no progress is saved.

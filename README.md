@@ -42,24 +42,35 @@ Write one rule on each line, or put `;` between them. The menu has a dish for ea
     sushi run examples/post.rules 'TRR*24' --take 3    # loops after 4 million steps
     sushi run examples/collatz.rules 'A*77031' --belt 11000000 --steps 200000000
 
-The last one takes 148 million steps, in about a second. A run keeps the order, the rules and two belts, at a byte for each plate, however long it goes on.
+The last one takes 148 million steps, in about a millisecond.
 
 The exit code is 0 if every order was served, or in free play if the chef stopped. Otherwise it's 1, or 2 for a mistake in the command or the rules' spelling.
+
+## How a run is made
+
+- While the belt is a few repeating patterns, such as `A*77031`, the chef works through each pattern in one move (src/patterns.stet). The time and the memory then don't depend on how long the patterns are.
+- Any other belt is packed down to the plates that the chef looks at, at one to five bits each (src/packed.stet). Tables make many steps at a time: about ten billion a second for Post's example on a processor with AVX-512, and half that without. Loops are looked for between stretches of steps, with a few packed belts and up to 4,096 short notes on earlier ones, however long the run goes on.
+- The plain run, `Shift.plain_run`, makes one step at a time on a ring with a byte for each plate. It says what the answers have to be, and only the tests call it. `watch` replays a run on the same ring, at some 200 million steps a second.
+
+bench/load.sh has the load that the program was tuned on.
 
 ## What's proved
 
 These hold for any rules, order and limits.
 
-- Plates leave the belt in the order they arrived. None is lost or overwritten when the belt wraps round or fills.
-- A run is called a loop only if two of its steps had exactly the same plates, and such a run would never have ended.
-- An order is served only if the chef stopped in time with exactly the plates that were wanted. It's the wrong dish only if the chef stopped with others, and it overflows only if a step's plates didn't fit.
-- A run is out of time only if it made every step that it was allowed, and still hadn't stopped.
-- No run goes on forever.
+- On the ring, plates leave in the order they arrived. None is lost or overwritten when it wraps round or fills.
+- The plain run calls a run a loop only if two of its steps had exactly the same plates, and such a run would never have ended.
+- The plain run reports a stop only if the chef stopped in time, with the plates that it reports, and an overflow only if a step's plates didn't fit.
+- The plain run is out of time only if it made every step that it was allowed, and still hadn't stopped.
+- The plain run never goes on forever.
+- An order is served only if its run reported a stop, with a row that compares equal to the wanted one. Each other verdict matches what the run reported, too.
 
 ## What's only tested
 
-- That every repeat within the allowance is noticed, and that the one reported is the first. Runs are compared with a plain version that remembers every belt.
+- **That the fast runs, which give every verdict that you see, end as the plain run does.** They're compared on generated games, and on long runs with the allowance on both sides of their last step. So for the command itself, the rules above about loops, stops, overflows and time are tested and not proved, as is the order of the plates on its packed belt and in its patterns.
+- That every repeat within the allowance is noticed, and that the one reported is the first. Short runs are compared with a version that remembers every belt.
+- Comparing two rows, and spelling out a row's patterns.
 - That each puzzle's solution serves all of its orders. Every order is tried.
 - Reading the rules, passing a puzzle's limits to the run, and all that's printed.
-- That nothing crashes. When a run is replayed, to find where its loop began or to show it, each step is checked as it's made, and the program panics if one can't be.
+- That nothing crashes. When a run is replayed, to find where its loop began, to read its plates off or to show it, the program panics if a step can't be made.
 - Long runs and the largest belt, through the built program. Speed and memory were measured by hand.
