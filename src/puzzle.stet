@@ -38,8 +38,8 @@ pub fn judge(shift: Shift, wanted: Row) -> Outcome {
 
   // Only the exact plates will do, and the chef has to have stopped.
   claim match result.verdict {
-    :served => result.ending is :stopped(_, plates) and plates == wanted
-    :wrong_dish => result.ending is :stopped(_, plates) and plates != wanted
+    :served => result.ending is :stopped(_, plates) and plates.plates() == wanted.plates()
+    :wrong_dish => result.ending is :stopped(_, plates) and plates.plates() != wanted.plates()
     :overflowed => result.ending is :overflowed(_)
     :looping => result.ending is :looping(_, _)
     :out_of_time => result.ending is :out_of_time

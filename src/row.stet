@@ -1,12 +1,21 @@
 // A row of plates, kept as repeating patterns, so that R*50000000 takes no more room than R.
 import ./menu { Dish }
+import ./words { agree, letter, spelled }
+
+part proofs/row
 
 pub type Word = List<Dish> where it.size > 0
 
 // `size` plates that spell the word over and over, beginning at its `start`.
 pub data Piece { word: Word, start: Size = 0, size: Size } where start < word.size
 
-pub inline fn Piece.at(self, position: Size) -> Dish { @word[@index(position)] }
+pub spec fn Piece.plates(self) -> [Dish] { spelled(@word, @start, @size) }
+
+pub inline fn Piece.at(self, position: Size) -> Dish {
+  claim result == letter(@word, @start + position)
+
+  @word[@index(position)]
+}
 
 // Where in the word a plate is.
 inline fn Piece.index(self, position: Size) -> Size { wrapped(@start + position, @word) }
@@ -24,11 +33,26 @@ inline fn wrapped(index: Size, word: [Dish]) -> Size {
 inline fn telling_size(a: [Dish], b: [Dish]) -> Size { a.size + b.size - 1 }
 
 pub type Row { pieces: Deque<Piece>, pub readonly size: Size }
+  claim @size == joined(@pieces.items()).size
+  claim every piece in @pieces.items() { piece.size > 0 }
 
-pub fn Row.new() -> Row { Row { pieces: Deque(), size: 0 } }
+// The plates from front to back, which is all that other modules' claims know about a row.
+pub spec fn Row.plates(self) -> [Dish] {
+  claim result.size == @size
+
+  joined(@pieces.items())
+}
+
+spec fn joined(pieces: [Piece]) -> [Dish] { pieces.flat_map(piece => piece.plates()) }
+
+pub fn Row.new() -> Row {
+  claim result.size == 0
+
+  Row { pieces: Deque(), size: 0 }
+}
 
 pub fn Row.of(take plates: List<Dish>) -> Row {
-  claim result.to_list() == old plates
+  claim result.plates() == old plates
 
   var row = Row.new()
   row.append_plates(plates)
@@ -37,7 +61,11 @@ pub fn Row.of(take plates: List<Dish>) -> Row {
 
 // Rows are equal if their plates are, however they're cut into pieces.
 pub Row is Equal {
-  fn equals(self, other: Row) -> Bool { @size == other.size and @last_difference(other) is none }
+  fn equals(self, other: Row) -> Bool {
+    claim result == (@plates() == other.plates())
+
+    @size == other.size and @last_difference(other) is none
+  }
 }
 
 pub inline fn Row.piece_count(self) -> Size { @pieces.size }
@@ -48,11 +76,16 @@ pub fn Row.has_word_longer_than(self, size: Size) -> Bool {
 
 pub inline fn Row.first_piece(self) -> read Piece {
   require @size > 0
+  claim 0 < result.size <= @size and result.plates() == @plates()[..result.size]
 
+  proof piece_in_row(@pieces.items(), 0)
   @pieces[0]
 }
 
 pub fn Row.append_plates(edit self, take plates: List<Dish>) {
+  claim @plates() == (old self).plates() + old plates
+
+  prove spelled(plates, 0, plates.size) == plates
   size = plates.size
   if size > 0 { @pieces.push_back(Piece { word: plates, size }) }
   @size += size
@@ -63,15 +96,37 @@ pub fn Row.append_plates(edit self, take plates: List<Dish>) {
 pub fn Row.append(edit self, word: [Dish], count: Size) {
   require word.size > 0
 
+  // The new plates go behind the old ones, however the pieces are joined.
+  claim @plates() == (old self).plates() + spelled(word, 0, count)
+
   if count == 0 { return }
+  spec whole = @plates() + spelled(word, 0, count)
+  spec was = @pieces.items()
   @size += count
   if edit @pieces.last() is some(last) and last.goes_on_as(word, count) {
+    proof words.spelling_splits(last.word, last.start, last.size, count)
     last.size += count
+    proof last_piece(was)
+    proof last_piece(@pieces.items())
+    prove @pieces.items()[..was.size - 1] == was[..was.size - 1]
     return
   }
 
   var start: Size = 0, size = count
   while @pieces.last() is some(last) and last.leads_up_to(word, start) {
+    invariant start < word.size and size > 0
+    invariant joined(@pieces.items()) + spelled(word, start, size) == whole
+    invariant every piece in @pieces.items() { piece.size > 0 }
+    decreases @pieces.size
+
+    proof last_piece(@pieces.items())
+    proof words.spelling_splits(word, start - last.size, last.size, size)
+    proof words.same_start(
+      word,
+      start - last.size,
+      (start - last.size).floor_mod(word.size),
+      last.size + size,
+    )
     start = (start - last.size).floor_mod(word.size)
     size += last.size
     @pieces.pop_back()
@@ -82,21 +137,48 @@ pub fn Row.append(edit self, word: [Dish], count: Size) {
 
 // Whether the piece's next `count` plates would spell the word over and over.
 inline fn Piece.goes_on_as(self, word: [Dish], count: Size) -> Bool {
+  proved require word.size > 0
+  claim if result {
+    spelled(@word, @start + @size, count) == spelled(word, 0, count)
+  }
+
+  spec end = @start + @size
   var mine = @index(@size), theirs: Size = 0
-  for _ in 0..min(count, telling_size(@word, word)) {
+  for done in 0..min(count, telling_size(@word, word)) {
+    invariant mine == (end + done).floor_mod(@word.size) and theirs == done.floor_mod(word.size)
+    invariant agree(word, @word, end, 0, done)
+
     if @word[mine] != word[theirs] { return false }
+    proof words.next_place(end + done, @word.size)
+    proof words.next_place(done, word.size)
     (mine, theirs) = (after(mine, @word), after(theirs, word))
   }
 
+  proof if count > @word.size + word.size - 1 { words.fine_and_wilf(word, @word, end, 0, 0, count) }
   true
 }
 
 // Whether the piece is what the word would spell on its way to `start`.
 inline fn Piece.leads_up_to(self, word: [Dish], start: Size) -> Bool {
+  proved require start < word.size
+  claim if result { @plates() == spelled(word, start - @size, @size) }
+
+  spec end = @start + @size
   var mine = @index(@size), theirs = start
-  for _ in 0..min(@size, telling_size(@word, word)) {
+  for done in 0..min(@size, telling_size(@word, word)) {
+    invariant mine == (end - done).floor_mod(@word.size)
+    invariant theirs == (start - done).floor_mod(word.size)
+    invariant agree(@word, word, start - end, end - done, end)
+
+    proof words.next_place(end - done, @word.size)
+    proof words.next_place(start - done, word.size)
     (mine, theirs) = (before(mine, @word), before(theirs, word))
     if @word[mine] != word[theirs] { return false }
+  }
+
+  spec telling = @word.size + word.size - 1
+  proof if @size > telling {
+    words.fine_and_wilf(@word, word, start - end, end - telling, @start, end)
   }
 
   true
@@ -114,13 +196,32 @@ inline fn before(index: Size, word: [Dish]) -> Size {
 pub inline fn Row.remove(edit self, count: Size) {
   require count <= @size
 
+  // The plates that leave are the ones that came first, and the rest keep their order.
+  claim @plates() == (old self).plates()[count..]
+
+  spec rest = @plates()[count..]
   @size -= count
   var left = count
   while left > 0 {
+    invariant left <= joined(@pieces.items()).size and joined(@pieces.items())[left..] == rest
+    invariant every piece in @pieces.items() { piece.size > 0 }
+    decreases @pieces.size
+
+    spec was = @pieces.items()
+    proof first_of(was)
     edit first = @pieces[0]
     if left < first.size {
+      proof words.spelling_splits(first.word, first.start, left, first.size - left)
+      proof words.same_start(
+        first.word,
+        first.start + left,
+        (first.start + left) % first.word.size,
+        first.size - left,
+      )
       first.start = first.index(left)
       first.size -= left
+      proof first_of(@pieces.items())
+      prove @pieces.items()[1..] == was[1..]
       return
     }
 
@@ -129,26 +230,68 @@ pub inline fn Row.remove(edit self, count: Size) {
   }
 }
 
+// Whether each of the first `count` plates is the same as any that's `period` places ahead of it.
+pub spec fn repeats_until(plates: [Dish], period: Int, count: Int) -> Bool {
+  period > 0
+    and count <= plates.size
+    and every i in period..count { plates[i] == plates[i - period] }
+}
+
 // Returns how many plates come before the first that differs from the one `period` places ahead of
 // it, or the row's size if none does.
 pub fn Row.repeats_for(self, period: Size) -> Size {
   require period > 0
+  claim repeats_until(@plates(), period, result)
+  claim result == @size or result >= period and @plates()[result] != @plates()[result - period]
 
   if @size <= period { return @size }
-  first = @pieces[0]
-  if first.word.size == period and first.size >= period { return @follows(first.word, first.start) }
+  first = @first_piece()
+  if first.word.size == period and first.size >= period {
+    count = @follows(first.word, first.start)
+    proof followed_word_repeats(@plates(), first.word, first.start, count)
+    return count
+  }
 
-  @follows(@front(period), 0)
+  word = @front(period)
+  count = @follows(word, 0)
+  proof followed_word_repeats(@plates(), word, 0, count)
+  count
 }
 
 // Returns how many plates at the front spell the word over and over, beginning at its `start`.
 inline fn Row.follows(self, word: [Dish], start: Size) -> Size {
+  proved require word.size > 0
+  claim result <= @size and every i in 0..result { @plates()[i] == letter(word, start + i) }
+  claim result == @size or @plates()[result] != letter(word, start + result)
+
   var offset: Size = 0
-  for piece in @pieces {
+  for index, piece in @pieces {
+    invariant offset == joined(@pieces.items()[..index]).size and offset <= @size
+    invariant every i in 0..offset { @plates()[i] == letter(word, start + i) }
+
+    proof piece_in_row(@pieces.items(), index)
+    spec shift = start + offset - piece.start
     var mine = piece.start, theirs = wrapped(start + offset, word)
     for position in 0..min(piece.size, telling_size(piece.word, word)) {
+      invariant mine == (piece.start + position).floor_mod(piece.word.size)
+      invariant theirs == (start + offset + position).floor_mod(word.size)
+      invariant agree(piece.word, word, shift, piece.start, piece.start + position)
+
       if piece.word[mine] != word[theirs] { return offset + position }
+      proof words.next_place(piece.start + position, piece.word.size)
+      proof words.next_place(start + offset + position, word.size)
       (mine, theirs) = (after(mine, piece.word), after(theirs, word))
+    }
+
+    proof if piece.size > piece.word.size + word.size - 1 {
+      words.fine_and_wilf(
+        piece.word,
+        word,
+        shift,
+        piece.start,
+        piece.start,
+        piece.start + piece.size,
+      )
     }
 
     offset += piece.size
@@ -160,14 +303,26 @@ inline fn Row.follows(self, word: [Dish], start: Size) -> Size {
 // Returns the first `count` plates.
 pub fn Row.front(self, count: Size) -> List<Dish> {
   require count <= @size
+  claim result == @plates()[..count]
 
   var plates = List<Dish>()
   plates.reserve_exact(count)
-  for piece in @pieces {
+  for index, piece in @pieces {
+    invariant plates == @plates()[..min(count, joined(@pieces.items()[..index]).size)]
+
     if plates.size == count { break }
+    proof piece_in_row(@pieces.items(), index)
+    spec earlier = plates
+    spec wanted = min(piece.size, count - plates.size)
     var start = piece.start, left = min(piece.size, count - plates.size)
     while left > 0 {
+      invariant start < piece.word.size and left >= 0
+      invariant plates + spelled(piece.word, start, left)
+        == earlier + spelled(piece.word, piece.start, wanted)
+      decreases left
+
       part = piece.word[start..].first_items(left)
+      proof words.spelling_wraps(piece.word, start, part.size, left)
       plates.extend(part)
       (start, left) = (0, left - part.size)
     }
@@ -177,8 +332,10 @@ pub fn Row.front(self, count: Size) -> List<Dish> {
 }
 
 pub fn Row.to_list(self) -> List<Dish> {
+  claim result == @plates()
+
   if @size == 0 { return [] }
-  first = @pieces[0]
+  first = @first_piece()
   if first.start == 0 and first.size == @size and first.word.size == @size {
     return copy first.word
   }
@@ -233,28 +390,60 @@ pub fn Row.each_run(self, visit: fn(Dish, Size) -> Bool) {
   if run > 0 { _ = visit(dish, run) }
 }
 
+pub spec fn is_last_difference(a: [Dish], b: [Dish], found: Size?) -> Bool {
+  size = min(a.size, b.size)
+  if found is some(position) {
+    position < size
+      and a[position] != b[position]
+      and every i in position + 1..size { a[i] == b[i] }
+  } else {
+    every i in 0..size { a[i] == b[i] }
+  }
+}
+
 // Returns the last position at which both rows have a plate, and their dishes differ.
 pub fn Row.last_difference(self, other: Row) -> Size? {
+  claim is_last_difference(@plates(), other.plates(), result)
+
   var mine = @pieces.size, my_start = @size, theirs = other.pieces.size, their_start = other.size
   var end = min(@size, other.size)
   while end > 0 {
+    invariant 0 <= end <= min(@size, other.size)
+    invariant is_near(@pieces.items(), mine, my_start, end)
+    invariant is_near(other.pieces.items(), theirs, their_start, end)
+    invariant every i in end..min(@size, other.size) { @plates()[i] == other.plates()[i] }
+    decreases end
+
     while my_start >= end {
+      invariant is_near(@pieces.items(), mine, my_start, end)
+      decreases mine
+
+      proof piece_in_row(@pieces.items(), mine - 1)
       mine -= 1
       my_start -= @pieces[mine].size
     }
 
     while their_start >= end {
+      invariant is_near(other.pieces.items(), theirs, their_start, end)
+      decreases theirs
+
+      proof piece_in_row(other.pieces.items(), theirs - 1)
       theirs -= 1
       their_start -= other.pieces[theirs].size
     }
 
     a = @pieces[mine]
     b = other.pieces[theirs]
+    proof piece_in_row(@pieces.items(), mine)
+    proof piece_in_row(other.pieces.items(), theirs)
     start = max(my_start, their_start)
     for position in reverse max(start, end - telling_size(a.word, b.word))..end {
+      invariant every i in position..end { @plates()[i] == other.plates()[i] }
+
       if a.at(position - my_start) != b.at(position - their_start) { return position }
     }
 
+    proof ends_tell(@plates(), a, my_start, other.plates(), b, their_start, start, end)
     end = start
   }
 

@@ -21,7 +21,7 @@ pub type Ending =
 
 // The plates after some steps, on a plain list with no limit.
 pub spec fn Shift.plates_after(self, steps: Int) -> [Dish] {
-  if steps <= 0 { @order.to_list() } else { @chef.next(@plates_after(steps - 1)) }
+  if steps <= 0 { @order.plates() } else { @chef.next(@plates_after(steps - 1)) }
 }
 
 // Whether the chef gets through this many steps without stopping or overflowing the belt.
@@ -37,8 +37,8 @@ pub spec fn Shift.ends_with(self, ending: Ending) -> Bool {
   match ending {
     :stopped(steps, plates) => steps <= @allowance
       and @lasts(steps)
-      and plates.to_list() == @plates_after(steps)
-      and @chef.stops_at(plates.to_list())
+      and plates.plates() == @plates_after(steps)
+      and @chef.stops_at(plates.plates())
     :overflowed(steps) =>
       steps < @allowance and @lasts(steps) and @plates_after(steps + 1).size > @capacity
     :looping(first, again) =>
@@ -127,7 +127,7 @@ pub fn Shift.plain_run(self) -> Ending {
 }
 
 pub fn Shift.start(self) -> Belt {
-  claim result.capacity == @capacity and result.plates() == @order.to_list()
+  claim result.capacity == @capacity and result.plates() == @order.plates()
 
   var belt = Belt.new(@capacity)
   belt.load(Batch.new(@order.to_list()))
