@@ -20,6 +20,7 @@ pub type Batch {
   fingerprint: Fingerprint,
 }
   claim every i in 0..min(@plates.size, tray_size) { @tray[i] == @plates[i] }
+  claim @fingerprint.is_of(@plates)
 
 pub fn Batch.new(take plates: List<Dish>) -> Batch {
   claim result.plates == old plates
@@ -39,17 +40,20 @@ pub type Belt {
   fingerprint: Fingerprint,
 }
   claim @slots.size == @capacity + tray_size and @head < @slots.size and @size <= @capacity
+  claim @fingerprint.is_of(around(@slots, @head, @size))
 
 // The plates from front to back, which is all that other modules' claims know about a belt.
 pub spec fn Belt.plates(self) -> [Dish] {
   claim result.size == @size
 
-  end = @head + @size
-  if end <= @slots.size {
-    @slots[@head..end]
-  } else {
-    @slots[@head..] + @slots[..end - @slots.size]
-  }
+  around(@slots, @head, @size)
+}
+
+spec fn around(slots: [Dish], head: Int, size: Int) -> [Dish] {
+  require 0 <= head <= slots.size and 0 <= size <= slots.size
+
+  end = head + size
+  if end <= slots.size { slots[head..end] } else { slots[head..] + slots[..end - slots.size] }
 }
 
 pub fn Belt.new(capacity: Capacity) -> Belt {
@@ -75,11 +79,15 @@ pub inline fn Belt.remove(edit self, count: Size) {
   claim @capacity == old @capacity
 
   for position in 0..count {
+    invariant @fingerprint.is_of((old self).plates()[position..])
+
+    proof fingerprint.follows_removal(@fingerprint, (old self).plates()[position..])
     @fingerprint.remove_first(@slots[wrapped(@head + position, @slots.size)])
   }
 
   @head = wrapped(@head + count, @slots.size)
   @size -= count
+  prove around(@slots, @head, @size) == (old self).plates()[count..]
 }
 
 pub inline fn Belt.append(edit self, batch: Batch) {
@@ -99,6 +107,13 @@ pub inline fn Belt.append(edit self, batch: Batch) {
   }
 
   @size += batch.plates.size
+  prove around(@slots, @head, @size) == (old self).plates() + batch.plates
+  proof fingerprint.follows_append(
+    @fingerprint,
+    (old self).plates(),
+    batch.fingerprint,
+    batch.plates,
+  )
   @fingerprint.append(batch.fingerprint)
 }
 
@@ -129,7 +144,7 @@ pub fn Belt.copy_from(edit self, other: Belt) {
 // Whether two belts have the same plates in the same order. The fingerprints only save time: they
 // can rule a match out, but it takes the plates themselves to rule one in.
 pub inline fn Belt.matches(self, other: Belt) -> Bool {
-  claim if result { @plates() == other.plates() }
+  claim result == (@plates() == other.plates())
 
   @fingerprint.matches(other.fingerprint) and @has_same_plates(other)
 }

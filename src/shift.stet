@@ -6,6 +6,8 @@ import ./packed
 import ./patterns
 import ./row { Row }
 
+part proofs/shift
+
 // How many steps a run may take. The most is over a month's work, and keeps step numbers in range.
 pub type Allowance = Int where 0 <= it <= 1_000_000_000_000_000
 
@@ -18,6 +20,19 @@ pub type Ending =
   | overflowed(steps: Size)
   | looping(first: Size, again: Size)
   | out_of_time
+
+// This is `==`, for proofs.
+pub spec fn Ending.is_same_as(self, other: Ending) -> Bool {
+  match self {
+    :stopped(steps, plates) => other is :stopped(other_steps, served)
+      and steps == other_steps
+      and plates.plates() == served.plates()
+    :overflowed(steps) => other is :overflowed(other_steps) and steps == other_steps
+    :looping(first, again) =>
+      other is :looping(other_first, other_again) and first == other_first and again == other_again
+    :out_of_time => other is :out_of_time
+  }
+}
 
 // The plates after some steps, on a plain list with no limit.
 pub spec fn Shift.plates_after(self, steps: Int) -> [Dish] {
@@ -32,6 +47,13 @@ pub spec fn Shift.lasts(self, steps: Int) -> Bool {
     and @plates_after(steps).size <= @capacity
 }
 
+// Whether the belt hasn't repeated itself by this step.
+pub spec fn Shift.is_fresh(self, steps: Int) -> Bool {
+  every later in 0..=steps {
+    every earlier in 0..later { @plates_after(earlier) != @plates_after(later) }
+  }
+}
+
 // What has to be true of the run for an ending to be reported.
 pub spec fn Shift.ends_with(self, ending: Ending) -> Bool {
   match ending {
@@ -41,9 +63,12 @@ pub spec fn Shift.ends_with(self, ending: Ending) -> Bool {
       and @chef.stops_at(plates.plates())
     :overflowed(steps) =>
       steps < @allowance and @lasts(steps) and @plates_after(steps + 1).size > @capacity
-    :looping(first, again) =>
-      first < again <= @allowance and @lasts(again) and @plates_after(first) == @plates_after(again)
-    :out_of_time => @lasts(@allowance) and not @chef.stops_at(@plates_after(@allowance))
+    :looping(first, again) => first < again <= @allowance
+      and @lasts(again)
+      and @plates_after(first) == @plates_after(again)
+      and @is_fresh(again - 1)
+    :out_of_time =>
+      @lasts(@allowance) and not @chef.stops_at(@plates_after(@allowance)) and @is_fresh(@allowance)
   }
 }
 
@@ -52,28 +77,16 @@ pub proof fn a_loop_never_ends(shift: Shift, first: Size, again: Size, steps: In
   require shift.ends_with(:looping(first, again))
   claim shift.lasts(steps)
 
-  repeats(shift, first, again, steps)
+  loops_forever(shift, first, again - first, steps)
 }
 
-proof fn repeats(shift: Shift, first: Int, again: Int, steps: Int) {
-  require 0 <= first < again and shift.lasts(again)
-  require shift.plates_after(first) == shift.plates_after(again)
-  claim shift.lasts(steps)
-  claim if steps >= again {
-    shift.plates_after(steps) == shift.plates_after(steps - (again - first))
-  }
+// No run can be given two verdicts, or two different counts of its steps.
+pub proof fn there_is_one_ending(shift: Shift, a: Ending, b: Ending) {
+  require shift.ends_with(a) and shift.ends_with(b)
+  claim a.is_same_as(b)
 
-  decreases max(steps, 0)
-
-  if steps > again {
-    repeats(shift, first, again, steps - 1)
-    lasts_fewer(shift, steps - (again - first), steps - 1)
-  }
-}
-
-proof fn lasts_fewer(shift: Shift, fewer: Int, steps: Int) {
-  require fewer <= steps and shift.lasts(steps)
-  claim shift.lasts(fewer)
+  ends_no_sooner(shift, a, b)
+  ends_no_sooner(shift, b, a)
 }
 
 spec fn Shift.is_at(self, belt: Belt, steps: Int) -> Bool {
@@ -109,7 +122,7 @@ pub fn Shift.plain_run(self) -> Ending {
       :stopped => return :stopped(leg.steps, Row.of(belt.to_list()))
       :overflowed => return :overflowed(leg.steps)
       :came_back => {
-        return @first_repeat(leg.steps - steps, edit belt, edit landmark)
+        return @first_repeat(leg.steps - steps, proof_only(steps), edit belt, edit landmark)
           else panic("the belt came back, so it has a first repeat")
       }
       :arrived => steps = leg.steps
@@ -122,8 +135,12 @@ pub fn Shift.plain_run(self) -> Ending {
   // loop by now, and one more leg brings it back. Nothing else that happens in that leg counts.
   landmark.copy_from(belt)
   leg = @walk(edit belt, landmark, steps, 2 * steps)
-  if leg.end is not :came_back { return :out_of_time }
-  @first_repeat(leg.steps - steps, edit belt, edit landmark) else :out_of_time
+  if leg.end is not :came_back {
+    proof is_fresh_if_it_stays_away(self, steps, leg.steps - steps)
+    return :out_of_time
+  }
+
+  @first_repeat(leg.steps - steps, proof_only(steps), edit belt, edit landmark) else :out_of_time
 }
 
 pub fn Shift.start(self) -> Belt {
@@ -141,18 +158,21 @@ data Leg { end: LegEnd, steps: Size }
 
 // Works from step `from` to step `to`, unless the run ends or the belt matches the landmark first.
 fn Shift.walk(self, edit belt: Belt, landmark: Belt, from: Size, to: Size) -> Leg {
-  proved require from <= to and @is_at(belt, from)
+  proved require from <= to and @is_at(belt, from) and landmark.plates() == belt.plates()
   claim from <= result.steps <= to and @is_at(belt, result.steps)
   claim match result.end {
     :arrived => result.steps == to
-    :came_back => result.steps > from and belt.plates() == landmark.plates()
+    :came_back => @first_comes_back(from, result.steps - from)
     :stopped => @chef.stops_at(belt.plates())
     :overflowed => result.steps < to and @plates_after(result.steps + 1).size > @capacity
   }
 
+  claim result.end is :came_back or @stays_away(from, result.steps - from)
   claim never allocates
 
   for steps in from..to {
+    invariant @is_at(belt, steps) and @stays_away(from, steps - from)
+
     match @chef.step(edit belt) {
       :stopped => return Leg { end: :stopped, steps }
       :overflowed => return Leg { end: :overflowed, steps }
@@ -164,11 +184,18 @@ fn Shift.walk(self, edit belt: Belt, landmark: Belt, from: Size, to: Size) -> Le
 }
 
 // Finds where a loop of the given length begins, by running the order again on two belts that are
-// that far apart. Returns none if they don't meet within the allowance.
-fn Shift.first_repeat(self, period: Size, edit ahead: Belt, edit behind: Belt) -> Ending? {
-  proved require 0 < period <= @allowance
+// that far apart. Returns none if they don't meet within the allowance. `inside` is any step of the
+// loop.
+fn Shift.first_repeat(
+  self,
+  period: Size,
+  inside: ProofOnly<Size>,
+  edit ahead: Belt,
+  edit behind: Belt,
+) -> Ending? {
+  proved require period <= @allowance and @first_comes_back(inside, period)
   proved require ahead.capacity == @capacity and behind.capacity == @capacity
-  claim if result is some(ending) { @ends_with(ending) }
+  claim @ends_with(result else :out_of_time)
 
   ahead.load(Batch.new(@order.to_list()))
   behind.load(Batch.new(@order.to_list()))
@@ -182,14 +209,17 @@ fn Shift.first_repeat(self, period: Size, edit ahead: Belt, edit behind: Belt) -
   while not ahead.matches(behind) {
     invariant first + period <= @allowance and @is_at(behind, first)
     invariant @is_at(ahead, first + period)
+    invariant not @comes_back(first - 1, period)
     decreases @allowance - first
 
+    proof loop_starts_late(self, inside, period, first + 1)
     if first + period == @allowance { return none }
     @replay_step(edit ahead)
     @replay_step(edit behind)
     first += 1
   }
 
+  proof loop_starts_late(self, inside, period, first)
   :looping(first, first + period)
 }
 
