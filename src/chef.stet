@@ -38,6 +38,28 @@ pub spec fn Chef.next(self, plates: [Dish]) -> [Dish] {
   plates[@handful..] + rule.plates
 }
 
+pub spec fn Chef.has_rule(self, dish: Dish) -> Bool { @rules.get(dish) is not none }
+
+pub spec fn Chef.rule(self, dish: Dish) -> [Dish] {
+  if @rules.get(dish) is some(rule) { rule.plates } else { [] }
+}
+
+// All that the chef appends on seeing these dishes.
+pub spec fn Chef.appends(self, dishes: [Dish]) -> [Dish] { dishes.flat_map(dish => @rule(dish)) }
+
+// The plates that the chef will look at, if the first `skipped` of them end an earlier handful.
+pub spec fn Chef.seen(self, plates: [Dish], skipped: Int) -> [Dish] {
+  require skipped >= 0
+  decreases max(plates.size - skipped, 0)
+  claim plates.size <= skipped + result.size * @handful
+  claim result.size == 0 or skipped + (result.size - 1) * @handful < plates.size
+  claim every i in 0..result.size {
+    skipped + i * @handful < plates.size and result[i] == plates[skipped + i * @handful]
+  }
+
+  if skipped >= plates.size { [] } else { [plates[skipped]] + @seen(plates, skipped + @handful) }
+}
+
 pub inline fn Chef.is_done(self, belt: Belt) -> Bool {
   claim result == @stops_at(belt.plates())
 

@@ -390,20 +390,18 @@ pub fn Row.each_run(self, visit: fn(Dish, Size) -> Bool) {
   if run > 0 { _ = visit(dish, run) }
 }
 
-pub spec fn is_last_difference(a: [Dish], b: [Dish], found: Size?) -> Bool {
-  size = min(a.size, b.size)
-  if found is some(position) {
-    position < size
-      and a[position] != b[position]
-      and every i in position + 1..size { a[i] == b[i] }
-  } else {
-    every i in 0..size { a[i] == b[i] }
-  }
+// The last position before `end` at which the plates differ, or -1.
+pub spec fn last_unlike(a: [Dish], b: [Dish], end: Int) -> Int {
+  require 0 <= end <= min(a.size, b.size)
+  claim -1 <= result < end and (result == -1 or a[result] != b[result])
+  claim every i in result + 1..end { a[i] == b[i] }
+
+  if end == 0 or a[end - 1] != b[end - 1] { end - 1 } else { last_unlike(a, b, end - 1) }
 }
 
 // Returns the last position at which both rows have a plate, and their dishes differ.
 pub fn Row.last_difference(self, other: Row) -> Size? {
-  claim is_last_difference(@plates(), other.plates(), result)
+  claim (result else -1) == last_unlike(@plates(), other.plates(), min(@size, other.size))
 
   var mine = @pieces.size, my_start = @size, theirs = other.pieces.size, their_start = other.size
   var end = min(@size, other.size)
@@ -450,10 +448,26 @@ pub fn Row.last_difference(self, other: Row) -> Size? {
   none
 }
 
+pub spec fn steps_apart(a: [Dish], b: [Dish], handful: Int) -> Int {
+  require handful > 0
+  claim result >= 0 and (result == 0) == (a == b)
+
+  size = min(a.size, b.size)
+  position = last_unlike(a, b, size)
+  if position >= 0 {
+    position / handful + 1
+  } else if a.size == b.size {
+    0
+  } else {
+    max(size / handful, 1)
+  }
+}
+
 // Returns 0 if the rows are equal. Otherwise they stay different for at least this many steps, if
 // one chef works them both: until their last difference has left, or else the shorter one has.
 pub fn Row.steps_to_meet(self, other: Row, handful: Size) -> Size {
   require handful > 0
+  claim result == steps_apart(@plates(), other.plates(), handful)
 
   if @last_difference(other) is some(position) { return position / handful + 1 }
   if @size == other.size { 0 } else { max(min(@size, other.size) / handful, 1) }

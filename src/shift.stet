@@ -6,7 +6,7 @@ import ./packed
 import ./patterns
 import ./row { Row }
 
-part proofs/shift
+part proofs/shift, proofs/stretch
 
 // How many steps a run may take. The most is over a month's work, and keeps step numbers in range.
 pub type Allowance = Int where 0 <= it <= 1_000_000_000_000_000
