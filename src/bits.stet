@@ -1,4 +1,5 @@
 // A queue of bits. The first bit of a number is its lowest.
+part proofs/bits
 
 // This many bits can be read or written at once, wherever in a byte they start.
 pub const max_bits = 56
@@ -9,30 +10,66 @@ pub type BitCount = Int where 0 <= it <= max_bits
 // always 8 bytes from that one on, so that a whole u64 can be loaded or stored there.
 pub data Bits { bytes: List<u8>, head: Size, tail: Size }
 
-pub fn Bits.new() -> Bits { Bits { bytes: List.filled(8, u8(0)), head: 0, tail: 0 } }
+pub spec fn Bits.is_valid(self) -> Bool {
+  @head <= @tail and @tail / 8 + 8 <= @bytes.size and ends_at(@bytes, @tail)
+}
+
+// The bits from front to back.
+pub spec fn Bits.items(self) -> [Bool] { bits_in(@bytes, @head, @tail) }
+
+pub fn Bits.new() -> Bits {
+  claim result.is_valid() and result.items() == []
+
+  Bits { bytes: List.filled(8, u8(0)), head: 0, tail: 0 }
+}
 
 pub inline fn Bits.size(self) -> Size { @tail - @head }
 
 // Returns `count` bits, from `offset` bits behind the head.
 pub inline fn Bits.read(self, offset: Size, count: BitCount) -> u64 {
+  proved require @is_valid() and offset + count <= @items().size
+  claim holds(result, @items()[offset..offset + count])
+
   at = @head + offset
+  proof load_has_bits(@bytes, at, count)
+  proof mask_keeps(@bytes.load_le64(at >> 3) >> (at & 7), count)
   (@bytes.load_le64(at >> 3) >> (at & 7)) & ((u64(1) << count) - 1)
 }
 
-// The number mustn't have more than `count` bits.
 pub inline fn Bits.push(edit self, number: u64, count: BitCount) {
+  proved require @is_valid() and fits(number, count)
+  claim @is_valid() and @items() == (old self).items() + bits_of(number, count)
+
   @make_room(count)
+  spec before = @bytes
   @bytes.store_le64(@tail >> 3, u64(@bytes[@tail >> 3]) | (number <<% (@tail & 7)))
+  proof store_appends(before, @bytes, @tail, number, count)
+  proof bits_in_split(before, @head, @tail)
+  proof bits_in_split(@bytes, @head, @tail + count)
   @tail += count
+}
+
+// Takes `count` bits off the front.
+pub inline fn Bits.drop(edit self, count: Size) {
+  proved require @is_valid() and count <= @items().size
+  claim @is_valid() and @items() == (old self).items()[count..]
+
+  @head += count
 }
 
 // Makes sure that `count` more bits fit behind the tail.
 pub inline fn Bits.make_room(edit self, count: Size) {
+  proved require @is_valid()
+  claim @is_valid() and @items() == (old self).items() and (@tail + count) / 8 + 8 <= @bytes.size
+
   if ((@tail + count) >> 3) + 8 > @bytes.size { @move_to_start(count) }
 }
 
 // A quarter more than the bits need is kept free, so that they're seldom moved.
 fn Bits.move_to_start(edit self, room: Size) {
+  proved require @is_valid()
+  claim @is_valid() and @items() == (old self).items() and (@tail + room) / 8 + 8 <= @bytes.size
+
   gone = @head >> 3
   used = (@tail >> 3) + 1 - gone
   @bytes.copy_items(gone, 0, used)
@@ -42,16 +79,40 @@ fn Bits.move_to_start(edit self, room: Size) {
     @bytes.reserve_exact(needed - @bytes.size)
     @bytes.grow_to(needed, 0)
   }
+
+  prove every i in 0..used { @bytes[i] == (old @bytes)[gone + i] }
+  prove every at in @head..@tail { bit_in(@bytes, at) == bit_in(old @bytes, at + 8 * gone) }
 }
 
 // Returns the last offset at which both queues have a bit, and those bits differ.
 pub fn Bits.last_difference(self, other: Bits) -> Size? {
+  proved require @is_valid() and other.is_valid()
+  spec mine = @items()
+  spec theirs = other.items()
+  claim if result is some(at) { at < min(mine.size, theirs.size) and mine[at] != theirs[at] }
+  claim every at in (result else -1) + 1..min(mine.size, theirs.size) { mine[at] == theirs[at] }
+
   var end = min(@size(), other.size())
   while end > 0 {
+    invariant 0 <= end <= min(mine.size, theirs.size)
+    invariant every at in end..min(mine.size, theirs.size) { mine[at] == theirs[at] }
+    decreases end
+
     count = min(end, max_bits)
     end -= count
-    difference = @read(end, count) ^ other.read(end, count)
-    if difference != 0 { return end + difference.bit_width() - 1 }
+    (a, b) = (@read(end, count), other.read(end, count))
+    prove every at in end..end + count { mine[at] == has_bit(a, at - end) } by {
+      prove bits_of(a, count)[at - end] == mine[end..end + count][at - end]
+    }
+
+    prove every at in end..end + count { theirs[at] == has_bit(b, at - end) } by {
+      prove bits_of(b, count)[at - end] == theirs[end..end + count][at - end]
+    }
+
+    if a != b {
+      proof highest_difference(a, b, count)
+      return end + (a ^ b).bit_width() - 1
+    }
   }
 
   none

@@ -1,6 +1,6 @@
 type Change = push(u64, BitCount) | push_many(u64) | drop(u8)
 
-fn bits_of(model: [Bool]) -> Bits {
+fn queue_of(model: [Bool]) -> Bits {
   var bits = Bits.new()
   for bit in model { bits.push(u64(Int(bit)), 1) }
   bits
@@ -21,7 +21,7 @@ test "bits leave in the order they arrived, however often they're moved" (change
       }
       :drop(share) => {
         count = model.size * Int(share) / 255
-        bits.head += count
+        bits.drop(count)
         model.remove_range(0, count)
       }
     }
@@ -36,6 +36,6 @@ test "the last difference is found wherever it is" {
   var other = model + [true]
   other[changed] = not other[changed]
   other[changed / 2] = not model[changed / 2]
-  expect bits_of(model).last_difference(bits_of(other)) == changed
-  expect bits_of(model).last_difference(bits_of(model[..changed])) is none
+  expect queue_of(model).last_difference(queue_of(other)) == changed
+  expect queue_of(model).last_difference(queue_of(model[..changed])) is none
 }
