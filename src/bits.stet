@@ -49,6 +49,24 @@ pub inline fn Bits.push(edit self, number: u64, count: BitCount) {
   @tail += count
 }
 
+// Appends `count` of another queue's bits, from `offset` bits behind its head.
+pub inline fn Bits.extend(edit self, other: Bits, offset: Size, count: Size) {
+  proved require @is_valid() and other.is_valid() and offset + count <= other.items().size
+  claim @is_valid() and @items() == (old self).items() + other.items()[offset..offset + count]
+
+  var from = offset, left = count
+  loop {
+    invariant @is_valid() and offset <= from and left >= 0 and from + left == offset + count
+    invariant @items() == (old self).items() + other.items()[offset..from]
+    decreases left
+
+    part = min(left, max_bits)
+    @push(other.read(from, part), part)
+    if left == part { break }
+    (from, left) = (from + part, left - part)
+  }
+}
+
 // Takes `count` bits off the front.
 pub inline fn Bits.drop(edit self, count: Size) {
   proved require @is_valid() and count <= @items().size

@@ -3,7 +3,8 @@
 //
 // What the tape lacks goes round modulo the handful, so it's kept as an angle, in which 2^64 is a
 // full turn. One addition then moves it on, and the next look doesn't have to wait for this one.
-import ./bits { BitCount, Bits, max_bits }
+import ./bits { Bits, max_bits }
+import ./recipes { Recipes }
 
 // A leap is this many chunks, whose codes are read together and appended together.
 const chunks_per_leap = 2
@@ -26,19 +27,9 @@ pub type Leaps {
   slots: List<u64>,
 }
 
-// What one step does: it appends `count` bits of codes, out of `plates` in all.
-pub data Effect { codes: u64, count: BitCount, plates: Size }
-
-// Returns a table of up to 2^`size_bits` slots, unless not even one step fits. Codes have `width`
-// bits. `effect` takes a code and what the tape lacks, and returns none for a step that has to
-// be made singly, as one does at which the chef stops.
-pub fn Leaps.new(
-  handful: Size,
-  width: Size,
-  longest_rule: Size,
-  size_bits: Size,
-  effect: fn(Size, Size) -> Effect?,
-) -> Leaps? {
+// Returns a table of up to 2^`size_bits` slots, unless not even one step fits.
+pub fn Leaps.new(recipes: Recipes, size_bits: Size) -> Leaps? {
+  (handful, width, longest_rule) = (recipes.handful, recipes.alphabet.width, recipes.longest_quick)
   slot_bits = try SlotBits.of(u64(handful).bit_width())
   steps =
     min((size_bits - slot_bits) / width, max_chunk_bits / width * handful / max(longest_rule, 1))
@@ -48,7 +39,7 @@ pub fn Leaps.new(
   for code in 0..1 << width {
     for lacking in 0..handful {
       slot = (code << slot_bits) + single.slot(single.angle(lacking))
-      if effect(code, lacking) is some(step) {
+      if recipes.effect(code, lacking) is some(step) {
         single.slots[slot] = step.codes.rotate_right(step.count) | u64(step.count)
         single.slots[single.turn_slot(code)] = single.angle((-step.plates).floor_mod(handful))
       } else {

@@ -108,17 +108,15 @@ fn long_period(cookbook: Cookbook, tape: Tape, longest: Size) -> Size? {
     wanted.append(Fingerprint.of([cookbook.dish_at(tape, steps)]))
   }
 
-  var fingerprint = copy wanted, covered = scout.seen.size()
+  var fingerprint = copy wanted, covered = cookbook.lap(tape)
   for steps in 1..=longest {
     if cookbook.is_done(scout) { return none }
     fingerprint.remove_first(cookbook.dish_at(scout, 0))
     if cookbook.step(edit scout) is not :worked { return none }
-    covered -= cookbook.width
-    while covered < scout.seen.size() {
-      fingerprint.append(Fingerprint.of([
-        cookbook.dishes[Int(scout.seen.read(covered, cookbook.width))],
-      ]))
-      covered += cookbook.width
+    covered -= 1
+    while covered < cookbook.lap(scout) {
+      fingerprint.append(Fingerprint.of([cookbook.dish_at(scout, covered)]))
+      covered += 1
     }
 
     if fingerprint.matches(wanted) and scout.looks_like(tape) { return steps }
@@ -147,9 +145,9 @@ fn first_repeat(cookbook: Cookbook, period: Size, earlier: Tape) -> Ending {
 
   // The tapes look alike from here on, so they're the same once any unseen difference has left.
   var first = behind.steps
-  if cookbook.handful > 1 {
+  if cookbook.handful() > 1 {
     first += plates(cookbook, behind, earlier)
-      .steps_to_meet(plates(cookbook, ahead, earlier), cookbook.handful)
+      .steps_to_meet(plates(cookbook, ahead, earlier), cookbook.handful())
   }
 
   if first + period <= cookbook.shift.allowance {
@@ -162,7 +160,7 @@ fn first_repeat(cookbook: Cookbook, period: Size, earlier: Tape) -> Ending {
 // Returns all of the tape's plates, seen or not, by making the steps that appended them again.
 // `earlier` is another tape from the same run, which saves starting over if it's early enough.
 fn plates(cookbook: Cookbook, tape: Tape, earlier: Tape) -> Row {
-  if cookbook.handful == 1 {
+  if cookbook.handful() == 1 {
     return Row.of(List.filled_by(tape.size, position => cookbook.dish_at(tape, position)))
   }
 
@@ -170,7 +168,7 @@ fn plates(cookbook: Cookbook, tape: Tape, earlier: Tape) -> Row {
   var behind = if is_early_enough { copy earlier } else { cookbook.start() }
 
   // Skip the steps whose plates have all left since.
-  most_seen = max(cookbook.longest_rule.ceil_div(cookbook.handful), 1)
+  most_seen = max(cookbook.recipes.longest.ceil_div(cookbook.handful()), 1)
   loop {
     steps = (tape.steps - behind.steps - cookbook.lap(behind)) / most_seen
     if steps <= 0 { break }

@@ -345,31 +345,86 @@ pub fn Row.to_list(self) -> List<Dish> {
 
 // Returns each dish that the row's words have, once.
 pub fn Row.dishes(self) -> List<Dish> {
+  claim every dish in @plates() { result.has(dish) }
+
   var dishes = List<Dish>()
-  for piece in @pieces {
-    for dish in piece.word { dishes.push_unique(dish) }
+  for index, piece in @pieces {
+    invariant every dish in joined(@pieces.items()[..index]) { dishes.has(dish) }
+
+    for position, dish in piece.word {
+      invariant every earlier in joined(@pieces.items()[..index]) { dishes.has(earlier) }
+      invariant every i in 0..position { dishes.has(piece.word[i]) }
+
+      dishes.push_unique(dish)
+    }
+
+    proof last_piece(@pieces.items()[..index + 1])
+    prove every dish in piece.plates() { dishes.has(dish) }
   }
 
   dishes
 }
 
-// Passes the plates at 0, `stride`, 2 * `stride` and so on to `visit`.
-pub inline fn Row.each_nth(self, stride: Size, visit: fn(Dish)) {
+// Goes over the plates at 0, `stride`, 2 * `stride` and so on. It's in the piece before `upcoming`,
+// which has `left` plates from the next of those on, and that's at `index` in its word.
+pub type Strides {
+  row: read Row,
+  stride: Size,
+  upcoming: Size = 0,
+  left: Int = 0,
+  word: [Dish] = [],
+  index: Size = 0,
+  leap: Size = 0,
+}
+  claim @stride > 0 and @upcoming <= @row.pieces.size
+  claim @left <= joined(@row.pieces.items()[..@upcoming]).size
+  claim @left <= 0
+    or @upcoming > 0 and is_inside(@row.pieces.items()[@upcoming - 1], @left, @word, @index)
+  claim @left <= 0 or @leap == @stride % @word.size
+
+pub spec fn Strides.is_over(self, plates: [Dish], stride: Int) -> Bool {
+  @row.plates() == plates and @stride == stride
+}
+
+// Where the next plate is in the row.
+pub spec fn Strides.position(self) -> Int { joined(@row.pieces.items()[..@upcoming]).size - @left }
+
+pub fn Row.strides(self, stride: Size) -> Strides {
   require stride > 0
+  claim result.is_over(@plates(), stride) and result.position() == 0
 
-  var position: Size = 0
-  for piece in @pieces {
-    var index = piece.index(position)
-    leap = stride % piece.word.size
-    while position < piece.size {
-      visit(piece.word[index])
-      position += stride
-      index += leap
-      if index >= piece.word.size { index -= piece.word.size }
-    }
+  Strides { row: self, stride }
+}
 
-    position -= piece.size
+pub inline fn Strides.next(edit self) -> Dish? {
+  spec position = (old self).position()
+  claim @is_over((old @row).plates(), old @stride)
+  claim result == @row.plates().get(position)
+  claim result is none or @position() == position + @stride
+
+  while @left <= 0 {
+    invariant @upcoming <= @row.pieces.size
+    invariant joined(@row.pieces.items()[..@upcoming]).size - @left == position
+    invariant @left <= 0
+      or @upcoming > 0 and is_inside(@row.pieces.items()[@upcoming - 1], @left, @word, @index)
+    invariant @left <= 0 or @leap == @stride % @word.size
+    decreases @row.pieces.size - @upcoming
+
+    piece = try @row.pieces.get(@upcoming)
+    proof piece_in_row(@row.pieces.items(), @upcoming)
+    (@word, @index, @leap) = (piece.word[..], piece.index(-@left), @stride % piece.word.size)
+    @left += piece.size
+    @upcoming += 1
   }
+
+  spec piece = @row.pieces.items()[@upcoming - 1]
+  proof piece_in_row(@row.pieces.items(), @upcoming - 1)
+  proof words.place_leaps(piece.start + piece.size - @left, @stride, @word.size)
+  dish = @word[@index]
+  @left -= @stride
+  @index += @leap
+  if @index >= @word.size { @index -= @word.size }
+  dish
 }
 
 // Passes each stretch of one dish to `visit`, with its length, for as long as that returns true.

@@ -98,6 +98,8 @@ test "it knows how long it repeats for" (parts: List<Part>, period: Period) {
 
 test "it visits every so many plates" (parts: List<Part>, stride: Period) {
   var visited = List<Dish>()
-  row_of(parts).each_nth(stride, dish => visited.push(dish))
+  row = row_of(parts)
+  var plates = row.strides(stride)
+  while plates.next() is some(dish) { visited.push(dish) }
   expect visited == plates_of(parts).chunks(stride).map(chunk => chunk[0])
 }

@@ -4,7 +4,7 @@
 // A sweep reads 64 bytes of codes. A running sum gives what the tape lacks at each nibble, and with
 // that each is looked up. Neighbors are then joined, until every four bytes have made one word.
 import ./bits { Bits, max_bits }
-import ./leaps { Effect }
+import ./recipes { Effect, Recipes }
 
 const max_handful = 4
 
@@ -24,13 +24,9 @@ type Lanes = [u8; sweep_bytes]
 // times that.
 pub type Sweeps { codes: Lanes, counts: Lanes, turns: Lanes, remainders: Lanes, rows: Lanes }
 
-// Returns none if the rules don't fit. The parameters are those of `Leaps.new`.
-pub fn Sweeps.new(
-  handful: Size,
-  width: Size,
-  longest_rule: Size,
-  effect: fn(Size, Size) -> Effect?,
-) -> Sweeps? {
+// Returns none if the rules don't fit.
+pub fn Sweeps.new(recipes: Recipes) -> Sweeps? {
+  (handful, width, longest_rule) = (recipes.handful, recipes.alphabet.width, recipes.longest_quick)
   if handful > max_handful or width > 2 { return none }
   if (4 / width * longest_rule).ceil_div(handful) * width > 8 { return none }
   var sweeps = Sweeps {
@@ -48,7 +44,7 @@ pub fn Sweeps.new(
 
   for nibble in 0..16 {
     for lacking in 0..handful {
-      all = nibble_effect(nibble, lacking, handful, width, effect) else continue
+      all = nibble_effect(recipes, nibble, lacking) else continue
       sweeps.codes[16 * lacking + nibble] = u8(all.codes)
       sweeps.counts[16 * lacking + nibble] = u8(all.count)
       sweeps.turns[nibble] = u8((-all.plates).floor_mod(handful))
@@ -58,17 +54,12 @@ pub fn Sweeps.new(
   sweeps
 }
 
-fn nibble_effect(
-  nibble: Size,
-  lacking: Size,
-  handful: Size,
-  width: Size,
-  effect: fn(Size, Size) -> Effect?,
-) -> Effect? {
+fn nibble_effect(recipes: Recipes, nibble: Size, lacking: Size) -> Effect? {
+  (handful, width) = (recipes.handful, recipes.alphabet.width)
   var all = Effect { codes: 0, count: 0, plates: 0 }
   for offset in 0..4 by width {
     code = (nibble >> offset) & ((1 << width) - 1)
-    step = try effect(code, (lacking - all.plates).floor_mod(handful))
+    step = try recipes.effect(code, (lacking - all.plates).floor_mod(handful))
     all.codes |= step.codes << all.count
     all.count += step.count
     all.plates += step.plates

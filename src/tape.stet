@@ -1,12 +1,21 @@
 // A packed belt. The chef only ever looks at the first plate of a handful, so a tape keeps just
 // those, each as a code of a few bits. The others can be worked out again when they're needed.
+import ./alphabet {
+  CodeWidth, codes_read_back, knows_every_plate, packed_has_code, packed_joins, packed_reads_back,
+  packed_splits,
+}
 import ./belt { Capacity }
-import ./bits { Bits, max_bits }
+import ./bits { Bits, bits_join, bits_of, fits, has_one_number, max_bits }
 import ./chef { Handful, Step }
-import ./leaps { Effect, Leaps, max_chunk_bits }
-import ./menu { Dish, dish_count }
-import ./shift { Shift }
+import ./leaps { Leaps }
+import ./menu { Dish }
+import ./recipes {
+  Recipes, encoded_joins, handfuls_are_whole, lacking_adds_up, recipe_has_codes, recipe_is_rule,
+}
+import ./shift { Shift, handfuls_are_seen, one_more_is_added, plates_move_up, stretch_lasts }
 import ./sweeps { Sweeps, word_bits }
+
+part proofs/tape
 
 // This bounds the room that a tape sets aside for new codes.
 const max_steps_at_once = 16_384
@@ -21,153 +30,154 @@ const steps_between_leaps = 16
 // plates the last handful is short of, so that many new ones will go on before one that's seen.
 pub type Tape {
   pub readonly seen: Bits,
-  lacking: Size,
+  pub readonly lacking: Size,
   pub readonly size: Size,
   pub readonly steps: Size,
 }
 
-// A rule's `size` is `handfuls * handful + extra`. Its codes start at `offset` in the cookbook,
-// with those that are seen if nothing is lacking, then those that are if one plate is, and so on.
-data Recipe { offset: Size, size: Size, handfuls: Size, extra: Size }
-
-pub type CodeWidth = Int where 1 <= it <= 5
-
-// A shift's rules, in codes. Only the dishes that can reach the belt have a code.
+// All that's needed to work a shift's tapes.
 pub type Cookbook {
   pub readonly shift: read Shift,
-  pub readonly handful: Handful,
+  pub readonly recipes: Recipes,
   capacity: Capacity,
-  pub readonly dishes: List<Dish>,
-  codes: [u8; dish_count],
-  pub readonly width: CodeWidth,
-  recipes: List<Recipe?>,
-  appended: Bits,
-  pub readonly longest_rule: Size,
-  longest_quick_rule: Size,  // the longest that fits in a table. Others take a single step
   leaps: Leaps? = none,
   sweeps: Sweeps? = none,
 }
+  claim identical(@recipes.chef, @shift.chef) and @recipes.alphabet.is_for(@shift)
+  claim @capacity == @shift.capacity
+
+// Whether the tape has the codes of just the plates that the chef would see on a plain belt, in
+// their order.
+pub spec fn Cookbook.follows(self, tape: Tape) -> Bool {
+  @shift.lasts(tape.steps)
+    and tape.size == @shift.size_after(tape.steps)
+    and tape.lacking == @recipes.lacking_after(0, tape.size)
+    and tape.seen.is_valid()
+    and tape.seen.items() == @recipes.encoded(@shift.plates_after(tape.steps), 0)
+}
 
 pub fn Cookbook.new(shift: Shift) -> Cookbook {
-  handful = shift.chef.handful
-  dishes = reachable_dishes(shift)
-  width = u64(max(dishes.size - 1, 1)).bit_width()
-  var codes = [u8(0); dish_count]
-  for code, dish in dishes { codes[Int(dish)] = u8(code) }
+  claim identical(result.shift, shift)
 
-  var recipes = List<Recipe?>(), appended = Bits.new(), longest_rule: Size = 0
-  var longest_quick_rule: Size = 0
-  for dish in dishes {
-    rule = shift.chef.rules.get(dish) else {
-      recipes.push(none)
-      continue
-    }
-
-    size = rule.plates.size
-    longest_rule = max(longest_rule, size)
-    if size.ceil_div(handful) * width <= max_chunk_bits {
-      longest_quick_rule = max(longest_quick_rule, size)
-    }
-
-    recipes.push(Recipe {
-      offset: appended.size(),
-      size,
-      handfuls: size / handful,
-      extra: size % handful,
-    })
-
-    for lacking in 0..min(handful, size) {
-      for position in lacking..size by handful {
-        appended.push(u64(codes[Int(rule.plates[position])]), width)
-      }
-    }
-  }
-
-  capacity = shift.capacity
-  Cookbook {
-    shift,
-    handful,
-    capacity,
-    dishes,
-    codes,
-    width,
-    recipes,
-    appended,
-    longest_rule,
-    longest_quick_rule,
-  }
+  Cookbook { shift, recipes: Recipes.new(shift), capacity: shift.capacity }
 }
 
-fn reachable_dishes(shift: Shift) -> List<Dish> {
-  var dishes = shift.order.dishes(), is_listed = [false; dish_count], next: Size = 0
-  for dish in dishes { is_listed[Int(dish)] = true }
-  while next < dishes.size {
-    if shift.chef.rules.get(dishes[next]) is some(rule) {
-      for dish in rule.plates {
-        if not replace(edit is_listed[Int(dish)], true) { dishes.push(dish) }
-      }
-    }
+pub inline fn Cookbook.handful(self) -> Handful { @recipes.handful }
 
-    next += 1
-  }
-
-  dishes
-}
+inline fn Cookbook.width(self) -> CodeWidth { @recipes.alphabet.width }
 
 // Returns the tape that has the shift's order.
 pub fn Cookbook.start(self) -> Tape {
+  claim @follows(result) and result.steps == 0
+
   size = @shift.order.size
-  var seen = Bits.new(), pending: u64 = 0, count = 0
-  seen.make_room(size.ceil_div(@handful) * @width)
-  @shift.order.each_nth(@handful, dish => {
-    if count + @width > max_bits {
+  alphabet = @recipes.alphabet
+  var seen = Bits.new(), pending: u64 = 0, count = 0, plates = @shift.order.strides(@handful())
+  seen.make_room(size.ceil_div(@handful()) * @width())
+  spec all = @shift.seen_after(0)
+  spec var done = 0
+  proof knows_every_plate(alphabet, @shift, 0)
+  while plates.next() is some(dish) {
+    invariant plates.is_over(@shift.order.plates(), @handful())
+      and plates.position() == done * @handful()
+    invariant 0 <= done <= all.size
+      and 0 <= count <= max_bits
+      and seen.is_valid()
+      and fits(pending, count)
+    invariant seen.items() + bits_of(pending, count) == alphabet.packed(all[..done])
+    decreases all.size - done
+
+    if count + @width() > max_bits {
       seen.push(pending, count)
       (pending, count) = (0, 0)
     }
 
-    pending |= u64(@codes[Int(dish)]) <<% count
-    count += @width
-  })
+    prove done < all.size and dish == all[done]
+    proof packed_joins(alphabet, all[..done], [dish])
+    code = alphabet.code(dish)
+    proof bits_join(pending, count, code, alphabet.width)
+    pending |= code <<% count
+    count += @width()
+    spec done += 1
+  }
 
+  prove done == all.size
   seen.push(pending, count)
-  Tape { seen, lacking: size.round_up(@handful) - size, size, steps: 0 }
+  Tape { seen, lacking: (-size).floor_mod(@handful()), size, steps: 0 }
+}
+
+// Returns the code that the chef will look at after this many more steps.
+inline fn Cookbook.code_at(self, tape: Tape, steps: Size) -> Size {
+  proved require @follows(tape) and steps < @shift.seen_after(tape.steps).size
+  claim @recipes.alphabet.dishes.get(result) == @shift.seen_after(tape.steps)[steps]
+
+  spec seen = @shift.seen_after(tape.steps)
+  proof packed_has_code(@recipes.alphabet, seen, steps)
+  proof knows_every_plate(@recipes.alphabet, @shift, tape.steps)
+  proof codes_read_back(@recipes.alphabet, seen[steps])
+  code = tape.seen.read(steps * @width(), @width())
+  proof has_one_number(code, @recipes.alphabet.code_bits(seen[steps]))
+  Int(code)
 }
 
 // Returns the dish that the chef will look at after this many more steps.
 pub inline fn Cookbook.dish_at(self, tape: Tape, steps: Size) -> Dish {
-  @dishes[Int(tape.seen.read(steps * @width, @width))]
+  proved require @follows(tape) and steps < @shift.seen_after(tape.steps).size
+  claim result == @shift.seen_after(tape.steps)[steps]
+
+  @recipes.alphabet.dishes[@code_at(tape, steps)]
 }
 
 // How many of the tape's plates the chef will look at. After that many steps, they have all left.
-pub inline fn Cookbook.lap(self, tape: Tape) -> Size { (tape.size + tape.lacking) / @handful }
+pub inline fn Cookbook.lap(self, tape: Tape) -> Size {
+  proved require @follows(tape)
+  claim result == @shift.seen_after(tape.steps).size
 
-pub fn Cookbook.is_done(self, tape: Tape) -> Bool {
-  tape.size < @handful or @recipes[Int(tape.seen.read(0, @width))] is none
+  proof has_a_code_for_each_handful(self, tape)
+  (tape.size + tape.lacking) / @handful()
 }
 
-// Returns where the codes that the recipe appends to a tape are, and how many bits they take.
-inline fn Cookbook.place(self, recipe: Recipe, lacking: Size) -> (Size, Size) {
-  skipped = lacking * recipe.handfuls + min(lacking, recipe.extra)
-  (recipe.offset + skipped * @width, (recipe.handfuls + Int(lacking < recipe.extra)) * @width)
+pub fn Cookbook.is_done(self, tape: Tape) -> Bool {
+  proved require @follows(tape)
+  claim result == @shift.chef.stops_at(@shift.plates_after(tape.steps))
+
+  if tape.size < @handful() { return true }
+  code = @code_at(tape, 0)
+  proof recipe_is_rule(@recipes, code)
+  @recipes.by_code[code] is none
+}
+
+// Whether a step's result is what the plain belt would give, if the tape is as it was left.
+pub spec fn Cookbook.explains(self, step: Step, tape: Tape) -> Bool {
+  @follows(tape) and match step {
+    :worked => true
+    :stopped => @shift.chef.stops_at(@shift.plates_after(tape.steps))
+    :overflowed => @shift.size_after(tape.steps + 1) > @shift.capacity
+  }
 }
 
 // This is `Chef.step` for a tape.
 pub inline fn Cookbook.step(self, edit tape: Tape) -> Step {
-  if tape.size < @handful { return :stopped }
-  recipe = @recipes[Int(tape.seen.read(0, @width))] else return :stopped
-  if tape.size - @handful + recipe.size > @capacity { return :overflowed }
+  proved require @follows(tape)
+  claim @explains(result, tape) and tape.steps == old tape.steps + Int(result is :worked)
 
-  var (from, left) = @place(recipe, tape.lacking)
-  tape.seen.head += @width
-  loop {
-    count = min(left, max_bits)
-    tape.seen.push(@appended.read(from, count), count)
-    if left == count { break }
-    (from, left) = (from + count, left - count)
-  }
+  if tape.size < @handful() { return :stopped }
+  code = @code_at(tape, 0)
+  proof recipe_is_rule(@recipes, code)
+  recipe = @recipes.by_code[code] else return :stopped
+  if tape.size - @handful() + recipe.size > @capacity { return :overflowed }
 
-  tape.lacking += Int(tape.lacking < recipe.extra) * @handful - recipe.extra
-  tape.size += recipe.size - @handful
+  spec rule = @shift.chef.rule(@shift.plates_after(tape.steps)[0])
+  proof one_more_is_added(@shift, tape.steps, 0)
+  prove @shift.lasts(tape.steps + 1) and @shift.added(tape.steps, 1) == rule
+  proof codes_move_up(self, tape, 1)
+  proof recipe_has_codes(@recipes, code, recipe, tape.lacking)
+  proof lacking_turns(@recipes, tape.lacking, recipe.size)
+  (from, count) = @recipes.place(recipe, tape.lacking)
+  tape.seen.drop(@width())
+  tape.seen.extend(@recipes.appended, from, count)
+  tape.lacking += Int(tape.lacking < recipe.extra) * @handful() - recipe.extra
+  tape.size += recipe.size - @handful()
   tape.steps += 1
   :worked
 }
@@ -189,44 +199,32 @@ pub simd fn Cookbook.advance(self, edit tape: Tape, steps: Size) -> Step {
 // Makes up to `max_steps` in bulk, and only those that surely have a handful to take and room for
 // their plates. Returns whether it made any.
 inline fn Cookbook.hurry(self, edit tape: Tape, max_steps: Size) -> Bool {
-  var steps = min(min(max_steps, max_steps_at_once), tape.size / @handful), made: Size = 0
-  growth = @longest_quick_rule - @handful
+  var steps = min(min(max_steps, max_steps_at_once), tape.size / @handful()), made: Size = 0
+  growth = @recipes.longest_quick - @handful()
   if steps * growth > @capacity - tape.size { steps = (@capacity - tape.size) / growth }
-  words = steps * @width / word_bits
+  words = steps * @width() / word_bits
   if words >= fewest_words and @sweeps is some(sweeps) {
-    made = sweeps.make(edit tape.seen, edit tape.lacking, words) * word_bits / @width
+    made = sweeps.make(edit tape.seen, edit tape.lacking, words) * word_bits / @width()
   } else if @leaps is some(leaps) and steps >= leaps.steps() {
     made = leaps.make(edit tape.seen, edit tape.lacking, steps / leaps.steps()) * leaps.steps()
   }
 
   if made == 0 { return false }
   tape.steps += made
-  tape.size = tape.seen.size() / @width * @handful - tape.lacking
+  tape.size = tape.seen.size() / @width() * @handful() - tape.lacking
   true
 }
 
 // Makes a table of up to 2^`size_bits` slots for `advance` to use. A larger one makes more steps at
 // a time, but takes longer to fill.
 pub fn Cookbook.prepare_leaps(edit self, size_bits: Size) {
-  @leaps = Leaps.new(@handful, @width, @longest_quick_rule, size_bits, (code, lacking) => {
-    @effect(code, lacking)
-  })
+  @leaps = Leaps.new(@recipes, size_bits)
 }
 
 // Lets `advance` use vectors, if the rules allow that.
-pub fn Cookbook.prepare_sweeps(edit self) {
-  @sweeps =
-    Sweeps.new(@handful, @width, @longest_quick_rule, (code, lacking) => @effect(code, lacking))
-}
+pub fn Cookbook.prepare_sweeps(edit self) { @sweeps = Sweeps.new(@recipes) }
 
 pub fn Cookbook.has_sweeps(self) -> Bool { @sweeps is not none }
-
-fn Cookbook.effect(self, code: Size, lacking: Size) -> Effect? {
-  recipe = try (try @recipes.get(code))
-  if recipe.size > @longest_quick_rule { return none }
-  (from, count) = @place(recipe, lacking)
-  Effect { codes: @appended.read(from, count), count, plates: recipe.size }
-}
 
 // Takes every plate off, and frees their memory.
 pub fn Tape.clear(edit self) { (@seen, @lacking, @size) = (Bits.new(), 0, 0) }
@@ -238,6 +236,6 @@ pub inline fn Tape.looks_like(self, other: Tape) -> Bool {
 
 // Returns 0 if the tapes look alike. Otherwise they won't for at least this many steps.
 pub fn Cookbook.steps_to_meet(self, a: Tape, b: Tape) -> Size {
-  if a.seen.last_difference(b.seen) is some(offset) { return offset / @width + 1 }
+  if a.seen.last_difference(b.seen) is some(offset) { return offset / @width() + 1 }
   if a.size == b.size { 0 } else { max(min(@lap(a), @lap(b)), 1) }
 }

@@ -29,6 +29,13 @@ pub proof fn next_place(position: Int, size: Int) {
   claim (position - 1).floor_mod(size) == if index == 0 { size - 1 } else { index - 1 }
 }
 
+pub proof fn place_leaps(position: Int, more: Int, size: Int) {
+  require size > 0 and position >= 0 and more >= 0
+
+  spec index = position % size + more % size
+  claim (position + more) % size == if index >= size { index - size } else { index }
+}
+
 pub proof fn comes_round(word: [Dish], position: Int) {
   claim letter(word, position + word.size) == letter(word, position)
 }

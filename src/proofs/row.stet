@@ -27,6 +27,13 @@ proof fn piece_in_row(pieces: [Piece], index: Int) {
   prove joined(pieces) == joined(pieces[..index + 1]) + joined(pieces[index + 1..])
 }
 
+// Whether the piece's last `left` plates begin at `index` in its word.
+spec fn is_inside(piece: Piece, left: Int, word: [Dish], index: Int) -> Bool {
+  left <= piece.size
+    and word == piece.word
+    and index == (piece.start + piece.size - left) % word.size
+}
+
 // Whether the piece at `index` starts at `offset`, and no later one has a plate before `end`.
 spec fn is_near(pieces: [Piece], index: Int, offset: Int, end: Int) -> Bool {
   0 <= index <= pieces.size

@@ -1,0 +1,128 @@
+// How a tape follows its shift's plates.
+part of tape
+
+pub proof fn seen_moves_up(recipes: Recipes, shift: Shift, step: Int, count: Int) {
+  require identical(recipes.chef, shift.chef) and step >= 0 and count >= 0
+  require shift.lasts(step + count) and count * recipes.handful <= shift.size_after(step)
+
+  spec lacking = recipes.lacking_after(0, shift.size_after(step))
+  spec added = shift.added(step, count)
+  claim count <= shift.seen_after(step).size
+  claim shift.seen_after(step + count)
+    == shift.seen_after(step)[count..] + shift.chef.seen(added, lacking)
+  claim recipes.lacking_after(0, shift.size_after(step + count))
+    == recipes.lacking_after(lacking, added.size)
+
+  plates = shift.plates_after(step)
+  gone = count * recipes.handful
+  plates_move_up(shift, step, count)
+  prove recipes.lacking_after(0, gone) == 0
+  encoded_joins(recipes, plates[..gone], plates[gone..], 0)
+  handfuls_are_whole(recipes, plates[..gone], 0)
+  prove shift.chef.seen(plates[..gone], 0).size == count
+  lacking_adds_up(recipes, 0, gone, plates.size - gone)
+  encoded_joins(recipes, plates[gone..], added, 0)
+  lacking_adds_up(recipes, 0, plates.size - gone, added.size)
+}
+
+proof fn codes_move_up(cookbook: Cookbook, tape: Tape, count: Int) {
+  spec shift = cookbook.shift
+  spec recipes = cookbook.recipes
+
+  require cookbook.follows(tape) and count >= 0
+  require shift.lasts(tape.steps + count) and count * recipes.handful <= tape.size
+
+  spec added = shift.added(tape.steps, count)
+  claim count * recipes.alphabet.width <= tape.seen.items().size
+  claim recipes.encoded(shift.plates_after(tape.steps + count), 0)
+    == tape.seen.items()[count * recipes.alphabet.width..] + recipes.encoded(added, tape.lacking)
+  claim recipes.lacking_after(0, shift.size_after(tape.steps + count))
+    == recipes.lacking_after(tape.lacking, added.size)
+
+  seen_moves_up(recipes, shift, tape.steps, count)
+  seen = shift.seen_after(tape.steps)
+  packed_splits(recipes.alphabet, seen, count)
+  packed_joins(recipes.alphabet, seen[count..], shift.chef.seen(added, tape.lacking))
+}
+
+proof fn lacking_turns(recipes: Recipes, lacking: Int, size: Int) {
+  require 0 <= lacking < recipes.handful and size >= 0
+
+  spec extra = size % recipes.handful
+  claim recipes.lacking_after(lacking, size)
+    == lacking + Int(lacking < extra) * recipes.handful - extra
+}
+
+// The tape's size says how many codes it has.
+pub proof fn has_a_code_for_each_handful(cookbook: Cookbook, tape: Tape) {
+  require cookbook.follows(tape)
+
+  spec count = cookbook.shift.seen_after(tape.steps).size
+  claim tape.seen.items().size == count * cookbook.recipes.alphabet.width
+  claim tape.size + tape.lacking == count * cookbook.recipes.handful
+
+  handfuls_are_whole(cookbook.recipes, cookbook.shift.plates_after(tape.steps), 0)
+}
+
+proof fn quick_rules_add_little(shift: Shift, step: Int, count: Int, longest: Int) {
+  require 0 <= count <= shift.seen_after(step).size
+  require every i in 0..count { shift.chef.rule(shift.seen_after(step)[i]).size <= longest }
+  claim shift.added(step, count).size <= count * longest
+
+  if count > 0 {
+    quick_rules_add_little(shift, step, count - 1, longest)
+    one_more_is_added(shift, step, count - 1)
+  }
+}
+
+// Steps that a table has made are the shift's next ones, if they were sure to have room.
+pub proof fn table_follows(
+  cookbook: Cookbook,
+  tape: Tape,
+  count: Int,
+  after: [Bool],
+  lacking: Int,
+) {
+  spec shift = cookbook.shift
+  spec recipes = cookbook.recipes
+  spec width = recipes.alphabet.width
+
+  require cookbook.follows(tape) and count >= 0 and count * recipes.handful <= tape.size
+  require count * (recipes.longest_quick - recipes.handful) <= shift.capacity - tape.size
+  require recipes.has_worked(tape.seen.items(), tape.lacking, count * width, after, lacking)
+
+  spec size = shift.size_after(tape.steps + count)
+  claim shift.lasts(tape.steps + count) and lacking == recipes.lacking_after(0, size)
+  claim after == recipes.encoded(shift.plates_after(tape.steps + count), 0)
+  claim size == after.size / width * recipes.handful - lacking
+
+  seen = shift.seen_after(tape.steps)
+  input = tape.seen.items()[..count * width]
+  output = after[tape.seen.items().size - count * width..]
+  handfuls_are_seen(shift, tape.steps, count)
+  packed_splits(recipes.alphabet, seen, count)
+  knows_every_plate(recipes.alphabet, shift, tape.steps)
+  packed_reads_back(recipes.alphabet, seen[..count])
+  unfold recipes.works(input, tape.lacking, output)
+  prove recipes.alphabet.unpacked(input) == seen[..count]
+  prove every i in 0..count {
+    shift.chef.has_rule(seen[i]) and shift.chef.rule(seen[i]).size <= recipes.longest_quick
+  } by {
+    prove seen[..count][i] == seen[i]
+  }
+
+  prove tape.size <= shift.capacity
+  prove every i in 1..=count {
+    tape.size - i * recipes.handful + shift.added(tape.steps, i).size <= shift.capacity
+  } by {
+    quick_rules_add_little(shift, tape.steps, i, recipes.longest_quick)
+    cases recipes.longest_quick >= recipes.handful
+  }
+
+  stretch_lasts(shift, tape.steps, count)
+  codes_move_up(cookbook, tape, count)
+  prove recipes.plates_for(input) == shift.added(tape.steps, count)
+  prove after == tape.seen.items()[count * width..] + output
+  handfuls_are_whole(recipes, shift.plates_after(tape.steps + count), 0)
+  prove after.size / width == shift.seen_after(tape.steps + count).size
+}
