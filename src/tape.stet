@@ -45,6 +45,7 @@ pub type Cookbook {
 }
   claim identical(@recipes.chef, @shift.chef) and @recipes.alphabet.is_for(@shift)
   claim @capacity == @shift.capacity
+  claim if @leaps is some(leaps) { leaps.is_for(@recipes) }
 
 // Whether the tape has the codes of just the plates that the chef would see on a plain belt, in
 // their order.
@@ -184,10 +185,20 @@ pub inline fn Cookbook.step(self, edit tape: Tape) -> Step {
 
 // Makes this many steps, unless the run ends first.
 pub simd fn Cookbook.advance(self, edit tape: Tape, steps: Size) -> Step {
+  proved require @follows(tape)
+  claim @explains(result, tape) and old tape.steps <= tape.steps <= old tape.steps + steps
+  claim (result is :worked) == (tape.steps == old tape.steps + steps)
+
   end = tape.steps + steps
   while tape.steps < end {
+    invariant @follows(tape) and old tape.steps <= tape.steps <= end
+    decreases end - tape.steps
+
     if @hurry(edit tape, end - tape.steps) { continue }
-    for _ in 0..min(end - tape.steps, steps_between_leaps) {
+    spec from = tape.steps
+    for made in 0..min(end - tape.steps, steps_between_leaps) {
+      invariant @follows(tape) and tape.steps == from + made
+
       step = @step(edit tape)
       if step is not :worked { return step }
     }
@@ -199,6 +210,12 @@ pub simd fn Cookbook.advance(self, edit tape: Tape, steps: Size) -> Step {
 // Makes up to `max_steps` in bulk, and only those that surely have a handful to take and room for
 // their plates. Returns whether it made any.
 inline fn Cookbook.hurry(self, edit tape: Tape, max_steps: Size) -> Bool {
+  proved require @follows(tape)
+  claim @follows(tape) and old tape.steps <= tape.steps <= old tape.steps + max_steps
+  claim result == (tape.steps > old tape.steps)
+
+  spec was = tape
+  proof has_a_code_for_each_handful(self, tape)
   var steps = min(min(max_steps, max_steps_at_once), tape.size / @handful()), made: Size = 0
   growth = @recipes.longest_quick - @handful()
   if steps * growth > @capacity - tape.size { steps = (@capacity - tape.size) / growth }
@@ -206,9 +223,15 @@ inline fn Cookbook.hurry(self, edit tape: Tape, max_steps: Size) -> Bool {
   if words >= fewest_words and @sweeps is some(sweeps) {
     made = sweeps.make(edit tape.seen, edit tape.lacking, words) * word_bits / @width()
   } else if @leaps is some(leaps) and steps >= leaps.steps() {
-    made = leaps.make(edit tape.seen, edit tape.lacking, steps / leaps.steps()) * leaps.steps()
+    count = steps / leaps.steps()
+    made =
+      leaps.make(proof_only(@recipes), edit tape.seen, edit tape.lacking, count) * leaps.steps()
+    prove made <= steps
+  } else {
+    return false
   }
 
+  proof table_follows(self, was, made, tape.seen.items(), tape.lacking)
   if made == 0 { return false }
   tape.steps += made
   tape.size = tape.seen.size() / @width() * @handful() - tape.lacking

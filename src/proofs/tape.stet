@@ -76,13 +76,7 @@ proof fn quick_rules_add_little(shift: Shift, step: Int, count: Int, longest: In
 }
 
 // Steps that a table has made are the shift's next ones, if they were sure to have room.
-pub proof fn table_follows(
-  cookbook: Cookbook,
-  tape: Tape,
-  count: Int,
-  after: [Bool],
-  lacking: Int,
-) {
+proof fn table_follows(cookbook: Cookbook, tape: Tape, count: Int, after: [Bool], lacking: Int) {
   spec shift = cookbook.shift
   spec recipes = cookbook.recipes
   spec width = recipes.alphabet.width
