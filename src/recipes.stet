@@ -6,6 +6,7 @@ import ./chef { Chef, Handful }
 import ./leaps { max_chunk_bits }
 import ./menu { Dish }
 import ./shift { Shift }
+import ./words
 
 part proofs/recipes
 

@@ -46,6 +46,7 @@ pub type Cookbook {
   claim identical(@recipes.chef, @shift.chef) and @recipes.alphabet.is_for(@shift)
   claim @capacity == @shift.capacity
   claim if @leaps is some(leaps) { leaps.is_for(@recipes) }
+  claim if @sweeps is some(sweeps) { sweeps.is_for(@recipes) }
 
 // Whether the tape has the codes of just the plates that the chef would see on a plain belt, in
 // their order.
@@ -221,7 +222,9 @@ inline fn Cookbook.hurry(self, edit tape: Tape, max_steps: Size) -> Bool {
   if steps * growth > @capacity - tape.size { steps = (@capacity - tape.size) / growth }
   words = steps * @width() / word_bits
   if words >= fewest_words and @sweeps is some(sweeps) {
-    made = sweeps.make(edit tape.seen, edit tape.lacking, words) * word_bits / @width()
+    swept = sweeps.make(proof_only(@recipes), edit tape.seen, edit tape.lacking, words)
+    made = swept * word_bits / @width()
+    prove made * @width() == swept * word_bits and made <= steps by { cases @width() }
   } else if @leaps is some(leaps) and steps >= leaps.steps() {
     count = steps / leaps.steps()
     made =

@@ -124,7 +124,7 @@ pub proof fn bit_of_load(bytes: [u8], at: Int, i: Int) {
   bit_of_byte(bytes.load_le64(at), i / 8, i % 8)
 }
 
-proof fn byte_of_load(bytes: [u8], at: Int, k: Int) {
+pub proof fn byte_of_load(bytes: [u8], at: Int, k: Int) {
   require 0 <= at and at + 8 <= bytes.size and 0 <= k < 8
   claim (bytes.load_le64(at) >> (8 * k)) & 255 == bytes[at + k] by { cases k }
 }

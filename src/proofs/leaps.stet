@@ -181,14 +181,6 @@ proof fn chunk_splits(chunk: Int, low: Int, high: Int) {
   mask_keeps(u64(chunk), low)
 }
 
-proof fn turn_moves_on(recipes: Recipes, lacking: Int, weight: Int) {
-  require lacking >= 0
-  claim (lacking + recipes.lacking_after(0, weight)) % recipes.handful
-    == recipes.lacking_after(lacking, weight)
-
-  words.same_place(recipes.lacking_after(0, weight), -weight, lacking, recipes.handful)
-}
-
 // Two looks, one after the other, give what both chunks append.
 proof fn looks_join(
   recipes: Recipes,

@@ -159,6 +159,14 @@ pub proof fn lacking_adds_up(recipes: Recipes, lacking: Int, a: Int, b: Int) {
     == recipes.lacking_after(lacking, a + b)
 }
 
+pub proof fn turn_moves_on(recipes: Recipes, lacking: Int, weight: Int) {
+  require lacking >= 0
+  claim (lacking + recipes.lacking_after(0, weight)) % recipes.handful
+    == recipes.lacking_after(lacking, weight)
+
+  words.same_place(recipes.lacking_after(0, weight), -weight, lacking, recipes.handful)
+}
+
 pub proof fn handfuls_are_whole(recipes: Recipes, plates: [Dish], lacking: Int) {
   require 0 <= lacking < recipes.handful
   claim lacking + recipes.chef.seen(plates, lacking).size * recipes.handful
