@@ -64,7 +64,7 @@ fn Run.new(shift: Shift) -> Run {
   cookbook.prepare_leaps(small_table_bits)
   cookbook.prepare_sweeps()
   tape = cookbook.start()
-  Run { trail: Trail.new(tape), earlier: tape, tape, cookbook }
+  Run { trail: Trail.new(proof_only(cookbook), tape), earlier: tape, tape, cookbook }
 }
 
 // Makes a leg's steps, within the allowance, unless the run ends first.
@@ -81,7 +81,7 @@ fn Run.walk_leg(edit self) -> Step {
 
     step = @cookbook.advance(edit @tape, steps)
     if step is not :worked { return step }
-    if @tape.steps == @trail.next_step() { @trail.add(@tape) }
+    if @tape.steps == @trail.next_step() { @trail.add(proof_only(@cookbook), @tape) }
     @laps += steps / max(@cookbook.lap(@tape), 1)
   }
 

@@ -12,7 +12,9 @@ import ./menu { Dish }
 import ./recipes {
   Recipes, encoded_joins, handfuls_are_whole, lacking_adds_up, recipe_has_codes, recipe_is_rule,
 }
-import ./shift { Shift, handfuls_are_seen, one_more_is_added, plates_move_up, stretch_lasts }
+import ./shift {
+  Shift, handfuls_are_seen, lasts_fewer, one_more_is_added, plates_move_up, stretch_lasts,
+}
 import ./sweeps { Sweeps, word_bits }
 
 part proofs/tape
@@ -139,6 +141,15 @@ pub inline fn Cookbook.lap(self, tape: Tape) -> Size {
   (tape.size + tape.lacking) / @handful()
 }
 
+// This is `steps < lap`, without the division.
+pub inline fn Cookbook.sees(self, tape: Tape, steps: Size) -> Bool {
+  proved require @follows(tape)
+  claim result == (steps < @shift.seen_after(tape.steps).size)
+
+  proof has_a_code_for_each_handful(self, tape)
+  steps * @width() < tape.seen.size()
+}
+
 pub fn Cookbook.is_done(self, tape: Tape) -> Bool {
   proved require @follows(tape)
   claim result == @shift.chef.stops_at(@shift.plates_after(tape.steps))
@@ -255,13 +266,34 @@ pub fn Cookbook.has_sweeps(self) -> Bool { @sweeps is not none }
 // Takes every plate off, and frees their memory.
 pub fn Tape.clear(edit self) { (@seen, @lacking, @size) = (Bits.new(), 0, 0) }
 
+pub spec fn Tape.is_like(self, other: Tape) -> Bool {
+  (mine, theirs) = (@seen.items(), other.seen.items())
+  @size == other.size and every at in 0..min(mine.size, theirs.size) { mine[at] == theirs[at] }
+}
+
 // Whether the chef will do the same from now on with both tapes. Their unseen plates may differ.
 pub inline fn Tape.looks_like(self, other: Tape) -> Bool {
+  proved require @seen.is_valid() and other.seen.is_valid()
+  claim result == @is_like(other)
+
   @size == other.size and @seen.last_difference(other.seen) is none
 }
 
 // Returns 0 if the tapes look alike. Otherwise they won't for at least this many steps.
 pub fn Cookbook.steps_to_meet(self, a: Tape, b: Tape) -> Size {
-  if a.seen.last_difference(b.seen) is some(offset) { return offset / @width() + 1 }
-  if a.size == b.size { 0 } else { max(min(@lap(a), @lap(b)), 1) }
+  proved require @follows(a) and @follows(b) and a.steps <= b.steps
+  claim (result == 0) == a.is_like(b)
+  claim if result > 0 and @shift.lasts(b.steps + result - 1) {
+    not @shift.looks_alike(a.steps + result - 1, b.steps + result - 1)
+  }
+
+  if a.seen.last_difference(b.seen) is some(offset) {
+    proof difference_moves_up(self, a, b, offset)
+    return offset / @width() + 1
+  }
+
+  if a.size == b.size { return 0 }
+  steps = max(min(@lap(a), @lap(b)), 1)
+  proof sizes_stay_apart(self, a, b, steps - 1)
+  steps
 }

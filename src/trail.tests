@@ -7,10 +7,10 @@ fn longest_loop_after(rules: Str, order: Str, handful: Size, steps: Size) -> Siz
   plates = parse_row(order)
   var cookbook = Cookbook.new(Shift { chef, order: plates, capacity: 9_000_000, allowance: steps })
   cookbook.prepare_leaps(14)
-  var tape = cookbook.start(), trail = Trail.new(tape)
+  var tape = cookbook.start(), trail = Trail.new(proof_only(cookbook), tape)
   while tape.steps < steps {
     expect cookbook.advance(edit tape, min(trail.next_step(), steps) - tape.steps) is :worked
-    if tape.steps == trail.next_step() { trail.add(tape) }
+    if tape.steps == trail.next_step() { trail.add(proof_only(cookbook), tape) }
   }
 
   trail.longest_loop(cookbook, tape)

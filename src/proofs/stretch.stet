@@ -12,6 +12,11 @@ pub spec fn Shift.added(self, step: Int, count: Int) -> [Dish] {
 
 pub spec fn Shift.size_after(self, steps: Int) -> Int { @plates_after(steps).size }
 
+// Whether two belts have the same size, and the chef will see the same dishes on them.
+pub spec fn Shift.looks_alike(self, a: Int, b: Int) -> Bool {
+  @size_after(a) == @size_after(b) and @seen_after(a) == @seen_after(b)
+}
+
 pub proof fn handfuls_are_seen(shift: Shift, step: Int, count: Int) {
   require count >= 0 and count * shift.chef.handful <= shift.size_after(step)
   claim count <= shift.seen_after(step).size

@@ -120,3 +120,85 @@ proof fn table_follows(cookbook: Cookbook, tape: Tape, count: Int, after: [Bool]
   handfuls_are_whole(recipes, shift.plates_after(tape.steps + count), 0)
   prove after.size / width == shift.seen_after(tape.steps + count).size
 }
+
+proof fn same_codes_are_same_dishes(cookbook: Cookbook, a: Tape, b: Tape, count: Int) {
+  spec mine = cookbook.shift.seen_after(a.steps)
+  spec theirs = cookbook.shift.seen_after(b.steps)
+
+  require cookbook.follows(a) and cookbook.follows(b) and 0 <= count <= min(mine.size, theirs.size)
+  require every at in 0..min(a.seen.items().size, b.seen.items().size) {
+    a.seen.items()[at] == b.seen.items()[at]
+  }
+
+  claim mine[..count] == theirs[..count]
+
+  alphabet = cookbook.recipes.alphabet
+  knows_every_plate(alphabet, cookbook.shift, a.steps)
+  knows_every_plate(alphabet, cookbook.shift, b.steps)
+  packed_splits(alphabet, mine, count)
+  packed_splits(alphabet, theirs, count)
+  prove a.seen.items()[..count * alphabet.width] == b.seen.items()[..count * alphabet.width]
+  packed_reads_back(alphabet, mine[..count])
+  packed_reads_back(alphabet, theirs[..count])
+}
+
+// Tapes are alike just if the chef will see the same dishes on their belts.
+pub proof fn tapes_look_as_belts_do(cookbook: Cookbook, a: Tape, b: Tape) {
+  require cookbook.follows(a) and cookbook.follows(b)
+  claim a.is_like(b) == cookbook.shift.looks_alike(a.steps, b.steps)
+
+  if a.is_like(b) {
+    has_a_code_for_each_handful(cookbook, a)
+    has_a_code_for_each_handful(cookbook, b)
+    prove cookbook.shift.seen_after(a.steps).size == cookbook.shift.seen_after(b.steps).size
+    same_codes_are_same_dishes(cookbook, a, b, cookbook.shift.seen_after(a.steps).size)
+  }
+}
+
+proof fn difference_moves_up(cookbook: Cookbook, a: Tape, b: Tape, offset: Int) {
+  spec shift = cookbook.shift
+  spec count = offset / cookbook.recipes.alphabet.width
+
+  require cookbook.follows(a) and cookbook.follows(b) and a.steps <= b.steps
+  require 0 <= offset < min(a.seen.items().size, b.seen.items().size)
+  require a.seen.items()[offset] != b.seen.items()[offset]
+
+  claim not shift.lasts(b.steps + count) or not shift.looks_alike(a.steps + count, b.steps + count)
+
+  if shift.lasts(b.steps + count) {
+    alphabet = cookbook.recipes.alphabet
+    (mine, theirs) = (shift.seen_after(a.steps), shift.seen_after(b.steps))
+    prove count < min(mine.size, theirs.size)
+    prove count * shift.chef.handful <= min(a.size, b.size)
+    lasts_fewer(shift, a.steps + count, b.steps + count)
+    codes_move_up(cookbook, a, count)
+    codes_move_up(cookbook, b, count)
+    at = offset - count * alphabet.width
+    prove cookbook.recipes.encoded(shift.plates_after(a.steps + count), 0)[at]
+      == a.seen.items()[offset]
+    prove cookbook.recipes.encoded(shift.plates_after(b.steps + count), 0)[at]
+      == b.seen.items()[offset]
+  }
+}
+
+proof fn sizes_stay_apart(cookbook: Cookbook, a: Tape, b: Tape, count: Int) {
+  spec shift = cookbook.shift
+
+  require cookbook.follows(a) and cookbook.follows(b) and a.steps <= b.steps and a.size != b.size
+  require every at in 0..min(a.seen.items().size, b.seen.items().size) {
+    a.seen.items()[at] == b.seen.items()[at]
+  }
+
+  require count == 0
+    or 0 < count < min(shift.seen_after(a.steps).size, shift.seen_after(b.steps).size)
+
+  claim not shift.lasts(b.steps + count) or not shift.looks_alike(a.steps + count, b.steps + count)
+
+  if shift.lasts(b.steps + count) {
+    prove count * shift.chef.handful <= min(a.size, b.size)
+    same_codes_are_same_dishes(cookbook, a, b, count)
+    lasts_fewer(shift, a.steps + count, b.steps + count)
+    plates_move_up(shift, a.steps, count)
+    plates_move_up(shift, b.steps, count)
+  }
+}
