@@ -1,11 +1,19 @@
 // Runs any order, on a tape. It works in legs, and only looks for a loop between them.
+import ./alphabet { codes_read_back, knows_every_plate }
+import ./bits { number_of }
 import ./chef { Step }
-import ./fingerprint { Fingerprint }
+import ./fingerprint { Fingerprint, follows_append, follows_removal }
 import ./menu { Dish }
-import ./row { Row }
-import ./shift { Ending, Shift }
-import ./tape { Cookbook, Tape }
+import ./recipes { recipe_is_rule }
+import ./row { Row, last_unlike, steps_apart }
+import ./shift {
+  Ending, Shift, belts_stay_apart, comes_back_later, is_fresh_if_new, lasts_fewer, loop_starts_late,
+  loops_forever, one_more_is_added, plates_move_up,
+}
+import ./tape { Cookbook, Tape, seen_moves_up, tapes_look_as_belts_do }
 import ./trail { Trail }
+
+part proofs/packed
 
 // Most loops are short. One of up to this many steps is looked for after every leg, and a step
 // longer for each lap in the leg, since a short belt can afford that.
@@ -32,9 +40,24 @@ const search_factor = 8
 // `earlier` is the tape as the latest leg began.
 type Run { cookbook: Cookbook, tape: Tape, earlier: Tape, trail: Trail, laps: Size = 0 }
 
+spec fn Run.is_for(self, shift: Shift) -> Bool {
+  identical(@cookbook.shift, shift)
+    and @cookbook.follows(@tape)
+    and @cookbook.follows(@earlier)
+    and @trail.is_for(@cookbook.recipes, shift)
+    and @tape.steps < @trail.due()
+    and @tape.steps <= shift.allowance
+}
+
 pub fn run(shift: Shift) -> Ending {
+  claim shift.ends_with(result)
+  claim terminates
+
   var run = Run.new(shift), next_search: Size = first_search
   loop {
+    invariant run.is_for(shift)
+    decreases shift.allowance - run.tape.steps
+
     earlier_laps = run.laps
     step = run.walk_leg()
     steps = run.tape.steps
@@ -46,13 +69,15 @@ pub fn run(shift: Shift) -> Ending {
 
     var period = short_period(run.cookbook, run.tape, short_loop + run.laps - earlier_laps)
     if period is none and (is_last or next_search <= steps < shift.allowance / 2) {
-      period = long_period(run.cookbook, run.tape, run.trail.longest_loop(run.cookbook, run.tape))
+      longest = run.trail.longest_loop(run.cookbook, run.tape)
+      period = long_period(run.cookbook, run.tape, longest)
+      proof if period is none { is_fresh_if_it_looks_away(shift, steps, longest) }
       next_search = search_factor * steps
     }
 
     if period is some(length) {
       run.tape.clear()
-      return first_repeat(run.cookbook, length, run.earlier)
+      return first_repeat(run.cookbook, length, proof_only(steps), run.earlier)
     }
 
     if is_last { return :out_of_time }
@@ -60,6 +85,8 @@ pub fn run(shift: Shift) -> Ending {
 }
 
 fn Run.new(shift: Shift) -> Run {
+  claim result.is_for(shift)
+
   var cookbook = Cookbook.new(shift)
   cookbook.prepare_leaps(small_table_bits)
   cookbook.prepare_sweeps()
@@ -69,11 +96,24 @@ fn Run.new(shift: Shift) -> Run {
 
 // Makes a leg's steps, within the allowance, unless the run ends first.
 fn Run.walk_leg(edit self) -> Step {
+  spec shift = (old @cookbook).shift
+  proved require @is_for(shift)
+  claim @is_for(shift) and @cookbook.explains(result, @tape)
+  claim if result is :worked {
+    @tape.steps > old @tape.steps or @tape.steps == shift.allowance
+  } else {
+    @tape.steps < shift.allowance
+  }
+
   @earlier = copy @tape
   leg = max(@tape.steps / 8, max(@cookbook.lap(@tape), shortest_leg))
   end = min(@tape.steps + leg, @cookbook.shift.allowance)
   last_lap = @laps + max(@laps / 8, fewest_laps)
   while @tape.steps < end and @laps <= last_lap {
+    invariant @is_for(shift)
+      and (@tape.steps > old @tape.steps or @tape.steps == old @tape.steps and @laps == old @laps)
+    decreases end - @tape.steps
+
     steps = min(@trail.next_step(), end) - @tape.steps
     if @tape.steps < long_run <= @tape.steps + steps and not @cookbook.has_sweeps() {
       @cookbook.prepare_leaps(large_table_bits)
@@ -90,10 +130,17 @@ fn Run.walk_leg(edit self) -> Step {
 
 // Returns how many steps bring the tape back, if that's no more than `longest`.
 fn short_period(cookbook: Cookbook, tape: Tape, longest: Size) -> Size? {
+  proved require cookbook.follows(tape)
+  claim if result is some(period) { first_looks_back(cookbook.shift, tape.steps, period) }
+
   var scout = copy tape
-  for steps in 1..=longest {
+  for made in 0..longest {
+    invariant cookbook.follows(scout) and scout.steps == tape.steps + made
+    invariant looks_away(cookbook.shift, tape.steps, made)
+
     if cookbook.step(edit scout) is not :worked { return none }
-    if scout.looks_like(tape) { return steps }
+    proof tapes_look_as_belts_do(cookbook, scout, tape)
+    if scout.looks_like(tape) { return made + 1 }
   }
 
   none
@@ -102,34 +149,81 @@ fn short_period(cookbook: Cookbook, tape: Tape, longest: Size) -> Size? {
 // Returns how many steps bring the tape back, if that's no more than `longest`. The fingerprints
 // only save time: it takes the plates themselves to rule a match in.
 fn long_period(cookbook: Cookbook, tape: Tape, longest: Size) -> Size? {
-  if longest == 0 { return none }
-  var scout = copy tape, wanted = Fingerprint.of([])
-  for steps in 0..cookbook.lap(tape) {
-    wanted.append(Fingerprint.of([cookbook.dish_at(tape, steps)]))
+  spec shift = cookbook.shift
+  proved require cookbook.follows(tape)
+  claim if result is some(period) {
+    first_looks_back(shift, tape.steps, period)
+  } else {
+    looks_away(shift, tape.steps, longest)
   }
 
-  var fingerprint = copy wanted, covered = cookbook.lap(tape)
-  for steps in 1..=longest {
+  if longest == 0 { return none }
+  var scout = copy tape, wanted = Fingerprint.of([]), covered: Size = 0
+  cover(cookbook, tape, edit wanted, edit covered)
+  var fingerprint = copy wanted
+  for made in 0..longest {
+    invariant cookbook.follows(scout) and scout.steps == tape.steps + made
+    invariant fingerprint.is_of(shift.seen_after(scout.steps))
+      and covered == shift.seen_after(scout.steps).size
+    invariant looks_away(shift, tape.steps, made)
+
+    proof if not shift.lasts(scout.steps + 1) {
+      ending_looks_away(cookbook, tape.steps, made, longest)
+    }
+
     if cookbook.is_done(scout) { return none }
+    proof follows_removal(fingerprint, shift.seen_after(scout.steps))
     fingerprint.remove_first(cookbook.dish_at(scout, 0))
     if cookbook.step(edit scout) is not :worked { return none }
     covered -= 1
-    while covered < cookbook.lap(scout) {
-      fingerprint.append(Fingerprint.of([cookbook.dish_at(scout, covered)]))
-      covered += 1
-    }
-
-    if fingerprint.matches(wanted) and scout.looks_like(tape) { return steps }
+    proof seen_moves_up(cookbook.recipes, shift, scout.steps - 1, 1)
+    prove shift.seen_after(scout.steps)[..covered] == shift.seen_after(scout.steps - 1)[1..]
+    cover(cookbook, scout, edit fingerprint, edit covered)
+    proof tapes_look_as_belts_do(cookbook, scout, tape)
+    if fingerprint.matches(wanted) and scout.looks_like(tape) { return made + 1 }
   }
 
   none
 }
 
+// Adds the rest of the dishes that the chef will see to the fingerprint of the first `covered`.
+inline fn cover(cookbook: Cookbook, tape: Tape, edit fingerprint: Fingerprint, edit covered: Size) {
+  spec seen = cookbook.shift.seen_after(tape.steps)
+  proved require cookbook.follows(tape)
+    and covered <= seen.size
+    and fingerprint.is_of(seen[..covered])
+  claim covered == seen.size and fingerprint.is_of(seen)
+
+  while cookbook.sees(tape, covered) {
+    invariant covered <= seen.size and fingerprint.is_of(seen[..covered])
+    decreases seen.size - covered
+
+    next = Fingerprint.of([cookbook.dish_at(tape, covered)])
+    proof follows_append(fingerprint, seen[..covered], next, [seen[covered]])
+    fingerprint.append(next)
+    covered += 1
+  }
+}
+
 // Finds where a loop of the given length begins, by running two tapes that are that far apart. They
-// start from `earlier`, unless that's already in the loop.
-fn first_repeat(cookbook: Cookbook, period: Size, earlier: Tape) -> Ending {
+// start from `earlier`, unless that's already in the loop. `inside` is any step of the loop.
+fn first_repeat(
+  cookbook: Cookbook,
+  period: Size,
+  inside: ProofOnly<Size>,
+  earlier: Tape,
+) -> Ending {
+  spec shift = cookbook.shift
+  proved require cookbook.follows(earlier) and first_looks_back(shift, inside, period)
+  claim shift.ends_with(result)
+
   var behind = copy earlier, ahead = copy earlier
   replay(cookbook, edit ahead, period)
+  proof tapes_look_as_belts_do(cookbook, behind, ahead)
+  proof if looks_back(shift, behind.steps - 1, period) {
+    looks_stay_alike(cookbook, behind.steps - 1, period)
+  }
+
   if behind.steps > 0 and behind.looks_like(ahead) {
     ahead.clear()
     behind = cookbook.start()
@@ -138,6 +232,13 @@ fn first_repeat(cookbook: Cookbook, period: Size, earlier: Tape) -> Ending {
   }
 
   while not behind.looks_like(ahead) {
+    invariant cookbook.follows(behind) and cookbook.follows(ahead)
+    invariant ahead.steps == behind.steps + period
+      and not looks_back(shift, behind.steps - 1, period)
+    decreases max(inside - behind.steps, 0)
+
+    proof tapes_look_as_belts_do(cookbook, behind, ahead)
+    proof if behind.steps >= inside { looks_back_later(cookbook, inside, period, behind.steps) }
     steps = cookbook.steps_to_meet(behind, ahead)
     replay(cookbook, edit behind, steps)
     replay(cookbook, edit ahead, steps)
@@ -145,11 +246,18 @@ fn first_repeat(cookbook: Cookbook, period: Size, earlier: Tape) -> Ending {
 
   // The tapes look alike from here on, so they're the same once any unseen difference has left.
   var first = behind.steps
+  proof tapes_look_as_belts_do(cookbook, behind, ahead)
   if cookbook.handful() > 1 {
     first += plates(cookbook, behind, earlier)
       .steps_to_meet(plates(cookbook, ahead, earlier), cookbook.handful())
   }
 
+  proof if shift.chef.handful == 1 {
+    all_are_seen(shift, behind.steps)
+    all_are_seen(shift, ahead.steps)
+  }
+
+  proof loop_is_found(cookbook, inside, period, behind.steps, first)
   if first + period <= cookbook.shift.allowance {
     :looping(first, first + period)
   } else {
@@ -160,37 +268,77 @@ fn first_repeat(cookbook: Cookbook, period: Size, earlier: Tape) -> Ending {
 // Returns all of the tape's plates, seen or not, by making the steps that appended them again.
 // `earlier` is another tape from the same run, which saves starting over if it's early enough.
 fn plates(cookbook: Cookbook, tape: Tape, earlier: Tape) -> Row {
+  spec shift = cookbook.shift
+  proved require cookbook.follows(tape) and cookbook.follows(earlier)
+  claim result.plates() == shift.plates_after(tape.steps)
+
   if cookbook.handful() == 1 {
+    proof all_are_seen(shift, tape.steps)
     return Row.of(List.filled_by(tape.size, position => cookbook.dish_at(tape, position)))
   }
 
-  is_early_enough = earlier.steps + cookbook.lap(earlier) <= tape.steps
-  var behind = if is_early_enough { copy earlier } else { cookbook.start() }
-
-  // Skip the steps whose plates have all left since.
-  most_seen = max(cookbook.recipes.longest.ceil_div(cookbook.handful()), 1)
-  loop {
-    steps = (tape.steps - behind.steps - cookbook.lap(behind)) / most_seen
-    if steps <= 0 { break }
-    replay(cookbook, edit behind, steps)
-  }
-
-  var appended = List<Dish>()
-  while behind.steps < tape.steps {
-    rule = cookbook.shift.chef.rules.get(cookbook.dish_at(behind, 0)) else panic(went_differently)
-    appended.extend(rule.plates)
-    if cookbook.step(edit behind) is not :worked { panic(went_differently) }
-  }
+  var behind = skip_ahead(cookbook, earlier, tape.steps)
+  spec from = behind.steps
+  appended = replay_appending(cookbook, edit behind, tape.steps)
 
   // If those are too few, the rest are what's left of the order.
+  prove from == 0 or shift.size_after(from) <= (tape.steps - from) * shift.chef.handful
   var row = if appended.size < tape.size { copy cookbook.shift.order } else { Row.new() }
   row.append_plates(appended)
   row.remove(row.size - tape.size)
   row
 }
 
+// Returns a late tape whose plates have all left by step `end`, or else the first tape.
+fn skip_ahead(cookbook: Cookbook, earlier: Tape, end: Size) -> Tape {
+  spec shift = cookbook.shift
+  proved require cookbook.follows(earlier)
+  claim cookbook.follows(result)
+  claim result.steps == 0 or result.steps + shift.seen_after(result.steps).size <= end
+
+  is_early_enough = earlier.steps + cookbook.lap(earlier) <= end
+  var behind = if is_early_enough { copy earlier } else { cookbook.start() }
+  most_seen = max(cookbook.recipes.longest.ceil_div(cookbook.handful()), 1)
+  loop {
+    invariant cookbook.follows(behind)
+    invariant behind.steps == 0 or behind.steps + shift.seen_after(behind.steps).size <= end
+    decreases end - behind.steps
+
+    steps = (end - behind.steps - cookbook.lap(behind)) / most_seen
+    if steps <= 0 { return behind }
+    replay(cookbook, edit behind, steps)
+    proof laps_grow_slowly(cookbook, behind.steps - steps, steps, most_seen)
+  }
+}
+
+// Works the tape up to step `end`, and returns all the plates that are appended on the way.
+fn replay_appending(cookbook: Cookbook, edit tape: Tape, end: Size) -> List<Dish> {
+  spec shift = cookbook.shift
+  spec from = old tape.steps
+  proved require cookbook.follows(tape) and tape.steps <= end and shift.lasts(end)
+  claim has_appended(shift, from, end, result)
+
+  var appended = List<Dish>()
+  while tape.steps < end {
+    invariant cookbook.follows(tape) and from <= tape.steps <= end
+    invariant has_appended(shift, from, tape.steps, appended)
+    decreases end - tape.steps
+
+    proof lasts_fewer(shift, tape.steps + 1, end)
+    proof one_more_is_appended(shift, from, tape.steps, appended)
+    rule = cookbook.shift.chef.rules.get(cookbook.dish_at(tape, 0)) else panic(went_differently)
+    appended.extend(rule.plates)
+    if cookbook.step(edit tape) is not :worked { panic(went_differently) }
+  }
+
+  appended
+}
+
 const went_differently = "a replay went differently from its run"
 
 fn replay(cookbook: Cookbook, edit tape: Tape, steps: Size) {
+  proved require cookbook.follows(tape)
+  claim cookbook.follows(tape) and tape.steps == old tape.steps + steps
+
   if cookbook.advance(edit tape, steps) is not :worked { panic(went_differently) }
 }

@@ -34,7 +34,7 @@ pub fn Puzzle.first_unserved(self, chef: Chef) -> Size? {
 }
 
 pub fn judge(shift: Shift, wanted: Row) -> Outcome {
-  tested claim shift.ends_with(result.ending)
+  claim shift.ends_with(result.ending)
 
   // Only the exact plates will do, and the chef has to have stopped.
   claim match result.verdict {

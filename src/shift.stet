@@ -95,13 +95,13 @@ spec fn Shift.is_at(self, belt: Belt, steps: Int) -> Bool {
 
 // Works on repeating patterns if the belt is regular, or else starts over on a packed belt.
 pub fn Shift.run(self) -> Ending {
-  tested claim @ends_with(result)
-  tested claim result == @plain_run()
+  claim @ends_with(result)
+  claim terminates
 
   patterns.run(self) catch patterns.TooIrregular {} { packed.run(self) }
 }
 
-// The plain version of `run`, which says what its answers have to be. Only the tests call it.
+// The plain version of `run`, which has the same claims. Only the tests call it.
 //
 // This is Brent's method. The run is cut into legs that double in length, and each step is compared
 // with a landmark, which is the belt as that leg began. A loop is caught once a leg begins inside

@@ -11,6 +11,7 @@ import ./leaps { Leaps }
 import ./menu { Dish }
 import ./recipes {
   Recipes, encoded_joins, handfuls_are_whole, lacking_adds_up, recipe_has_codes, recipe_is_rule,
+  work_starts,
 }
 import ./shift {
   Shift, handfuls_are_seen, lasts_fewer, one_more_is_added, plates_move_up, stretch_lasts,
@@ -219,33 +220,60 @@ pub simd fn Cookbook.advance(self, edit tape: Tape, steps: Size) -> Step {
   :worked
 }
 
-// Makes up to `max_steps` in bulk, and only those that surely have a handful to take and room for
-// their plates. Returns whether it made any.
+// Returns how many steps, up to `max_steps`, surely have a handful to take and room for their
+// plates, if a table can make them.
+inline fn Cookbook.sure_steps(self, tape: Tape, max_steps: Size) -> Size {
+  proved require tape.size <= @capacity
+  claim result <= min(max_steps, max_steps_at_once) and result * @recipes.handful <= tape.size
+  claim result * (@recipes.longest_quick - @recipes.handful) <= @capacity - tape.size
+
+  steps = min(min(max_steps, max_steps_at_once), tape.size / @handful())
+  growth = @recipes.longest_quick - @handful()
+  if steps * growth > @capacity - tape.size { (@capacity - tape.size) / growth } else { steps }
+}
+
+// Makes up to `steps` by a table, and returns how many that was.
+inline fn Cookbook.look_up(self, edit seen: Bits, edit lacking: Size, steps: Size) -> Size {
+  spec width = @recipes.alphabet.width
+  proved require seen.is_valid() and lacking < @recipes.handful and steps <= max_steps_at_once
+  proved require steps * width <= seen.items().size
+  claim result <= steps and seen.is_valid()
+  claim @recipes.has_worked((old seen).items(), old lacking, result * width, seen.items(), lacking)
+
+  words = steps * @width() / word_bits
+  if words >= fewest_words and @sweeps is some(sweeps) {
+    swept = sweeps.make(proof_only(@recipes), edit seen, edit lacking, words)
+    made = swept * word_bits / @width()
+    prove made * width == swept * word_bits and made <= steps by { cases width }
+    return made
+  }
+
+  if @leaps is some(leaps) and steps >= leaps.steps() {
+    return leaps.make(proof_only(@recipes), edit seen, edit lacking, steps / leaps.steps())
+      * leaps.steps()
+  }
+
+  proof work_starts(@recipes, seen.items(), lacking)
+  0
+}
+
+// Makes up to `max_steps` in bulk. Returns whether it made any.
 inline fn Cookbook.hurry(self, edit tape: Tape, max_steps: Size) -> Bool {
   proved require @follows(tape)
   claim @follows(tape) and old tape.steps <= tape.steps <= old tape.steps + max_steps
   claim result == (tape.steps > old tape.steps)
 
-  spec was = tape
-  proof has_a_code_for_each_handful(self, tape)
-  var steps = min(min(max_steps, max_steps_at_once), tape.size / @handful()), made: Size = 0
-  growth = @recipes.longest_quick - @handful()
-  if steps * growth > @capacity - tape.size { steps = (@capacity - tape.size) / growth }
-  words = steps * @width() / word_bits
-  if words >= fewest_words and @sweeps is some(sweeps) {
-    swept = sweeps.make(proof_only(@recipes), edit tape.seen, edit tape.lacking, words)
-    made = swept * word_bits / @width()
-    prove made * @width() == swept * word_bits and made <= steps by { cases @width() }
-  } else if @leaps is some(leaps) and steps >= leaps.steps() {
-    count = steps / leaps.steps()
-    made =
-      leaps.make(proof_only(@recipes), edit tape.seen, edit tape.lacking, count) * leaps.steps()
-    prove made <= steps
-  } else {
-    return false
-  }
-
-  proof table_follows(self, was, made, tape.seen.items(), tape.lacking)
+  steps = @sure_steps(tape, max_steps)
+  proof handfuls_are_seen(@shift, tape.steps, steps)
+  made = @look_up(edit tape.seen, edit tape.lacking, steps)
+  proof fewer_steps_fit(made, steps, @recipes.handful, tape.size)
+  proof fewer_steps_fit(
+    made,
+    steps,
+    @recipes.longest_quick - @recipes.handful,
+    @capacity - tape.size,
+  )
+  proof table_follows(self, old tape, made, tape.seen.items(), tape.lacking)
   if made == 0 { return false }
   tape.steps += made
   tape.size = tape.seen.size() / @width() * @handful() - tape.lacking

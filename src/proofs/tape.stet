@@ -75,6 +75,11 @@ proof fn quick_rules_add_little(shift: Shift, step: Int, count: Int, longest: In
   }
 }
 
+proof fn fewer_steps_fit(fewer: Int, steps: Int, each: Int, room: Int) {
+  require 0 <= fewer <= steps and steps * each <= room and room >= 0
+  claim fewer * each <= room
+}
+
 // Steps that a table has made are the shift's next ones, if they were sure to have room.
 proof fn table_follows(cookbook: Cookbook, tape: Tape, count: Int, after: [Bool], lacking: Int) {
   spec shift = cookbook.shift
