@@ -5,7 +5,7 @@ import ./alphabet {
   packed_splits,
 }
 import ./belt { Capacity }
-import ./bits { Bits, bits_join, bits_of, fits, has_one_number, max_bits }
+import ./bits { Bits, bits_join, has_one_number, holds, max_bits }
 import ./chef { Handful, Step }
 import ./leaps { Leaps }
 import ./menu { Dish }
@@ -13,6 +13,7 @@ import ./recipes {
   Recipes, encoded_joins, handfuls_are_whole, lacking_adds_up, recipe_has_codes, recipe_is_rule,
   work_starts,
 }
+import ./row { Strides }
 import ./shift {
   Shift, handfuls_are_seen, lasts_fewer, one_more_is_added, plates_move_up, stretch_lasts,
 }
@@ -76,39 +77,62 @@ pub fn Cookbook.start(self) -> Tape {
   claim @follows(result) and result.steps == 0
 
   size = @shift.order.size
-  alphabet = @recipes.alphabet
-  var seen = Bits.new(), pending: u64 = 0, count = 0, plates = @shift.order.strides(@handful())
+  var seen = Bits.new(), plates = @shift.order.strides(@handful())
   seen.make_room(size.ceil_div(@handful()) * @width())
   spec all = @shift.seen_after(0)
-  spec var done = 0
-  proof knows_every_plate(alphabet, @shift, 0)
-  while plates.next() is some(dish) {
-    invariant plates.is_over(@shift.order.plates(), @handful())
-      and plates.position() == done * @handful()
-    invariant 0 <= done <= all.size
-      and 0 <= count <= max_bits
-      and seen.is_valid()
-      and fits(pending, count)
-    invariant seen.items() + bits_of(pending, count) == alphabet.packed(all[..done])
-    decreases all.size - done
+  var left = size.ceil_div(@handful())
+  prove left == all.size
+  while left > 0 {
+    spec done = all.size - left
 
-    if count + @width() > max_bits {
-      seen.push(pending, count)
-      (pending, count) = (0, 0)
-    }
+    invariant 0 <= left <= all.size and @is_before(plates, done)
+    invariant seen.is_valid() and seen.items() == @recipes.alphabet.packed(all[..done])
+    decreases left
 
-    prove done < all.size and dish == all[done]
-    proof packed_joins(alphabet, all[..done], [dish])
-    code = alphabet.code(dish)
-    proof bits_join(pending, count, code, alphabet.width)
-    pending |= code <<% count
-    count += @width()
-    spec done += 1
+    count = min(left, max_bits / @width())
+    proof packed_joins(@recipes.alphabet, all[..done], all[done..done + count])
+    seen.push(@next_codes(edit plates, proof_only(done), count), count * @width())
+    left -= count
   }
 
-  prove done == all.size
-  seen.push(pending, count)
   Tape { seen, lacking: (-size).floor_mod(@handful()), size, steps: 0 }
+}
+
+// Whether the next plate is the one that the chef will look at after this many steps.
+spec fn Cookbook.is_before(self, plates: Strides, steps: Int) -> Bool {
+  plates.is_over(@shift.order.plates(), @handful()) and plates.position() == steps * @handful()
+}
+
+// Returns the codes for the order's next `count` plates that will be seen, in one number.
+inline fn Cookbook.next_codes(
+  self,
+  edit plates: Strides,
+  done: ProofOnly<Size>,
+  count: Size,
+) -> u64 {
+  spec all = @shift.seen_after(0)
+  proved require @is_before(plates, done)
+    and done + count <= all.size
+    and count * @width() <= max_bits
+  claim @is_before(plates, done + count)
+  claim holds(result, @recipes.alphabet.packed(all[done..done + count]))
+
+  alphabet = @recipes.alphabet
+  proof knows_every_plate(alphabet, @shift, 0)
+  var codes: u64 = 0
+  for index in 0..count {
+    invariant @is_before(plates, done + index)
+      and holds(codes, alphabet.packed(all[done..done + index]))
+
+    dish = plates.next() else panic("the order has a plate for each handful")
+    prove dish == all[done + index] and (index + 1) * alphabet.width <= max_bits
+    proof packed_joins(alphabet, all[done..done + index], [dish])
+    code = alphabet.code(dish)
+    proof bits_join(codes, index * alphabet.width, code, alphabet.width)
+    codes |= code <<% (index * alphabet.width)
+  }
+
+  codes
 }
 
 // Returns the code that the chef will look at after this many more steps.
