@@ -15,27 +15,38 @@ import ./trail { Trail }
 
 part proofs/packed
 
-// Most loops are short. One of up to this many steps is looked for after every leg, and a step
-// longer for each lap in the leg, since a short belt can afford that.
-const short_loop = 64
+// When a run looks for loops and changes its table. That only affects its speed, so tests can
+// choose smaller numbers, and have a short run go through all that a long one does.
+pub data Pace {
+  // Most loops are short. One of up to this many steps is looked for after every leg, and a step
+  // longer for each lap in the leg, since a short belt can afford that.
+  short_loop: Size = 64,
 
-// A run starts with a small table of leaps, and gets a large one once it has lasted this long,
-// unless it has sweeps, which are faster still.
+  // A leg adds an eighth to the run's steps, but at least this many, and at least a lap.
+  shortest_leg: Steps = 1024,
+
+  // A run starts with a small table of leaps, and gets a large one once it has lasted this long,
+  // unless it has sweeps, which are faster still.
+  long_run: Size = 1_000_000,
+
+  // A loop of any length is looked for after this many steps, then each time that the run has grown
+  // by `search_factor`, and always at its end.
+  first_search: Size = 640_000,
+
+  // How far apart the trail's marks start. This has many factors, so that it's a whole number of
+  // most tables' leaps.
+  first_spacing: Steps = 5760,
+}
+
+type Steps = Size where it > 0
+
 const small_table_bits = 10
 const large_table_bits = 14
-const long_run = 1_000_000
-
-// A leg adds an eighth to the run's steps, but at least this many, and at least a lap.
-const shortest_leg = 1024
+const search_factor = 8
 
 // A belt that has shrunk is slow, and likely to be in a loop. So a leg also ends once it has added
 // an eighth to the run's laps, and at least this many.
 const fewest_laps = 64
-
-// A loop of any length is looked for after this many steps, then each time that the run has grown
-// by this factor, and always at its end.
-const first_search = 640_000
-const search_factor = 8
 
 // `earlier` is the tape as the latest leg began.
 type Run { cookbook: Cookbook, tape: Tape, earlier: Tape, trail: Trail, laps: Size = 0 }
@@ -49,17 +60,17 @@ spec fn Run.is_for(self, shift: Shift) -> Bool {
     and @tape.steps <= shift.allowance
 }
 
-pub fn run(shift: Shift) -> Ending {
+pub fn run(shift: Shift, pace: Pace = Pace {}) -> Ending {
   claim shift.ends_with(result)
   claim terminates
 
-  var run = Run.new(shift), next_search: Size = first_search
+  var run = Run.new(shift, pace), next_search = pace.first_search
   loop {
     invariant run.is_for(shift)
     decreases shift.allowance - run.tape.steps
 
     earlier_laps = run.laps
-    step = run.walk_leg()
+    step = run.walk_leg(pace)
     steps = run.tape.steps
     is_last = steps == shift.allowance
     if step is :overflowed { return :overflowed(steps) }
@@ -67,7 +78,7 @@ pub fn run(shift: Shift) -> Ending {
       return :stopped(steps, plates(run.cookbook, run.tape, run.earlier))
     }
 
-    var period = short_period(run.cookbook, run.tape, short_loop + run.laps - earlier_laps)
+    var period = short_period(run.cookbook, run.tape, pace.short_loop + run.laps - earlier_laps)
     if period is none and (is_last or next_search <= steps < shift.allowance / 2) {
       longest = run.trail.longest_loop(run.cookbook, run.tape)
       period = long_period(run.cookbook, run.tape, longest)
@@ -84,18 +95,23 @@ pub fn run(shift: Shift) -> Ending {
   }
 }
 
-fn Run.new(shift: Shift) -> Run {
+fn Run.new(shift: Shift, pace: Pace) -> Run {
   claim result.is_for(shift)
 
   var cookbook = Cookbook.new(shift)
   cookbook.prepare_leaps(small_table_bits)
   cookbook.prepare_sweeps()
   tape = cookbook.start()
-  Run { trail: Trail.new(proof_only(cookbook), tape), earlier: tape, tape, cookbook }
+  Run {
+    trail: Trail.new(proof_only(cookbook), tape, pace.first_spacing),
+    earlier: tape,
+    tape,
+    cookbook,
+  }
 }
 
 // Makes a leg's steps, within the allowance, unless the run ends first.
-fn Run.walk_leg(edit self) -> Step {
+fn Run.walk_leg(edit self, pace: Pace) -> Step {
   spec shift = (old @cookbook).shift
   proved require @is_for(shift)
   claim @is_for(shift) and @cookbook.explains(result, @tape)
@@ -106,7 +122,7 @@ fn Run.walk_leg(edit self) -> Step {
   }
 
   @earlier = copy @tape
-  leg = max(@tape.steps / 8, max(@cookbook.lap(@tape), shortest_leg))
+  leg = max(@tape.steps / 8, max(@cookbook.lap(@tape), pace.shortest_leg))
   end = min(@tape.steps + leg, @cookbook.shift.allowance)
   last_lap = @laps + max(@laps / 8, fewest_laps)
   while @tape.steps < end and @laps <= last_lap {
@@ -115,7 +131,7 @@ fn Run.walk_leg(edit self) -> Step {
     decreases end - @tape.steps
 
     steps = min(@trail.next_step(), end) - @tape.steps
-    if @tape.steps < long_run <= @tape.steps + steps and not @cookbook.has_sweeps() {
+    if @tape.steps < pace.long_run <= @tape.steps + steps and not @cookbook.has_sweeps() {
       @cookbook.prepare_leaps(large_table_bits)
     }
 
@@ -171,7 +187,7 @@ fn long_period(cookbook: Cookbook, tape: Tape, longest: Size) -> Size? {
       ending_looks_away(cookbook, tape.steps, made, longest)
     }
 
-    if cookbook.is_done(scout) { return none }
+    if not cookbook.sees(scout, 0) { return none }
     proof follows_removal(fingerprint, shift.seen_after(scout.steps))
     fingerprint.remove_first(cookbook.dish_at(scout, 0))
     if cookbook.step(edit scout) is not :worked { return none }

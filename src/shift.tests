@@ -1,6 +1,7 @@
 import sim
 import ./chef { Handful, Rules }
 import ./notation { parse_row, parse_rules }
+import ./packed { Pace }
 
 // With so few dishes and such small limits, every ending is common.
 type Few = Int where 0 <= it <= 2
@@ -93,6 +94,16 @@ test "a fingerprint that repeats isn't a loop" {
   expect Shift { chef, order, capacity: 2048, allowance: 4096 }.plain_run() == :looping(0, 4096)
 }
 
+// At this pace a run of a few thousand steps looks for a long loop several times on its way, gets
+// the large table of leaps and thins its trail again and again.
+const brisk = Pace {
+  short_loop: 2,
+  shortest_leg: 16,
+  long_run: 300,
+  first_search: 40,
+  first_spacing: 8,
+}
+
 // Longer runs than the above can't remember every belt, so they're compared with `plain_run`.
 fn expect_plain_ending(
   rules: Str,
@@ -107,6 +118,7 @@ fn expect_plain_ending(
   ending = shift.plain_run()
   expect shift.run() == ending
   expect packed.run(shift) == ending
+  expect packed.run(shift, brisk) == ending
   ending
 }
 
@@ -155,6 +167,59 @@ test "generated games end as they do on the plain belt" (_seed: u64) {
   order = any_order(dish_count)
   trace((rules, order, handful))
   expect_plain_endings(rules, order, handful, sim.one_of([0, 3, 50, 5000]), Sim.below(20_000))
+}
+
+// Each rule appends exactly a handful, so the run can only end in a loop. It shuffles the dishes
+// that the chef sees, which makes the loop long, and the last dish never comes back, which makes it
+// start late.
+fn any_lasting_rules(dish_count: Size, handful: Handful) -> Text {
+  var next = copy Dish.all[..dish_count - 1]
+  for index in 1..next.size { next.swap(index, Sim.below(index + 1)) }
+  next.push(next[0])
+  List
+    .filled_by(dish_count, index => {
+      "{Dish.all[index].name} -> {next[index].name} {any_word(dish_count, handful - 1)}"
+    })
+    .join("; ")
+}
+
+test "generated long loops are found in mid-run, at any pace" (_seed: u64) {
+  dish_count = sim.one_of([3, 4, 5, 9, 26])
+  handful = sim.one_of([1, 2, 3, 7])
+  chef = Chef { rules: parse_rules(any_lasting_rules(dish_count, handful)), handful }
+  order = parse_row(any_word(dish_count, handful * (1 + Sim.below(200))))
+  pace = Pace {
+    short_loop: Sim.below(4),
+    shortest_leg: 1 + Sim.below(64),
+    long_run: Sim.below(2000),
+    first_search: Sim.below(500),
+    first_spacing: 1 + Sim.below(32),
+  }
+
+  // This allowance would take weeks to use up.
+  shift = Shift { chef, order, capacity: order.size, allowance: 1_000_000_000_000_000 }
+  ending = shift.plain_run()
+  :looping(_, again) = ending else panic("these rules can only loop")
+  expect packed.run(shift, pace) == ending
+  for allowance in again - 1..=again {
+    limited = Shift { ..shift, allowance }
+    expect packed.run(limited, pace) == limited.plain_run()
+  }
+}
+
+// At the real pace, the first search in mid-run comes at 640,000 steps, the large table at a
+// million, and the first thinning at 8.3 million.
+test "generated games of millions of steps end as they do on the plain belt" {
+  set_time_limit(120s)
+  (dish_count, handful) = (each(3, 9), each(1, 3))
+  rules = any_lasting_rules(dish_count, handful)
+  copies = handful * each(500, 2000, 15_000)
+  order = "{any_word(dish_count, 300)}*{copies} {any_word(dish_count, handful * 20)}"
+  chef = Chef { rules: parse_rules(rules), handful }
+  plates = parse_row(order)
+  allowance = 8_400_000 + Sim.below(2_000_000)
+  shift = Shift { chef, order: plates, capacity: plates.size, allowance }
+  expect shift.run() == shift.plain_run()
 }
 
 test "Post's runs end as they do on the plain belt" {

@@ -8,8 +8,6 @@ import ./tape { Cookbook, Tape }
 
 part proofs/trail
 
-// This has many factors, so that it's a whole number of most tables' leaps.
-const first_spacing = 5760
 const max_marks = 4096
 
 // Tapes that look alike have the same glance and the same sketch. The glance is the quicker of the
@@ -24,11 +22,12 @@ const sketch_samples = 8
 // There's a mark for every `spacing` steps, from the start.
 pub type Trail { marks: List<Mark>, spacing: Size }
 
-pub fn Trail.new(cookbook: ProofOnly<Cookbook>, start: Tape) -> Trail {
+pub fn Trail.new(cookbook: ProofOnly<Cookbook>, start: Tape, spacing: Size) -> Trail {
+  require spacing > 0
   proved require cookbook.follows(start) and start.steps == 0
   claim result.is_for(cookbook.recipes, cookbook.shift) and result.due() > 0
 
-  Trail { marks: [mark(cookbook, start)], spacing: first_spacing }
+  Trail { marks: [mark(cookbook, start)], spacing }
 }
 
 pub spec fn Trail.due(self) -> Int { @marks.size * @spacing }

@@ -1,13 +1,16 @@
 import ./chef { Chef }
 import ./notation { parse_row, parse_rules }
+import ./packed { Pace }
 import ./shift { Shift }
+
+const first_spacing = Pace {}.first_spacing
 
 fn longest_loop_after(rules: Str, order: Str, handful: Size, steps: Size) -> Size {
   chef = Chef { rules: parse_rules(rules), handful }
   plates = parse_row(order)
   var cookbook = Cookbook.new(Shift { chef, order: plates, capacity: 9_000_000, allowance: steps })
   cookbook.prepare_leaps(14)
-  var tape = cookbook.start(), trail = Trail.new(proof_only(cookbook), tape)
+  var tape = cookbook.start(), trail = Trail.new(proof_only(cookbook), tape, first_spacing)
   while tape.steps < steps {
     expect cookbook.advance(edit tape, min(trail.next_step(), steps) - tape.steps) is :worked
     if tape.steps == trail.next_step() { trail.add(proof_only(cookbook), tape) }

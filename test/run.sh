@@ -54,3 +54,9 @@ expect 1 'overflowed: step 99,999,601 needs room for more than 100,000,000 plate
 # Five dishes are too many for vector lanes, so this run is made by the largest table of leaps.
 expect 1 'looping: after step 4,346,275 the belt is as it was after step 4,346,269' \
   "$post; A -> RR; B -> RR; C -> RR" 'TAB TCR TRR*22' --take 3
+
+# A loop that's far too long for the quick search has to be found in mid-run, since this allowance
+# would take weeks to use up. It's found on the large table, and after the trail has been thinned.
+expect 1 'looping: after step 60,000,001 the belt is as it was after step 1' \
+  'R -> T; T -> S; S -> R; E -> E; A -> E' "A $word*49999 R*399" --take 1 --belt 20000000 \
+  --steps 1000000000000000
