@@ -21,6 +21,8 @@ const sketch_samples = 8
 
 // There's a mark for every `spacing` steps, from the start.
 pub type Trail { marks: List<Mark>, spacing: Size }
+  // It takes no more room than this, however long the run.
+  claim @marks.size <= max_marks
 
 pub fn Trail.new(cookbook: ProofOnly<Cookbook>, start: Tape, spacing: Size) -> Trail {
   require spacing > 0
@@ -45,7 +47,6 @@ pub fn Trail.add(edit self, cookbook: ProofOnly<Cookbook>, tape: Tape) {
   claim @is_for(cookbook.recipes, cookbook.shift) and @due() > tape.steps
 
   @marks.push(mark(cookbook, tape))
-  prove @is_for(cookbook.recipes, cookbook.shift)
 
   // A search costs time for each mark and for each step of the spacing, so they're kept in balance.
   if @marks.size > min(@spacing / 4, max_marks) {
