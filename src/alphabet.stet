@@ -29,13 +29,7 @@ pub fn Alphabet.new(shift: Shift) -> Alphabet {
 
   dishes = reachable_dishes(shift)
   var codes = [u8(0); dish_count]
-  for code, dish in dishes {
-    invariant every earlier in dishes[..code] {
-      codes[Int(earlier)] < dishes.size and dishes[Int(codes[Int(earlier)])] == earlier
-    }
-
-    codes[Int(dish)] = u8(code)
-  }
+  for code, dish in dishes { codes[Int(dish)] = u8(code) }
 
   Alphabet { width: u64(max(dishes.size - 1, 1)).bit_width(), dishes, codes }
 }
@@ -50,8 +44,6 @@ fn reachable_dishes(shift: Shift) -> List<Dish> {
   for dish in dishes { is_listed[Int(dish)] = true }
   while next < dishes.size {
     invariant every dish: Dish { not is_listed[Int(dish)] or dishes.has(dish) }
-    invariant every dish in shift.order.plates() { dishes.has(dish) }
-    invariant next <= dishes.size
     invariant every i in 0..next {
       every other in shift.chef.rule(dishes[i]) { dishes.has(other) }
     }
@@ -62,8 +54,6 @@ fn reachable_dishes(shift: Shift) -> List<Dish> {
     spec unlisted = is_listed.count(listed => not listed)
     if shift.chef.rules.get(dishes[next]) is some(rule) {
       for position, dish in rule.plates {
-        invariant every other: Dish { not is_listed[Int(other)] or dishes.has(other) }
-        invariant before.is_prefix_of(dishes)
         invariant every i in 0..position { dishes.has(rule.plates[i]) }
         invariant dishes.size + is_listed.count(listed => not listed) == before.size + unlisted
 
@@ -85,7 +75,6 @@ pub inline fn Alphabet.code(self, dish: Dish) -> u64 {
   proved require @dishes.has(dish)
   claim fits(result, @width) and bits_of(result, @width) == @code_bits(dish)
 
-  proof codes_read_back(self, dish)
   u64(@codes[Int(dish)])
 }
 
@@ -113,17 +102,13 @@ pub proof fn codes_read_back(alphabet: Alphabet, dish: Dish) {
   claim code < alphabet.dishes.size and alphabet.dishes[Int(code)] == dish
   claim fits(u64(alphabet.codes[Int(dish)]), alphabet.width)
 
-  prove fits(u64(alphabet.codes[Int(dish)]), alphabet.width) by { cases alphabet.width }
   has_one_number(u64(alphabet.codes[Int(dish)]), alphabet.code_bits(dish))
 }
 
 pub proof fn packed_joins(alphabet: Alphabet, front: [Dish], back: [Dish]) {
   claim alphabet.packed(front + back) == alphabet.packed(front) + alphabet.packed(back)
 
-  if front.size > 0 {
-    packed_joins(alphabet, front[1..], back)
-    prove (front + back)[1..] == front[1..] + back
-  }
+  if front.size > 0 { packed_joins(alphabet, front[1..], back) }
 }
 
 pub proof fn packed_splits(alphabet: Alphabet, dishes: [Dish], count: Int) {
@@ -133,8 +118,6 @@ pub proof fn packed_splits(alphabet: Alphabet, dishes: [Dish], count: Int) {
   claim count * alphabet.width <= all.size
   claim all[..count * alphabet.width] == alphabet.packed(dishes[..count])
   claim all[count * alphabet.width..] == alphabet.packed(dishes[count..])
-
-  packed_joins(alphabet, dishes[..count], dishes[count..])
 }
 
 pub proof fn packed_has_code(alphabet: Alphabet, dishes: [Dish], index: Int) {
@@ -143,9 +126,6 @@ pub proof fn packed_has_code(alphabet: Alphabet, dishes: [Dish], index: Int) {
   spec at = index * alphabet.width
   claim at + alphabet.width <= alphabet.packed(dishes).size
   claim alphabet.packed(dishes)[at..at + alphabet.width] == alphabet.code_bits(dishes[index])
-
-  packed_splits(alphabet, dishes, index)
-  prove alphabet.packed(dishes[index..])[..alphabet.width] == alphabet.code_bits(dishes[index])
 }
 
 // Nothing is lost by packing: the same dishes come out, in the same order.
@@ -156,8 +136,6 @@ pub proof fn packed_reads_back(alphabet: Alphabet, dishes: [Dish]) {
   if dishes.size > 0 {
     packed_reads_back(alphabet, dishes[1..])
     codes_read_back(alphabet, dishes[0])
-    prove alphabet.packed(dishes)[..alphabet.width] == alphabet.code_bits(dishes[0])
-    prove alphabet.packed(dishes)[alphabet.width..] == alphabet.packed(dishes[1..])
   }
 }
 
@@ -166,11 +144,7 @@ pub proof fn unpacked_joins(alphabet: Alphabet, front: [Bool], back: [Bool]) {
   claim alphabet.unpacked(front + back) == alphabet.unpacked(front) + alphabet.unpacked(back)
   decreases front.size
 
-  if front.size >= alphabet.width {
-    unpacked_joins(alphabet, front[alphabet.width..], back)
-    prove (front + back)[alphabet.width..] == front[alphabet.width..] + back
-    prove (front + back)[..alphabet.width] == front[..alphabet.width]
-  }
+  if front.size >= alphabet.width { unpacked_joins(alphabet, front[alphabet.width..], back) }
 }
 
 pub proof fn knows_every_plate(alphabet: Alphabet, shift: Shift, steps: Int) {
@@ -178,11 +152,5 @@ pub proof fn knows_every_plate(alphabet: Alphabet, shift: Shift, steps: Int) {
   claim alphabet.knows(shift.plates_after(steps)) and alphabet.knows(shift.seen_after(steps))
   decreases max(steps, 0)
 
-  if steps > 0 {
-    knows_every_plate(alphabet, shift, steps - 1)
-    plates = shift.plates_after(steps - 1)
-    if not shift.chef.stops_at(plates) { prove alphabet.knows(shift.chef.rule(plates[0])) }
-  }
-
-  prove alphabet.knows(shift.plates_after(steps))
+  if steps > 0 { knows_every_plate(alphabet, shift, steps - 1) }
 }

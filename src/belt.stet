@@ -79,8 +79,6 @@ pub inline fn Belt.remove(edit self, count: Size) {
   claim @capacity == old @capacity
 
   for position in 0..count {
-    invariant @fingerprint.is_of((old self).plates()[position..])
-
     proof fingerprint.follows_removal(@fingerprint, (old self).plates()[position..])
     @fingerprint.remove_first(@slots[wrapped(@head + position, @slots.size)])
   }

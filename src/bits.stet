@@ -44,8 +44,6 @@ pub inline fn Bits.push(edit self, number: u64, count: BitCount) {
   spec before = @bytes
   @bytes.store_le64(@tail >> 3, u64(@bytes[@tail >> 3]) | (number <<% (@tail & 7)))
   proof store_appends(before, @bytes, @tail, number, count)
-  proof bits_in_split(before, @head, @tail)
-  proof bits_in_split(@bytes, @head, @tail + count)
   @tail += count
 }
 
@@ -97,9 +95,6 @@ fn Bits.move_to_start(edit self, room: Size) {
     @bytes.reserve_exact(needed - @bytes.size)
     @bytes.grow_to(needed, 0)
   }
-
-  prove every i in 0..used { @bytes[i] == (old @bytes)[gone + i] }
-  prove every at in @head..@tail { bit_in(@bytes, at) == bit_in(old @bytes, at + 8 * gone) }
 }
 
 // Returns the last offset at which both queues have a bit, and those bits differ.
@@ -112,20 +107,12 @@ pub fn Bits.last_difference(self, other: Bits) -> Size? {
 
   var end = min(@size(), other.size())
   while end > 0 {
-    invariant 0 <= end <= min(mine.size, theirs.size)
     invariant every at in end..min(mine.size, theirs.size) { mine[at] == theirs[at] }
     decreases end
 
     count = min(end, max_bits)
     end -= count
     (a, b) = (@read(end, count), other.read(end, count))
-    prove every at in end..end + count { mine[at] == has_bit(a, at - end) } by {
-      prove bits_of(a, count)[at - end] == mine[end..end + count][at - end]
-    }
-
-    prove every at in end..end + count { theirs[at] == has_bit(b, at - end) } by {
-      prove bits_of(b, count)[at - end] == theirs[end..end + count][at - end]
-    }
 
     if a != b {
       proof highest_difference(a, b, count)

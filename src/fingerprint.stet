@@ -71,7 +71,6 @@ pub proof fn follows_removal(fingerprint: Fingerprint, plates: [Dish]) {
   claim fingerprint.without(plates[0]).is_of(plates[1..])
 
   inverse_divides(sum_of(plates[1..]))
-  inverse_divides(scale_of(plates.size - 1))
 }
 
 proof fn inverse_divides(number: u64) {
@@ -88,7 +87,6 @@ proof fn sums_join(front: [Dish], back: [Dish]) {
 
   if front.size > 0 {
     sums_join(front[1..], back)
-    prove (front + back)[1..] == front[1..] + back
     base_spreads(sum_of(front[1..]), scale_of(front.size - 1), sum_of(back))
     base_spreads(0, scale_of(front.size - 1), scale_of(back.size))
   }

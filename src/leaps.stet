@@ -49,7 +49,6 @@ pub fn Leaps.new(recipes: Recipes, size_bits: Size) -> Leaps? {
   single = Leaps { handful, slot_bits, chunk_steps: 1, chunk_bits: width, slots: [] }
   var slots = List.filled((1 << width) << slot_bits, u64(0))
   for code in 0..1 << width {
-    invariant slots.size == (1 << width) << slot_bits
     invariant every earlier in 0..code {
       single.is_row(recipes, row_in(slots, earlier, slot_bits), chunk_input(earlier, width), 1)
     }
@@ -144,7 +143,6 @@ fn Leaps.then(self, recipes: ProofOnly<Recipes>, next: Leaps) -> Leaps {
 
   var slots = List.filled((1 << chunk_bits) << @slot_bits, u64(0))
   for chunk in 0..1 << chunk_bits {
-    invariant slots.size == (1 << chunk_bits) << @slot_bits
     invariant every earlier in 0..chunk {
       @is_row(
         recipes,
@@ -235,13 +233,10 @@ inline fn Leaps.look_up(self, recipes: ProofOnly<Recipes>, codes: u64, edit angl
   spec chunk = @chunk_in(codes)
   proof reads_below_handful(angle, @handful)
   proof slot_is_right(angle, @handful, @slot_bits)
-  proof slots_are_apart(lacking, @handful, @slot_bits)
   proof masks_find_slot(codes, angle >> (64 - @slot_bits), @chunk_bits, @slot_bits)
   proof masks_find_slot(codes, turn_slot, @chunk_bits, @slot_bits)
   prove @is_row(recipes, @row_for(chunk), chunk_input(chunk, @chunk_bits), @chunk_steps)
-  prove (chunk + 1) << @slot_bits <= @slots.size by { cases @slot_bits }
   entry = @slots[Int(row | (angle >> (64 - @slot_bits)))]
-  prove entry == @entry(@row_for(chunk), lacking) and turn == @slots[Int(row | turn_slot)]
   proof angles_add(angle, turn, @handful)
   angle = angle +% @slots[Int(row | turn_slot)]
   entry
@@ -273,11 +268,9 @@ pub simd fn Leaps.make(
   edit bytes = seen.bytes[..]
   chunk_bits = @chunk_bits & 63
   var head = u64(seen.head), tail = u64(seen.tail), angle = @angle(lacking), made: Size = 0
-  proof work_starts(recipes, before, lacking)
 
   // The latest codes are in the highest bits, and they go back at least to the tail's byte.
   var latest = u64(bytes[Int(tail >> 3)]).rotate_right(Int(tail & 7))
-  proof byte_goes_on_top(u64(bytes[start.tail / 8]), start.tail % 8)
   while made < count {
     invariant made <= count and head == start.head + made * 2 * chunk_bits
     invariant start.tail <= tail <= start.tail + made * max_bits

@@ -66,6 +66,7 @@ pub fn run(shift: Shift, pace: Pace = Pace {}) -> Ending {
 
   var run = Run.new(shift, pace), next_search = pace.first_search
   loop {
+    // The tapes have what the chef would see on a plain belt, and the trail has all of its marks.
     invariant run.is_for(shift)
     decreases shift.allowance - run.tape.steps
 
@@ -152,7 +153,6 @@ fn short_period(cookbook: Cookbook, tape: Tape, longest: Size) -> Size? {
   var scout = copy tape
   for made in 0..longest {
     invariant cookbook.follows(scout) and scout.steps == tape.steps + made
-    invariant looks_away(cookbook.shift, tape.steps, made)
 
     if cookbook.step(edit scout) is not :worked { return none }
     proof tapes_look_as_belts_do(cookbook, scout, tape)
@@ -211,7 +211,6 @@ inline fn cover(cookbook: Cookbook, tape: Tape, edit fingerprint: Fingerprint, e
   claim covered == seen.size and fingerprint.is_of(seen)
 
   while cookbook.sees(tape, covered) {
-    invariant covered <= seen.size and fingerprint.is_of(seen[..covered])
     decreases seen.size - covered
 
     next = Fingerprint.of([cookbook.dish_at(tape, covered)])
@@ -262,16 +261,12 @@ fn first_repeat(
 
   // The tapes look alike from here on, so they're the same once any unseen difference has left.
   var first = behind.steps
-  proof tapes_look_as_belts_do(cookbook, behind, ahead)
   if cookbook.handful() > 1 {
     first += plates(cookbook, behind, earlier)
       .steps_to_meet(plates(cookbook, ahead, earlier), cookbook.handful())
   }
 
-  proof if shift.chef.handful == 1 {
-    all_are_seen(shift, behind.steps)
-    all_are_seen(shift, ahead.steps)
-  }
+  proof if shift.chef.handful == 1 { all_are_seen(shift, behind.steps) }
 
   proof loop_is_found(cookbook, inside, period, behind.steps, first)
   if first + period <= cookbook.shift.allowance {
@@ -317,7 +312,6 @@ fn skip_ahead(cookbook: Cookbook, earlier: Tape, end: Size) -> Tape {
   most_seen = max(cookbook.recipes.longest.ceil_div(cookbook.handful()), 1)
   loop {
     invariant cookbook.follows(behind)
-    invariant behind.steps == 0 or behind.steps + shift.seen_after(behind.steps).size <= end
     decreases end - behind.steps
 
     steps = (end - behind.steps - cookbook.lap(behind)) / most_seen
@@ -336,7 +330,7 @@ fn replay_appending(cookbook: Cookbook, edit tape: Tape, end: Size) -> List<Dish
 
   var appended = List<Dish>()
   while tape.steps < end {
-    invariant cookbook.follows(tape) and from <= tape.steps <= end
+    // The belt is always what's left of the first one and the plates that were appended since.
     invariant has_appended(shift, from, tape.steps, appended)
     decreases end - tape.steps
 

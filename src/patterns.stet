@@ -76,9 +76,8 @@ pub fn run(shift: Shift) -> Ending {
 
   var runner = Runner.new(shift), belt = copy shift.order, steps: Size = 0, moves: Size = 1
   while steps < shift.allowance {
-    invariant identical(runner.shift, shift) and runner.room == shift.capacity and moves > 0
-    invariant steps <= shift.allowance and runner.is_at(belt, steps)
-    invariant shift.stays_within(steps, runner.peak)
+    // The row has a plain belt's plates, and no belt so far was longer than the peak.
+    invariant runner.is_at(belt, steps) and shift.stays_within(steps, runner.peak)
     decreases shift.allowance - steps
 
     landmark = copy belt
@@ -129,7 +128,6 @@ fn Runner.new(shift: Shift) -> Runner {
       }
     }
 
-    prove Int(dish) == index
     if shift.chef.rules.get(dish) is some(rule) {
       if rule.plates.size > max_word { fail TooIrregular {} }
       rules.push(rule.plates[..])
@@ -191,7 +189,9 @@ fn Runner.walk(
   var steps: Size = 0
   for moves in 0..max_moves {
     invariant moves <= steps <= max_steps and @is_at(belt, from + steps)
-    invariant @shift.stays_within(from + steps, @peak) and @shift.stays_away(from, steps)
+
+    // No move has passed over a belt that matches the landmark.
+    invariant @shift.stays_away(from, steps)
 
     if steps == max_steps { break }
     step: ProofOnly<Int> = proof_only(from + steps)
@@ -201,7 +201,6 @@ fn Runner.walk(
       :worked(made) => steps += made
     }
 
-    prove @shift.stays_away(from, steps - 1)
     if belt.size == landmark.size {
       @credit -= steps_per_work * belt.piece_count() / few_pieces
       if belt == landmark { return Leg { end: :came_back, steps } }
@@ -247,7 +246,6 @@ fn Runner.first_repeat(edit self, period: Size, inside: ProofOnly<Int>) -> Endin
   var behind = copy @shift.order, ahead = copy @shift.order, first: Size = 0
   @replay(edit ahead, proof_only(0), period)
   while first + period <= @shift.allowance {
-    invariant @is_at(behind, first) and @is_at(ahead, first + period)
     invariant not @shift.comes_back(first - 1, period)
     decreases @shift.allowance - first
 
@@ -271,7 +269,6 @@ fn Runner.replay(edit self, edit belt: Row, from: ProofOnly<Int>, steps: Size) {
 
   var left = steps
   while left > 0 {
-    invariant 0 <= left <= steps and @is_at(belt, from + steps - left)
     decreases left
 
     :worked(made) = @move(edit belt, proof_only(from + steps - left), left)

@@ -56,7 +56,6 @@ pub fn Recipes.new(shift: Shift) -> Recipes {
     }
 
     spec before = appended.items()
-    prove alphabet.knows(chef.rule(dish))
     recipe = write_out(chef, alphabet, rule.plates, edit appended)
     prove every i in 0..code {
       is_recipe_for(chef, alphabet, appended.items(), by_code[i], alphabet.dishes[i])
@@ -79,7 +78,6 @@ fn write_out(chef: Chef, alphabet: Alphabet, plates: [Dish], edit appended: Bits
   (size, handful) = (plates.size, chef.handful)
   recipe = Recipe { offset: appended.size(), size, handfuls: size / handful, extra: size % handful }
   for lacking in 0..min(handful, size) {
-    invariant appended.is_valid()
     invariant appended.items() == (old appended).items() + laid_out(chef, alphabet, plates, lacking)
 
     spec earlier = appended.items()
@@ -91,7 +89,6 @@ fn write_out(chef: Chef, alphabet: Alphabet, plates: [Dish], edit appended: Bits
       invariant appended.is_valid() and appended.items() == earlier + alphabet.packed(seen[..count])
       decreases max(size - position, 0)
 
-      prove count < seen.size
       proof packed_joins(alphabet, seen[..count], [seen[count]])
       appended.push(alphabet.code(plates[position]), alphabet.width)
       position += handful

@@ -104,11 +104,9 @@ pub fn Row.append(edit self, word: [Dish], count: Size) {
   spec was = @pieces.items()
   @size += count
   if edit @pieces.last() is some(last) and last.goes_on_as(word, count) {
-    proof words.spelling_splits(last.word, last.start, last.size, count)
     last.size += count
     proof last_piece(was)
     proof last_piece(@pieces.items())
-    prove @pieces.items()[..was.size - 1] == was[..was.size - 1]
     return
   }
 
@@ -120,7 +118,6 @@ pub fn Row.append(edit self, word: [Dish], count: Size) {
     decreases @pieces.size
 
     proof last_piece(@pieces.items())
-    proof words.spelling_splits(word, start - last.size, last.size, size)
     proof words.same_start(
       word,
       start - last.size,
@@ -149,8 +146,6 @@ inline fn Piece.goes_on_as(self, word: [Dish], count: Size) -> Bool {
     invariant agree(word, @word, end, 0, done)
 
     if @word[mine] != word[theirs] { return false }
-    proof words.next_place(end + done, @word.size)
-    proof words.next_place(done, word.size)
     (mine, theirs) = (after(mine, @word), after(theirs, word))
   }
 
@@ -170,7 +165,6 @@ inline fn Piece.leads_up_to(self, word: [Dish], start: Size) -> Bool {
     invariant theirs == (start - done).floor_mod(word.size)
     invariant agree(@word, word, start - end, end - done, end)
 
-    proof words.next_place(end - done, @word.size)
     proof words.next_place(start - done, word.size)
     (mine, theirs) = (before(mine, @word), before(theirs, word))
     if @word[mine] != word[theirs] { return false }
@@ -204,7 +198,6 @@ pub inline fn Row.remove(edit self, count: Size) {
   var left = count
   while left > 0 {
     invariant left <= joined(@pieces.items()).size and joined(@pieces.items())[left..] == rest
-    invariant every piece in @pieces.items() { piece.size > 0 }
     decreases @pieces.size
 
     spec was = @pieces.items()
@@ -254,7 +247,6 @@ pub fn Row.repeats_for(self, period: Size) -> Size {
 
   word = @front(period)
   count = @follows(word, 0)
-  proof followed_word_repeats(@plates(), word, 0, count)
   count
 }
 
@@ -278,8 +270,6 @@ inline fn Row.follows(self, word: [Dish], start: Size) -> Size {
       invariant agree(piece.word, word, shift, piece.start, piece.start + position)
 
       if piece.word[mine] != word[theirs] { return offset + position }
-      proof words.next_place(piece.start + position, piece.word.size)
-      proof words.next_place(start + offset + position, word.size)
       (mine, theirs) = (after(mine, piece.word), after(theirs, word))
     }
 
@@ -316,7 +306,6 @@ pub fn Row.front(self, count: Size) -> List<Dish> {
     spec wanted = min(piece.size, count - plates.size)
     var start = piece.start, left = min(piece.size, count - plates.size)
     while left > 0 {
-      invariant start < piece.word.size and left >= 0
       invariant plates + spelled(piece.word, start, left)
         == earlier + spelled(piece.word, piece.start, wanted)
       decreases left
@@ -352,14 +341,12 @@ pub fn Row.dishes(self) -> List<Dish> {
     invariant every dish in joined(@pieces.items()[..index]) { dishes.has(dish) }
 
     for position, dish in piece.word {
-      invariant every earlier in joined(@pieces.items()[..index]) { dishes.has(earlier) }
       invariant every i in 0..position { dishes.has(piece.word[i]) }
 
       dishes.push_unique(dish)
     }
 
     proof last_piece(@pieces.items()[..index + 1])
-    prove every dish in piece.plates() { dishes.has(dish) }
   }
 
   dishes
@@ -403,7 +390,6 @@ pub inline fn Strides.next(edit self) -> Dish? {
   claim result is none or @position() == position + @stride
 
   while @left <= 0 {
-    invariant @upcoming <= @row.pieces.size
     invariant joined(@row.pieces.items()[..@upcoming]).size - @left == position
     invariant @left <= 0
       or @upcoming > 0 and is_inside(@row.pieces.items()[@upcoming - 1], @left, @word, @index)
@@ -411,7 +397,6 @@ pub inline fn Strides.next(edit self) -> Dish? {
     decreases @row.pieces.size - @upcoming
 
     piece = try @row.pieces.get(@upcoming)
-    proof piece_in_row(@row.pieces.items(), @upcoming)
     (@word, @index, @leap) = (piece.word[..], piece.index(-@left), @stride % piece.word.size)
     @left += piece.size
     @upcoming += 1
@@ -462,7 +447,6 @@ pub fn Row.last_difference(self, other: Row) -> Size? {
   var end = min(@size, other.size)
   while end > 0 {
     invariant 0 <= end <= min(@size, other.size)
-    invariant is_near(@pieces.items(), mine, my_start, end)
     invariant is_near(other.pieces.items(), theirs, their_start, end)
     invariant every i in end..min(@size, other.size) { @plates()[i] == other.plates()[i] }
     decreases end
@@ -471,7 +455,6 @@ pub fn Row.last_difference(self, other: Row) -> Size? {
       invariant is_near(@pieces.items(), mine, my_start, end)
       decreases mine
 
-      proof piece_in_row(@pieces.items(), mine - 1)
       mine -= 1
       my_start -= @pieces[mine].size
     }

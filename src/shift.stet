@@ -171,8 +171,6 @@ fn Shift.walk(self, edit belt: Belt, landmark: Belt, from: Size, to: Size) -> Le
   claim never allocates
 
   for steps in from..to {
-    invariant @is_at(belt, steps) and @stays_away(from, steps - from)
-
     match @chef.step(edit belt) {
       :stopped => return Leg { end: :stopped, steps }
       :overflowed => return Leg { end: :overflowed, steps }
@@ -209,6 +207,8 @@ fn Shift.first_repeat(
   while not ahead.matches(behind) {
     invariant first + period <= @allowance and @is_at(behind, first)
     invariant @is_at(ahead, first + period)
+
+    // The loop hasn't begun any sooner.
     invariant not @comes_back(first - 1, period)
     decreases @allowance - first
 

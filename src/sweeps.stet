@@ -53,8 +53,6 @@ pub fn Sweeps.new(recipes: Recipes) -> Sweeps? {
   }
 
   for place in 0..16 * handful {
-    invariant sweeps.counts_by(handful) and sweeps.has_entries_for(recipes)
-
     (lacking, nibble) = (place / 16, place % 16)
     all = nibble_effect(recipes, nibble, lacking) else continue
     if all.count > 8 { continue }
@@ -75,10 +73,8 @@ fn nibble_effect(recipes: Recipes, nibble: Size, lacking: Size) -> Effect? {
 
   (handful, width) = (recipes.handful, recipes.alphabet.width)
   var all = Effect { codes: 0, count: 0, plates: 0 }, offset = 0
-  proof nothing_works(recipes, lacking)
   while offset < 4 {
     invariant 0 <= offset <= 4 and (width == 1 or offset % 2 == 0)
-    invariant recipes.yields(bits_of(u64(nibble), offset), lacking, all.codes, all.count)
     invariant all.plates == recipes.weight(bits_of(u64(nibble), offset))
     decreases 4 - offset
 
@@ -149,8 +145,6 @@ pub simd fn Sweeps.make(
   var batch = Batch {}, made: Size = 0
   proof work_starts(recipes, before, lacking)
   while made < count {
-    invariant made <= count and seen.is_valid()
-    invariant recipes.has_worked(before, old lacking, made * word_bits, seen.items(), lacking)
     invariant (seen.tail + 64 * (count - made)) / 8 + window_bytes <= seen.bytes.size
     decreases count - made
 
@@ -207,7 +201,6 @@ inline fn Sweeps.make_batch(
     count: sweeps * sweep_bytes,
   }
 
-  prove reading.is_right(self, recipes)
   prove every k in 0..wanted {
     batch.counts[k] > 64 or fits(batch.words[k], batch.counts[k])
   } by {
@@ -218,7 +211,6 @@ inline fn Sweeps.make_batch(
   proof batch_works(self, recipes, reading, batch, written)
   prove reading.input(0, 4 * written) == before[..written * word_bits]
   if written > 0 {
-    prove batch.high[4 * written - 1] < 64
     lacking = @lacking_after(proof_only(recipes.handful), batch.high[4 * written - 1])
   }
 
@@ -257,38 +249,9 @@ inline fn Sweeps.find_places(
     }
 
     input = read(bytes, (head >> 3) + sweep * sweep_bytes, head & 7)
-    spec from = carried[0]
-    spec (earlier_low, earlier_high) = (batch.low, batch.high)
     (low, high) = @places(handful, input, edit carried)
     for k in 0..64 { batch.low[sweep * sweep_bytes + k] = low[k] }
     for k in 0..64 { batch.high[sweep * sweep_bytes + k] = high[k] }
-    prove every at in 0..start {
-      batch.low[at] == earlier_low[at] and batch.high[at] == earlier_high[at]
-    }
-
-    prove every at in start..start + 64 {
-      batch.low[at] == low[at - start] and batch.high[at] == high[at - start]
-    }
-
-    prove every at in 0..start + 64 {
-      @are_places(
-        handful,
-        byte_at(bytes, head + 8 * at),
-        @row_before(handful, batch.high, lacking, at),
-        batch.low[at],
-        batch.high[at],
-        @next_row(batch.high[at], handful),
-      )
-    } by {
-      if at < start {
-        prove @row_before(handful, batch.high, lacking, at)
-          == @row_before(handful, earlier_high, lacking, at)
-      } else {
-        prove @row_before(handful, batch.high, lacking, at)
-          == @row_before(handful, high, from, at - start)
-        prove input[at - start] == byte_at(bytes, head + 8 * at)
-      }
-    }
   }
 }
 
@@ -331,7 +294,6 @@ inline fn Sweeps.places(
   }
 
   for k in 0..64 { turns[k] = low_turns[k] +% high_turns[k] }
-  prove every k in 0..64 { turns[k] == low_turns[k] + high_turns[k] }
 
   // The sums stay below 64: eight bytes' turns are at most 48, and nine remainders at most 27.
   sums = @running_sums(handful, turns)
@@ -382,14 +344,11 @@ inline fn Sweeps.running_sums(self, handful: ProofOnly<Int>, turns: Lanes) -> La
   claim adds_up(result, turns, 64, handful) and is_at_most(result, 24)
 
   twos = plus_earlier(turns, 1)
-  proof sums_double(turns, twos, turns, 1, handful)
-  prove is_at_most(twos, 12)
   fours = plus_earlier(twos, 2)
   proof sums_double(twos, fours, turns, 2, handful)
   prove is_at_most(fours, 24)
   eights = plus_earlier(fours, 4)
   proof sums_double(fours, eights, turns, 4, handful)
-  prove is_at_most(eights, 48)
   reduced = look_up(@remainders, eights)
   proof remainders_add_up(eights, reduced, turns, 8, handful)
   prove is_at_most(reduced, 3)
@@ -398,7 +357,6 @@ inline fn Sweeps.running_sums(self, handful: ProofOnly<Int>, turns: Lanes) -> La
   prove is_at_most(sixteens, 6)
   halves = plus_earlier(sixteens, 16)
   proof sums_double(sixteens, halves, turns, 16, handful)
-  prove is_at_most(halves, 12)
   all = plus_earlier(halves, 32)
   proof sums_double(halves, all, turns, 32, handful)
   all
@@ -429,29 +387,12 @@ inline fn Sweeps.spell(self, sweeps: Size, edit batch: Batch) {
 
     (front, back, sums) = join_bytes(even, odd, counts8)
     prove every k in 0..32 { sums[k] == @pair_count(batch.low, batch.high, start + 2 * k) }
-    prove every k in 0..16 {
-      front[k] == @pair_codes(batch.low, batch.high, start + 4 * k)
-    }
-
-    prove every k in 0..16 {
-      back[k] == @pair_codes(batch.low, batch.high, start + 4 * k + 2)
-    }
 
     (words, counts) = join_pairs(front, back, sums)
-    prove every k in 0..16 {
-      words[k] == @word_codes(batch.low, batch.high, start + 4 * k)
-    }
-
-    prove every k in 0..16 {
-      counts[k] == @word_count(batch.low, batch.high, start + 4 * k)
-    }
 
     at = sweep * words_per_sweep
     for k in 0..16 { batch.counts[at + k] = counts[k] }
     for k in 0..16 { batch.words[at + k] = words[k] }
-    prove every k in at..at + 16 {
-      batch.counts[k] == counts[k - at] and batch.words[k] == words[k - at]
-    }
   }
 }
 
@@ -495,9 +436,6 @@ inline fn join_bytes(
   var sums = [u16(0); 32], front = [u32(0); 16], back = [u32(0); 16]
   for k in 0..32 { sums[k] = (counts16[k] & 255) +% (counts16[k] >> 8) }
   (c, d, m) = (as_u32s(even), as_u32s(odd), as_u32s(counts16))
-  prove every k in 0..16 {
-    m[k] & 31 == counts[4 * k] & 31 and (m[k] >> 16) & 31 == counts[4 * k + 2] & 31
-  }
 
   for k in 0..16 {
     front[k] = (c[k] & 0xffff) | ((d[k] & 0xffff) <<% Int(m[k] & 31))
@@ -516,7 +454,6 @@ inline fn join_pairs(front: [u32; 16], back: [u32; 16], sums: [u16; 32]) -> ([u6
   claim every k in 0..16 { result.1[k] == Int(sums[2 * k]) + Int(sums[2 * k + 1]) }
 
   sums32 = as_u32s(sums)
-  prove every k in 0..16 { sums32[k] & 63 == sums[2 * k] & 63 }
   var words = [u64(0); 16], counts = [u32(0); 16]
   for k in 0..16 { counts[k] = (sums32[k] & 0xffff) +% (sums32[k] >> 16) }
   for k in 0..16 {
@@ -567,9 +504,7 @@ inline fn Batch.write(self, edit seen: Bits, wanted: Size) -> Size {
     written += 1
   }
 
-  prove Int(end) == old seen.tail % 8 + @output(written).size
   seen.tail = (seen.tail & ~7) + Int(end)
-  prove @output(written).size <= 64 * written by { output_is_short(self, written) }
   proof window_appends(old seen, seen, @output(written))
   written
 }
@@ -585,7 +520,6 @@ inline fn put(edit window: [u8], edit end: u64, edit unwritten: u64, word: u64, 
   unwritten |= word <<% Int(filled)
   window.store_le64(Int(end >> 3), unwritten)
   proof store_appends(old window, window, end, word, count)
-  prove (filled +% u64(count)) & 56 == 8 * ((filled + count) / 8) by bits
   unwritten = unwritten >> Int((filled +% u64(count)) & 56)
   end = end +% u64(count)
 }

@@ -85,7 +85,6 @@ pub fn Cookbook.start(self) -> Tape {
   while left > 0 {
     spec done = all.size - left
 
-    invariant 0 <= left <= all.size and @is_before(plates, done)
     invariant seen.is_valid() and seen.items() == @recipes.alphabet.packed(all[..done])
     decreases left
 
@@ -118,7 +117,6 @@ inline fn Cookbook.next_codes(
   claim holds(result, @recipes.alphabet.packed(all[done..done + count]))
 
   alphabet = @recipes.alphabet
-  proof knows_every_plate(alphabet, @shift, 0)
   var codes: u64 = 0
   for index in 0..count {
     invariant @is_before(plates, done + index)
@@ -162,7 +160,6 @@ pub inline fn Cookbook.lap(self, tape: Tape) -> Size {
   proved require @follows(tape)
   claim result == @shift.seen_after(tape.steps).size
 
-  proof has_a_code_for_each_handful(self, tape)
   (tape.size + tape.lacking) / @handful()
 }
 
@@ -171,7 +168,6 @@ pub inline fn Cookbook.sees(self, tape: Tape, steps: Size) -> Bool {
   proved require @follows(tape)
   claim result == (steps < @shift.seen_after(tape.steps).size)
 
-  proof has_a_code_for_each_handful(self, tape)
   steps * @width() < tape.seen.size()
 }
 
@@ -181,7 +177,6 @@ pub fn Cookbook.is_done(self, tape: Tape) -> Bool {
 
   if tape.size < @handful() { return true }
   code = @code_at(tape, 0)
-  proof recipe_is_rule(@recipes, code)
   @recipes.by_code[code] is none
 }
 
@@ -228,7 +223,6 @@ pub simd fn Cookbook.advance(self, edit tape: Tape, steps: Size) -> Step {
 
   end = tape.steps + steps
   while tape.steps < end {
-    invariant @follows(tape) and old tape.steps <= tape.steps <= end
     decreases end - tape.steps
 
     if @hurry(edit tape, end - tape.steps) { continue }
@@ -268,7 +262,6 @@ inline fn Cookbook.look_up(self, edit seen: Bits, edit lacking: Size, steps: Siz
   if words >= fewest_words and @sweeps is some(sweeps) {
     swept = sweeps.make(proof_only(@recipes), edit seen, edit lacking, words)
     made = swept * word_bits / @width()
-    prove made * width == swept * word_bits and made <= steps by { cases width }
     return made
   }
 
@@ -277,7 +270,6 @@ inline fn Cookbook.look_up(self, edit seen: Bits, edit lacking: Size, steps: Siz
       * leaps.steps()
   }
 
-  proof work_starts(@recipes, seen.items(), lacking)
   0
 }
 
@@ -290,13 +282,6 @@ inline fn Cookbook.hurry(self, edit tape: Tape, max_steps: Size) -> Bool {
   steps = @sure_steps(tape, max_steps)
   proof handfuls_are_seen(@shift, tape.steps, steps)
   made = @look_up(edit tape.seen, edit tape.lacking, steps)
-  proof fewer_steps_fit(made, steps, @recipes.handful, tape.size)
-  proof fewer_steps_fit(
-    made,
-    steps,
-    @recipes.longest_quick - @recipes.handful,
-    @capacity - tape.size,
-  )
   proof table_follows(self, old tape, made, tape.seen.items(), tape.lacking)
   if made == 0 { return false }
   tape.steps += made

@@ -50,15 +50,8 @@ pub fn Trail.add(edit self, cookbook: ProofOnly<Cookbook>, tape: Tape) {
 
   // A search costs time for each mark and for each step of the spacing, so they're kept in balance.
   if @marks.size > min(@spacing / 4, max_marks) {
-    spec all = @marks
     @marks = List.filled_by(@marks.size.ceil_div(2), index => @marks[2 * index])
-    prove every index, kept in @marks {
-      is_mark(cookbook.recipes, kept, cookbook.shift.plates_after(index * (2 * @spacing)))
-    } by {
-      prove kept == all[2 * index]
-    }
 
-    prove 2 * @marks.size * @spacing >= all.size * @spacing
     @spacing *= 2
   }
 }

@@ -44,10 +44,6 @@ pub proof fn comes_round(word: [Dish], position: Int) {
 pub proof fn same_start(word: [Dish], a: Int, b: Int, size: Int) {
   require word.size > 0 and a.floor_mod(word.size) == b.floor_mod(word.size)
   claim spelled(word, a, size) == spelled(word, b, size)
-
-  prove every i in 0..size { letter(word, a + i) == letter(word, b + i) } by {
-    same_place(a, b, i, word.size)
-  }
 }
 
 pub proof fn spelling_splits(word: [Dish], start: Int, front: Int, back: Int) {
@@ -61,7 +57,6 @@ pub proof fn spelling_wraps(word: [Dish], start: Int, front: Int, size: Int) {
   require 0 <= start < word.size and size >= 0 and front == min(word.size - start, size)
   claim spelled(word, start, size) == word[start..start + front] + spelled(word, 0, size - front)
 
-  spelling_splits(word, start, front, size - front)
   if front < size { same_start(word, word.size, 0, size - front) }
 }
 
@@ -100,7 +95,6 @@ proof fn totals_are_level(word: [Dish], start: Int, more: Int) {
   if more > 0 {
     totals_are_level(word, start, more - 1)
     total_slides(word, start + more - 1, word.size)
-    comes_round(word, start + more - 1)
   }
 }
 
@@ -116,15 +110,8 @@ proof fn one_more_agrees(a: [Dish], b: [Dish], offset: Int, start: Int) {
   require a.size > 0 and b.size > 0 and agree(a, b, offset, start, start + a.size + b.size - 1)
   claim agree(a, b, offset, start, start + a.size + b.size)
 
-  prove every i in start..start + a.size - 1 { letter(a, i) == letter(a, i + b.size) } by {
-    comes_round(b, i + offset)
-  }
-
   same_total(a, start, b.size, a.size - 1)
   totals_are_level(a, start, b.size)
-  last = start + a.size - 1
-  prove letter(a, last) == letter(a, last + b.size)
-  comes_round(b, last + offset)
 }
 
 proof fn agreement_spreads(a: [Dish], b: [Dish], offset: Int, start: Int, more: Int) {
@@ -145,8 +132,5 @@ proof fn corners_agree(a: [Dish], b: [Dish], offset: Int, at: Int) {
   claim (letter(a, at) == letter(b, at + offset))
     == (letter(a, at + a.size + b.size) == letter(b, at + a.size + b.size + offset))
 
-  comes_round(a, at)
   comes_round(a, at + b.size)
-  comes_round(b, at + offset)
-  comes_round(b, at + a.size + offset)
 }

@@ -35,13 +35,9 @@ pub proof fn has_one_number(number: u64, bits: [Bool]) {
   claim number == number_of(bits)
   decreases bits.size
 
-  unfold number_of(bits)
   if bits.size > 0 {
-    bits_split(number, 1, bits.size - 1)
     shifted_fits(number, 1, bits.size - 1)
     has_one_number(number >> 1, bits[1..])
-    prove bits[0] == has_bit(number, 0)
-    prove number == ((number >> 1) <<% 1) | if has_bit(number, 0) { 1 } else { 0 }
   }
 }
 
@@ -53,10 +49,6 @@ pub proof fn shifted_fits(number: u64, low: Int, high: Int) {
 pub proof fn bits_split(number: u64, low: Int, high: Int) {
   require 0 <= low < 64 and high >= 0 and low + high <= 64
   claim bits_of(number, low + high) == bits_of(number, low) + bits_of(number >> low, high)
-
-  prove every i in 0..high { has_bit(number >> low, i) == has_bit(number, low + i) } by {
-    bit_of_shifted(number, low, i)
-  }
 }
 
 proof fn bit_of_shifted(number: u64, low: Int, i: Int) {
@@ -67,17 +59,6 @@ proof fn bit_of_shifted(number: u64, low: Int, i: Int) {
 pub proof fn mask_keeps(number: u64, count: Int) {
   require 0 <= count < 64
   claim holds(number & ((u64(1) << count) - 1), bits_of(number, count))
-
-  masked = number & ((u64(1) << count) - 1)
-  prove fits(masked, count) by bits
-  prove every i in 0..count { has_bit(masked, i) == has_bit(number, i) } by {
-    bit_of_masked(number, count, i)
-  }
-}
-
-proof fn bit_of_masked(number: u64, count: Int, i: Int) {
-  require 0 <= i < count < 64
-  claim has_bit(number & ((u64(1) << count) - 1), i) == has_bit(number, i) by bits
 }
 
 pub spec fn joined(low: u64, low_count: Int, high: u64) -> u64 {
@@ -90,17 +71,6 @@ pub proof fn bits_join(low: u64, low_count: Int, high: u64, high_count: Int) {
 
   both = joined(low, low_count, high)
   prove fits(both, low_count + high_count) by bits
-  prove every i in 0..low_count + high_count {
-    has_bit(both, i) == if i < low_count { has_bit(low, i) } else { has_bit(high, i - low_count) }
-  } by {
-    bit_of_joined(low, low_count, high, i)
-  }
-}
-
-proof fn bit_of_joined(low: u64, count: Int, high: u64, i: Int) {
-  require fits(low, count) and 0 <= i < 64
-  claim has_bit(joined(low, count, high), i)
-    == if i < count { has_bit(low, i) } else { has_bit(high, i - count) } by bits
 }
 
 pub spec fn bit_in(bytes: [u8], at: Int) -> Bool {
@@ -121,17 +91,11 @@ pub proof fn bit_of_load(bytes: [u8], at: Int, i: Int) {
   claim has_bit(bytes.load_le64(at), i) == bit_in(bytes, 8 * at + i)
 
   byte_of_load(bytes, at, i / 8)
-  bit_of_byte(bytes.load_le64(at), i / 8, i % 8)
 }
 
 pub proof fn byte_of_load(bytes: [u8], at: Int, k: Int) {
   require 0 <= at and at + 8 <= bytes.size and 0 <= k < 8
-  claim (bytes.load_le64(at) >> (8 * k)) & 255 == bytes[at + k] by { cases k }
-}
-
-proof fn bit_of_byte(word: u64, k: Int, i: Int) {
-  require 0 <= k < 8 and 0 <= i < 8
-  claim has_bit((word >> (8 * k)) & 255, i) == has_bit(word, 8 * k + i) by bits
+  claim (bytes.load_le64(at) >> (8 * k)) & 255 == bytes[at + k]
 }
 
 // A load and a shift give the bits from any position on.
@@ -168,12 +132,7 @@ pub proof fn store_appends(before: [u8], after: [u8], tail: Int, number: u64, co
   prove every at in 0..tail + count {
     bit_in(after, at) == if at < tail { bit_in(before, at) } else { has_bit(number, at - tail) }
   } by {
-    if at >= tail / 8 * 8 {
-      bit_of_load(after, tail / 8, at - tail / 8 * 8)
-      bit_of_joined(u64(before[tail / 8]), tail % 8, number, at - tail / 8 * 8)
-    } else {
-      prove after[..tail / 8][at / 8] == before[..tail / 8][at / 8]
-    }
+    if at >= tail / 8 * 8 { bit_of_load(after, tail / 8, at - tail / 8 * 8) }
   }
 
   filled = tail % 8 + count

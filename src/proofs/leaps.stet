@@ -13,14 +13,6 @@ proof fn angles_add(a: u64, b: u64, handful: Int) {
   require handful > 0 and drift(a, handful) + drift(b, handful) < 1 << 64
   claim drift(a +% b, handful) == drift(a, handful) + drift(b, handful)
   claim reading(a +% b, handful) == (reading(a, handful) + reading(b, handful)) % handful
-
-  reads_below_handful(a, handful)
-  reads_below_handful(b, handful)
-  reads_below_handful(a +% b, handful)
-  turns = reading(a, handful) + reading(b, handful)
-  whole = if Int(a) + Int(b) >= 1 << 64 { handful } else { 0 }
-  prove Int(a +% b) * handful == (turns - whole) * (1 << 64) + drift(a, handful) + drift(b, handful)
-  prove reading(a +% b, handful) == turns - whole
 }
 
 proof fn reads_below_handful(angle: u64, handful: Int) {
@@ -32,9 +24,7 @@ proof fn angle_is_close(lacking: Int, handful: Int) {
   require 0 <= lacking < handful < 64
 
   spec angle = u64(lacking) *% (u64.max_value() / u64(handful) +% 1)
-  claim reading(angle, handful) == lacking and drift(angle, handful) <= step_drift by {
-    cases handful
-  }
+  claim reading(angle, handful) == lacking and drift(angle, handful) <= step_drift
 }
 
 spec fn slot_for(lacking: Int, handful: Int, slot_bits: SlotBits) -> Int {
@@ -43,9 +33,7 @@ spec fn slot_for(lacking: Int, handful: Int, slot_bits: SlotBits) -> Int {
 
 proof fn slot_is_right(angle: u64, handful: Int, slot_bits: SlotBits) {
   require 0 < handful < 1 << slot_bits and drift(angle, handful) < 1 << 58
-  claim Int(angle >> (64 - slot_bits)) == slot_for(reading(angle, handful), handful, slot_bits) by {
-    cases slot_bits, handful
-  }
+  claim Int(angle >> (64 - slot_bits)) == slot_for(reading(angle, handful), handful, slot_bits)
 }
 
 // Each number that's lacking has a slot to itself, and none has the turn's.
@@ -53,10 +41,8 @@ proof fn slots_are_apart(lacking: Int, handful: Int, slot_bits: SlotBits) {
   require 0 <= lacking < handful < 1 << slot_bits
 
   spec slot = slot_for(lacking, handful, slot_bits)
-  claim 0 <= slot < (1 << slot_bits) - 1 by { cases slot_bits }
-  claim every other in 0..lacking { 0 <= slot_for(other, handful, slot_bits) < slot } by {
-    cases slot_bits
-  }
+  claim 0 <= slot < (1 << slot_bits) - 1
+  claim every other in 0..lacking { 0 <= slot_for(other, handful, slot_bits) < slot }
 }
 
 spec fn count_in(entry: u64) -> Int { Int(entry & 255) }
@@ -77,7 +63,7 @@ proof fn entry_is_made(codes: u64, count: Int) {
   require count <= max_chunk_bits and fits(codes, count)
 
   spec entry = codes.rotate_right(count) | u64(count)
-  claim count_in(entry) == count and codes_in(entry) == codes and is_known(entry) by { cases count }
+  claim count_in(entry) == count and codes_in(entry) == codes and is_known(entry)
 }
 
 proof fn top_fits(word: u64, count: Int) {
@@ -104,9 +90,7 @@ proof fn parts_join(a: u64, a_count: Int, b: u64, b_count: Int) {
   spec count = a_count + b_count
   spec entry = ((a & ~255) >> b_count) | ((b & ~255) | u64(count))
   claim count_in(entry) == count and (entry >> 8) <<% (8 + count) == 0 by { cases b_count, a_count }
-  claim top(entry, count) == joined(top(a, a_count), a_count, top(b, b_count)) by {
-    cases b_count, a_count
-  }
+  claim top(entry, count) == joined(top(a, a_count), a_count, top(b, b_count))
 }
 
 spec fn is_entry(recipes: Recipes, input: [Bool], lacking: Int, entry: u64, turn: u64) -> Bool {
@@ -159,8 +143,6 @@ proof fn rows_stay(before: [u64], after: [u64], chunk: Int, slot_bits: SlotBits)
   require after[..chunk << slot_bits] == before[..chunk << slot_bits]
   claim every earlier in 0..chunk {
     row_in(after, earlier, slot_bits) == row_in(before, earlier, slot_bits)
-  } by {
-    cases slot_bits
   }
 }
 
@@ -174,11 +156,7 @@ proof fn chunk_splits(chunk: Int, low: Int, high: Int) {
   claim 0 <= first < 1 << low and 0 <= second < 1 << high
   claim chunk_input(chunk, low + high) == chunk_input(first, low) + chunk_input(second, high)
 
-  prove 0 <= first < 1 << low and 0 <= second < 1 << high by bits
-  prove u64(first) == u64(chunk) & ((u64(1) << low) - 1)
-    and u64(second) == u64(chunk) >> low by bits
   bits_split(u64(chunk), low, high)
-  mask_keeps(u64(chunk), low)
 }
 
 // Two looks, one after the other, give what both chunks append.
@@ -211,9 +189,6 @@ proof fn looks_join(
 
   turn_moves_on(recipes, lacking, recipes.weight(first))
   yields_join(recipes, first, lacking, codes_in(a), count_in(a), second, codes_in(b), count_in(b))
-  turn_moves_on(recipes, next, recipes.weight(second))
-  turn_moves_on(recipes, reading(a_turn, handful), recipes.weight(second))
-  lacking_adds_up(recipes, 0, recipes.weight(first), recipes.weight(second))
 }
 
 // The chunk that's above a slot's bits.
@@ -238,28 +213,8 @@ proof fn chunks_are_read(leaps: Leaps, word: u64) {
   claim chunk_input(leaps.chunk_in(codes), size) + chunk_input(leaps.chunk_in(codes >> size), size)
     == bits_of(word, 2 * size)
 
-  mask = (u64(1) << size) - 1
-  chunks_survive_shift(word, size, leaps.slot_bits)
-  bits_split(word, size, size)
   mask_keeps(word, size)
   mask_keeps(word >> size, size)
-  prove chunk_input(leaps.chunk_in(codes), size) == bits_of(word & mask, size)
-  prove chunk_input(leaps.chunk_in(codes >> size), size) == bits_of((word >> size) & mask, size)
-}
-
-proof fn chunks_survive_shift(word: u64, size: Int, slot_bits: SlotBits) {
-  require 0 <= size <= max_table_bits
-
-  spec mask = (u64(1) << size) - 1
-  spec codes = word <<% slot_bits
-  claim (codes >> slot_bits) & mask == word & mask and word & mask < 1 << 32 by bits
-  claim ((codes >> size) >> slot_bits) & mask == (word >> size) & mask by bits
-  claim (word >> size) & mask < 1 << 32 by bits
-}
-
-proof fn byte_goes_on_top(byte: u64, count: Int) {
-  require count < 8 and fits(byte, count)
-  claim top(byte.rotate_right(count), count) == byte by bits
 }
 
 proof fn entry_goes_on_top(latest: u64, count: Int, entry: u64) {
@@ -267,17 +222,13 @@ proof fn entry_goes_on_top(latest: u64, count: Int, entry: u64) {
   claim top((latest >> Int(entry & 63)) | entry, count + count_in(entry))
     == joined(top(latest, count), count, codes_in(entry))
 
-  prove Int(entry & 63) == count_in(entry) by bits
-
   parts_go_on_top(latest, count, entry, count_in(entry))
 }
 
 proof fn parts_go_on_top(latest: u64, count: Int, entry: u64, more: Int) {
   require 0 <= count < 32 and 0 <= more <= max_chunk_bits and (entry >> 8) <<% (8 + more) == 0
   claim top((latest >> more) | entry, count + more)
-      == joined(top(latest, count), count, top(entry, more)) by {
-    cases more, count
-  }
+    == joined(top(latest, count), count, top(entry, more))
 }
 
 proof fn last_byte_is_on_top(latest: u64, count: Int) {
@@ -322,10 +273,8 @@ proof fn leap_is_stored(
   entry_goes_on_top((latest >> Int(a & 63)) | a, tail % 8 + count_in(a), b)
   joins_regroup(u64(before[tail / 8]), tail % 8, codes_in(a), count_in(a), codes_in(b))
   top_fits(a, count_in(a))
-  top_fits(b, count_in(b))
   bits_join(codes_in(a), count_in(a), codes_in(b), count_in(b))
   store_appends(before, after, tail, joined(codes_in(a), count_in(a), codes_in(b)), count)
   last_byte_is_on_top(next, tail % 8 + count)
   bits_in_split(before, head, tail)
-  bits_in_split(after, head, tail + count)
 }

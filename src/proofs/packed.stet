@@ -24,10 +24,6 @@ proof fn looks_stay_alike(cookbook: Cookbook, step: Int, period: Int) {
   other = step + period
   lasts_fewer(shift, step + 1, other)
   seen_moves_up(cookbook.recipes, shift, step, 1)
-  prove shift.plates_after(step)[0] == shift.seen_after(step)[0]
-  prove shift.plates_after(other)[0] == shift.seen_after(other)[0]
-  prove shift.size_after(other + 1) == shift.size_after(step + 1)
-  prove shift.lasts(other + 1)
   seen_moves_up(cookbook.recipes, shift, other, 1)
 }
 
@@ -66,12 +62,8 @@ proof fn belts_meet(cookbook: Cookbook, step: Int, period: Int) {
     prove shift.added(step, count) == shift.added(step + period, count)
     mine = shift.plates_after(step + count)
     theirs = shift.plates_after(step + count + period)
-    prove every i in shift.chef.handful..mine.size { mine[i] == theirs[i] } by {
-      if gone + i < a.size { prove a[gone + i] == b[gone + i] }
-    }
 
     prove mine[0] == shift.seen_after(step + count)[0]
-    prove theirs[0] == shift.seen_after(step + count + period)[0]
     prove mine[shift.chef.handful..] == theirs[shift.chef.handful..]
   }
 }
@@ -94,10 +86,8 @@ proof fn looks_share_periods(
   if step >= other {
     comes_back_later(shift, other, other_period, step)
   } else {
-    looks_back_later(cookbook, step, period, step + period)
     looks_share_periods(cookbook, step + period, period, other, other_period)
     looks_back_later(cookbook, step, period, step + other_period)
-    loops_forever(shift, other, other_period, step + other_period)
   }
 }
 
@@ -145,7 +135,6 @@ proof fn is_fresh_if_it_looks_away(shift: Shift, steps: Int, longest: Int) {
 
   prove every period in 1..=steps { not shift.comes_back(steps - period, period) } by {
     comes_back_later(shift, steps - period, period, steps)
-    prove looks_back(shift, steps, period)
   }
 
   is_fresh_if_new(shift, steps)
@@ -175,7 +164,6 @@ proof fn laps_grow_slowly(cookbook: Cookbook, step: Int, count: Int, most: Int) 
     codes_read_back(cookbook.recipes.alphabet, dish)
     recipe_is_rule(cookbook.recipes, Int(number_of(cookbook.recipes.alphabet.code_bits(dish))))
     lacking = cookbook.recipes.lacking_after(0, shift.size_after(last))
-    prove shift.added(last, 1).size <= most * shift.chef.handful
     prove shift.chef.seen(shift.added(last, 1), lacking).size <= most
   }
 }

@@ -19,16 +19,8 @@ proof fn piece_is_seen_in_cycles(shift: Shift, step: Int, front: Piece, cycle: I
     shift.seen_after(step)[i] == letter(front.word, front.start + i * handful)
   }
 
-  handfuls_are_seen(shift, step, count)
   seen = shift.seen_after(step)
-  prove every i in 0..count { seen[i] == letter(front.word, front.start + i * handful) } by {
-    prove i * handful < front.size
-    prove front.plates()[i * handful] == shift.plates_after(step)[i * handful]
-  }
-
-  prove every i in cycle..count { seen[i] == seen[i - cycle] } by {
-    words.same_place(cycle * handful, 0, front.start + (i - cycle) * handful, front.word.size)
-  }
+  prove every i in 0..count { seen[i] == letter(front.word, front.start + i * handful) }
 }
 
 proof fn cycle_is_whole_words(size: Int, handful: Int, divisor: Int) {
@@ -38,10 +30,6 @@ proof fn cycle_is_whole_words(size: Int, handful: Int, divisor: Int) {
     and size % divisor == 0
     and handful % divisor == 0
   claim size / divisor > 0 and size / divisor * handful % size == 0
-
-  prove size / divisor * handful == handful / divisor * size
-
-  division_is_unique(size / divisor * handful, size, handful / divisor, 0)
 }
 
 // Each cycle appends the same word.
@@ -60,17 +48,7 @@ proof fn cycles_spell(chef: Chef, dishes: [Dish], cycle: Int, count: Int) {
     prove dishes[cycle..count] == dishes[..count - cycle]
     rest = chef.appends(dishes[..count - cycle])
     prove all == word + rest
-    one_cycle_less(count, cycle)
-    if word.size > 0 { words.spelling_wraps(word, 0, word.size, all.size) }
-  } else {
-    prove word == all + chef.appends(dishes[count..cycle])
-    if word.size > 0 { words.spelling_wraps(word, 0, all.size, all.size) }
   }
-}
-
-proof fn one_cycle_less(count: Int, cycle: Int) {
-  require 0 < cycle <= count
-  claim (count - cycle) / cycle == count / cycle - 1 and (count - cycle) % cycle == count % cycle
 }
 
 // How much the belt has grown after some of the steps.
@@ -88,9 +66,6 @@ proof fn cycles_rise(chef: Chef, dishes: [Dish], cycle: Int, rise: Int, count: I
   if count > cycle {
     cycles_rise(chef, dishes, cycle, rise, count - cycle)
     prove dishes[cycle..count] == dishes[..count - cycle]
-    prove grown(chef, dishes, count)
-      == grown(chef, dishes, cycle) + grown(chef, dishes, count - cycle)
-    one_cycle_less(count - 1, cycle)
   }
 }
 
@@ -150,8 +125,6 @@ proof fn cycles_fit(spare: Int, growth: Int, cycle: Int, count: Int) {
   require spare >= 0 and cycle > 0 and count > 0
   require growth <= 0 or count <= (spare / growth + 1) * cycle
   claim max(growth, 0) * ((count - 1) / cycle) <= spare
-
-  if growth > 0 { quotient_bound(count - 1, cycle, spare / growth + 1) }
 }
 
 spec fn is_root(root: [Dish], plates: [Dish]) -> Bool {
@@ -167,7 +140,6 @@ proof fn root_spells(root: [Dish], plates: [Dish], count: Int) {
 
   prove every i in 0..count { letter(root, i) == letter(plates, i) } by {
     root_has_letter(root, plates, i % plates.size)
-    remainders_nest(i, plates.size, root.size)
   }
 }
 
@@ -176,18 +148,7 @@ proof fn root_has_letter(root: [Dish], plates: [Dish], position: Int) {
   claim plates[position] == letter(root, position)
   decreases position
 
-  if position >= root.size {
-    root_has_letter(root, plates, position - root.size)
-    words.comes_round(root, position - root.size)
-  }
-}
-
-proof fn remainders_nest(number: Int, whole: Int, part: Int) {
-  require number >= 0 and whole > 0 and part > 0 and whole % part == 0
-  claim number % whole % part == number % part
-
-  rest = number % whole
-  division_is_unique(number, part, number / whole * (whole / part) + rest / part, rest % part)
+  if position >= root.size { root_has_letter(root, plates, position - root.size) }
 }
 
 // Whether no step changes the belt's size by more than `most`.
@@ -201,11 +162,7 @@ proof fn size_changes_slowly(shift: Shift, most: Int, step: Int, count: Int) {
   require changes_by(shift.chef, most) and step >= 0 and count >= 0
   claim -most * count <= shift.size_after(step + count) - shift.size_after(step) <= most * count
 
-  if count > 0 {
-    size_changes_slowly(shift, most, step, count - 1)
-    plates = shift.plates_after(step + count - 1)
-    if not shift.chef.stops_at(plates) { prove shift.chef.has_rule(plates[0]) }
-  }
+  if count > 0 { size_changes_slowly(shift, most, step, count - 1) }
 }
 
 // Whether the belt doesn't have these plates in fewer than `count` more steps.
@@ -222,7 +179,6 @@ proof fn avoids_by_size(shift: Shift, most: Int, step: Int, plates: [Dish], coun
 
   prove every later in step + 1..step + count { shift.size_after(later) != plates.size } by {
     size_changes_slowly(shift, most, step, later - step)
-    prove most * (later - step) < most * count
   }
 }
 
@@ -256,11 +212,6 @@ proof fn avoids_by_front(
   prove every later in step + 1..step + count {
     not shift.lasts(later) or shift.plates_after(later) != plates
   } by {
-    gone = (later - step) * handful
-    prove 0 < gone <= (count - 1) * handful
     plates_move_up(shift, step, later - step)
-    was = shift.plates_after(step)
-    odd = if wanted < repeating { wanted } else { repeating - gone }
-    prove plates[odd] == was[odd + gone] and plates[odd - period] == was[odd + gone - period]
   }
 }

@@ -60,13 +60,6 @@ proof fn recipes_stay(
   claim is_recipe_for(chef, alphabet, after, recipe, dish)
 }
 
-proof fn layout_ends(chef: Chef, alphabet: Alphabet, plates: [Dish], count: Int) {
-  claim laid_out(chef, alphabet, plates, count)
-    == laid_out(chef, alphabet, plates, min(count, plates.size))
-
-  if count > plates.size { layout_ends(chef, alphabet, plates, count - 1) }
-}
-
 proof fn layout_is_recipe(
   chef: Chef,
   alphabet: Alphabet,
@@ -84,15 +77,6 @@ proof fn layout_is_recipe(
     recipe,
     plates,
   )
-
-  layout_ends(chef, alphabet, plates, chef.handful)
-}
-
-proof fn seen_count(chef: Chef, plates: [Dish], lacking: Int) {
-  require 0 <= lacking < chef.handful
-
-  spec count = chef.seen(plates, lacking).size
-  claim count == plates.size / chef.handful + Int(lacking < plates.size % chef.handful)
 }
 
 proof fn layout_size(chef: Chef, alphabet: Alphabet, plates: [Dish], count: Int) {
@@ -101,10 +85,7 @@ proof fn layout_size(chef: Chef, alphabet: Alphabet, plates: [Dish], count: Int)
     == (count * (plates.size / chef.handful) + min(count, plates.size % chef.handful))
       * alphabet.width
 
-  if count > 0 {
-    layout_size(chef, alphabet, plates, count - 1)
-    seen_count(chef, plates, count - 1)
-  }
+  if count > 0 { layout_size(chef, alphabet, plates, count - 1) }
 }
 
 proof fn layout_grows(chef: Chef, alphabet: Alphabet, plates: [Dish], fewer: Int, count: Int) {
@@ -142,9 +123,6 @@ pub proof fn recipe_has_codes(recipes: Recipes, code: Int, recipe: Recipe, lacki
   layout_size(recipes.chef, recipes.alphabet, plates, lacking)
   layout_size(recipes.chef, recipes.alphabet, plates, lacking + 1)
   layout_grows(recipes.chef, recipes.alphabet, plates, lacking + 1, recipes.handful)
-  upto = laid_out(recipes.chef, recipes.alphabet, plates, lacking + 1)
-  prove to == recipe.offset + upto.size
-  prove recipes.appended.items()[recipe.offset..to] == upto
 }
 
 // What the last handful lacks once `count` plates have gone on.
@@ -163,19 +141,12 @@ pub proof fn turn_moves_on(recipes: Recipes, lacking: Int, weight: Int) {
   require lacking >= 0
   claim (lacking + recipes.lacking_after(0, weight)) % recipes.handful
     == recipes.lacking_after(lacking, weight)
-
-  words.same_place(recipes.lacking_after(0, weight), -weight, lacking, recipes.handful)
 }
 
 pub proof fn handfuls_are_whole(recipes: Recipes, plates: [Dish], lacking: Int) {
   require 0 <= lacking < recipes.handful
   claim lacking + recipes.chef.seen(plates, lacking).size * recipes.handful
     == plates.size + recipes.lacking_after(lacking, plates.size)
-
-  count = recipes.chef.seen(plates, lacking).size
-  over = lacking + count * recipes.handful - plates.size
-  prove 0 <= over < recipes.handful
-  prove (over - count * recipes.handful).floor_mod(recipes.handful) == over
 }
 
 proof fn seen_joins(chef: Chef, front: [Dish], back: [Dish], skipped: Int) {
@@ -233,8 +204,6 @@ pub proof fn nothing_works(recipes: Recipes, lacking: Int) {
   require 0 <= lacking < recipes.handful
   claim recipes.works([], lacking, []) and recipes.weight([]) == 0
   claim recipes.lacking_after(lacking, 0) == lacking
-
-  unfold recipes.works([], lacking, [])
 }
 
 proof fn one_code_works(recipes: Recipes, input: [Bool], dish: Dish, lacking: Int) {
@@ -243,10 +212,6 @@ proof fn one_code_works(recipes: Recipes, input: [Bool], dish: Dish, lacking: In
   require 0 <= lacking < recipes.handful
   claim recipes.works(input, lacking, recipes.encoded(recipes.chef.rule(dish), lacking))
   claim recipes.weight(input) == recipes.chef.rule(dish).size
-
-  prove recipes.alphabet.unpacked(input) == [dish]
-
-  unfold recipes.works(input, lacking, recipes.encoded(recipes.chef.rule(dish), lacking))
 }
 
 pub proof fn works_join(
@@ -266,13 +231,9 @@ pub proof fn works_join(
   claim recipes.lacking_after(lacking, recipes.weight(a + b))
     == recipes.lacking_after(next, recipes.weight(b))
 
-  unfold recipes.works(a, lacking, a_output)
-  unfold recipes.works(b, next, b_output)
   unpacked_joins(recipes.alphabet, a, b)
-  prove recipes.plates_for(a + b) == recipes.plates_for(a) + recipes.plates_for(b)
   encoded_joins(recipes, recipes.plates_for(a), recipes.plates_for(b), lacking)
   lacking_adds_up(recipes, lacking, recipes.weight(a), recipes.weight(b))
-  unfold recipes.works(a + b, lacking, a_output + b_output)
 }
 
 pub proof fn yields_join(
@@ -317,8 +278,6 @@ pub spec fn Recipes.has_worked(
 pub proof fn work_starts(recipes: Recipes, before: [Bool], lacking: Int) {
   require 0 <= lacking < recipes.handful
   claim recipes.has_worked(before, lacking, 0, before, lacking)
-
-  nothing_works(recipes, lacking)
 }
 
 pub proof fn work_goes_on(
@@ -342,6 +301,4 @@ pub proof fn work_goes_on(
   )
 
   works_join(recipes, before[..count], lacking, now[before.size - count..], now[..more], output)
-  prove before[..count] + now[..more] == before[..count + more]
-  prove (now[more..] + output)[before.size - count - more..] == now[before.size - count..] + output
 }

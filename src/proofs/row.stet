@@ -22,9 +22,6 @@ proof fn piece_in_row(pieces: [Piece], index: Int) {
   require 0 <= index < pieces.size
   claim joined(pieces[..index + 1]).size == joined(pieces[..index]).size + pieces[index].size
   claim lies_at(joined(pieces), pieces[index], joined(pieces[..index]).size)
-
-  last_piece(pieces[..index + 1])
-  prove joined(pieces) == joined(pieces[..index + 1]) + joined(pieces[index + 1..])
 }
 
 // Whether the piece's last `left` plates begin at `index` in its word.
@@ -61,12 +58,6 @@ proof fn ends_tell(
   base = a.start - a_offset
   offset = b.start - b_offset - base
   if from > start {
-    prove every i in base + from..base + end {
-      letter(a.word, i) == letter(b.word, i + offset)
-    } by {
-      prove mine[i - base] == theirs[i - base]
-    }
-
     words.fine_and_wilf(a.word, b.word, offset, base + from, base + start, base + end)
   }
 }
@@ -78,9 +69,4 @@ proof fn followed_word_repeats(plates: [Dish], word: [Dish], start: Int, count: 
   require count == plates.size or plates[count] != letter(word, start + count)
   claim repeats_until(plates, word.size, count)
   claim count == plates.size or count >= word.size and plates[count] != plates[count - word.size]
-
-  words.comes_round(word, start + count - word.size)
-  prove every i in word.size..count { plates[i] == plates[i - word.size] } by {
-    words.comes_round(word, start + i - word.size)
-  }
 }

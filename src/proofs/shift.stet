@@ -54,13 +54,10 @@ pub proof fn periods_are_shared(
   claim shift.comes_back(step, other_period)
   decreases max(other - step, 0)
 
-  if step >= other {
-    comes_back_later(shift, other, other_period, step)
-  } else {
-    comes_back_later(shift, step, period, step + period)
+  // Go round the loop until the step is as late as the other.
+  if step < other {
     periods_are_shared(shift, step + period, period, other, other_period)
     comes_back_later(shift, step, period, step + other_period)
-    loops_forever(shift, step, period, step + other_period)
   }
 }
 
@@ -69,13 +66,6 @@ pub proof fn is_fresh_if_new(shift: Shift, steps: Int) {
   require shift.lasts(steps)
   require every period in 1..=steps { not shift.comes_back(steps - period, period) }
   claim shift.is_fresh(steps)
-
-  prove every later in 0..=steps {
-    every earlier in 0..later { shift.plates_after(earlier) != shift.plates_after(later) }
-  } by {
-    lasts_fewer(shift, later, steps)
-    comes_back_later(shift, earlier, later - earlier, steps - (later - earlier))
-  }
 }
 
 // The belt at `steps` stayed away for as long again, or until the run ended.
@@ -86,7 +76,6 @@ pub proof fn is_fresh_if_it_stays_away(shift: Shift, steps: Int, count: Int) {
 
   prove every period in 1..=steps { not shift.comes_back(steps - period, period) } by {
     comes_back_later(shift, steps - period, period, steps)
-    loops_forever(shift, steps, period, steps + count + 1)
   }
 
   is_fresh_if_new(shift, steps)
@@ -102,11 +91,8 @@ pub proof fn loop_starts_late(shift: Shift, inside: Int, period: Int, first: Int
   last = first + period - 1
   prove every other in 1..=last { not shift.comes_back(last - other, other) } by {
     periods_are_shared(shift, inside, period, last - other, other)
-    periods_are_shared(shift, last - other, other, inside, period)
-    comes_back_later(shift, last - other, period, first - 1)
   }
 
-  loops_forever(shift, inside, period, last)
   is_fresh_if_new(shift, last)
   loops_forever(shift, inside, period, shift.allowance + 1)
 }

@@ -35,12 +35,7 @@ pub proof fn plates_move_up(shift: Shift, step: Int, count: Int) {
   claim shift.plates_after(step + count)
     == shift.plates_after(step)[count * shift.chef.handful..] + shift.added(step, count)
 
-  if count > 0 {
-    plates_move_up(shift, step, count - 1)
-    handfuls_are_seen(shift, step, count)
-    one_more_is_added(shift, step, count - 1)
-    prove shift.plates_after(step + count - 1)[0] == shift.seen_after(step)[count - 1]
-  }
+  if count > 0 { plates_move_up(shift, step, count - 1) }
 }
 
 // The steps can be made if each has a rule and room for its plates.
@@ -58,7 +53,6 @@ pub proof fn stretch_lasts(shift: Shift, step: Int, count: Int) {
     stretch_lasts(shift, step, count - 1)
     plates_move_up(shift, step, count - 1)
     one_more_is_added(shift, step, count - 1)
-    prove shift.plates_after(step + count - 1)[0] == shift.seen_after(step)[count - 1]
   }
 }
 
@@ -75,7 +69,6 @@ pub proof fn is_fresh_if_it_grows(shift: Shift, steps: Int, later: Int, peak: In
 
   prove every period in 1..=steps { not shift.comes_back(steps - period, period) } by {
     comes_back_later(shift, steps - period, period, later + 1 - period)
-    prove shift.size_after(later + 1 - period) <= peak
   }
 
   is_fresh_if_new(shift, steps)
@@ -93,22 +86,15 @@ pub proof fn belts_stay_apart(shift: Shift, step: Int, period: Int) {
   count = row.steps_apart(a, b, shift.chef.handful) - 1
   position = row.last_unlike(a, b, min(a.size, b.size))
   if shift.lasts(step + count + period) {
-    prove count * shift.chef.handful <= min(a.size, b.size)
     lasts_fewer(shift, step + count, step + count + period)
     plates_move_up(shift, step, count)
     plates_move_up(shift, step + period, count)
-    if position >= 0 {
-      moved = position - count * shift.chef.handful
-      prove shift.plates_after(step + count)[moved]
-        != shift.plates_after(step + count + period)[moved]
-    } else {
+    if position < 0 {
       handfuls_are_seen(shift, step, count)
       handfuls_are_seen(shift, step + period, count)
       prove every i in 0..count {
         shift.seen_after(step)[i] == shift.seen_after(step + period)[i]
       }
-
-      prove shift.seen_after(step)[..count] == shift.seen_after(step + period)[..count]
     }
   }
 }

@@ -68,20 +68,6 @@ spec fn byte_at(bytes: [u8], at: Int) -> u8 {
 proof fn byte_has_bits(bytes: [u8], at: Int) {
   require at >= 0 and at / 8 + 1 < bytes.size
   claim bits_of(u64(byte_at(bytes, at)), 8) == bits_in(bytes, at, at + 8)
-
-  prove every i in 0..8 { has_bit(u64(byte_at(bytes, at)), i) == bit_in(bytes, at + i) } by {
-    bit_of_two_bytes(bytes[at / 8], bytes[at / 8 + 1], at % 8, i)
-  }
-}
-
-proof fn bit_of_two_bytes(low: u8, high: u8, skipped: Int, i: Int) {
-  require 0 <= skipped < 8 and 0 <= i < 8
-  claim has_bit(u64(u8.wrap((u64(low) | (u64(high) << 8)) >> skipped)), i)
-    == if skipped + i < 8 {
-      has_bit(u64(low), skipped + i)
-    } else {
-      has_bit(u64(high), skipped + i - 8)
-    } by bits
 }
 
 proof fn lane_is_byte(bytes: [u8], at: Int, skipped: Int, k: Int) {
@@ -101,9 +87,7 @@ proof fn byte_of_two_words(low: u64, high: u64, skipped: Int, k: Int) {
 
   spec next = if k < 7 { (low >> (8 * (k + 1))) & 255 } else { (high >> 0) & 255 }
   claim u8.wrap(((low >> skipped) | ((high <<% 1) <<% (63 - skipped))) >> (8 * k))
-      == u8.wrap((((low >> (8 * k)) & 255) | (next << 8)) >> skipped) by {
-    cases k, skipped
-  }
+    == u8.wrap((((low >> (8 * k)) & 255) | (next << 8)) >> skipped)
 }
 
 spec fn lane(lanes: Lanes, k: Int) -> Int {
@@ -126,51 +110,12 @@ proof fn sums_double(before: Lanes, after: Lanes, turns: Lanes, count: Int, hand
   require 0 < handful <= max_handful and count > 0 and adds_up(before, turns, count, handful)
   require every k in 0..64 { after[k] == lane(before, k) + lane(before, k - count) }
   claim adds_up(after, turns, 2 * count, handful)
-
-  prove every k in 0..64 {
-    (lane(after, k) - lane(after, k - 1) - lane(turns, k) + lane(turns, k - 2 * count)) % handful
-      == 0
-  } by {
-    near = lane(before, k) - lane(before, k - 1) - lane(turns, k) + lane(turns, k - count)
-    far = lane(before, k - count)
-      - lane(before, k - count - 1)
-      - lane(turns, k - count)
-      + lane(turns, k - 2 * count)
-    prove near % handful == 0 and far % handful == 0
-    prove lane(after, k) - lane(after, k - 1) - lane(turns, k) + lane(turns, k - 2 * count)
-      == near + far
-    multiples_add(near, far, handful)
-  }
-}
-
-proof fn multiples_add(a: Int, b: Int, handful: Int) {
-  require 0 < handful <= max_handful and a % handful == 0 and b % handful == 0
-  claim (a + b) % handful == 0 by { cases handful }
 }
 
 proof fn remainders_add_up(before: Lanes, after: Lanes, turns: Lanes, count: Int, handful: Int) {
   require 0 < handful <= max_handful and adds_up(before, turns, count, handful)
   require every k in 0..64 { after[k] == before[k] % handful }
   claim adds_up(after, turns, count, handful)
-
-  prove every k in 0..64 {
-    (lane(after, k) - lane(after, k - 1) - lane(turns, k) + lane(turns, k - count)) % handful == 0
-  } by {
-    prove (lane(before, k) - lane(before, k - 1) - lane(turns, k) + lane(turns, k - count))
-        % handful
-      == 0
-    remainders_differ_alike(
-      lane(before, k),
-      lane(before, k - 1),
-      lane(turns, k - count) - lane(turns, k),
-      handful,
-    )
-  }
-}
-
-proof fn remainders_differ_alike(a: Int, b: Int, rest: Int, handful: Int) {
-  require 0 < handful <= max_handful and a >= 0 and b >= 0 and (a - b + rest) % handful == 0
-  claim (a % handful - b % handful + rest) % handful == 0 by { cases handful }
 }
 
 // Whether a byte's two places have its nibbles, and take what's lacking from `from` to `to`.
@@ -202,11 +147,7 @@ proof fn places_follow(sweeps: Sweeps, handful: Int, byte: u8, earlier: Int, aft
   spec high = (byte >> 4) | sweeps.rows[Int(before_high & 63)]
   claim sweeps.are_places(handful, byte, earlier % handful, low, high, Int(after) % handful)
 
-  prove before_high == after + 12 - high_turn and before_high -% low_turn == before_high - low_turn
   rows_follow(earlier, low_turn, high_turn, after, handful)
-  place_has_parts(byte & 15, earlier % handful)
-  place_has_parts(byte >> 4, (earlier % handful + low_turn) % handful)
-  prove low == 16 * (earlier % handful) + byte % 16
   prove high == 16 * ((earlier % handful + low_turn) % handful) + byte / 16
 }
 
@@ -219,14 +160,9 @@ proof fn rows_follow(earlier: Int, low: Int, high: Int, after: Int, handful: Int
   require (after - earlier - low - high) % handful == 0
 
   spec middle = (earlier % handful + low) % handful
-  claim (after + 12 - high - low) % handful == earlier % handful by { cases handful }
-  claim (after + 12 - high) % handful == middle by { cases handful }
-  claim (middle + high) % handful == after % handful by { cases handful }
-}
-
-proof fn place_has_parts(nibble: u8, row: Int) {
-  require nibble < 16 and 0 <= row < max_handful
-  claim nibble | u8(16 * row) == 16 * row + nibble by bits
+  claim (after + 12 - high - low) % handful == earlier % handful
+  claim (after + 12 - high) % handful == middle
+  claim (middle + high) % handful == after % handful
 }
 
 // What's lacking before the byte `at`.
@@ -266,17 +202,12 @@ spec fn join32(a: u32, count: u16, b: u32) -> u64 { u64(a) | (u64(b) <<% Int(cou
 
 proof fn narrow_joins_are_exact(a: u8, count: u8, b: u8) {
   require count <= 8
-  claim join8(a, count, b) == joined(u64(a), count, u64(b)) by { cases count }
+  claim join8(a, count, b) == joined(u64(a), count, u64(b))
 }
 
 proof fn middle_joins_are_exact(a: u16, count: u8, b: u16) {
   require count <= 16
-  claim join16(a, count, b) == joined(u64(a), count, u64(b)) by { cases count }
-}
-
-proof fn wide_joins_are_exact(a: u32, count: u16, b: u32) {
-  require count <= 32
-  claim join32(a, count, b) == joined(u64(a), count, u64(b)) by { cases count }
+  claim join16(a, count, b) == joined(u64(a), count, u64(b))
 }
 
 // What the byte `at` appends, then the two from there on, and then the four.
@@ -328,15 +259,10 @@ proof fn nibble_spans(sweeps: Sweeps, recipes: Recipes, place: u8) {
       )
 
   prove is_entry(recipes, place, sweeps.codes[Int(place)], count, sweeps.turns[Int(place) % 16])
-  turn_moves_on(recipes, Int(place) / 16, recipes.weight(bits_of(u64(place % 16), 4)))
 }
 
 proof fn byte_has_nibbles(byte: u8) {
   claim bits_of(u64(byte), 8) == bits_of(u64(byte % 16), 4) + bits_of(u64(byte / 16), 4)
-
-  bits_split(u64(byte), 4, 4)
-  mask_keeps(u64(byte), 4)
-  prove u64(byte % 16) == u64(byte) & 15 and u64(byte / 16) == u64(byte) >> 4
 }
 
 // What a batch began with, and the places that were found for it.
@@ -489,7 +415,6 @@ proof fn word_spans(sweeps: Sweeps, recipes: Recipes, reading: Reading, at: Int)
       sweeps.pair_codes(reading.low, reading.high, at + 2),
       sweeps.pair_count(reading.low, reading.high, at + 2),
     )
-    wide_joins_are_exact(a, a_count, b)
     inputs_join(reading, at, at + 2, at + 4)
     spans_join(
       recipes,
@@ -524,9 +449,7 @@ proof fn batch_works(sweeps: Sweeps, recipes: Recipes, reading: Reading, batch: 
   claim reading.row(sweeps, 4 * count)
     == recipes.lacking_after(reading.lacking, recipes.weight(input))
 
-  if count == 0 {
-    nothing_works(recipes, reading.lacking)
-  } else {
+  if count > 0 {
     at = 4 * (count - 1)
     batch_works(sweeps, recipes, reading, batch, count - 1)
     word_spans(sweeps, recipes, reading, at)
@@ -542,11 +465,6 @@ proof fn batch_works(sweeps: Sweeps, recipes: Recipes, reading: Reading, batch: 
   }
 }
 
-proof fn output_is_short(batch: Batch, count: Int) {
-  require 0 <= count <= batch_words and every k in 0..count { batch.counts[k] <= 64 }
-  claim batch.output(count).size <= 64 * count
-}
-
 // Whether the window has these bits up to `end`, and `unwritten` is its byte there.
 spec fn is_filled(window: [u8], end: Int, unwritten: u64, items: [Bool]) -> Bool {
   ends_at(window, end) and unwritten == window[end / 8] and bits_in(window, 0, end) == items
@@ -559,13 +477,6 @@ proof fn word_has_halves(word: u64, count: Int) {
   claim fits(word & 0xffff_ffff, front) and fits(word >> 32, count - front) by bits
   claim bits_of(word, count)
     == bits_of(word & 0xffff_ffff, front) + bits_of(word >> 32, count - front)
-
-  mask_keeps(word, 32)
-  if count > 32 {
-    bits_split(word, 32, count - 32)
-  } else {
-    prove word & 0xffff_ffff == word by bits
-  }
 }
 
 // What's appended in a window at the tail's byte is appended to the whole queue.
@@ -589,13 +500,8 @@ proof fn window_appends(before: Bits, after: Bits, output: [Bool]) {
     bit_in(after.bytes, at)
       == if at < before.tail { bit_in(before.bytes, at) } else { output[at - before.tail] }
   } by {
-    if at < 8 * start {
-      prove after.bytes[..start][at / 8] == before.bytes[..start][at / 8]
-    } else {
+    if at >= 8 * start {
       prove bit_in(after.bytes, at) == bits_in(now, 0, end)[at - 8 * start]
-      if at < before.tail {
-        prove bit_in(before.bytes, at) == bits_in(was, 0, before.tail % 8)[at - 8 * start]
-      }
     }
   }
 }

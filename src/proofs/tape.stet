@@ -18,7 +18,6 @@ pub proof fn seen_moves_up(recipes: Recipes, shift: Shift, step: Int, count: Int
   plates_move_up(shift, step, count)
   prove recipes.lacking_after(0, gone) == 0
   encoded_joins(recipes, plates[..gone], plates[gone..], 0)
-  handfuls_are_whole(recipes, plates[..gone], 0)
   prove shift.chef.seen(plates[..gone], 0).size == count
   lacking_adds_up(recipes, 0, gone, plates.size - gone)
   encoded_joins(recipes, plates[gone..], added, 0)
@@ -69,15 +68,7 @@ proof fn quick_rules_add_little(shift: Shift, step: Int, count: Int, longest: In
   require every i in 0..count { shift.chef.rule(shift.seen_after(step)[i]).size <= longest }
   claim shift.added(step, count).size <= count * longest
 
-  if count > 0 {
-    quick_rules_add_little(shift, step, count - 1, longest)
-    one_more_is_added(shift, step, count - 1)
-  }
-}
-
-proof fn fewer_steps_fit(fewer: Int, steps: Int, each: Int, room: Int) {
-  require 0 <= fewer <= steps and steps * each <= room and room >= 0
-  claim fewer * each <= room
+  if count > 0 { quick_rules_add_little(shift, step, count - 1, longest) }
 }
 
 // Steps that a table has made are the shift's next ones, if they were sure to have room.
@@ -97,31 +88,21 @@ proof fn table_follows(cookbook: Cookbook, tape: Tape, count: Int, after: [Bool]
 
   seen = shift.seen_after(tape.steps)
   input = tape.seen.items()[..count * width]
-  output = after[tape.seen.items().size - count * width..]
-  handfuls_are_seen(shift, tape.steps, count)
   packed_splits(recipes.alphabet, seen, count)
   knows_every_plate(recipes.alphabet, shift, tape.steps)
   packed_reads_back(recipes.alphabet, seen[..count])
-  unfold recipes.works(input, tape.lacking, output)
   prove recipes.alphabet.unpacked(input) == seen[..count]
-  prove every i in 0..count {
-    shift.chef.has_rule(seen[i]) and shift.chef.rule(seen[i]).size <= recipes.longest_quick
-  } by {
-    prove seen[..count][i] == seen[i]
-  }
 
   prove tape.size <= shift.capacity
   prove every i in 1..=count {
     tape.size - i * recipes.handful + shift.added(tape.steps, i).size <= shift.capacity
   } by {
     quick_rules_add_little(shift, tape.steps, i, recipes.longest_quick)
-    cases recipes.longest_quick >= recipes.handful
   }
 
   stretch_lasts(shift, tape.steps, count)
   codes_move_up(cookbook, tape, count)
   prove recipes.plates_for(input) == shift.added(tape.steps, count)
-  prove after == tape.seen.items()[count * width..] + output
   handfuls_are_whole(recipes, shift.plates_after(tape.steps + count), 0)
   prove after.size / width == shift.seen_after(tape.steps + count).size
 }
@@ -153,9 +134,6 @@ pub proof fn tapes_look_as_belts_do(cookbook: Cookbook, a: Tape, b: Tape) {
   claim a.is_like(b) == cookbook.shift.looks_alike(a.steps, b.steps)
 
   if a.is_like(b) {
-    has_a_code_for_each_handful(cookbook, a)
-    has_a_code_for_each_handful(cookbook, b)
-    prove cookbook.shift.seen_after(a.steps).size == cookbook.shift.seen_after(b.steps).size
     same_codes_are_same_dishes(cookbook, a, b, cookbook.shift.seen_after(a.steps).size)
   }
 }
@@ -200,7 +178,6 @@ proof fn sizes_stay_apart(cookbook: Cookbook, a: Tape, b: Tape, count: Int) {
   claim not shift.lasts(b.steps + count) or not shift.looks_alike(a.steps + count, b.steps + count)
 
   if shift.lasts(b.steps + count) {
-    prove count * shift.chef.handful <= min(a.size, b.size)
     same_codes_are_same_dishes(cookbook, a, b, count)
     lasts_fewer(shift, a.steps + count, b.steps + count)
     plates_move_up(shift, a.steps, count)
