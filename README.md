@@ -50,27 +50,29 @@ The exit code is 0 if every order was served, or in free play if the chef stoppe
 
 - While the belt is a few repeating patterns, such as `A*77031`, the chef works through each pattern in one move (src/patterns.stet). The time and the memory then don't depend on how long the patterns are.
 - Any other belt is packed down to the plates that the chef looks at, at one to five bits each (src/packed.stet). Tables make many steps at a time: about ten billion a second for Post's example on a processor with AVX-512, and half that without. Loops are looked for between stretches of steps, with a few packed belts and up to 4,096 short notes on earlier ones, however long the run goes on.
-- The plain run, `Shift.plain_run`, makes one step at a time on a ring with a byte for each plate. It says what the answers have to be, and only the tests call it. `watch` replays a run on the same ring, at some 200 million steps a second.
+- The plain run, `Shift.plain_run`, makes one step at a time on a ring with a byte for each plate. Only the tests call it. `watch` replays a run on the same ring, at some 200 million steps a second.
 
 bench/load.sh has the load that the program was tuned on.
 
 ## What's proved
 
-These hold for any rules, order and limits.
+These hold for any rules, order and limits, and for the code that the command runs. They're measured against a plain list of plates (`Shift.ends_with` in src/shift.stet), and the lemmas are in src/proofs/.
 
-- On the ring, plates leave in the order they arrived. None is lost or overwritten when it wraps round or fills.
-- The plain run calls a run a loop only if two of its steps had exactly the same plates, and such a run would never have ended.
-- The plain run reports a stop only if the chef stopped in time, with the plates that it reports, and an overflow only if a step's plates didn't fit.
-- The plain run is out of time only if it made every step that it was allowed, and still hadn't stopped.
-- The plain run never goes on forever.
-- An order is served only if its run reported a stop, with a row that compares equal to the wanted one. Each other verdict matches what the run reported, too.
+- Plates leave in the order they arrived, and none is lost or overwritten. That's proved of a row of patterns, and of the ring when it wraps round or fills. A packed belt holds just the plates that the chef will look at, in their order, whether it's worked by single steps, by tables or in vector lanes. The rest are worked out again correctly when they're needed.
+- A run is called a loop only if two of its steps had exactly the same plates, and such a run would never have ended. The repeat that's reported is the first.
+- A run is out of time only if it made every step that it was allowed, and hadn't stopped or repeated itself. So no repeat within the allowance is missed.
+- A stop is reported only if the chef stopped in time, with the plates that are reported, and an overflow only if a step's plates didn't fit.
+- Only one ending meets those rules, so the fast runs and the plain one can't disagree.
+- An order is served if the chef stopped in time with exactly the wanted plates, and only then. Each other verdict matches the ending, too.
+- A run never goes on forever, and it never keeps more than 4,096 notes on earlier belts.
+
+The proofs begin with the rules, the order and the limits as they were read, and end with the verdict, before it's put into words. They allow a run to crash, or to be slow, but not to give a wrong answer.
 
 ## What's only tested
 
-- **That the fast runs, which give every verdict that you see, end as the plain run does.** They're compared on generated games, and on long runs with the allowance on both sides of their last step. So for the command itself, the rules above about loops, stops, overflows and time are tested and not proved, as is the order of the plates on its packed belt and in its patterns.
-- That every repeat within the allowance is noticed, and that the one reported is the first. Short runs are compared with a version that remembers every belt.
-- Comparing two rows, and spelling out a row's patterns.
+- That nothing crashes. Indexes and sums are checked as the program runs. When a run is replayed, to find where its loop began, to read its plates off or to show it, the program panics if a step can't be made. Generated games try every way of making a run, with the allowance on both sides of their last step. They cross each of the packed run's thresholds, both scaled down and at the real size.
 - That each puzzle's solution serves all of its orders. Every order is tried.
-- Reading the rules, passing a puzzle's limits to the run, and all that's printed.
-- That nothing crashes. When a run is replayed, to find where its loop began, to read its plates off or to show it, the program panics if a step can't be made.
-- Long runs and the largest belt, through the built program. Speed and memory were measured by hand.
+- Reading the rules and the order, passing a puzzle's limits to the run, and all that's printed.
+- That a long loop is found in mid-run, and not only when the allowance ends.
+- Memory, through the built program (test/memory.sh, which needs GNU time). It stays level over billions of steps. The largest belt, of 100,000,000 plates, takes under 8 MB as a few patterns, under 95 MB with four dishes, under 210 MB to watch, and under 260 MB in the worst cases that were found. Very long rules take room of their own, which isn't tested.
+- That long runs finish within a minute (test/run.sh). The speeds above were measured by hand.
