@@ -219,8 +219,22 @@ inline fn Leaps.fill_both(
 // How many steps each leap makes.
 pub inline fn Leaps.steps(self) -> Size { chunks_per_leap * @chunk_steps }
 
+// These pick out a row and its turn. They're worked out once, before the leaps begin.
+data Masks { row: u64, turn_slot: u64 }
+
+spec fn Leaps.has_masks(self, masks: Masks) -> Bool {
+  masks.turn_slot == (1 << @slot_bits) - 1 and masks.row == @slots.size - 1 - masks.turn_slot
+}
+
 // Returns the entry for the chunk that's above a slot's bits in `codes`, and turns the angle on.
-inline fn Leaps.look_up(self, recipes: ProofOnly<Recipes>, codes: u64, edit angle: u64) -> u64 {
+inline fn Leaps.look_up(
+  self,
+  recipes: ProofOnly<Recipes>,
+  masks: Masks,
+  codes: u64,
+  edit angle: u64,
+) -> u64 {
+  proved require @has_masks(masks)
   proved require @is_for(recipes) and drift(angle, @handful) < 1 << 57
   spec turn = turn_in(@row_for(@chunk_in(codes)))
   spec lacking = reading(old angle, @handful)
@@ -228,8 +242,7 @@ inline fn Leaps.look_up(self, recipes: ProofOnly<Recipes>, codes: u64, edit angl
   claim reading(angle, @handful) == (lacking + reading(turn, @handful)) % @handful
   claim drift(angle, @handful) <= drift(old angle, @handful) + max_table_bits * step_drift
 
-  turn_slot = (u64(1) << @slot_bits) - 1
-  row = codes & (u64(@slots.size - 1) - turn_slot)
+  (row, turn_slot) = (codes & masks.row, masks.turn_slot)
   spec chunk = @chunk_in(codes)
   proof reads_below_handful(angle, @handful)
   proof slot_is_right(angle, @handful, @slot_bits)
@@ -267,6 +280,8 @@ pub simd fn Leaps.make(
   spec start = seen
   edit bytes = seen.bytes[..]
   chunk_bits = @chunk_bits & 63
+  turn_slot = (u64(1) << @slot_bits) - 1
+  masks = Masks { row: u64(@slots.size - 1) - turn_slot, turn_slot }
   var head = u64(seen.head), tail = u64(seen.tail), angle = @angle(lacking), made: Size = 0
 
   // The latest codes are in the highest bits, and they go back at least to the tail's byte.
@@ -292,7 +307,7 @@ pub simd fn Leaps.make(
     proof load_has_bits(bytes, Int(head), 2 * chunk_bits)
     prove bits_of(word, 2 * chunk_bits) == now[..2 * chunk_bits]
     var next_angle = angle
-    (a, b) = @look_up_both(recipes, word, edit next_angle)
+    (a, b) = @look_up_both(recipes, masks, word, edit next_angle)
     proof counts_add(tail & 7, a, b)
     unwritten = ((tail & 7) +% a +% b) & 255
     if unwritten > max_bits { break }
@@ -328,9 +343,11 @@ pub simd fn Leaps.make(
 inline fn Leaps.look_up_both(
   self,
   recipes: ProofOnly<Recipes>,
+  masks: Masks,
   word: u64,
   edit angle: u64,
 ) -> (u64, u64) {
+  proved require @has_masks(masks)
   proved require @is_for(recipes) and drift(angle, @handful) < 1 << 56
   spec input = bits_of(word, 2 * @chunk_bits)
   spec lacking = reading(old angle, @handful)
@@ -346,8 +363,8 @@ inline fn Leaps.look_up_both(
   }
 
   codes = word <<% @slot_bits
-  a = @look_up(recipes, codes, edit angle)
-  b = @look_up(recipes, codes >> (@chunk_bits & 63), edit angle)
+  a = @look_up(recipes, masks, codes, edit angle)
+  b = @look_up(recipes, masks, codes >> (@chunk_bits & 63), edit angle)
   spec first = @chunk_in(codes)
   spec second = @chunk_in(codes >> @chunk_bits)
   proof chunks_are_read(self, word)

@@ -360,8 +360,8 @@ pub type Strides {
   upcoming: Size = 0,
   left: Int = 0,
   word: [Dish] = [],
-  index: Size = 0,
-  leap: Size = 0,
+  index: Int = 0,
+  leap: Int = 0,
 }
   claim @stride > 0 and @upcoming <= @row.pieces.size
   claim @left <= joined(@row.pieces.items()[..@upcoming]).size
@@ -407,8 +407,8 @@ pub inline fn Strides.next(edit self) -> Dish? {
   proof words.place_leaps(piece.start + piece.size - @left, @stride, @word.size)
   dish = @word[@index]
   @left -= @stride
-  @index += @leap
-  if @index >= @word.size { @index -= @word.size }
+  index = @index + @leap
+  @index = if index >= @word.size { index - @word.size } else { index }
   dish
 }
 
