@@ -60,3 +60,9 @@ expect 1 'looping: after step 4,346,275 the belt is as it was after step 4,346,2
 expect 1 'looping: after step 60,000,001 the belt is as it was after step 1' \
   'R -> T; T -> S; S -> R; E -> E; A -> E' "A $word*49999 R*399" --take 1 --belt 20000000 \
   --steps 1000000000000000
+
+# The run takes half a second, and so should showing its last step.
+echo 'R -> R*10000; T -> R*10000 T*10000' \
+  | timeout 60 "$PROGRAM" run - 'T*10000' --take 10000 --belt 100000000 --steps 20000000 \
+    --watch --from 20000000 \
+  | grep -q '^20000000 .*(no time!)$' || { echo "step 20,000,000 wasn't shown in time"; exit 1; }
