@@ -4,6 +4,7 @@ set -eu
 
 # Usage: expect CODE OUTPUT RULES ORDER [OPTION...]
 # Each run takes a few seconds at most, so the time limit only catches a change in how it scales.
+# Whatever can be run can be watched, so its last belt has to be shown in that time, too.
 expect() {
   expected="$1 $2"
   rules=$3
@@ -12,6 +13,13 @@ expect() {
   output=$(echo "$rules" | timeout 60 "$PROGRAM" run - "$@") || code=$?
   if [ "$code $output" != "$expected" ]; then
     echo "$rules on $*: expected '$expected', but got '$code $output'"
+    exit 1
+  fi
+
+  code=0
+  echo "$rules" | timeout 60 "$PROGRAM" run - "$@" --watch --from 1000000000000000 > film || code=$?
+  if [ "$code $(tail -n +3 film)" != "$expected" ]; then
+    echo "$rules on $*: expected one belt and '$expected', but watching gave '$code $(cat film)'"
     exit 1
   fi
 }
@@ -61,8 +69,11 @@ expect 1 'looping: after step 60,000,001 the belt is as it was after step 1' \
   'R -> T; T -> S; S -> R; E -> E; A -> E' "A $word*49999 R*399" --take 1 --belt 20000000 \
   --steps 1000000000000000
 
-# The run takes half a second, and so should showing its last step.
-echo 'R -> R*10000; T -> R*10000 T*10000' \
-  | timeout 60 "$PROGRAM" run - 'T*10000' --take 10000 --belt 100000000 --steps 20000000 \
-    --watch --from 20000000 \
-  | grep -q '^20000000 .*(no time!)$' || { echo "step 20,000,000 wasn't shown in time"; exit 1; }
+# Moving these plates one by one would take minutes or hours: a large handful on a packed belt and
+# on patterns, and a great many steps.
+expect 1 'out of time: still working after 20,000,000 steps' \
+  'R -> R*10000; T -> R*10000 T*10000' 'T*10000' --take 10000 --belt 100000000 --steps 20000000
+expect 1 'out of time: still working after 100,000,000,000 steps' \
+  'R -> R*10; T -> R*10 T*10' 'R*1000000 T*10' --take 10 --belt 100000000 --steps 100000000000
+expect 1 'out of time: still working after 1,000,000,000,000 steps' \
+  'R -> R; T -> RT' 'R*9999 T' --take 1 --belt 100000000 --steps 1000000000000
