@@ -50,7 +50,8 @@ The exit code is 0 if every order was served, or in free play if the chef stoppe
 
 - While the belt is a few repeating patterns, such as `A*77031`, the chef works through each pattern in one move (src/patterns.stet). The time and the memory then don't depend on how long the patterns are.
 - Any other belt is packed down to the plates that the chef looks at, at one to five bits each (src/packed.stet). Tables make many steps at a time: about ten billion a second for Post's example on a processor with AVX-512, and half that without. Loops are looked for between stretches of steps, with a few packed belts and up to 4,096 short notes on earlier ones, however long the run goes on.
-- The plain run, `Shift.plain_run`, makes one step at a time on a ring with a byte for each plate. Only the tests call it. `watch` replays a run on the same ring, at some 200 million steps a second.
+- The plain run, `Shift.plain_run`, makes one step at a time on a ring with a byte for each plate. Only the tests call it.
+- `watch` skips to the first step that it shows by patterns or on a packed belt, and makes the steps that it shows on the ring.
 
 bench/load.sh has the load that the program was tuned on.
 

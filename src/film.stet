@@ -22,8 +22,8 @@ pub type Lines = Int where it >= 1
 // Which part of the run to show: up to `lines` belts, starting with the one after `from` steps.
 pub data Window { from: Size, lines: Lines, has_color: Bool = false }
 
-// The run has already been made once, so its end is known, and it's replayed up to there. A window
-// that starts past the end shows the last belt.
+// The run has already been made once, so its end is known. A window that starts past the end shows
+// the last belt.
 pub fn show(shift: Shift, ending: Ending, window: Window, print: fn(Str)) {
   last = last_step(shift, ending)
   first = min(window.from, last)
@@ -34,8 +34,7 @@ pub fn show(shift: Shift, ending: Ending, window: Window, print: fn(Str)) {
   heading = "belt".pad_end(cells + 2)
   print("{"step".pad_start(step_width)}  {"plates".pad_start(size_width)}  {heading}  chef")
 
-  var belt = shift.start()
-  for _ in 0..first { shift.replay_step(edit belt) }
+  var belt = shift.belt_after(first)
   for step in first..=last_shown {
     counts = "{"{step}".pad_start(step_width)}  {"{belt.size}".pad_start(size_width)}"
     taken = if shift.chef.is_done(belt) { 0 } else { shift.chef.handful }

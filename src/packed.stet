@@ -96,6 +96,19 @@ pub fn run(shift: Shift, pace: Pace = Pace {}) -> Ending {
   }
 }
 
+// Returns the plates after some steps that the run is known to make.
+pub fn row_after(shift: Shift, steps: Size) -> Row {
+  claim result.plates() == shift.plates_after(steps)
+
+  var cookbook = Cookbook.new(shift)
+  cookbook.prepare_leaps(large_table_bits)
+  cookbook.prepare_sweeps()
+  earlier = skip_ahead(cookbook, cookbook.start(), steps)
+  var tape = copy earlier
+  replay(cookbook, edit tape, steps - earlier.steps)
+  plates(cookbook, tape, earlier)
+}
+
 fn Run.new(shift: Shift, pace: Pace) -> Run {
   claim result.is_for(shift)
 

@@ -108,6 +108,15 @@ pub fn run(shift: Shift) -> Ending {
   :out_of_time
 }
 
+// Returns the plates after some steps that the run is known to make.
+pub fn row_after(shift: Shift, steps: Size) -> Row {
+  claim if succeeds { result.plates() == shift.plates_after(steps) }
+
+  var runner = Runner.new(shift), belt = copy shift.order
+  runner.replay(edit belt, proof_only(0), steps)
+  belt
+}
+
 fn Runner.new(shift: Shift) -> Runner {
   claim if succeeds {
     identical(result.shift, shift)
@@ -272,7 +281,7 @@ fn Runner.replay(edit self, edit belt: Row, from: ProofOnly<Int>, steps: Size) {
     decreases left
 
     :worked(made) = @move(edit belt, proof_only(from + steps - left), left)
-      else panic("a run that loops came to an end")
+      else panic("a replay went differently from its run")
     left -= made
   }
 }

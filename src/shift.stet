@@ -101,6 +101,27 @@ pub fn Shift.run(self) -> Ending {
   patterns.run(self) catch patterns.TooIrregular {} { packed.run(self) }
 }
 
+// Returns the belt after some of the run's steps, which are made as quickly as `run` makes them.
+// It panics if the chef stops or overflows the belt before then.
+pub fn Shift.belt_after(self, steps: Size) -> Belt {
+  claim result.capacity == @capacity and result.plates() == @plates_after(steps)
+
+  var belt = Belt.new(@capacity)
+  belt.load(@batch_after(steps))
+  belt
+}
+
+// The row is freed when this returns, so it never takes room alongside the loaded belt.
+fn Shift.batch_after(self, steps: Size) -> Batch {
+  claim result.plates == @plates_after(steps)
+
+  plates = patterns.row_after(self, steps) catch patterns.TooIrregular {} {
+    packed.row_after(self, steps)
+  }
+
+  Batch.new(plates.to_list())
+}
+
 // The plain version of `run`, which has the same claims. Only the tests call it.
 //
 // This is Brent's method. The run is cut into legs that double in length, and each step is compared

@@ -169,6 +169,19 @@ test "generated games end as they do on the plain belt" (_seed: u64) {
   expect_plain_endings(rules, order, handful, sim.one_of([0, 3, 50, 5000]), Sim.below(20_000))
 }
 
+test "skipping to any step gives the belt that single steps do" (_seed: u64) {
+  dish_count = sim.one_of([1, 2, 2, 3, 4, 5, 26])
+  handful = sim.one_of([1, 2, 3, 7, 20, 300])
+  chef = Chef { rules: parse_rules(any_rules(dish_count, handful)), handful }
+  order = parse_row(any_order(dish_count))
+  capacity = order.size + sim.one_of([0, 50, 5000])
+  shift = Shift { chef, order, capacity, allowance: Sim.below(sim.one_of([3, 100, 3000])) }
+  var belt = shift.start(), steps: Size = 0
+  while steps < shift.allowance and chef.step(edit belt) is :worked { steps += 1 }
+  expect shift.belt_after(steps).to_list() == belt.to_list()
+  expect packed.row_after(shift, steps).to_list() == belt.to_list()
+}
+
 // Each rule appends exactly a handful, so the run can only end in a loop. It shuffles the dishes
 // that the chef sees, which makes the loop long, and the last dish never comes back, which makes it
 // start late.

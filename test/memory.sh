@@ -46,7 +46,7 @@ fits() {
   fi
 }
 
-# There's a case for each way to make steps: sweeps, leaps, patterns, and the ring that's watched.
+# There's a case for each way to make steps: sweeps, leaps and patterns, and one that's watched.
 post='R -> RR; T -> TTRT'
 stays_level 2000000 3000000000 "$post" 'TRR*110' --take 3
 stays_level 2000000 1000000000 "$post; A -> RR; B -> RR; C -> RR" 'TAB TCR TRR*108' --take 3
