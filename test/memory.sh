@@ -74,3 +74,7 @@ fits 260 'out of time' "$once" "$word*249999 R*400" --take 1 --steps 99999999
 fits 260 'stopped' "$once" "$word*249999 Z*400" --take 1
 fits 260 'stopped' "$twice" "$word*249999 Z*400" --take 2
 fits 260 'overflowed' "$twice" "$word" --take 1
+
+# A loop that begins a whole lap in, with plates that the chef never sees, and a stop that's watched.
+fits 260 'looping' "$twice Z -> AA" "$word*249999 Z*400" --take 2
+fits 260 'stopped' "$once" "$word*249999 Z*400" --take 1 --watch --from 99999000
