@@ -24,8 +24,9 @@ pub data Window { from: Size, lines: Lines, has_color: Bool = false }
 
 // The run has already been made once, so its end is known. A window that starts past the end shows
 // the last belt.
-pub fn show(shift: Shift, ending: Ending, window: Window, print: fn(Str)) {
-  last = last_step(shift, ending)
+pub fn show(shift: Shift, take ending: Ending, window: Window, print: fn(Str)) {
+  finale = Finale.new(shift, ending)
+  last = finale.step
   first = min(window.from, last)
   last_shown = first + min(window.lines - 1, last - first)
   step_width = max("step".size, "{last_shown}".size)
@@ -39,7 +40,7 @@ pub fn show(shift: Shift, ending: Ending, window: Window, print: fn(Str)) {
     counts = "{"{step}".pad_start(step_width)}  {"{belt.size}".pad_start(size_width)}"
     taken = if shift.chef.is_done(belt) { 0 } else { shift.chef.handful }
     drawing = draw(belt, cells, taken, window.has_color)
-    print("{counts}  {drawing}  {action(shift, belt)}{remark(ending, step, last)}")
+    print("{counts}  {drawing}  {action(shift, belt)}{finale.remark(step)}")
     if step < last_shown { shift.replay_step(edit belt) }
   }
 
@@ -48,11 +49,21 @@ pub fn show(shift: Shift, ending: Ending, window: Window, print: fn(Str)) {
   }
 }
 
-fn last_step(shift: Shift, ending: Ending) -> Size {
+// All that a film needs of an ending. It leaves out the plates, which may fill a whole belt.
+data Finale { step: Size, note: Text = "", loop_start: Size? = none }
+
+fn Finale.new(shift: Shift, take ending: Ending) -> Finale {
   match ending {
-    :stopped(steps, _) | :overflowed(steps) | :looping(_, steps) => steps
-    :out_of_time => shift.allowance
+    :stopped(step, _) => Finale { step }
+    :overflowed(step) => Finale { step, note: "  (no room!)" }
+    :looping(first, step) => Finale { step, note: "  (same as step {first})", loop_start: first }
+    :out_of_time => Finale { step: shift.allowance, note: "  (no time!)" }
   }
+}
+
+fn Finale.remark(self, step: Size) -> Text {
+  if @loop_start == step { return "  (the loop starts here)" }
+  if step == @step { @note } else { "" }
 }
 
 // Brackets go round the plates that the chef is about to take, and a dot is an empty place.
@@ -92,14 +103,4 @@ fn action(shift: Shift, belt: Belt) -> Text {
   dish = belt.at(0)
   rule = shift.chef.rules.get(dish) else return "stops: no rule for {dish.name}"
   "{Char(dish.letter())} -> {row_text(Row.of(rule.plates), rule_width)}".trim_end()
-}
-
-fn remark(ending: Ending, step: Size, last: Size) -> Text {
-  match ending {
-    :looping(first, _) if step == first => "  (the loop starts here)"
-    :looping(first, _) if step == last => "  (same as step {first})"
-    :overflowed(_) if step == last => "  (no room!)"
-    :out_of_time if step == last => "  (no time!)"
-    else => ""
-  }
 }

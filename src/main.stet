@@ -56,7 +56,7 @@ fn read_rules(file: cli.FileOrDash) -> Rules {
   }
 }
 
-fn show_film(shift: Shift, ending: Ending, from: Size, lines: Lines) {
+fn show_film(shift: Shift, take ending: Ending, from: Size, lines: Lines) {
   has_color = Terminal.is_terminal(:output) and Env.get("NO_COLOR") is none
   film.show(shift, ending, Window { from, lines, has_color }, line => Console.print(line))
 }
@@ -74,10 +74,14 @@ fn free_play(take rules: Rules, order_text: Str, options: FreePlay) -> u8 {
   chef = Chef { rules, handful: options.handful }
   shift = Shift { chef, order: plates, capacity: options.belt, allowance: options.steps }
   ending = shift.run()
+  verdict = report.ending_text(shift, ending)
+  has_stopped = ending is :stopped(_, _)
+
+  // This is the ending's last use, so its plates are freed before the film's belt is made.
   if options.watch { show_film(shift, ending, options.from, options.lines) }
 
-  Console.print(report.ending_text(shift, ending))
-  if ending is :stopped(_, _) { 0 } else { 1 }
+  Console.print(verdict)
+  if has_stopped { 0 } else { 1 }
 }
 
 fn find_puzzle(name: Str) -> Puzzle {

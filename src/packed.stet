@@ -76,7 +76,7 @@ pub fn run(shift: Shift, pace: Pace = Pace {}) -> Ending {
     is_last = steps == shift.allowance
     if step is :overflowed { return :overflowed(steps) }
     if run.cookbook.is_done(run.tape) {
-      return :stopped(steps, plates(run.cookbook, run.tape, run.earlier))
+      return :stopped(steps, plates(run.cookbook, take run.tape, take run.earlier))
     }
 
     var period = short_period(run.cookbook, run.tape, pace.short_loop + run.laps - earlier_laps)
@@ -89,7 +89,7 @@ pub fn run(shift: Shift, pace: Pace = Pace {}) -> Ending {
 
     if period is some(length) {
       run.tape.clear()
-      return first_repeat(run.cookbook, length, proof_only(steps), run.earlier)
+      return first_repeat(run.cookbook, length, proof_only(steps), take run.earlier)
     }
 
     if is_last { return :out_of_time }
@@ -239,7 +239,7 @@ fn first_repeat(
   cookbook: Cookbook,
   period: Size,
   inside: ProofOnly<Size>,
-  earlier: Tape,
+  take earlier: Tape,
 ) -> Ending {
   spec shift = cookbook.shift
   proved require cookbook.follows(earlier) and first_looks_back(shift, inside, period)
@@ -273,15 +273,16 @@ fn first_repeat(
   }
 
   // The tapes look alike from here on, so they're the same once any unseen difference has left.
-  var first = behind.steps
+  alike = behind.steps
+  var first = alike
   if cookbook.handful() > 1 {
     first += plates(cookbook, behind, earlier)
       .steps_to_meet(plates(cookbook, ahead, earlier), cookbook.handful())
   }
 
-  proof if shift.chef.handful == 1 { all_are_seen(shift, behind.steps) }
+  proof if shift.chef.handful == 1 { all_are_seen(shift, alike) }
 
-  proof loop_is_found(cookbook, inside, period, behind.steps, first)
+  proof loop_is_found(cookbook, inside, period, alike, first)
   if first + period <= cookbook.shift.allowance {
     :looping(first, first + period)
   } else {
@@ -291,37 +292,41 @@ fn first_repeat(
 
 // Returns all of the tape's plates, seen or not, by making the steps that appended them again.
 // `earlier` is another tape from the same run, which saves starting over if it's early enough.
-fn plates(cookbook: Cookbook, tape: Tape, earlier: Tape) -> Row {
+// It takes both tapes, so that only one is left by the time the plates are written out.
+fn plates(cookbook: Cookbook, take tape: Tape, take earlier: Tape) -> Row {
   spec shift = cookbook.shift
   proved require cookbook.follows(tape) and cookbook.follows(earlier)
-  claim result.plates() == shift.plates_after(tape.steps)
+  claim result.plates() == shift.plates_after(old tape.steps)
 
   if cookbook.handful() == 1 {
+    earlier.clear()
     proof all_are_seen(shift, tape.steps)
     return Row.of(List.filled_by(tape.size, position => cookbook.dish_at(tape, position)))
   }
 
-  var behind = skip_ahead(cookbook, earlier, tape.steps)
+  (steps, size) = (tape.steps, tape.size)
+  tape.clear()
+  var behind = skip_ahead(cookbook, earlier, steps)
   spec from = behind.steps
-  appended = replay_appending(cookbook, edit behind, tape.steps)
+  appended = replay_appending(cookbook, edit behind, steps, size)
 
   // If those are too few, the rest are what's left of the order.
-  prove from == 0 or shift.size_after(from) <= (tape.steps - from) * shift.chef.handful
-  var row = if appended.size < tape.size { copy cookbook.shift.order } else { Row.new() }
+  prove from == 0 or shift.size_after(from) <= (steps - from) * shift.chef.handful
+  var row = if appended.size < size { copy cookbook.shift.order } else { Row.new() }
   row.append_plates(appended)
-  row.remove(row.size - tape.size)
+  row.remove(row.size - size)
   row
 }
 
 // Returns a late tape whose plates have all left by step `end`, or else the first tape.
-fn skip_ahead(cookbook: Cookbook, earlier: Tape, end: Size) -> Tape {
+fn skip_ahead(cookbook: Cookbook, take earlier: Tape, end: Size) -> Tape {
   spec shift = cookbook.shift
   proved require cookbook.follows(earlier)
   claim cookbook.follows(result)
   claim result.steps == 0 or result.steps + shift.seen_after(result.steps).size <= end
 
   is_early_enough = earlier.steps + cookbook.lap(earlier) <= end
-  var behind = if is_early_enough { copy earlier } else { cookbook.start() }
+  var behind = if is_early_enough { earlier } else { cookbook.start() }
   most_seen = max(cookbook.recipes.longest.ceil_div(cookbook.handful()), 1)
   loop {
     invariant cookbook.follows(behind)
@@ -334,14 +339,16 @@ fn skip_ahead(cookbook: Cookbook, earlier: Tape, end: Size) -> Tape {
   }
 }
 
-// Works the tape up to step `end`, and returns all the plates that are appended on the way.
-fn replay_appending(cookbook: Cookbook, edit tape: Tape, end: Size) -> List<Dish> {
+// Works the tape up to step `end`, and returns all the plates that are appended on the way. They
+// come to about `size`, which is reserved at once, since a list that grows takes more room.
+fn replay_appending(cookbook: Cookbook, edit tape: Tape, end: Size, size: Size) -> List<Dish> {
   spec shift = cookbook.shift
   spec from = old tape.steps
   proved require cookbook.follows(tape) and tape.steps <= end and shift.lasts(end)
   claim has_appended(shift, from, end, result)
 
   var appended = List<Dish>()
+  appended.reserve_exact(size + cookbook.recipes.longest + 2 * cookbook.handful())
   while tape.steps < end {
     // The belt is always what's left of the first one and the plates that were appended since.
     invariant has_appended(shift, from, tape.steps, appended)
