@@ -3,8 +3,9 @@
 ## Open questions
 - The spec lists four verdicts, and then speaks of runs that are out of time. That is taken as a fifth.
 - The spec doesn't say what a run is called if its belt first repeats just as the allowance ends. The allowance is taken as an exact line: a repeat at its last step is looping, and one a step later is out of time.
-- The spec allows "a couple of copies of the belt". A run keeps up to three while it goes on. They're packed, and together usually take less room than one plain belt. At its end it may need a fourth, and write up to two out in full. With the whole menu on the largest belt, that comes to about two and a half plain belts.
+- The spec allows "a couple of copies of the belt". A run keeps up to three while it goes on. They're packed, and together usually take less room than one plain belt. At its end, or to be watched, it may write up to two out in full. With the whole menu on the largest belt, that comes to about two and a half plain belts.
 - The spec doesn't say who fixes the number of plates that the chef takes. Each puzzle does, and in free play the player does.
+- The spec doesn't say how long a rule may be, which line endings count, or whether a long result is printed whole. REVIEWS.md has what happens now, and the alternatives.
 
 ## What must always hold
 1. Plates leave the belt in the order they arrived. None is lost or overwritten, even when the belt wraps round or fills.

@@ -48,7 +48,7 @@ The exit code is 0 if every order was served, or in free play if the chef stoppe
 
 ## How a run is made
 
-- While the belt is a few repeating patterns, such as `A*77031`, the chef works through each pattern in one move (src/patterns.stet). The time and the memory then don't depend on how long the patterns are.
+- While the belt is a few repeating patterns, such as `A*77031`, the chef works through each pattern in one move (src/patterns.stet). The time and the memory then don't depend on how often the patterns repeat. This needs every rule, and each word of the order, to have at most 256 plates.
 - Any other belt is packed down to the plates that the chef looks at, at one to five bits each (src/packed.stet). Tables make many steps at a time: about ten billion a second for Post's example on a processor with AVX-512, and half that without. Loops are looked for between stretches of steps, with a few packed belts and up to 4,096 short notes on earlier ones, however long the run goes on.
 - The plain run, `Shift.plain_run`, makes one step at a time on a ring with a byte for each plate. Only the tests call it.
 - `watch` skips to the first step that it shows by patterns or on a packed belt, and makes the steps that it shows on the ring.
@@ -65,6 +65,7 @@ These hold for any rules, order and limits, and for the code that the command ru
 - A stop is reported only if the chef stopped in time, with the plates that are reported, and an overflow only if a step's plates didn't fit.
 - Only one ending meets those rules, so the fast runs and the plain one can't disagree.
 - An order is served if the chef stopped in time with exactly the wanted plates, and only then. Each other verdict matches the ending, too.
+- When `watch` skips to a step, it starts from exactly the plates that the belt had then.
 - A run never goes on forever, and it never keeps more than 4,096 notes on earlier belts.
 
 The proofs begin with the rules, the order and the limits as they were read, and end with the verdict, before it's put into words. They allow a run to crash, or to be slow, but not to give a wrong answer.
@@ -75,5 +76,5 @@ The proofs begin with the rules, the order and the limits as they were read, and
 - That each puzzle's solution serves all of its orders. Every order is tried.
 - Reading the rules and the order, passing a puzzle's limits to the run, and all that's printed.
 - That a long loop is found in mid-run, and not only when the allowance ends.
-- Memory, through the built program (test/memory.sh, which needs GNU time). It stays level over billions of steps. The largest belt, of 100,000,000 plates, takes under 8 MB as a few patterns, under 95 MB with four dishes, under 210 MB to watch, and under 260 MB in the worst cases that were found. Very long rules take room of their own, which isn't tested.
-- That long runs finish within a minute (test/run.sh). The speeds above were measured by hand.
+- Memory, through the built program (test/memory.sh and test/endings.sh, which need GNU time). It stays level over billions of steps. The largest belt, of 100,000,000 plates, takes under 8 MB as a few patterns, unless it's watched. Otherwise it takes under 260 MB in the worst cases that were found, however the run ends. Very long rules take room of their own, which isn't tested.
+- That some long runs finish within a minute, and can be watched at their last step in that time (test/run.sh). The speeds above were measured by hand.
