@@ -18,4 +18,4 @@
 - **Do runs of many billions of steps have to be fast?** One rule of over 256 plates turns patterns off, even if it's never used. `R -> R; T -> RT` on `R*9999 T --take 1` makes 10^12 steps in half a second, but with `Z -> Z*300` it was stopped after 40 s. Tens of millions of steps still take seconds.
 - **Should a lone carriage return end a line?** Only LF and CR LF do. In a file with just CRs, the first comment hides every rule after it, with no warning. Such a file could be accepted, or refused.
 - **Should free play print its whole result?** A verdict is cut at about 30 characters, and a drawn belt at 44 plates, so a longer irregular result can't be read. An option could print it.
-- **Are two and a half copies "a couple"?** The worst case found now takes 230 MB, where a plain belt takes 95. Less would mean comparing belts without writing them out.
+- **Are two and a half copies "a couple"?** The worst case found now takes 237 MB when watched, where a plain belt takes 95. Less would mean comparing belts without writing them out.
