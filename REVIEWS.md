@@ -14,6 +14,7 @@
 3. README.md promised under 95 MB with four dishes, and such runs took up to 164 MB. The sentence was corrected.
 
 ### For the owner to decide
+The owner has since decided all of these, and NOTES.md and README.md have the rules.
 - **Should rules be limited to fewer plates?** They're written out in full, even if they can't fit on the belt. `R -> T*100000000` takes 19 s in `check halves`, and 26 such rules take 32 s and 4.3 GB in free play. The alternatives are a lower limit, or keeping rules as patterns.
 - **Do runs of many billions of steps have to be fast?** One rule of over 256 plates turns patterns off, even if it's never used. `R -> R; T -> RT` on `R*9999 T --take 1` makes 10^12 steps in half a second, but with `Z -> Z*300` it was stopped after 40 s. Tens of millions of steps still take seconds.
 - **Should a lone carriage return end a line?** Only LF and CR LF do. In a file with just CRs, the first comment hides every rule after it, with no warning. Such a file could be accepted, or refused.
