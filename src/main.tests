@@ -46,6 +46,15 @@ test "input that can't be played is refused" with scenarios {
   })
 }
 
+test "a lone carriage return ends a line of rules" with scenarios {
+  with_tool(() => {
+    expect run_command("run - RRRR", input: "# halves\rroll -> tuna\r")
+      == printed(0, "stopped after 2 steps with TT")
+    expect run_command("run - RRSS", input: "R -> T\r\nS -> E # hot\r\rX\n")
+      == refused("line 4 of the rules: a rule needs an arrow, as in: roll -> tuna tuna")
+  })
+}
+
 test "the guide's first moves work" with scenarios {
   with_tool(() => {
     guide = run_command("")
