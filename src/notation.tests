@@ -30,6 +30,44 @@ test "rules are split at lines and semicolons, and comments are skipped" {
   expect Dish.all.count(dish => rules.get(dish) is not none) == 3
 }
 
+table LineEnd | text: Str {
+  lf          | "\n"
+  cr_lf       | "\r\n"
+  cr          | "\r"
+}
+
+data Line { has_rule: Bool, has_comment: Bool, end: LineEnd }
+
+// Each line may have a rule for the dish at its own position in the menu.
+type Lines = List<Line> where it.size <= 8
+
+fn file_of(lines: Lines) -> Text {
+  var text = ""
+  for index, line in lines {
+    if line.has_rule { text.add("{Dish.all[index].name} -> T*{index}") }
+    if line.has_comment { text.add("# no; rule") }
+
+    // An LF straight after a CR would be part of the same ending.
+    if text.ends_with("\r") and line.end is :lf { text.add(" ") }
+    text.add(line.end.text)
+  }
+
+  text
+}
+
+test "every line is read and counted, however the lines end" (lines: Lines) {
+  rules = parse_rules(file_of(lines))
+  for index, dish in Dish.all {
+    has_rule = lines.get(index)?.has_rule else false
+    expect rule_for(rules, dish) == if has_rule { List.filled(index, Dish.tuna) } else { none }
+  }
+
+  expect parse_rules("{file_of(lines)}X") fails BadRule {
+    line_number: lines.size + 1,
+    mistake: :no_arrow,
+  }
+}
+
 test "a byte-order mark is skipped" {
   expect rule_for(parse_rules("\u{feff}R -> T"), :roll) == [:tuna]
 }
