@@ -29,7 +29,7 @@ The last of those prints:
 
 If you're stuck, there are `sushi hint halves` and `sushi solution halves`.
 
-Write one rule on each line, or put `;` between them. The menu has a dish for each letter. To read rules from standard input, name the file `-`.
+Write one rule on each line, or put `;` between them. Lines may end in LF, CR LF or CR, in any mix. The menu has a dish for each letter. To read rules from standard input, name the file `-`.
 
     roll -> tuna tuna egg    # dishes by name
     S -> TTE                 # or by their capitals

@@ -36,7 +36,7 @@ const byte_order_mark = "\u{feff}"
 
 pub fn parse_rules(text: Str) -> Rules {
   var rules = Rules.new()
-  for index, line in text.trim_prefix(byte_order_mark).lines() {
+  for index, line in lines_of(text.trim_prefix(byte_order_mark)) {
     for rule in line.cut('#').0.split(';') {
       if rule.is_blank() { continue }
       add_rule(edit rules, rule) catch mistake { fail BadRule { line_number: index + 1, mistake } }
@@ -45,6 +45,9 @@ pub fn parse_rules(text: Str) -> Rules {
 
   rules
 }
+
+// A line ends at LF, at CR LF or at a lone CR. `Str.lines` only knows the first two.
+fn lines_of(text: Str) -> List<Str> { text.lines().flat_map(line => line.split('\r').list()) }
 
 fn add_rule(edit rules: Rules, rule: Str) {
   (front, some(appended)) = rule.cut_text("->") else fail Mistake.no_arrow
