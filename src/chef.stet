@@ -5,12 +5,17 @@ import ./menu { Dish, dish_count }
 // How many plates the chef takes off in each step.
 pub type Handful = Capacity
 
+// Rules are written out in full, so this bounds their memory, and the time to get ready for a run.
+pub const max_rule_size = 100_000
+
 // What to append for each dish, if the player has said.
 pub type Rules { by_dish: List<Batch?> } where by_dish.size == dish_count
+  claim every rule in @by_dish { rule is not some(batch) or batch.plates.size <= max_rule_size }
 
 pub fn Rules.new() -> Rules { Rules { by_dish: List.filled(dish_count, none) } }
 
 pub fn Rules.set(edit self, dish: Dish, take plates: List<Dish>) {
+  proved require plates.size <= max_rule_size
   claim @get(dish) is some(rule) and rule.plates == old plates
   claim every other: Dish { other == dish or @get(other) == (old self).get(other) }
 

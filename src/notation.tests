@@ -22,6 +22,21 @@ test "a row that no belt could hold is refused before it's built" {
   expect parse_row(row) fails :too_long
 }
 
+data Repeat { letters: Int where 1 <= it <= 3, count: Int where 0 <= it <= 40_000 }
+
+// The rule is topped up to within a plate of the limit, unless its words are already past that.
+test "a rule is read if all its words come to at most 100,000 plates" (repeats: List<Repeat>) {
+  words = repeats.map(repeat => "{"TES"[..repeat.letters]}*{repeat.count}").join(" ")
+  size = repeats.sum(repeat => repeat.letters * repeat.count)
+  top_up = max(each(99_999, 100_000, 100_001) - size, 0)
+  text = "A -> T*100000\nR -> {words} egg*{top_up}"
+  if size + top_up <= 100_000 {
+    expect rule_for(parse_rules(text), :roll)?.size == size + top_up
+  } else {
+    expect parse_rules(text) fails BadRule { line_number: 2, .. }
+  }
+}
+
 test "rules are split at lines and semicolons, and comments are skipped" {
   rules = parse_rules("# Lunch; no -> rule\r\nroll -> tuna egg  # hot\r\n\nS->T*2; W ->;")
   expect rule_for(rules, :roll) == [:tuna, :egg]

@@ -13,7 +13,8 @@ measure() {
   expected=$1
   rules=$2
   shift 2
-  output=$(echo "$rules" | timeout 120 env time -f %M -o peak "$PROGRAM" run - "$@" | tail -n 1)
+  output=$(echo "$rules" | timeout 120 env time -f %M -o peak "$PROGRAM" run - "$@" 2>&1 \
+    | tail -n 1)
   case $output in
     "$expected"*) peak=$(tail -n 1 peak) ;;
     *) echo "$rules: expected '$expected', but got '$output'"; exit 1 ;;
@@ -57,6 +58,11 @@ stays_level 2000000 100000000 "$post" 'TRR*110' --take 3 --watch --from 10000000
 # watching takes two copies.
 fits 8 'looping' 'R -> R; T -> T' 'R*99999999 T' --take 1
 fits 210 'looping' 'R -> R; T -> T' 'R*99999999 T' --take 1 --watch
+
+# A rule that's too long is refused before it's written out, in one word or in many.
+refusal='sushi: line 1 of the rules: a rule may append at most 100,000 plates'
+fits 8 "$refusal" 'R -> T*100000000' RR
+fits 8 "$refusal" "R -> $(printf 'TE*50000 %.0s' $(seq 1000))" RR
 
 # These words are too long for a pattern. With four dishes, a whole run takes less than one copy.
 word=$(seq 1000 1099 | tr -d '\n' | tr 0-9 RTSRTERTRT)
