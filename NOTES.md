@@ -20,7 +20,8 @@ There are none.
 - Out of time is a fifth verdict, and the allowance is an exact line. A stop or a repeat right after the last allowed step is in time. An overflow or a repeat that would come a step later is out of time.
 - Only tens of millions of steps have to be fast. A long rule, even an unused one, may slow a run of billions.
 - To tell a late repeat from none, a run that uses up its steps is followed a little further, and at worst for about as many steps again.
-- A belt holds at most 100,000,000 plates, and no rule or order may be longer than that. An allowance is at most 10^15 steps. In free play, an order that doesn't fit on its belt is refused.
+- A belt holds at most 100,000,000 plates, and no order may be longer than that. An allowance is at most 10^15 steps. In free play, an order that doesn't fit on its belt is refused.
+- A rule that's over its limit is refused even if it would never be used. One that's within it, and doesn't fit on the belt, overflows.
 - Names of dishes are in lower case, and their letters are capitals. A second rule for a dish is refused.
 - A puzzle may be named by its number. Any puzzle may be played at any time, and no progress is saved.
 - `watch` shows the first order that isn't served, or else the first order. It shows 100 steps unless `--lines` says otherwise, and a `--from` past the end shows the last belt. In free play, those two options do nothing without `--watch`.

@@ -29,7 +29,7 @@ The last of those prints:
 
 If you're stuck, there are `sushi hint halves` and `sushi solution halves`.
 
-Write one rule on each line, or put `;` between them. Lines may end in LF, CR LF or CR, in any mix. The menu has a dish for each letter. To read rules from standard input, name the file `-`.
+Write one rule on each line, or put `;` between them. Lines may end in LF, CR LF or CR, in any mix. The menu has a dish for each letter. A rule may append at most 100,000 plates, counted over all its words. To read rules from standard input, name the file `-`.
 
     roll -> tuna tuna egg    # dishes by name
     S -> TTE                 # or by their capitals
@@ -44,7 +44,7 @@ Write one rule on each line, or put `;` between them. Lines may end in LF, CR LF
 
 The last one takes 148 million steps, in about a millisecond.
 
-The exit code is 0 if every order was served, or in free play if the chef stopped. Otherwise it's 1, or 2 for a mistake in the command or the rules' spelling.
+The exit code is 0 if every order was served, or in free play if the chef stopped. Otherwise it's 1, or 2 for a mistake in the command or the rules.
 
 ## How a run is made
 
@@ -67,6 +67,7 @@ These hold for any rules, order and limits, and for the code that the command ru
 - An order is served if the chef stopped in time with exactly the wanted plates, and only then. Each other verdict matches the ending, too.
 - When `watch` skips to a step, it starts from exactly the plates that the belt had then.
 - A run never goes on forever, and it never keeps more than 4,096 notes on earlier belts.
+- No run is given a rule of more than 100,000 plates. That every shorter one is accepted is only tested.
 
 The proofs begin with the rules, the order and the limits as they were read, and end with the verdict, before it's put into words. They allow a run to crash, or to be slow, but not to give a wrong answer.
 

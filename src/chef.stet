@@ -10,7 +10,9 @@ pub const max_rule_size = 100_000
 
 // What to append for each dish, if the player has said.
 pub type Rules { by_dish: List<Batch?> } where by_dish.size == dish_count
-  claim every rule in @by_dish { rule is not some(batch) or batch.plates.size <= max_rule_size }
+  claim every rule in @by_dish {
+    rule is not some(batch) or batch.plates.size <= max_rule_size
+  }
 
 pub fn Rules.new() -> Rules { Rules { by_dish: List.filled(dish_count, none) } }
 

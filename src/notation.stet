@@ -5,7 +5,7 @@
 //   S -> TTE; W ->            or by their capitals, and a rule may append nothing
 //   G -> RT*3                 a word with a count is repeated: RTRTRT
 import ./belt { max_capacity }
-import ./chef { Rules }
+import ./chef { Rules, max_rule_size }
 import ./menu { Dish }
 import ./row { Row }
 
@@ -13,6 +13,7 @@ pub type Mistake =
   | unknown_dish(Text)
   | bad_count(Text)
   | too_long
+  | rule_too_long
   | no_arrow
   | not_one_dish
   | second_rule(Dish)
@@ -23,6 +24,7 @@ pub fn Mistake.message(self) -> Text {
       "\"{word}\" isn't on the menu. Write a name such as tuna, or capitals such as TTE"
     :bad_count(word) => "\"{word}\" needs a whole number after its *"
     :too_long => "no belt holds more than {max_capacity.with_commas()} plates"
+    :rule_too_long => "a rule may append at most {max_rule_size.with_commas()} plates"
     :no_arrow => "a rule needs an arrow, as in: roll -> tuna tuna"
     :not_one_dish => "a rule has exactly one dish before its arrow"
     :second_rule(dish) => "{dish.name} already has a rule"
@@ -55,16 +57,19 @@ fn add_rule(edit rules: Rules, rule: Str) {
   if dishes.size != 1 { fail Mistake.not_one_dish }
   dish = dishes.to_list()[0]
   if rules.get(dish) is not none { fail Mistake.second_rule(dish) }
-  rules.set(dish, parse_row(appended).to_list())
+  plates = parse_row(appended, max_rule_size) catch :too_long { fail Mistake.rule_too_long }
+  rules.set(dish, plates.to_list())
 }
 
-pub fn parse_row(text: Str) -> Row {
+pub fn parse_row(text: Str, max_size: Size = max_capacity) -> Row {
+  claim if succeeds { result.size <= max_size }
+
   var plates = Row.new()
   for word in text.words() {
     (spelling, digits) = word.cut('*')
     dishes = parse_dishes(spelling) else fail Mistake.unknown_dish(word)
     count = parse_count(digits else "1", word)
-    if count > (max_capacity - plates.size) / dishes.size { fail Mistake.too_long }
+    if count > (max_size - plates.size) / dishes.size { fail Mistake.too_long }
     plates.append(dishes, count * dishes.size)
   }
 

@@ -33,7 +33,7 @@ test "a rule is read if all its words come to at most 100,000 plates" (repeats: 
   if size + top_up <= 100_000 {
     expect rule_for(parse_rules(text), :roll)?.size == size + top_up
   } else {
-    expect parse_rules(text) fails BadRule { line_number: 2, .. }
+    expect parse_rules(text) fails BadRule { line_number: 2, mistake: :rule_too_long }
   }
 }
 
