@@ -98,23 +98,50 @@ fn parse_count(digits: Str, word: Str) -> Int {
 // Shorter runs of one dish are easier to read written out.
 const shortest_counted_run = 7
 
+// A row that's being written out. `last_run` is the length of its latest run, or 0 at its start.
+type Spelling { text: Text = "", last_run: Size = 0 }
+
+fn Spelling.add(edit self, dish: Dish, run: Size) {
+  if @last_run > 0 and max(@last_run, run) >= shortest_counted_run { @text.add(" ") }
+  if run >= shortest_counted_run {
+    @text.add("{Char(dish.letter())}*{run}")
+  } else {
+    for _ in 0..run { @text.push(dish.letter()) }
+  }
+
+  @last_run = run
+}
+
 // Writes plates as `parse_row` reads them, such as "R*12 GW". It stops with " ..." if it's run past
 // `width` characters.
 pub fn row_text(plates: Row, width: Size) -> Text {
-  var text = "", follows_count = false
+  var spelling = Spelling {}
   plates.each_run((dish, run) => {
-    if text.size >= width {
-      text.add(" ...")
+    if spelling.text.size >= width {
+      spelling.text.add(" ...")
       return false
     }
 
-    is_counted = run >= shortest_counted_run
-    if not text.is_empty() and (is_counted or follows_count) { text.add(" ") }
-    letter = "{Char(dish.letter())}"
-    text.add(if is_counted { "{letter}*{run}" } else { letter.repeat(run) })
-    follows_count = is_counted
+    spelling.add(dish, run)
     true
   })
 
-  text
+  spelling.text
+}
+
+// This is `row_text` with no limit. The text may be as large as the belt, so it's passed to `write`
+// in parts of about `part_size` characters.
+pub fn write_row(plates: Row, write: fn(Str), part_size: Size = 65_536) {
+  var spelling = Spelling {}
+  plates.each_run((dish, run) => {
+    if spelling.text.size >= part_size {
+      write(spelling.text)
+      spelling.text.clear()
+    }
+
+    spelling.add(dish, run)
+    true
+  })
+
+  write(spelling.text)
 }

@@ -110,6 +110,37 @@ test "a row reads back as it was written" (runs: List<(Dish, u8)>) {
   expect parse_row(row_text(Row.of(plates), 2 * plates.size)).to_list() == plates
 }
 
+// With so few dishes, runs often go on from one word into the next.
+data Word { is_roll: List<Bool> where 1 <= it.size <= 3, count: Int where 0 <= it <= 9 }
+
+fn Word.text(self) -> Text {
+  "{@is_roll.map(is_roll => if is_roll { "R" } else { "T" }).join("")}*{@count}"
+}
+
+// Seven or more of one dish in a row are counted, and stand apart from the rest.
+fn spell_plainly(plates: [Dish]) -> Text {
+  var text = ""
+  for run in plates.chunks_by(dish => dish) {
+    letter = run[0].name[..1].upper_ascii()
+    text.add(if run.size >= 7 { " {letter}*{run.size} " } else { letter.repeat(run.size) })
+  }
+
+  text.words().list().join(" ")
+}
+
+test "a whole row is spelled exactly, wherever its parts end" (words: List<Word>) {
+  row = parse_row(words.map(word => word.text()).join(" "))
+  part_size = each(1, 5, 100)
+  var text = ""
+  write_row(row, part => {
+    expect part.size <= part_size + " T*100000000".size
+    text.add(part)
+  }, part_size)
+
+  expect text == spell_plainly(row.to_list()) and text == row_text(row, row.size)
+  expect parse_row(text) == row
+}
+
 test "any text is read or refused" (text: Text) {
   _ = parse_rules(text) catch _ { Rules.new() }
 }
