@@ -44,6 +44,8 @@ Write one rule on each line, or put `;` between them. Lines may end in LF, CR LF
 
 The last one takes 148 million steps, in about a millisecond.
 
+A long result is cut short with `...`. To print all of the plates that the chef stopped with, add `--whole`.
+
 The exit code is 0 if every order was served, or in free play if the chef stopped. Otherwise it's 1, or 2 for a mistake in the command or the rules.
 
 ## How a run is made

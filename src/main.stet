@@ -2,7 +2,7 @@
 // command line or the rules couldn't be read.
 import cli
 import io
-import system
+import system { Stdout }
 import ./belt { Capacity }
 import ./book
 import ./chef { Chef, Handful, Rules }
@@ -11,6 +11,7 @@ import ./notation
 import ./pages
 import ./puzzle { Puzzle, judge }
 import ./report
+import ./row { Row }
 import ./shift { Allowance, Ending, Shift }
 
 // Sushi Belt Puzzles: write the chef's rules, and fill every order. With no command, it explains
@@ -41,6 +42,7 @@ data FreePlay {
   watch: Bool,                     // show the belt step by step
   from: Size = 0,                  // with --watch, the first step to show
   lines: Lines = default_lines,    // with --watch, how many steps to show
+  whole: Bool,                     // if the chef stops, print all of the plates
 }
 
 Options is cli.Cli { command as "COMMAND" }
@@ -61,6 +63,10 @@ fn show_film(shift: Shift, take ending: Ending, from: Size, lines: Lines) {
   film.show(shift, ending, Window { from, lines, has_color }, line => Console.print(line))
 }
 
+fn print_whole_stop(steps: Size, plates: Row) {
+  report.write_whole_stop(steps, plates, text => Stdout.write(text))
+}
+
 fn free_play(take rules: Rules, order_text: Str, options: FreePlay) -> u8 {
   plates = notation.parse_row(order_text) catch mistake {
     fail BadInput { message: "the order: {mistake.message()}" }
@@ -74,6 +80,18 @@ fn free_play(take rules: Rules, order_text: Str, options: FreePlay) -> u8 {
   chef = Chef { rules, handful: options.handful }
   shift = Shift { chef, order: plates, capacity: options.belt, allowance: options.steps }
   ending = shift.run()
+  if options.whole and ending is :stopped(steps, served) {
+    if options.watch {
+      // Keeping the plates through the film would take a third belt, so they're worked out again.
+      show_film(shift, ending, options.from, options.lines)
+      print_whole_stop(steps, shift.row_after(steps))
+    } else {
+      print_whole_stop(steps, served)
+    }
+
+    return 0
+  }
+
   verdict = report.ending_text(shift, ending)
   has_stopped = ending is :stopped(_, _)
 

@@ -174,6 +174,50 @@ test "free play can be watched" with scenarios {
   })
 }
 
+test "--whole prints every plate that the chef stopped with" with scenarios {
+  with_tool(() => {
+    expect run_command("run - R*30 --take 1", input: "R -> TE")
+      == printed(0, "stopped after 30 steps with {"TE".repeat(15)} ...")
+    expect run_command("run - R*30 --take 1 --whole", input: "R -> TE")
+      == printed(0, "stopped after 30 steps with {"TE".repeat(30)}")
+    expect run_command("run - RRRR --take 1 --whole", input: "R -> T*7 E*6 S\n")
+      == printed(0, "stopped after 4 steps with{" T*7 EEEEEES".repeat(4)}")
+    expect run_command("run - RR --whole", input: "R ->")
+      == printed(0, "stopped after 1 step with nothing")
+    expect run_command("run - RR --belt 50 --whole", input: "R -> T*100000\n")
+      == printed(1, "overflowed: step 1 needs room for more than 50 plates")
+  })
+}
+
+test "--whole prints its plates after the belts that are watched" with scenarios {
+  expected = """
+    step   plates  belt                                            chef
+      30       60   TETETETETETETETETETETETETET ~ TETETETETETETE   stops: no rule for tuna
+    stopped after 30 steps with TETETETETETETETETETETETETETETETETETETETETETETETETETETETETETE
+    """
+  with_tool(() => {
+    expect run_command("run - R*30 --take 1 --watch --from 30 --whole", input: "R -> TE\n")
+      == printed(0, expected)
+  })
+}
+
+// The longer rule is too long for patterns, so its run is made on a packed belt.
+test "--whole changes nothing but a row that was cut short" with scenarios {
+  copies = each(5, 200)
+  (rules, limit) = each(
+    ("R -> TE*{copies}", ""),
+    ("R -> TE*{copies}", "--steps 3"),
+    ("R -> TE*{copies}", "--belt 20"),
+    ("R -> RR; T -> TE*{copies}", ""),
+  )
+  command = "run - R*10 {limit} {each("", "--watch", "--watch --lines 2")}"
+  with_tool(() => {
+    usual = run_command(command, input: rules)
+    stdout = usual.stdout.replace("{"TE".repeat(15)} ...", "TE".repeat(5 * copies))
+    expect run_command("{command} --whole", input: rules) == CommandResult { ..usual, stdout }
+  })
+}
+
 test "plates have colors on a terminal, unless NO_COLOR is set" with scenarios {
   command = "run collatz AA --watch"
   with_tool(() => {

@@ -1,18 +1,26 @@
 // Puts the ends of runs into words.
-import ./notation { row_text }
+import ./notation { row_text, write_row }
 import ./puzzle { Outcome }
 import ./row { Row }
 import ./shift { Ending, Shift }
 
 const row_width = 30
+const no_plates = "nothing"
 
 pub fn ending_text(shift: Shift, ending: Ending) -> Text {
   match ending {
-    :stopped(steps, plates) => "stopped after {steps_text(steps)} with {plates_text(plates)}"
+    :stopped(steps, plates) => "{stop_text(steps)} {plates_text(plates)}"
     :overflowed(steps) => "overflowed: {overflow_text(shift, steps)}"
     :looping(first, again) => "looping: {loop_text(first, again)}"
     :out_of_time => "out of time: {timeout_text(shift)}"
   }
+}
+
+// Writes the line that `ending_text` gives for a stop, but with all of its plates.
+pub fn write_whole_stop(steps: Size, plates: Row, write: fn(Str)) {
+  write("{stop_text(steps)} ")
+  if plates.size == 0 { write(no_plates) } else { write_row(plates, write) }
+  write("\n")
 }
 
 pub fn outcome_text(shift: Shift, outcome: Outcome) -> Text {
@@ -20,6 +28,8 @@ pub fn outcome_text(shift: Shift, outcome: Outcome) -> Text {
   if outcome.verdict is :served { return "served in {steps_text(steps)}" }
   "wrong dish: got {plates_text(plates)}"
 }
+
+fn stop_text(steps: Size) -> Text { "stopped after {steps_text(steps)} with" }
 
 fn overflow_text(shift: Shift, steps: Size) -> Text {
   "step {(steps + 1).with_commas()} needs room for more than {count_text(shift.capacity, "plate")}"
@@ -33,7 +43,7 @@ fn loop_text(first: Size, again: Size) -> Text {
 fn timeout_text(shift: Shift) -> Text { "still working after {steps_text(shift.allowance)}" }
 
 pub fn plates_text(plates: Row) -> Text {
-  if plates.size == 0 { "nothing" } else { row_text(plates, row_width) }
+  if plates.size == 0 { no_plates } else { row_text(plates, row_width) }
 }
 
 pub fn steps_text(steps: Int) -> Text { count_text(steps, "step") }

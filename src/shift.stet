@@ -101,8 +101,15 @@ pub fn Shift.run(self) -> Ending {
   patterns.run(self) catch patterns.TooIrregular {} { packed.run(self) }
 }
 
-// Returns the belt after some of the run's steps, which are made as quickly as `run` makes them.
+// Returns the plates after some of the run's steps, which are made as quickly as `run` makes them.
 // It panics if the chef stops or overflows the belt before then.
+pub fn Shift.row_after(self, steps: Size) -> Row {
+  claim result.plates() == @plates_after(steps)
+
+  patterns.row_after(self, steps) catch patterns.TooIrregular {} { packed.row_after(self, steps) }
+}
+
+// This is `row_after`, on a ring.
 pub fn Shift.belt_after(self, steps: Size) -> Belt {
   claim result.capacity == @capacity and result.plates() == @plates_after(steps)
 
@@ -115,11 +122,7 @@ pub fn Shift.belt_after(self, steps: Size) -> Belt {
 fn Shift.batch_after(self, steps: Size) -> Batch {
   claim result.plates == @plates_after(steps)
 
-  plates = patterns.row_after(self, steps) catch patterns.TooIrregular {} {
-    packed.row_after(self, steps)
-  }
-
-  Batch.new(plates.to_list())
+  Batch.new(@row_after(steps).to_list())
 }
 
 // The plain version of `run`, which has the same claims. Only the tests call it.
