@@ -84,3 +84,11 @@ fits 260 'overflowed' "$twice" "$word" --take 1
 # A loop that begins a whole lap in, with plates that the chef never sees, and a stop that's watched.
 fits 260 'looping' "$twice Z -> AA" "$word*249999 Z*400" --take 2
 fits 260 'stopped' "$once" "$word*249999 Z*400" --take 1 --watch --from 99999000
+
+# A late loop on a belt that one long rule has filled, with four more that are never used.
+letters=$(echo ABCDEFGHIJKLMNOPQRST | sed 's/./& /g')
+word=$(for _ in $(seq 20); do echo "$letters"; done | tr -d ' \n')
+twice=$(for dish in $letters; do printf '%s -> %s*2; ' "$dish" "$dish"; done)
+unused=$(for dish in V W X Y; do printf '%s -> A*100000; ' "$dish"; done)
+fits 260 'looping' "$twice $unused U -> $word*250; Z -> AA" "$word*239 U*1998 Z*12" --take 2 \
+  --steps 1000000000
