@@ -276,8 +276,11 @@ fn first_repeat(
   alike = behind.steps
   var first = alike
   if cookbook.handful() > 1 {
-    first += plates(cookbook, behind, earlier)
-      .steps_to_meet(plates(cookbook, ahead, earlier), cookbook.handful())
+    ahead.clear()
+    row = plates(cookbook, behind, earlier)
+    if last_difference(cookbook, row, earlier, alike + period) is some(position) {
+      first += position / cookbook.handful() + 1
+    }
   }
 
   proof if shift.chef.handful == 1 { all_are_seen(shift, alike) }
@@ -316,6 +319,55 @@ fn plates(cookbook: Cookbook, take tape: Tape, take earlier: Tape) -> Row {
   row.append_plates(appended)
   row.remove(row.size - size)
   row
+}
+
+// This is `Row.last_difference` for a row and the plates after step `end`, which are as many. Each
+// of those is compared as it's appended, so that a second belt is never written out.
+fn last_difference(cookbook: Cookbook, take row: Row, take earlier: Tape, end: Size) -> Size? {
+  spec shift = cookbook.shift
+  spec mine = (old row).plates()
+  spec theirs = shift.plates_after(end)
+  proved require cookbook.follows(earlier) and shift.lasts(end) and mine.size == theirs.size
+  claim (result else -1) == last_unlike(mine, theirs, mine.size)
+
+  var tape = skip_ahead(cookbook, earlier, end), last: Size? = none
+
+  // Where the next new plate will be after step `end`. If that's below 0, it will have left.
+  var position = tape.size - (end - tape.steps) * cookbook.handful()
+  if position > 0 {
+    // That many plates at the front are what's left of the order.
+    prove tape.steps == 0 and position == landing(shift, 0, end)
+    proof order_lands(shift, end, position, mine)
+    var order = copy cookbook.shift.order
+    order.remove(order.size - position)
+    last = row.last_difference(order)
+    row.remove(position)
+  }
+
+  spec kept = max(position, 0)
+  var rest = row.strides(1)
+  while tape.steps < end {
+    invariant cookbook.follows(tape) and tape.steps <= end
+    invariant position == landing(shift, tape.steps, end) and position <= mine.size
+    invariant rest.is_over(mine[kept..], 1) and kept + rest.position() == max(position, 0)
+    invariant (last else -1) == last_unlike(mine, theirs, max(position, 0))
+    decreases end - tape.steps
+
+    proof rule_lands(shift, tape.steps, end)
+    rule = cookbook.shift.chef.rules.get(cookbook.dish_at(tape, 0)) else panic(went_differently)
+    for index, dish in rule.plates {
+      invariant position == landing(shift, tape.steps, end) + index
+      invariant rest.is_over(mine[kept..], 1) and kept + rest.position() == max(position, 0)
+      invariant (last else -1) == last_unlike(mine, theirs, max(position, 0))
+
+      if position >= 0 and rest.next() != dish { last = position }
+      position += 1
+    }
+
+    if cookbook.step(edit tape) is not :worked { panic(went_differently) }
+  }
+
+  last
 }
 
 // Returns a late tape whose plates have all left by step `end`, or else the first tape.

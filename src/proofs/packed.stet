@@ -180,3 +180,35 @@ proof fn one_more_is_appended(shift: Shift, from: Int, step: Int, appended: [Dis
   claim shift.seen_after(step).size > 0
   claim has_appended(shift, from, step + 1, appended + shift.chef.rule(shift.seen_after(step)[0]))
 }
+
+// Where the next plate that's appended to the belt at `step` will be at step `end`.
+spec fn landing(shift: Shift, step: Int, end: Int) -> Int {
+  shift.size_after(step) - (end - step) * shift.chef.handful
+}
+
+// Those of a step's new plates that haven't left by step `end` are there, in their order.
+proof fn rule_lands(shift: Shift, step: Int, end: Int) {
+  require 0 <= step < end and shift.lasts(end)
+
+  spec start = landing(shift, step, end)
+  spec rule = shift.chef.rule(shift.plates_after(step)[0])
+  claim shift.seen_after(step).size > 0 and shift.seen_after(step)[0] == shift.plates_after(step)[0]
+  claim landing(shift, step + 1, end) == start + rule.size <= shift.size_after(end)
+  claim every i in max(start, 0)..start + rule.size {
+    shift.plates_after(end)[i] == rule[i - start]
+  }
+
+  lasts_fewer(shift, step + 1, end)
+  if landing(shift, step + 1, end) > 0 { plates_move_up(shift, step + 1, end - step - 1) }
+}
+
+// The `left` plates of the order that are still there at step `end` are at the front.
+proof fn order_lands(shift: Shift, end: Int, left: Int, other: [Dish]) {
+  require end >= 0 and shift.lasts(end) and other.size == shift.size_after(end)
+  require left > 0 and left == landing(shift, 0, end)
+  claim left <= shift.order.size and left <= other.size
+  claim last_unlike(other, shift.order.plates()[shift.order.size - left..], left)
+    == last_unlike(other, shift.plates_after(end), left)
+
+  plates_move_up(shift, 0, end)
+}
