@@ -92,3 +92,8 @@ twice=$(for dish in $letters; do printf '%s -> %s*2; ' "$dish" "$dish"; done)
 unused=$(for dish in V W X Y; do printf '%s -> A*100000; ' "$dish"; done)
 fits 260 'looping' "$twice $unused U -> $word*250; Z -> AA" "$word*239 U*1998 Z*12" --take 2 \
   --steps 1000000000
+
+# A belt that starts half full, so that it outgrows its first tapes.
+once=$(for dish in $letters; do printf '%s -> %s; ' "$dish" "$dish"; done)
+fits 260 'looping' "$once U -> $word*250; Z -> A" "U*500 $word*124989 Z*12" --take 1 \
+  --steps 250000000
