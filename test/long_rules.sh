@@ -35,15 +35,18 @@ fits 'out of time' "$longest" "$word*249000 UVWXYZ" 1 3
 fits 'looping' "$longest" "$word*250000" 100000 5000
 fits 'stopped' "$longest" "$word*250000" 100000000 1
 
-# A long rule fills the belt, which grows a tape in many moves, and short ones then take it round.
+# A long rule fills all or half of the belt, which outgrows its first tapes, and short rules then
+# take it round.
 unused=$(for dish in V W X Y; do printf '%s -> A*100000; ' "$dish"; done)
 for take in 1 2; do
   rules=$(for dish in $letters; do printf '%s -> %s*%s; ' "$dish" "$dish" "$take"; done)
   rules="$rules $unused U -> $word*250;"
-  order="$word*239 U*$((999 * take)) Z*12"
-  fits 'stopped' "$rules" "$order" "$take" 1000000000
-  fits 'overflowed' "$rules Z -> Z*100000" "$order" "$take" 1000000000
-  fits 'out of time' "$rules Z -> A*$take" "$order" "$take" 100000000
-  fits 'looping' "$rules Z -> A*$take" "$order" "$take" 1000000000
+  for uses in 999 500; do
+    order="$word*$(((1000 - uses) * 250 - 11)) U*$((uses * take)) Z*12"
+    fits 'stopped' "$rules" "$order" "$take" 1000000000
+    fits 'overflowed' "$rules Z -> Z*100000" "$order" "$take" 1000000000
+    fits 'out of time' "$rules Z -> A*$take" "$order" "$take" 100000000
+    fits 'looping' "$rules Z -> A*$take" "$order" "$take" 1000000000
+  done
 done
 exit "$code"
