@@ -92,9 +92,25 @@ fn Bits.move_to_start(edit self, room: Size) {
   (@head, @tail) = (@head - 8 * gone, @tail - 8 * gone)
   needed = used + used / 4 + room / 8 + 256
   if needed > @bytes.size {
-    @bytes.reserve_exact(needed - @bytes.size)
+    @bytes.reserve_exact(block_size(needed) - @bytes.size)
     @bytes.grow_to(needed, 0)
   }
+}
+
+// The allocator holds on to freed blocks of up to 32 MB, which add up as a queue and its copies
+// outgrow them. So any large queue reserves more than that. What's never written takes no memory.
+fn block_size(needed: Size) -> Size {
+  if needed < 4 << 20 { needed } else { max(needed, 33 << 20) }
+}
+
+// This is `copy`, into a block of `block_size`.
+pub fn Bits.duplicate(self) -> Bits {
+  claim identical(result, self)
+
+  var bytes = List<u8>()
+  bytes.reserve_exact(block_size(@bytes.size))
+  bytes.extend(@bytes)
+  Bits { bytes, head: @head, tail: @tail }
 }
 
 // Returns the last offset at which both queues have a bit, and those bits differ.

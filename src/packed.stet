@@ -104,7 +104,7 @@ pub fn row_after(shift: Shift, steps: Size) -> Row {
   cookbook.prepare_leaps(large_table_bits)
   cookbook.prepare_sweeps()
   earlier = skip_ahead(cookbook, cookbook.start(), steps)
-  var tape = copy earlier
+  var tape = earlier.duplicate()
   replay(cookbook, edit tape, steps - earlier.steps)
   plates(cookbook, tape, earlier)
 }
@@ -118,7 +118,7 @@ fn Run.new(shift: Shift, pace: Pace) -> Run {
   tape = cookbook.start()
   Run {
     trail: Trail.new(proof_only(cookbook), tape, pace.first_spacing),
-    earlier: tape,
+    earlier: tape.duplicate(),
     tape,
     cookbook,
   }
@@ -135,7 +135,7 @@ fn Run.walk_leg(edit self, pace: Pace) -> Step {
     @tape.steps < shift.allowance
   }
 
-  @earlier = copy @tape
+  @earlier = @tape.duplicate()
   leg = max(@tape.steps / 8, max(@cookbook.lap(@tape), pace.shortest_leg))
   end = min(@tape.steps + leg, @cookbook.shift.allowance)
   last_lap = @laps + max(@laps / 8, fewest_laps)
@@ -163,7 +163,7 @@ fn short_period(cookbook: Cookbook, tape: Tape, longest: Size) -> Size? {
   proved require cookbook.follows(tape)
   claim if result is some(period) { first_looks_back(cookbook.shift, tape.steps, period) }
 
-  var scout = copy tape
+  var scout = tape.duplicate()
   for made in 0..longest {
     invariant cookbook.follows(scout) and scout.steps == tape.steps + made
 
@@ -187,7 +187,7 @@ fn long_period(cookbook: Cookbook, tape: Tape, longest: Size) -> Size? {
   }
 
   if longest == 0 { return none }
-  var scout = copy tape, wanted = Fingerprint.of([]), covered: Size = 0
+  var scout = tape.duplicate(), wanted = Fingerprint.of([]), covered: Size = 0
   cover(cookbook, tape, edit wanted, edit covered)
   var fingerprint = copy wanted
   for made in 0..longest {
@@ -245,7 +245,7 @@ fn first_repeat(
   proved require cookbook.follows(earlier) and first_looks_back(shift, inside, period)
   claim shift.ends_with(result)
 
-  var behind = copy earlier, ahead = copy earlier
+  var behind = earlier.duplicate(), ahead = earlier.duplicate()
   replay(cookbook, edit ahead, period)
   proof tapes_look_as_belts_do(cookbook, behind, ahead)
   proof if looks_back(shift, behind.steps - 1, period) {
@@ -255,7 +255,7 @@ fn first_repeat(
   if behind.steps > 0 and behind.looks_like(ahead) {
     ahead.clear()
     behind = cookbook.start()
-    ahead = copy behind
+    ahead = behind.duplicate()
     replay(cookbook, edit ahead, period)
   }
 
@@ -277,7 +277,7 @@ fn first_repeat(
   var first = alike
   if cookbook.handful() > 1 {
     ahead.clear()
-    row = plates(cookbook, behind, earlier)
+    row = plates(cookbook, behind, earlier.duplicate())
     if last_difference(cookbook, row, earlier, alike + period) is some(position) {
       first += position / cookbook.handful() + 1
     }

@@ -300,6 +300,13 @@ pub fn Cookbook.prepare_sweeps(edit self) { @sweeps = Sweeps.new(@recipes) }
 
 pub fn Cookbook.has_sweeps(self) -> Bool { @sweeps is not none }
 
+// Use this in place of `copy`, whose memory may not go back to the system when it's freed.
+pub fn Tape.duplicate(self) -> Tape {
+  claim identical(result, self)
+
+  Tape { seen: @seen.duplicate(), lacking: @lacking, size: @size, steps: @steps }
+}
+
 // Takes every plate off, and frees their memory.
 pub fn Tape.clear(edit self) { (@seen, @lacking, @size) = (Bits.new(), 0, 0) }
 

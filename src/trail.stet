@@ -86,7 +86,7 @@ pub fn Trail.longest_loop(self, cookbook: Cookbook, tape: Tape) -> Size {
     _ = earliest.get_or_insert(mark.sketch, min(index * @spacing, tape.steps))
   }
 
-  var scout = copy tape, longest: Size = 0
+  var scout = tape.duplicate(), longest: Size = 0
   for made in 0..@spacing {
     invariant cookbook.follows(scout) and scout.steps == tape.steps + made
     invariant every period in 1..=tape.steps {
