@@ -77,7 +77,7 @@ The proofs begin with the rules, the order and the limits as they were read, and
 
 - That nothing crashes. Indexes and sums are checked as the program runs. When a run is replayed, to find where its loop began, to read its plates off or to show it, the program panics if a step can't be made. Generated games try every way of making a run, with the allowance on both sides of their last step. They cross each of the packed run's thresholds, both scaled down and at the real size.
 - That each puzzle's solution serves all of its orders. Every order is tried.
-- Reading the rules and the order, passing a puzzle's limits to the run, and all that's printed.
+- Reading the rules and the order, passing a puzzle's limits to the run, and all that's printed. Generated files mix the three line endings, and the spelling for `--whole` is compared with a plain one, and read back.
 - That a long loop is found in mid-run, and not only when the allowance ends.
-- Memory, through the built program (test/memory.sh and test/endings.sh, which need GNU time). It stays level over billions of steps. The largest belt, of 100,000,000 plates, takes under 8 MB as a few patterns, unless it's watched. Otherwise it takes under 260 MB in the worst cases that were found, however the run ends. Very long rules take room of their own, which isn't tested.
+- Memory, through the built program (test/memory.sh, test/endings.sh and test/long_rules.sh, which need GNU time). It stays level over billions of steps. The largest belt, of 100,000,000 plates, takes under 8 MB as a few patterns, unless it's watched. Otherwise it takes under 260 MB in the worst cases that were found, however the run ends, also with `--whole`, and also with 26 rules of 100,000 plates each.
 - That some long runs finish within a minute, and can be watched at their last step in that time (test/run.sh). The speeds above were measured by hand.
