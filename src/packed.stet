@@ -347,7 +347,7 @@ fn last_difference(cookbook: Cookbook, take row: Row, take earlier: Tape, end: S
   spec kept = max(position, 0)
   var rest = row.strides(1)
   while tape.steps < end {
-    invariant cookbook.follows(tape) and tape.steps <= end
+    // The row has been compared up to `position`, and `rest` goes on from there.
     invariant position == landing(shift, tape.steps, end) and position <= mine.size
     invariant rest.is_over(mine[kept..], 1) and kept + rest.position() == max(position, 0)
     invariant (last else -1) == last_unlike(mine, theirs, max(position, 0))

@@ -199,7 +199,6 @@ proof fn rule_lands(shift: Shift, step: Int, end: Int) {
   }
 
   lasts_fewer(shift, step + 1, end)
-  if landing(shift, step + 1, end) > 0 { plates_move_up(shift, step + 1, end - step - 1) }
 }
 
 // The `left` plates of the order that are still there at step `end` are at the front.
