@@ -8,11 +8,12 @@ There are none.
 2. I'm only told that my rules loop when the belt has truly repeated itself.
 3. A run that merely uses up its steps is out of time, and gets no other verdict.
 4. An order is served only when the chef stops with exactly the plates that were wanted, and overflows only when the plates really don't fit.
-5. Every puzzle can be solved: it comes with a solution that passes its own orders.
+5. Every puzzle can be solved: it comes with a solution that passes its own orders. No command accepts a puzzle file whose solution doesn't serve all of them, within its limits.
 6. Tens of millions of steps take seconds, and a long run keeps only a couple of copies of the belt. Two and a half plain belts count as a couple, so long as memory doesn't grow with the steps.
-7. The same rules give the same answer, whichever line endings their file has.
+7. The same rules, or the same puzzle, give the same answer, whichever line endings their file has.
 8. `--whole` spells exactly the plates that the chef stopped with, in their order.
-9. The largest belt takes at most 260 MB, also with `--whole`, and also with 26 rules of 100,000 plates each.
+9. The largest belt takes at most 260 MB, also with `--whole`, also with 26 rules of 100,000 plates each, and however many of a puzzle's orders fill it.
+10. A file's orders have exactly the plates that it spells, and each ends as it would in free play with the same limits.
 
 ## Other rules
 - Each puzzle fixes the handful, and in free play the player does.
@@ -24,6 +25,10 @@ There are none.
 - A rule that's over its limit is refused even if it would never be used. One that's within it, and doesn't fit on the belt, overflows.
 - Names of dishes are in lower case, and their letters are capitals. A second rule for a dish is refused.
 - A puzzle may be named by its number. Any puzzle may be played at any time, and no progress is saved.
+- A puzzle file is refused before the player's rules are read, with exit code 2 and nothing on standard output. Its solution is only tried once the rest of it is sound.
+- In an `orders` line, a count that can't be worked out or a row that doesn't fit is reported with the lowest n that it happens for, even if it happens for every n. Parentheses may nest to any depth.
+- A `task`, `hint` or `solution` with nothing after its colon adds an empty line, so a solution may have no rules. A range has no spaces in it.
+- Orders are numbered and counted without commas, as in `Served 1000 of 1000 orders.`
 - `watch` shows the first order that isn't served, or else the first order. It shows 100 steps unless `--lines` says otherwise, and a `--from` past the end shows the last belt. In free play, those two options do nothing without `--watch`.
 - A belt of more than 44 plates is drawn without its middle, and a long row in a verdict is cut short with `...`. `run --whole` changes only the verdict of a chef who stopped, and no exit code or drawn belt.
 - Plates are colored on a terminal, unless NO_COLOR is set.
