@@ -1,5 +1,4 @@
 // The puzzles, from the easiest to the hardest.
-import ./notation { parse_row }
 import ./puzzle { Order, Puzzle }
 
 pub fn puzzles() -> List<Puzzle> {
@@ -31,11 +30,7 @@ pub fn find(name: Str) -> Puzzle? {
   none
 }
 
-fn order(plates: Str, wanted: Str) -> Order {
-  Order { plates: parse_row(plates), wanted: parse_row(wanted) } catch mistake {
-    panic("a puzzle's order is misspelled: {mistake.message()}")
-  }
-}
+fn order(plates: Str, wanted: Str) -> Order { Order { plates_text: plates, wanted_text: wanted } }
 
 fn numbers(first: Int, last: Int) -> List<Int> { List.filled_by(last - first + 1, i => first + i) }
 
@@ -53,7 +48,7 @@ fn tuna() -> Puzzle {
     handful: 1,
     capacity: 24,
     allowance: 1000,
-    orders: tuna_orders,
+    orders: tuna_orders(),
   }
 }
 
@@ -68,7 +63,7 @@ fn wasabi() -> Puzzle {
     handful: 1,
     capacity: 24,
     allowance: 1000,
-    orders: wasabi_orders,
+    orders: wasabi_orders(),
   }
 }
 
@@ -88,7 +83,7 @@ fn soup() -> Puzzle {
     handful: 1,
     capacity: 24,
     allowance: 1000,
-    orders: soup_orders,
+    orders: soup_orders(),
   }
 }
 
@@ -103,7 +98,7 @@ fn eggs() -> Puzzle {
     handful: 1,
     capacity: 24,
     allowance: 1000,
-    orders: eggs_orders,
+    orders: eggs_orders(),
   }
 }
 
@@ -123,7 +118,7 @@ fn halves() -> Puzzle {
     handful: 2,
     capacity: 32,
     allowance: 1000,
-    orders: halves_orders,
+    orders: halves_orders(),
   }
 }
 
@@ -138,7 +133,7 @@ fn leftovers() -> Puzzle {
     handful: 3,
     capacity: 32,
     allowance: 1000,
-    orders: leftovers_orders,
+    orders: leftovers_orders(),
   }
 }
 
@@ -153,7 +148,7 @@ fn squeeze() -> Puzzle {
     handful: 2,
     capacity: 48,
     allowance: 1000,
-    orders: squeeze_orders,
+    orders: squeeze_orders(),
   }
 }
 
@@ -178,7 +173,7 @@ fn parity() -> Puzzle {
     handful: 2,
     capacity: 40,
     allowance: 1000,
-    orders: parity_orders,
+    orders: parity_orders(),
   }
 }
 
@@ -204,7 +199,7 @@ fn special() -> Puzzle {
     handful: 3,
     capacity: 40,
     allowance: 1000,
-    orders: special_orders,
+    orders: special_orders(),
   }
 }
 
@@ -234,7 +229,7 @@ fn raffle() -> Puzzle {
     handful: 2,
     capacity: 40,
     allowance: 1000,
-    orders: raffle_orders,
+    orders: raffle_orders(),
   }
 }
 
@@ -258,7 +253,7 @@ fn hailstone() -> Puzzle {
     handful: 2,
     capacity: 48,
     allowance: 1000,
-    orders: hailstone_orders,
+    orders: hailstone_orders(),
   }
 }
 
@@ -288,7 +283,7 @@ fn fold() -> Puzzle {
     handful: 2,
     capacity: 1000,
     allowance: 100_000,
-    orders: fold_orders,
+    orders: fold_orders(),
   }
 }
 
@@ -313,7 +308,7 @@ fn banquet() -> Puzzle {
     handful: 2,
     capacity: 600_000,
     allowance: 10_000_000,
-    orders: banquet_orders,
+    orders: banquet_orders(),
   }
 }
 
@@ -345,7 +340,7 @@ fn tally() -> Puzzle {
     handful: 2,
     capacity: 5000,
     allowance: 100_000,
-    orders: tally_orders,
+    orders: tally_orders(),
   }
 }
 
@@ -377,7 +372,7 @@ fn bill() -> Puzzle {
     handful: 2,
     capacity: 1100,
     allowance: 100_000,
-    orders: bill_orders,
+    orders: bill_orders(),
   }
 }
 

@@ -1,10 +1,10 @@
 import ./chef { Chef }
-import ./notation { parse_rules }
+import ./notation { parse_row, parse_rules }
 import ./puzzle { Verdict, judge }
 
 fn verdicts(puzzle: Puzzle, rules: Str) -> List<Verdict> {
   chef = Chef { rules: parse_rules(rules), handful: puzzle.handful }
-  puzzle.orders().map(order => judge(puzzle.shift(chef, order), order.wanted).verdict)
+  puzzle.orders.map(order => judge(puzzle.shift(chef, order.plates()), order.wanted()).verdict)
 }
 
 test "every puzzle's solution serves all of its orders" {
@@ -51,5 +51,7 @@ test "the orders ask for what the tasks say" {
 }
 
 fn has_order(puzzle: Puzzle, plates: Str, wanted: Str) -> Bool {
-  puzzle.orders().any(each => each.plates == parse_row(plates) and each.wanted == parse_row(wanted))
+  puzzle.orders.any(
+    each => each.plates() == parse_row(plates) and each.wanted() == parse_row(wanted)
+  )
 }

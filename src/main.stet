@@ -114,16 +114,17 @@ fn check(puzzle: Puzzle, take rules: Rules) -> u8 {
 
 fn watch(puzzle: Puzzle, take rules: Rules, options: Watch) -> u8 {
   chef = Chef { rules, handful: puzzle.handful }
-  orders = puzzle.orders()
+  orders = puzzle.orders
   number = options.order else ((puzzle.first_unserved(chef) else 0) + 1)
   if not (1 <= number <= orders.size) {
     fail BadInput { message: "{puzzle.name} has orders 1 to {orders.size}" }
   }
 
   order = orders[number - 1]
-  shift = puzzle.shift(chef, order)
-  outcome = judge(shift, order.wanted)
-  Console.print("Order {number} of {orders.size} wants {report.plates_text(order.wanted)}.\n")
+  (plates, wanted) = (order.plates(), order.wanted())
+  shift = puzzle.shift(chef, plates)
+  outcome = judge(shift, wanted)
+  Console.print("Order {number} of {orders.size} wants {report.plates_text(wanted)}.\n")
   show_film(shift, outcome.ending, options.from, options.lines)
   Console.print(report.outcome_text(shift, outcome))
   if outcome.verdict is :served { 0 } else { 1 }

@@ -3,8 +3,9 @@ import unicode
 import ./book
 import ./chef { Chef }
 import ./menu { Dish }
-import ./puzzle { Order, Puzzle, judge }
+import ./puzzle { Puzzle, judge }
 import ./report { count_text, outcome_text, plates_text, steps_text }
+import ./row { Row }
 
 const how_to_play = """
   SUSHI BELT PUZZLES
@@ -55,11 +56,11 @@ pub fn contents() -> Text {
 }
 
 pub fn statement(puzzle: Puzzle) -> Text {
-  orders = puzzle.orders()
+  orders = puzzle.orders
   var rows: List<List<Text>> = [[" #", "order", "wanted"]]
   for index, order in orders {
     if index < 6 or index == orders.size / 2 or index == orders.size - 1 {
-      rows.push(order_cells(index, order))
+      rows.push(order_cells(index, order.plates(), order.wanted()))
     }
   }
 
@@ -80,13 +81,14 @@ pub data Marks { text: Text, is_solved: Bool }
 
 // Tries the chef on every order of the puzzle.
 pub fn marks(puzzle: Puzzle, chef: Chef) -> Marks {
-  orders = puzzle.orders()
+  orders = puzzle.orders
   var rows: List<List<Text>> = [[" #", "order", "wanted", "verdict"]], served = 0
   for index, order in orders {
-    shift = puzzle.shift(chef, order)
-    outcome = judge(shift, order.wanted)
+    (plates, wanted) = (order.plates(), order.wanted())
+    shift = puzzle.shift(chef, plates)
+    outcome = judge(shift, wanted)
     if outcome.verdict is :served { served += 1 }
-    rows.push(order_cells(index, order) + [outcome_text(shift, outcome)])
+    rows.push(order_cells(index, plates, wanted) + [outcome_text(shift, outcome)])
   }
 
   is_solved = served == orders.size
@@ -114,8 +116,8 @@ fn what_next(solved: Puzzle) -> Text {
   "Solved! That was the last puzzle. Gochisousama!"
 }
 
-fn order_cells(index: Size, order: Order) -> List<Text> {
-  [numbered(index), plates_text(order.plates), plates_text(order.wanted)]
+fn order_cells(index: Size, plates: Row, wanted: Row) -> List<Text> {
+  [numbered(index), plates_text(plates), plates_text(wanted)]
 }
 
 fn numbered(index: Size) -> Text { "{index + 1}".pad_start(2) }

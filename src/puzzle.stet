@@ -1,11 +1,22 @@
 // A puzzle, and the verdict on each of its orders.
 import ./belt { Capacity }
 import ./chef { Chef, Handful }
+import ./notation { parse_row }
 import ./row { Row }
 import ./shift { Allowance, Ending, Shift }
 
 // The plates that are on the belt at the start, and those that have to be there at the end.
-pub data Order { plates: Row, wanted: Row }
+// They're kept as text, and only made into rows while the order is played or shown, so that many
+// long orders take no more room than one.
+pub data Order { plates_text: Text, wanted_text: Text }
+
+pub fn Order.plates(self) -> Row { sound_row(@plates_text) }
+
+pub fn Order.wanted(self) -> Row { sound_row(@wanted_text) }
+
+fn sound_row(text: Str) -> Row {
+  parse_row(text) catch mistake { panic("a puzzle's order is misspelled: {mistake.message()}") }
+}
 
 pub data Puzzle {
   name: Text,
@@ -15,22 +26,24 @@ pub data Puzzle {
   handful: Handful,
   capacity: Capacity,
   allowance: Allowance,
-  orders: fn() -> List<Order>,
+  orders: List<Order>,
 }
 
 pub type Verdict = served | wrong_dish | overflowed | looping | out_of_time
 
 pub data Outcome { verdict: Verdict, ending: Ending }
 
-pub fn Puzzle.shift(self, chef: Chef, order: Order) -> Shift {
-  require order.plates.size <= @capacity
+pub fn Puzzle.shift(self, chef: Chef, plates: Row) -> Shift {
+  require plates.size <= @capacity
 
-  Shift { chef, order: order.plates, capacity: @capacity, allowance: @allowance }
+  Shift { chef, order: plates, capacity: @capacity, allowance: @allowance }
 }
 
 // Returns the index of the first order that the chef doesn't serve.
 pub fn Puzzle.first_unserved(self, chef: Chef) -> Size? {
-  @orders().find_where(order => judge(@shift(chef, order), order.wanted).verdict is not :served)
+  @orders.find_where(order => {
+    judge(@shift(chef, order.plates()), order.wanted()).verdict is not :served
+  })
 }
 
 pub fn judge(shift: Shift, wanted: Row) -> Outcome {
