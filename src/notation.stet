@@ -38,18 +38,31 @@ const byte_order_mark = "\u{feff}"
 
 pub fn parse_rules(text: Str) -> Rules {
   var rules = Rules.new()
-  for index, line in lines_of(text.trim_prefix(byte_order_mark)) {
-    for rule in line.cut('#').0.split(';') {
-      if rule.is_blank() { continue }
-      add_rule(edit rules, rule) catch mistake { fail BadRule { line_number: index + 1, mistake } }
-    }
-  }
+  each_line(text, (line_number, line) => {
+    add_rules(edit rules, line) catch mistake { fail BadRule { line_number, mistake } }
+  })
 
   rules
 }
 
-// A line ends at LF, at CR LF or at a lone CR. `Str.lines` only knows the first two.
-fn lines_of(text: Str) -> List<Str> { text.lines().flat_map(line => line.split('\r').list()) }
+// Passes each line of a file to `visit`, with its number, and without its comment. A line ends at
+// LF, at CR LF or at a lone CR. Blank ones are skipped.
+pub fn each_line<E>(text: Str, visit: fn(Size, Str) fails E) {
+  var line_number: Size = 0
+  for up_to_lf in text.trim_prefix(byte_order_mark).split('\n') {
+    for line in up_to_lf.trim_suffix("\r").split('\r') {
+      line_number += 1
+      content = line.cut('#').0
+      if not content.is_blank() { visit(line_number, content) }
+    }
+  }
+}
+
+pub fn add_rules(edit rules: Rules, line: Str) {
+  for rule in line.split(';') {
+    if not rule.is_blank() { add_rule(edit rules, rule) }
+  }
+}
 
 fn add_rule(edit rules: Rules, rule: Str) {
   (front, some(appended)) = rule.cut_text("->") else fail Mistake.no_arrow

@@ -8,8 +8,11 @@ import ./row { Row }
 
 part proofs/shift, proofs/stretch
 
-// How many steps a run may take. The most is over a month's work, and keeps step numbers in range.
-pub type Allowance = Int where 0 <= it <= 1_000_000_000_000_000
+// This is over a month's work, and keeps step numbers in range.
+pub const max_allowance = 1_000_000_000_000_000
+
+// How many steps a run may take.
+pub type Allowance = Int where 0 <= it <= max_allowance
 
 pub data Shift { chef: read Chef, order: read Row, capacity: Capacity, allowance: Allowance }
   where order.size <= capacity

@@ -1,0 +1,156 @@
+// Reads a puzzle that a player wrote.
+//
+//   task: Serve a tuna for every three rolls.
+//   take: 3
+//   belt: 40
+//   steps: 1000
+//   order: R*39 => T*13
+//   solution: roll -> tuna
+import ./belt { Capacity, max_capacity }
+import ./chef { Chef, Handful, Rules }
+import ./notation
+import ./puzzle { Order, Puzzle, judge }
+import ./report { count_text, outcome_text, plates_text }
+import ./shift { Allowance, max_allowance }
+
+const max_orders = 1000
+
+pub type Refusal =
+  | bad_line(line_number: Size, reason: Text)
+  | missing(key: Text)
+  | unserved(number: Size, plates: Text, wanted: Text, verdict: Text)
+
+pub fn Refusal.message(self) -> Text {
+  match self {
+    :bad_line(line_number, reason) => "line {line_number} of the puzzle: {reason}"
+    :missing(key) => "the puzzle has no {key}"
+    :unserved(number, plates, wanted, verdict) =>
+      "the puzzle's solution fails order {number} ({plates} => {wanted}): {verdict}"
+  }
+}
+
+// What's wrong with a line, before its number is added.
+type BadLine { reason: Text }
+
+pub fn parse(name: Str, text: Str) -> Puzzle {
+  var draft = Draft {}
+  notation.each_line(text, (line_number, line) => {
+    draft.add_line(line_number, line) catch e { fail Refusal.bad_line(line_number, e.reason) }
+  })
+
+  puzzle = draft.finish(name)
+  try_solution(puzzle)
+  puzzle
+}
+
+// The lines that have been read so far. `rules` are the solution's.
+type Draft {
+  task: Text? = none,
+  hint: Text? = none,
+  solution: Text? = none,
+  rules: Rules = Rules.new(),
+  handful: Handful? = none,
+  capacity: Capacity? = none,
+  allowance: Allowance? = none,
+  orders: List<PlacedOrder> = [],
+}
+
+// An order's rows are only checked at the end, since the belt may come after it.
+data PlacedOrder { line_number: Size, order: Order }
+
+fn Draft.add_line(edit self, line_number: Size, line: Str) {
+  (before, some(after)) = line.cut(':')
+    else fail BadLine { reason: "a line needs a key and a colon, as in: take: 2" }
+  (key, value) = (before.trim(), after.trim())
+  match key {
+    "task" => add_text(edit @task, value)
+    "hint" => add_text(edit @hint, value)
+    "solution" => {
+      notation.add_rules(edit @rules, value) catch e { fail BadLine { reason: e.message() } }
+      add_text(edit @solution, value)
+    }
+    "take" => @handful = parse_limit(key, value, @handful, 1, max_capacity)
+    "belt" => @capacity = parse_limit(key, value, @capacity, 1, max_capacity)
+    "steps" => @allowance = parse_limit(key, value, @allowance, 0, max_allowance)
+    "order" => @add_order(line_number, value)
+    else => fail BadLine {
+      reason: "\"{key}\" isn't a key. Write task, take, belt, steps, order, hint or solution",
+    }
+  }
+}
+
+fn add_text(edit text: Text?, line: Str) {
+  if edit text is some(lines) { lines.add("\n{line}") } else { text = line }
+}
+
+fn parse_limit(key: Str, digits: Str, earlier: Int?, least: Int, most: Int) -> Int {
+  if earlier is not none {
+    fail BadLine { reason: "the puzzle already has a line for {key}" }
+  }
+
+  if digits.parse_digits(10) is some(limit) and least <= limit <= most { return limit }
+  fail BadLine { reason: "{key} needs a number from {least} to {most.with_commas()}, in digits" }
+}
+
+fn Draft.add_order(edit self, line_number: Size, value: Str) {
+  if @orders.size == max_orders {
+    fail BadLine { reason: "a puzzle has at most {max_orders.with_commas()} orders" }
+  }
+
+  (plates_text, some(wanted_text)) = value.cut_text("=>")
+    else fail BadLine { reason: "an order needs => before the wanted plates, as in: RR => T" }
+  @orders.push(PlacedOrder { line_number, order: Order { plates_text, wanted_text } })
+}
+
+fn Draft.finish(self, name: Str) -> Puzzle {
+  if @orders.is_empty() { fail Refusal.missing("orders") }
+  puzzle = Puzzle {
+    name,
+    task: @task else fail Refusal.missing("task"),
+    hint: @hint else "This puzzle has no hint.",
+    solution: @solution else fail Refusal.missing("solution"),
+    handful: @handful else fail Refusal.missing("take"),
+    capacity: @capacity else fail Refusal.missing("belt"),
+    allowance: @allowance else fail Refusal.missing("steps"),
+    orders: @orders.map(placed => placed.order),
+  }
+
+  for placed in @orders {
+    check_order(placed.order, puzzle.capacity) catch e {
+      fail Refusal.bad_line(placed.line_number, e.reason)
+    }
+  }
+
+  puzzle
+}
+
+fn check_order(order: Order, capacity: Capacity) {
+  check_row("starting", order.plates_text, capacity)
+  check_row("wanted", order.wanted_text, capacity)
+}
+
+fn check_row(side: Str, text: Str, capacity: Capacity) {
+  _ = notation.parse_row(text, capacity) catch mistake {
+    reason = match mistake {
+      :too_long => "the {side} plates don't fit on a belt of {count_text(capacity, "plate")}"
+      else => mistake.message()
+    }
+
+    fail BadLine { reason }
+  }
+}
+
+// The rules are read again from the text, so that it's what `sushi solution` prints that is tried.
+fn try_solution(puzzle: Puzzle) {
+  rules = notation.parse_rules(puzzle.solution) catch _ { panic("its lines were read before") }
+  chef = Chef { rules, handful: puzzle.handful }
+  for index, order in puzzle.orders {
+    (plates, wanted) = (order.plates(), order.wanted())
+    shift = puzzle.shift(chef, plates)
+    outcome = judge(shift, wanted)
+    if outcome.verdict is not :served {
+      verdict = outcome_text(shift, outcome)
+      fail Refusal.unserved(index + 1, plates_text(plates), plates_text(wanted), verdict)
+    }
+  }
+}
