@@ -1,5 +1,5 @@
 // The command. It exits with 0 if all went well, 1 if the rules didn't do their job, and 2 if the
-// command line or the rules couldn't be read.
+// command line, the puzzle or the rules couldn't be read.
 import cli
 import io
 import system { Stdout }
@@ -10,6 +10,7 @@ import ./film { Lines, Window }
 import ./notation
 import ./pages
 import ./puzzle { Puzzle, judge }
+import ./puzzle_file
 import ./report
 import ./row { Row }
 import ./shift { Allowance, Ending, Shift }
@@ -19,12 +20,12 @@ import ./shift { Allowance, Ending, Shift }
 data Options { command: Command? }
 
 type Command =
-  | list                                               // list the puzzles
-  | show(puzzle: Text)                                 // read a puzzle, by its name or number
-  | check(puzzle: Text, rules: cli.FileOrDash)         // try your rules on all of its orders
-  | watch(puzzle: Text, rules: cli.FileOrDash, Watch)  // see one order step by step
-  | hint(puzzle: Text)                                 // get a nudge
-  | solution(puzzle: Text)                             // print rules that solve it
+  | list  // list the puzzles
+  | show(puzzle: cli.Setting)  // read a puzzle, by its name or number
+  | check(puzzle: cli.Setting, rules: cli.FileOrDash)  // try your rules on all of its orders
+  | watch(puzzle: cli.Setting, rules: cli.FileOrDash, Watch)  // see one order step by step
+  | hint(puzzle: cli.Setting)  // get a nudge
+  | solution(puzzle: cli.Setting)  // print rules that solve it
   | run(rules: cli.FileOrDash, order: Text, FreePlay)  // try any rules on an order of your own
 
 const default_lines = 100
@@ -102,7 +103,22 @@ fn free_play(take rules: Rules, order_text: Str, options: FreePlay) -> u8 {
   if has_stopped { 0 } else { 1 }
 }
 
-fn find_puzzle(name: Str) -> Puzzle {
+const max_puzzle_bytes = 1_000_000
+
+fn read_puzzle(file: cli.Setting) -> Puzzle {
+  bytes = io.reader("{file.setting()}").read_all(max_puzzle_bytes) catch e {
+    if e.reason is not :too_large { fail BadInput { message: "{e}" } }
+    fail BadInput { message: "the puzzle is over {max_puzzle_bytes.with_commas()} bytes" }
+  }
+
+  puzzle_file.parse(file.text(), bytes.utf8_lossy()) catch refusal {
+    fail BadInput { message: refusal.message() }
+  }
+}
+
+fn find_puzzle(operand: cli.Setting) -> Puzzle {
+  name = operand.text()
+  if name.ends_with(".puzzle") { return read_puzzle(operand) }
   book.find(name) else fail BadInput { message: "there's no puzzle \"{name}\". Try: sushi list" }
 }
 

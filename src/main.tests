@@ -225,3 +225,79 @@ test "plates have colors on a terminal, unless NO_COLOR is set" with scenarios {
     expect not run_command("NO_COLOR=1 {command}", has_terminal: true).stdout.contains("\u{1b}")
   })
 }
+
+const puzzle_commands: List<(Text, Text)> = [
+  ("show", ""),
+  ("check", "-"),
+  ("watch", "-"),
+  ("hint", ""),
+  ("solution", ""),
+]
+
+const halving = """
+  task: Halve the rolls.
+  take: 2
+  belt: 4
+  steps: 2
+  order: RR => T
+  order: RRRR => TT
+  hint: One rule will do.
+  hint: It's for the roll.
+  solution: roll -> tuna  # as promised
+  """
+
+test "a name that ends in .puzzle is a file, and is played like any other puzzle" with scenarios {
+  with_tool(() => {
+    scenarios.write_file("halves.puzzle", halving)
+    expect run_command("hint halves.puzzle") == printed(0, "One rule will do.\nIt's for the roll.")
+    expect run_command("solution halves.puzzle") == printed(0, "roll -> tuna")
+    expect run_command("show ./halves.puzzle").stdout.ends_with("check ./halves.puzzle FILE\n")
+    solved = run_command("check halves.puzzle -", input: "R -> T")
+    expect solved.exit_code == 0 and solved.stdout.ends_with("Served 2 of 2 orders. Solved!\n")
+    watched = run_command("watch halves.puzzle -", input: "R -> T")
+    expect watched.exit_code == 0 and watched.stdout.starts_with("Order 1 of 2 wants T.\n")
+    expect run_command("watch halves.puzzle - --order 3")
+      == refused("halves.puzzle has orders 1 to 2")
+
+    scenarios.write_file("mine.txt", halving)
+    expect run_command("show mine.txt")
+      == refused("there's no puzzle \"mine.txt\". Try: sushi list")
+  })
+}
+
+test "a puzzle's file needs no hint" with scenarios {
+  text =
+    "task: Clear the belt.\ntake: 1\nbelt: 1\nsteps: 1\norder: wasabi =>\nsolution: wasabi ->\n"
+  with_tool(() => {
+    scenarios.write_file("one.puzzle", text)
+    expect run_command("hint one.puzzle") == printed(0, "This puzzle has no hint.")
+  })
+}
+
+test "every command refuses a bad puzzle, before it reads the rules" with scenarios {
+  (command, rules) = puzzle_commands[each(0..puzzle_commands.size)]
+  with_tool(() => {
+    expect run_command("{command} lost.puzzle {rules}", input: "no arrow")
+      == refused("\"lost.puzzle\": no such file or folder")
+    for (text, message) in [
+      ("{halving}\nbelt: 4", "line 10 of the puzzle: the puzzle already has a line for belt"),
+      (halving.replace("belt", "# belt"), "the puzzle has no belt"),
+      (
+        halving.replace("RRRR", "RR"),
+        "the puzzle's solution fails order 2 (RR => TT): wrong dish: got T",
+      ),
+    ] {
+      scenarios.write_file("bad.puzzle", text)
+      expect run_command("{command} bad.puzzle {rules}", input: "no arrow") == refused(message)
+    }
+  })
+}
+
+test "a puzzle's file has up to 1,000,000 bytes" with scenarios {
+  with_tool(() => {
+    scenarios.write_file("big.puzzle", halving.pad_end(1_000_000))
+    expect run_command("solution big.puzzle") == printed(0, "roll -> tuna")
+    scenarios.write_file("big.puzzle", halving.pad_end(1_000_001))
+    expect run_command("solution big.puzzle") == refused("the puzzle is over 1,000,000 bytes")
+  })
+}

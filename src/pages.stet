@@ -107,13 +107,9 @@ fn what_to_try(unsolved: Puzzle) -> Text {
 
 fn what_next(solved: Puzzle) -> Text {
   puzzles = book.puzzles()
-  for index in 1..puzzles.size {
-    if puzzles[index - 1].name == solved.name {
-      return "Solved! Next: sushi show {puzzles[index].name}"
-    }
-  }
-
-  "Solved! That was the last puzzle. Gochisousama!"
+  index = puzzles.find_where(puzzle => puzzle.name == solved.name) else return "Solved!"
+  next = puzzles.get(index + 1) else return "Solved! That was the last puzzle. Gochisousama!"
+  "Solved! Next: sushi show {next.name}"
 }
 
 fn order_cells(index: Size, plates: Row, wanted: Row) -> List<Text> {
