@@ -301,3 +301,34 @@ test "a puzzle's file has up to 1,000,000 bytes" with scenarios {
     expect run_command("solution big.puzzle") == refused("the puzzle is over 1,000,000 bytes")
   })
 }
+
+fn with_puzzle(name: Str, text: Str, scene: fn()) {
+  with_tool(() => {
+    scenarios.write_file(name, text)
+    scene()
+  })
+}
+
+test "a single order is spoken of as one" with scenarios {
+  with_puzzle("one.puzzle", halving.replace("order: RRRR", "#"), () => {
+    expect run_command("show one.puzzle").stdout.contains("\nThere is 1 order, with 2 steps")
+    expect run_command("check one.puzzle -", input: "R -> T").stdout
+      .ends_with("\nServed 1 of 1 order. Solved!\n")
+    expect run_command("check one.puzzle -").stdout.contains("\nServed 0 of 1 order. Not solved")
+  })
+}
+
+test "the column of numbers widens from 100 orders on" with scenarios {
+  (count, indent) = each((99, " "), (100, "  "), (999, "  "), (1000, "   "))
+  with_puzzle("many.puzzle", halving + "\norder: RR => T".repeat(count - 2), () => {
+    shown = run_command("show many.puzzle").stdout
+    expect shown.contains("There are {count} orders")
+    expect shown.contains("\n{indent}#  order  wanted\n{indent}1  RR     T\n")
+    expect shown.contains("\n{count}  RR     T\n")
+    marks = run_command("check many.puzzle -", input: "R -> T").stdout
+    expect marks.starts_with("{indent}#  order  wanted  verdict\n{indent}1  RR     T       served")
+    expect marks.ends_with(
+      "\n{count}  RR     T       served in 1 step\n\nServed {count} of {count} orders. Solved!\n"
+    )
+  })
+}

@@ -47,9 +47,10 @@ pub fn guide() -> Text {
 }
 
 pub fn contents() -> Text {
+  puzzles = book.puzzles()
   var rows = List<List<Text>>()
-  for index, puzzle in book.puzzles() {
-    rows.push([numbered(index), puzzle.name, first_line(puzzle.task)])
+  for index, puzzle in puzzles {
+    rows.push([number_cell("{index + 1}", puzzles.size), puzzle.name, first_line(puzzle.task)])
   }
 
   columns(rows, "")
@@ -57,19 +58,20 @@ pub fn contents() -> Text {
 
 pub fn statement(puzzle: Puzzle) -> Text {
   orders = puzzle.orders
-  var rows: List<List<Text>> = [[" #", "order", "wanted"]]
+  var rows: List<List<Text>> = [[number_cell("#", orders.size), "order", "wanted"]]
   for index, order in orders {
     if index < 6 or index == orders.size / 2 or index == orders.size - 1 {
-      rows.push(order_cells(index, order.plates(), order.wanted()))
+      rows.push(order_cells(index, orders.size, order.plates(), order.wanted()))
     }
   }
 
   handful = count_text(puzzle.handful, "plate")
+  there_are = "There {if orders.size == 1 { "is" } else { "are" }} {orders_text(orders.size)}"
   """
     {puzzle.task}
 
     The chef takes {handful} at a time, and the belt holds {puzzle.capacity.with_commas()}.
-    There are {orders.size} orders, with {steps_text(puzzle.allowance)} allowed for each. Some of them:
+    {there_are}, with {steps_text(puzzle.allowance)} allowed for each. Some of them:
 
     {columns(rows, "")}
 
@@ -82,18 +84,19 @@ pub data Marks { text: Text, is_solved: Bool }
 // Tries the chef on every order of the puzzle.
 pub fn marks(puzzle: Puzzle, chef: Chef) -> Marks {
   orders = puzzle.orders
-  var rows: List<List<Text>> = [[" #", "order", "wanted", "verdict"]], served = 0
+  var rows: List<List<Text>> = [[number_cell("#", orders.size), "order", "wanted", "verdict"]]
+  var served = 0
   for index, order in orders {
     (plates, wanted) = (order.plates(), order.wanted())
     shift = puzzle.shift(chef, plates)
     outcome = judge(shift, wanted)
     if outcome.verdict is :served { served += 1 }
-    rows.push(order_cells(index, plates, wanted) + [outcome_text(shift, outcome)])
+    rows.push(order_cells(index, orders.size, plates, wanted) + [outcome_text(shift, outcome)])
   }
 
   is_solved = served == orders.size
   advice = if is_solved { what_next(puzzle) } else { what_to_try(puzzle) }
-  text = "{columns(rows, "")}\n\nServed {served} of {orders.size} orders. {advice}"
+  text = "{columns(rows, "")}\n\nServed {served} of {orders_text(orders.size)}. {advice}"
   Marks { text, is_solved }
 }
 
@@ -112,11 +115,16 @@ fn what_next(solved: Puzzle) -> Text {
   "Solved! Next: sushi show {next.name}"
 }
 
-fn order_cells(index: Size, plates: Row, wanted: Row) -> List<Text> {
-  [numbered(index), plates_text(plates), plates_text(wanted)]
+fn order_cells(index: Size, count: Size, plates: Row, wanted: Row) -> List<Text> {
+  [number_cell("{index + 1}", count), plates_text(plates), plates_text(wanted)]
 }
 
-fn numbered(index: Size) -> Text { "{index + 1}".pad_start(2) }
+// Aligns a cell of the column that numbers `count` rows.
+fn number_cell(text: Str, count: Size) -> Text { text.pad_start(max("{count}".size, 2)) }
+
+fn orders_text(count: Size) -> Text {
+  if count == 1 { "1 order" } else { "{count} orders" }
+}
 
 fn first_line(text: Str) -> Str { text.cut('\n').0 }
 
