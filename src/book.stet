@@ -30,7 +30,7 @@ pub fn find(name: Str) -> Puzzle? {
   none
 }
 
-fn order(plates: Str, wanted: Str) -> Order { Order { plates_text: plates, wanted_text: wanted } }
+fn order(plates: Str, wanted: Str) -> Order { Order(plates, wanted) }
 
 fn numbers(first: Int, last: Int) -> List<Int> { List.filled_by(last - first + 1, i => first + i) }
 

@@ -7,7 +7,11 @@ pub type Value = Int where 0 <= it <= max_value
 
 pub type Malformed {}
 
-pub type BadValue = division_by_zero | negative | too_large
+pub table BadValue | message: Str {
+  division_by_zero | "divides by zero"
+  negative         | "goes below 0"
+  too_large        | "goes above 10^18"
+}
 
 // An operator with a higher rank binds more tightly.
 table Operator | symbol: u8 | rank: Int {

@@ -6,12 +6,15 @@
 //   G -> RT*3                 a word with a count is repeated: RTRTRT
 import ./belt { max_capacity }
 import ./chef { Rules, max_rule_size }
+import ./formula { BadValue, Value }
 import ./menu { Dish }
 import ./row { Row }
 
 pub type Mistake =
   | unknown_dish(Text)
   | bad_count(Text)
+  | bad_formula(Text)
+  | bad_value(Text, BadValue)
   | too_long
   | rule_too_long
   | no_arrow
@@ -23,6 +26,9 @@ pub fn Mistake.message(self) -> Text {
     :unknown_dish(word) =>
       "\"{word}\" isn't on the menu. Write a name such as tuna, or capitals such as TTE"
     :bad_count(word) => "\"{word}\" needs a whole number after its *"
+    :bad_formula(word) =>
+      "\"{word}\" needs a whole number, n or a formula after its *, such as (2*n+1), with no spaces"
+    :bad_value(word, problem) => "the count in \"{word}\" {problem.message}"
     :too_long => "no belt holds more than {max_capacity.with_commas()} plates"
     :rule_too_long => "a rule may append at most {max_rule_size.with_commas()} plates"
     :no_arrow => "a rule needs an arrow, as in: roll -> tuna tuna"
@@ -74,14 +80,15 @@ fn add_rule(edit rules: Rules, rule: Str) {
   rules.set(dish, plates.to_list())
 }
 
-pub fn parse_row(text: Str, max_size: Size = max_capacity) -> Row {
+// If there's an `n`, a count may also be n or a formula.
+pub fn parse_row(text: Str, max_size: Size = max_capacity, n: Value? = none) -> Row {
   claim if succeeds { result.size <= max_size }
 
   var plates = Row.new()
   for word in text.words() {
-    (spelling, digits) = word.cut('*')
+    (spelling, count_text) = word.cut('*')
     dishes = parse_dishes(spelling) else fail Mistake.unknown_dish(word)
-    count = parse_count(digits else "1", word)
+    count = parse_count(count_text else "1", word, n)
     if count > (max_size - plates.size) / dishes.size { fail Mistake.too_long }
     plates.append(dishes, count * dishes.size)
   }
@@ -100,12 +107,17 @@ fn parse_dishes(spelling: Str) -> List<Dish>? {
   dishes
 }
 
-fn parse_count(digits: Str, word: Str) -> Int {
-  if digits.is_empty() or not digits.bytes.all(byte => byte.is_digit()) {
-    fail Mistake.bad_count(word)
+fn parse_count(text: Str, word: Str, n: Value?) -> Int {
+  if not text.is_empty() and text.bytes.all(byte => byte.is_digit()) {
+    return text.to_int() else fail Mistake.too_long
   }
 
-  digits.to_int() else fail Mistake.too_long
+  formula.evaluate(text, n else fail Mistake.bad_count(word)) catch e {
+    fail match e {
+      formula.Malformed(_) => Mistake.bad_formula(word)
+      BadValue(problem) => Mistake.bad_value(word, problem)
+    }
+  }
 }
 
 // Shorter runs of one dish are easier to read written out.

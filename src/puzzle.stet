@@ -1,21 +1,29 @@
 // A puzzle, and the verdict on each of its orders.
 import ./belt { Capacity }
 import ./chef { Chef, Handful }
+import ./formula { Value }
 import ./notation { parse_row }
 import ./row { Row }
 import ./shift { Allowance, Ending, Shift }
 
 // The plates that are on the belt at the start, and those that have to be there at the end.
 // They're kept as text, and only made into rows while the order is played or shown, so that many
-// long orders take no more room than one.
-pub data Order { plates_text: Text, wanted_text: Text }
+// long orders take no more room than one. The orders of a range share their text, and differ in
+// `n`.
+pub data Order { plates_text: Frozen<Text>, wanted_text: Frozen<Text>, n: Value? }
 
-pub fn Order.plates(self) -> Row { sound_row(@plates_text) }
+pub fn Order.new(plates: Str, wanted: Str) -> Order {
+  Order { plates_text: Frozen.of(plates), wanted_text: Frozen.of(wanted), n: none }
+}
 
-pub fn Order.wanted(self) -> Row { sound_row(@wanted_text) }
+pub fn Order.plates(self) -> Row { sound_row(@plates_text.value, @n) }
 
-fn sound_row(text: Str) -> Row {
-  parse_row(text) catch mistake { panic("a puzzle's order is misspelled: {mistake.message()}") }
+pub fn Order.wanted(self) -> Row { sound_row(@wanted_text.value, @n) }
+
+fn sound_row(text: Str, n: Value?) -> Row {
+  parse_row(text, n: n) catch mistake {
+    panic("a puzzle's order is misspelled: {mistake.message()}")
+  }
 }
 
 pub data Puzzle {

@@ -5,9 +5,11 @@
 //   belt: 40
 //   steps: 1000
 //   order: R*39 => T*13
+//   orders 1..12: R*(3*n) => T*n
 //   solution: roll -> tuna
 import ./belt { Capacity, max_capacity }
 import ./chef { Chef, Handful, Rules }
+import ./formula { Value, max_value }
 import ./notation
 import ./puzzle { Order, Puzzle, judge }
 import ./report { count_text, outcome_text, plates_text }
@@ -72,9 +74,11 @@ fn Draft.add_line(edit self, line_number: Size, line: Str) {
     "take" => @handful = parse_limit(key, value, @handful, 1, max_capacity)
     "belt" => @capacity = parse_limit(key, value, @capacity, 1, max_capacity)
     "steps" => @allowance = parse_limit(key, value, @allowance, 0, max_allowance)
-    "order" => @add_order(line_number, value)
-    else => fail BadLine {
-      reason: "\"{key}\" isn't a key. Write task, take, belt, steps, order, hint or solution",
+    "order" => @add_order(line_number, parse_order(value))
+    else => {
+      (first, last) = parse_range(key)
+      order = parse_order(value)
+      for n in first..=last { @add_order(line_number, Order { ..order, n }) }
     }
   }
 }
@@ -92,14 +96,36 @@ fn parse_limit(key: Str, digits: Str, earlier: Int?, least: Int, most: Int) -> I
   fail BadLine { reason: "{key} needs a number from {least} to {most.with_commas()}, in digits" }
 }
 
-fn Draft.add_order(edit self, line_number: Size, value: Str) {
+// Reads `orders A..B`, which is the only key that isn't a single word.
+fn parse_range(key: Str) -> (Value, Value) {
+  if key.words().first() != "orders" {
+    fail BadLine {
+      reason: "\"{key}\" isn't a key. Write task, take, belt, steps, order, orders, hint or solution",
+    }
+  }
+
+  if key.trim_prefix("orders").trim().cut_text("..") is (from, some(to))
+      and from.parse_digits(10) is some(first)
+      and to.parse_digits(10) is some(last)
+      and first <= last <= max_value {
+    return (first, last)
+  }
+
+  fail BadLine { reason: "orders needs a range A..B, such as 1..12, with 0 <= A <= B <= 10^18" }
+}
+
+fn parse_order(value: Str) -> Order {
+  (plates, some(wanted)) = value.cut_text("=>")
+    else fail BadLine { reason: "an order needs => before the wanted plates, as in: RR => T" }
+  Order(plates, wanted)
+}
+
+fn Draft.add_order(edit self, line_number: Size, take order: Order) {
   if @orders.size == max_orders {
     fail BadLine { reason: "a puzzle has at most {max_orders.with_commas()} orders" }
   }
 
-  (plates_text, some(wanted_text)) = value.cut_text("=>")
-    else fail BadLine { reason: "an order needs => before the wanted plates, as in: RR => T" }
-  @orders.push(PlacedOrder { line_number, order: Order { plates_text, wanted_text } })
+  @orders.push(PlacedOrder { line_number, order })
 }
 
 fn Draft.finish(self, name: Str) -> Puzzle {
@@ -125,14 +151,16 @@ fn Draft.finish(self, name: Str) -> Puzzle {
 }
 
 fn check_order(order: Order, capacity: Capacity) {
-  check_row("starting", order.plates_text, capacity)
-  check_row("wanted", order.wanted_text, capacity)
+  check_row("starting", order.plates_text.value, order.n, capacity)
+  check_row("wanted", order.wanted_text.value, order.n, capacity)
 }
 
-fn check_row(side: Str, text: Str, capacity: Capacity) {
-  _ = notation.parse_row(text, capacity) catch mistake {
+fn check_row(side: Str, text: Str, n: Value?, capacity: Capacity) {
+  _ = notation.parse_row(text, capacity, n) catch mistake {
+    when = if n is some(value) { "when n is {value}, " } else { "" }
     reason = match mistake {
-      :too_long => "the {side} plates don't fit on a belt of {count_text(capacity, "plate")}"
+      :too_long => "{when}the {side} plates don't fit on a belt of {count_text(capacity, "plate")}"
+      :bad_value(_, _) => "{when}{mistake.message()}"
       else => mistake.message()
     }
 

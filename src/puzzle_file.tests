@@ -1,3 +1,4 @@
+import ./menu { Dish }
 import ./notation { parse_row }
 
 const sound: List<Text> = [
@@ -79,6 +80,13 @@ test "a bad line is named, with its reason" {
     ("order: RR => T => T", "\"=>\" isn't on the menu"),
     ("order: R*n => T", "\"R*n\" needs a whole number"),
     ("order: R => T*(1)", "\"T*(1)\" needs a whole number"),
+    ("orders1..2: =>", "\"orders1..2\" isn't a key"),
+    ("order 1..2: =>", "\"order 1..2\" isn't a key"),
+    ("orders 1..2: R*n", "an order needs =>"),
+    ("orders 1..2: r*n =>", "\"r*n\" isn't on the menu"),
+    ("orders 1..2: R*2*n =>", "\"R*2*n\" needs a whole number, n or a formula"),
+    ("orders 1..2: R*(n + 1) =>", "\"R*(n\" needs a whole number, n or a formula"),
+    ("solution: S -> T*n", "\"T*n\" needs a whole number after"),
     ("order: R*8 S => T", "the starting plates don't fit on a belt of 8 plates"),
     ("order: => TS*4 E", "the wanted plates don't fit on a belt of 8 plates"),
     ("order: => T*99999999999999999999", "the wanted plates don't fit"),
@@ -100,6 +108,74 @@ test "a puzzle has up to 1,000 orders" {
     == on_line(1006, "a puzzle has at most 1,000 orders")
 }
 
+test "a range goes up, from 0 at the least to 10^18 at the most" {
+  for range in [
+    "", "1", "1..", "..1", "2..1", "-1..1", "+1..2", "1...2", "1 .. 2", "1..2..3", "1..n",
+  ] {
+    expect refusal(with_lines("orders {range}: =>"))?.starts_with(on_line(7, "orders needs"))
+      == true
+  }
+
+  expect parse("", with_lines("orders \t {max_value - 1}..{max_value} : =>")).orders.size == 3
+  expect refusal(with_lines("orders {max_value}..{max_value + 1}: =>")) is not none
+}
+
+test "the range that passes 1,000 orders is refused, however large it is" {
+  expect parse("", with_lines("orders 1..500: =>\norders 0..498: =>")).orders.size == 1000
+  line = each("orders 0..499: =>", "orders 0..{max_value}: R*n =>")
+  expect refusal(with_lines("orders 1..500: =>\n{line}\norder: =>"))
+    == on_line(8, "a puzzle has at most 1,000 orders")
+}
+
+test "the lowest bad n is named, whichever side and mistake it has" {
+  (line, reason) = each(
+    ("1..20: R*n => T*(n*2)", "5, the wanted plates don't fit on a belt of 8 plates"),
+    ("1..20: R*n S*n => T*(6-n)", "5, the starting plates don't fit on a belt of 8 plates"),
+    ("1..20: R*n => T*(6-n)", "7, the count in \"T*(6-n)\" goes below 0"),
+    ("0..20: R*(1/(3-n)) =>", "3, the count in \"R*(1/(3-n))\" divides by zero"),
+    ("0..99: R*(0*2^n) =>", "60, the count in \"R*(0*2^n)\" goes above 10^18"),
+    (
+      "{max_value}..{max_value}: RRRRRRRRRR*n =>",
+      "{max_value}, the starting plates don't fit on a belt of 8 plates",
+    ),
+  )
+  expect refusal(with_lines("orders {line}")) == on_line(7, "when n is {reason}")
+}
+
+type Small = Int where 0 <= it <= 4
+
+// A word that's repeated `times * n + more` times.
+data Term { dishes: List<Dish> where 1 <= it.size <= 3, times: Small, more: Small }
+
+data Line { first: Small, more: Small, is_range: Bool, terms: List<Term> where it.size <= 4 }
+
+fn Term.text(self, n: Int?) -> Text {
+  letters = @dishes.map(dish => dish.name[..1].upper_ascii()).join("")
+  if n is some(value) { return "{letters}*{@times * value + @more}" }
+  if (@times, @more) == (1, 0) { "{letters}*n" } else { "{letters}*({@times}*n+{@more})" }
+}
+
+fn Term.plates(self, n: Int) -> List<Dish> {
+  List.filled(@times * n + @more, @dishes).flat_map(word => word)
+}
+
+// With no rules, a solution only serves an order that wants the plates that it starts with.
+test "orders have the plates that they spell, and come in the file's order" (lines: List<Line>) {
+  var text = "task:\ntake: 1\nbelt: 432\nsteps: 0\nsolution:\norder: =>"
+  var rows: List<List<Dish>> = [[]]
+  for line in lines.first_items(20) {
+    last = if line.is_range { line.first + line.more } else { line.first }
+    key = if line.is_range { "orders {line.first}..{last}" } else { "order" }
+    row = line.terms.map(term => term.text(if line.is_range { none } else { last })).join(" ")
+    text.add("\n{key}: {row} => {row}")
+    for n in line.first..=last { rows.push(line.terms.flat_map(term => term.plates(n))) }
+  }
+
+  orders = parse("", text).orders
+  expect orders.map(order => order.plates().to_list()) == rows
+  expect orders.map(order => order.wanted().to_list()) == rows
+}
+
 test "the first order that the solution fails is named" {
   (lines, failure) = each(
     ("order: RR =>", "(RR => nothing): wrong dish: got T"),
@@ -118,5 +194,9 @@ test "the first order that the solution fails is named" {
 }
 
 test "any text is read or refused" (text: Text) {
-  _ = refusal(with_lines("{each("", "task:", "solution:", "order:", "order: =>")}{text}"))
+  _ = refusal(
+    with_lines(
+      "{each("", "task:", "solution:", "order:", "order: =>", "orders ", "orders 0..2: R*")}{text}"
+    )
+  )
 }
