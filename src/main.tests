@@ -332,3 +332,198 @@ test "the column of numbers widens from 100 orders on" with scenarios {
     )
   })
 }
+
+test "a file's plain orders and ranges are numbered as they come" with scenarios {
+  text = """
+    task: Serve a tuna for every three rolls.
+    take: 3
+    belt: 40
+    steps: 13
+    order: roll*39 => tuna*13
+    orders 5..7: RRR*(n/2) => T*(n/2)   # three more
+    order: =>
+    solution: roll -> tuna
+    """
+  expected = """
+     #  order    wanted   verdict
+     1  R*39     T*13     served in 13 steps
+     2  RRRRRR   TT       served in 2 steps
+     3  R*9      TTT      served in 3 steps
+     4  R*9      TTT      served in 3 steps
+     5  nothing  nothing  served in 0 steps
+
+    Served 5 of 5 orders. Solved!
+    """
+  with_puzzle("thirds.puzzle", text, () => {
+    expect run_command("check thirds.puzzle -", input: "R -> T\n") == printed(0, expected)
+  })
+}
+
+test "a file with mixed line endings shows some of its 120 orders" with scenarios {
+  text = "# by me\rsolution: R -> TT\r\ntask: Double up: two tuna for a roll.\n\n"
+    + "orders 0..119: R*n W => TT*n\r  steps : 2000\rtask: Hold the wasabi. # hot\r"
+    + "solution: W ->\nbelt: 1200\ntake: 1"
+  expected = """
+    Double up: two tuna for a roll.
+    Hold the wasabi.
+
+    The chef takes 1 plate at a time, and the belt holds 1,200.
+    There are 120 orders, with 2,000 steps allowed for each. Some of them:
+
+      #  order    wanted
+      1  W        nothing
+      2  RW       TT
+      3  RRW      TTTT
+      4  RRRW     TTTTTT
+      5  RRRRW    T*8
+      6  RRRRRW   T*10
+     61  R*60 W   T*120
+    120  R*119 W  T*238
+
+    Write your rules in a file, and try them: sushi check mine/double.puzzle FILE
+    """
+  with_puzzle("mine/double.puzzle", text, () => {
+    expect run_command("show mine/double.puzzle") == printed(0, expected)
+  })
+}
+
+test "a file's orders get all five verdicts" with scenarios {
+  text = """
+    task: Serve a tuna for every plate.
+    take: 1
+    belt: 6
+    steps: 4
+    orders 2..3: R*n => T*n
+    order: S => T
+    order: E => T
+    order: GG => TT
+    solution: R -> T; S -> T
+    solution: E -> T; G -> T
+    """
+  expected = """
+     #  order  wanted  verdict
+     1  RR     TT      served in 4 steps
+     2  RRR    TTT     out of time: still working after 4 steps
+     3  S      T       looping: after step 1 the belt is as it was at the start
+     4  E      T       wrong dish: got M
+     5  GG     TT      overflowed: step 2 needs room for more than 6 plates
+
+    Served 1 of 5 orders. Not solved yet.
+    To see the first that went wrong: sushi watch mix.puzzle FILE
+    For a nudge: sushi hint mix.puzzle
+    """
+  with_puzzle("mix.puzzle", text, () => {
+    expect run_command("check mix.puzzle -", input: "R -> A; A -> T; S -> S; E -> M; G -> T*4\n")
+      == printed(1, expected)
+  })
+}
+
+test "watch shows the first of a file's orders that isn't served" with scenarios {
+  text = """
+    task: Halve the rolls into tuna.
+    take: 2
+    belt: 8
+    steps: 4
+    orders 1..3: R*(2^n) => T*(2^(n-1))
+    solution: R -> T
+    """
+  expected = """
+    Order 3 of 3 wants TTTT.
+
+    step  plates  belt        chef
+       0       8  [RR]RRRRRR  R -> AA
+       1       8  [RR]RRRRAA  R -> AA
+       2       8  [RR]RRAAAA  R -> AA
+       3       8  [RR]AAAAAA  R -> AA
+       4       8  [AA]AAAAAA  A -> T  (no time!)
+    out of time: still working after 4 steps
+    """
+  with_puzzle("powers.puzzle", text, () => {
+    expect run_command("watch powers.puzzle -", input: "R -> AA; A -> T\n") == printed(1, expected)
+  })
+}
+
+test "a file's solution is printed without its comments" with scenarios {
+  text = """
+    task: Make one hailstone step.
+    take: 2
+    belt: 600
+    steps: 1000
+    orders 2..31: R*n => T*(n%2*(3*n+1)/2+(1-n%2)*n/2)
+    orders 0..0: R*(2^3^2) => T*(300-40-4*n^n)
+    solution: roll -> avocado bonito
+    solution:   A -> T; B -> T*3   # odd
+    """
+  expected = """
+    roll -> avocado bonito
+    A -> T; B -> T*3
+    """
+  with_puzzle("hail.puzzle", text, () => {
+    expect run_command("solution hail.puzzle") == printed(0, expected)
+  })
+}
+
+test "a solution has to serve its orders within the file's steps" with scenarios {
+  text = """
+    task: Serve a tuna for every roll.
+    hint: One rule will do.
+    take: 1
+    belt: 20
+    steps: 9
+    order: RR => TT
+    orders 5..12: R*n => T*n
+    solution: R -> T
+    """
+  message =
+    "the puzzle's solution fails order 7 (R*10 => T*10): out of time: still working after 9 steps"
+  with_puzzle("tight.puzzle", text, () => {
+    expect run_command("hint tight.puzzle") == refused(message)
+  })
+}
+
+test "a range that outgrows the belt is refused, though the belt comes later" with scenarios {
+  text = """
+    task: Serve two tuna for every roll.
+    take: 1
+
+    orders 1..30: R*n => T*(2*n)
+    belt: 40
+    steps: 100
+    solution: R -> TT
+    """
+  message = "line 4 of the puzzle: when n is 21, the wanted plates don't fit on a belt of 40 plates"
+  with_puzzle("big.puzzle", text, () => {
+    expect run_command("check big.puzzle -", input: "no arrow\n") == refused(message)
+  })
+}
+
+type Few = Int where 1 <= it <= 3
+type Plates = List<Few> where it.size <= 4
+type Spare = Int where 0 <= it <= 12
+
+fn letters(plates: Plates) -> Text { plates.map(dish => ["R", "S", "T"][dish - 1]).join("") }
+
+// With no rules, the solution serves each order as it came. Only the player's rules are generated.
+test "a file's order ends as it would in free play" (
+  word: Plates,
+  for_roll: Plates,
+  for_salmon: Plates,
+  handful: Few,
+  room: Spare,
+  steps: Spare,
+) with scenarios {
+  belt = 3 * (word.size + 1) + room
+  row = "R{letters(word)}*n"
+  limits = "take: {handful}\nbelt: {belt}\nsteps: {steps}"
+  rules = "R -> {letters(for_roll)}; S -> {letters(for_salmon)}"
+  with_puzzle("my.puzzle", "task:\nsolution:\n{limits}\norders 1..3: {row} => {row}", () => {
+    for n in 1..=3 {
+      options = "--take {handful} --belt {belt} --steps {steps} --watch"
+      free = run_command("run - R{letters(word)}*{n} {options}", input: rules).stdout
+      watched = run_command("watch my.puzzle - --order {n}", input: rules).stdout
+
+      // Only a stop is put into other words, and the last belt that's drawn shows it.
+      expect watched.contains(free.cut_text("stopped after").0) and free.starts_with("step")
+    }
+  })
+}
