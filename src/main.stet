@@ -141,9 +141,13 @@ fn watch(puzzle: Puzzle, take rules: Rules, options: Watch) -> u8 {
   shift = puzzle.shift(chef, plates)
   outcome = judge(shift, wanted)
   Console.print("Order {number} of {orders.size} wants {report.plates_text(wanted)}.\n")
-  show_film(shift, outcome.ending, options.from, options.lines)
-  Console.print(report.outcome_text(shift, outcome))
-  if outcome.verdict is :served { 0 } else { 1 }
+  verdict = report.outcome_text(shift, outcome)
+  is_served = outcome.verdict is :served
+
+  // As in free play, the ending's plates are freed before the film's belt is made.
+  show_film(shift, take outcome.ending, options.from, options.lines)
+  Console.print(verdict)
+  if is_served { 0 } else { 1 }
 }
 
 fn perform(command: Command?) -> u8 {
