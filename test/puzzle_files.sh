@@ -52,4 +52,19 @@ write 1 100000000 "$once" "orders 1..3: $word*(250000-n) Z*(400*n) => Z*(400*n) 
 fits 'Served 3 of 3 orders' "$once" check
 fits 'served in 99,999,600 steps' "$once" watch --from 100000000
 fits 'wrong dish' "$(echo "$once" | sed 's/-> A/-> B/')" watch --from 100000000
+
+# The last order has as many words as a file has room for, and ends in a late loop. The player's
+# rules are long, and so is their file.
+letters=$(echo ABCDEFGHIJKLMNOPQRST | sed 's/./& /g')
+word=$(for _ in $(seq 20); do echo "$letters"; done | tr -d ' \n')
+clearing=$(for dish in $letters U Z; do printf '%s ->; ' "$dish"; done)
+rules="$(for dish in $letters; do printf '%s -> %s; ' "$dish" "$dish"; done) Z -> A; U -> $word*250
+$(for dish in V W X Y; do printf '%s -> A*100000; ' "$dish"; done)
+$(head -c 15000000 /dev/zero | tr '\0' '#')"
+for words in "$(yes "$letters" | head -n 24500)" "$(yes 'A*n T B*n S' | head -n 82000)"; do
+  write 1 300000000 "$clearing" "order: $word*1668 Z*12 =>
+order: $word*70487 Z*12 =>
+orders 2..2: $(echo "$words" | tr '\n' ' ' | tr -s ' ') U*700 $word*73000 Z*12 =>"
+  fits '^ 3 .* looping' "$rules" check
+done
 exit "$code"
