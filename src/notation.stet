@@ -84,7 +84,7 @@ fn add_rule(edit rules: Rules, rule: Str) {
 pub fn parse_row(text: Str, max_size: Size = max_capacity, n: Value? = none) -> Row {
   claim if succeeds { result.size <= max_size }
 
-  var plates = Row.new()
+  var plates = Row.with_room(text.words().count())
   for word in text.words() {
     (spelling, count_text) = word.cut('*')
     dishes = parse_dishes(spelling) else fail Mistake.unknown_dish(word)

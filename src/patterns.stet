@@ -124,7 +124,11 @@ fn Runner.new(shift: Shift) -> Runner {
       and result.peak == shift.order.size
   }
 
-  if shift.order.has_word_longer_than(max_word) { fail TooIrregular {} }
+  // An order of too many pieces is given up on here, before it's copied.
+  if shift.order.piece_count() > max_pieces or shift.order.has_word_longer_than(max_word) {
+    fail TooIrregular {}
+  }
+
   handful = shift.chef.handful
   var rules = List<[Dish]?>(), max_change: Size = 1
   for index, dish in Dish.all {

@@ -51,6 +51,16 @@ pub fn Row.new() -> Row {
   Row { pieces: Deque(), size: 0 }
 }
 
+// Returns an empty row that can take this many pieces without growing, which would leave freed
+// blocks with the allocator.
+pub fn Row.with_room(piece_count: Size) -> Row {
+  claim result.size == 0
+
+  var pieces = Deque<Piece>()
+  pieces.reserve(piece_count)
+  Row { pieces, size: 0 }
+}
+
 pub fn Row.of(take plates: List<Dish>) -> Row {
   claim result.plates() == old plates
 
