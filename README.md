@@ -46,7 +46,31 @@ The last one takes 148 million steps, in about a millisecond.
 
 A long result is cut short with `...`. To print all of the plates that the chef stopped with, add `--whole`.
 
-The exit code is 0 if every order was served, or in free play if the chef stopped. Otherwise it's 1, or 2 for a mistake in the command or the rules.
+The exit code is 0 if every order was served, or in free play if the chef stopped. Otherwise it's 1, or 2 for a mistake in the command, the puzzle or the rules.
+
+## Writing a puzzle
+
+For `show`, `check`, `watch`, `hint` and `solution`, a name that ends in `.puzzle` is a file, of up to 1,000,000 bytes. One comes with the game: try `sushi show examples/triples.puzzle`.
+
+    task: Serve a tuna for every three rolls.
+    take: 3
+    belt: 40
+    steps: 1000
+    order: R*39 => T*13
+    orders 1..12: R*(3*n) => T*n
+    hint: One rule will do.
+    solution: roll -> tuna
+
+Line endings, comments and blank lines work as in rules. The keys come in any order, and only `hint` is optional.
+
+- `take`, `belt` and `steps` come once each, in digits. The first two go from 1 to 100,000,000, and `steps` from 0 to 10^15.
+- `task`, `hint` and `solution` may repeat, and each adds a line to its text.
+- `order` gives the starting plates and the wanted ones, spelled as in free play. Either side may be empty, and both must fit on the belt.
+- `orders A..B` gives an order for each n from A to B, where 0 <= A <= B <= 10^18. A puzzle has 1 to 1,000 orders in all, numbered as they come.
+
+In `orders`, a count may also be `n`, or a formula in parentheses, without spaces. It has whole numbers, `n`, more parentheses, and these operators, tightest first: `^` (from the right); `*`, `/` and `%`; `+` and `-`. Division rounds down, and 0^0 is 1. Dividing by zero is a mistake, and so is any value along the way below 0 or above 10^18.
+
+A file with a mistake is refused, and so is one whose solution doesn't serve every order. Each command tries the solution first, so a puzzle whose solution takes long is slow to open.
 
 ## How a run is made
 

@@ -16,12 +16,13 @@ import ./row { Row }
 import ./shift { Allowance, Ending, Shift }
 
 // Sushi Belt Puzzles: write the chef's rules, and fill every order. With no command, it explains
-// how to play. RULES is a file, or - for standard input.
+// how to play, and how to write a puzzle. PUZZLE is a name or a number from the list, or a file
+// whose name ends in .puzzle. RULES is a file, or - for standard input.
 data Options { command: Command? }
 
 type Command =
   | list  // list the puzzles
-  | show(puzzle: cli.Setting)  // read a puzzle, by its name or number
+  | show(puzzle: cli.Setting)  // read a puzzle
   | check(puzzle: cli.Setting, rules: cli.FileOrDash)  // try your rules on all of its orders
   | watch(puzzle: cli.Setting, rules: cli.FileOrDash, Watch)  // see one order step by step
   | hint(puzzle: cli.Setting)  // get a nudge

@@ -3,6 +3,7 @@ import server/scenarios { CommandResult, run_command }
 import ./menu { Dish }
 
 const collatz: [u8] = embed "../examples/collatz.rules"
+const triples: [u8] = embed "../examples/triples.puzzle"
 
 fn with_tool(scene: fn()) {
   scenarios.run(main, autostart: false, files: [("collatz", collatz.utf8_lossy())], scene)
@@ -525,5 +526,17 @@ test "a file's order ends as it would in free play" (
       // Only a stop is put into other words, and the last belt that's drawn shows it.
       expect watched.contains(free.cut_text("stopped after").0) and free.starts_with("step")
     }
+  })
+}
+
+test "the example and the guide's own puzzle can be solved, and the help mentions such files"
+    with scenarios {
+  with_puzzle("triples.puzzle", triples.utf8_lossy(), () => {
+    expect run_command("check triples.puzzle -", input: "R -> TTT").stdout
+      .ends_with("Served 14 of 14 orders. Solved!\n")
+    sample = run_command("").stdout.split_text("\n\n").first_where(text => text.contains("task:"))
+    scenarios.write_file("guide.puzzle", sample else "")
+    expect run_command("solution guide.puzzle") == printed(0, "roll -> tuna")
+    expect run_command("--help").stdout.contains(".puzzle")
   })
 }

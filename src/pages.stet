@@ -28,6 +28,25 @@ const how_to_play = """
       wasabi ->                # append nothing
   """
 
+const own_puzzles = """
+  To write a puzzle of your own, put it in a file whose name ends in .puzzle, and
+  give that name to show, check, watch, hint or solution:
+
+      task: Serve a tuna for every three rolls.
+      take: 3                        # the handful
+      belt: 40                       # how many plates fit
+      steps: 1000                    # allowed for each order
+      order: R*39 => T*13            # the starting plates, and the wanted ones
+      orders 1..12: R*(3*n) => T*n   # an order for each n
+      hint: One rule will do.
+      solution: roll -> tuna
+
+  Only the hint is optional. Repeat task, hint or solution to add a line to it.
+  There may be up to 1,000 orders, and the solution has to serve them all.
+  In orders, a count may be n, or a formula in parentheses with no spaces, made of
+  whole numbers, n and ^ * / % + -. The game comes with examples/triples.puzzle.
+  """
+
 const first_moves = """
   To begin:
 
@@ -43,7 +62,7 @@ pub fn guide() -> Text {
     menu.push(dishes.map(dish => "{Char(dish.letter())} {dish.name}"))
   }
 
-  "{how_to_play}\n\nThe menu:\n\n{columns(menu, "    ")}\n\n{first_moves}"
+  "{how_to_play}\n\nThe menu:\n\n{columns(menu, "    ")}\n\n{own_puzzles}\n\n{first_moves}"
 }
 
 pub fn contents() -> Text {
