@@ -2,6 +2,7 @@
 // command line, the puzzle or the rules couldn't be read.
 import cli
 import io
+import printf
 import system { Stdout }
 import ./belt { Capacity }
 import ./book
@@ -151,12 +152,20 @@ fn watch(puzzle: Puzzle, take rules: Rules, options: Watch) -> u8 {
   if is_served { 0 } else { 1 }
 }
 
+// A task or a hint may come from a stranger's file, which mustn't be able to drive the terminal.
+fn print_prose(text: Str) {
+  if not Terminal.is_terminal(:output) { return Console.print(text) }
+  for line in text.split('\n') {
+    Console.print(line.split('\t').map(part => printf.replace_control_chars(part)).join("\t"))
+  }
+}
+
 fn perform(command: Command?) -> u8 {
   match command {
     none => Console.print(pages.guide())
     :list => Console.print(pages.contents())
-    :show(name) => Console.print(pages.statement(find_puzzle(name)))
-    :hint(name) => Console.print(find_puzzle(name).hint)
+    :show(name) => print_prose(pages.statement(find_puzzle(name)))
+    :hint(name) => print_prose(find_puzzle(name).hint)
     :solution(name) => Console.print(find_puzzle(name).solution)
     :check(name, rules) => return check(find_puzzle(name), read_rules(rules))
     :watch(name, rules, options) => return watch(find_puzzle(name), read_rules(rules), options)

@@ -540,3 +540,13 @@ test "the example and the guide's own puzzle can be solved, and the help mention
     expect run_command("--help").stdout.contains(".puzzle")
   })
 }
+
+test "a file's control characters don't reach a terminal" with scenarios {
+  line = "寿司\t\u{1b}[2J"
+  command = each("show odd.puzzle", "hint odd.puzzle")
+  with_puzzle("odd.puzzle", "task: {line}\nhint: {line}\n{halving}", () => {
+    piped = run_command(command).stdout
+    expect piped.starts_with("{line}\n")
+    expect run_command(command, has_terminal: true).stdout == piped.replace("\u{1b}", "\u{fffd}")
+  })
+}
