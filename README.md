@@ -94,14 +94,17 @@ These hold for any rules, order and limits, and for the code that the command ru
 - When `watch` skips to a step, it starts from exactly the plates that the belt had then.
 - A run never goes on forever, and it never keeps more than 4,096 notes on earlier belts.
 - No run is given a rule of more than 100,000 plates. That every shorter one is accepted is only tested.
+- The reader of puzzle files only gives back a puzzle that has 1 to 1,000 orders, and whose solution serves each of them within its limits. That rule is checked each time that a file is read, and what's proved is that the check is right and misses no order. That all five commands use this reader, and that every sound file is accepted, is only tested.
+- Each operator in a formula gives the exact result, and is refused just when that's below 0 or above 10^18, or it divides by zero. Reading a formula, and so which operator goes first, is only tested.
 
 The proofs begin with the rules, the order and the limits as they were read, and end with the verdict, before it's put into words. They allow a run to crash, or to be slow, but not to give a wrong answer.
 
 ## What's only tested
 
 - That nothing crashes. Indexes and sums are checked as the program runs. When a run is replayed, to find where its loop began, to read its plates off or to show it, the program panics if a step can't be made. Generated games try every way of making a run, with the allowance on both sides of their last step. They cross each of the packed run's thresholds, both scaled down and at the real size.
-- That each puzzle's solution serves all of its orders. Every order is tried.
+- That each built-in puzzle's solution serves all of its orders. Every order is tried.
 - Reading the rules and the order, passing a puzzle's limits to the run, and all that's printed. Generated files mix the three line endings, and the spelling for `--whole` is compared with a plain one, and read back.
+- That a puzzle file's orders have the plates that it spells, and end as they do in free play. Generated files are compared with plain lists of plates and with `run`, and generated formulas with their trees.
 - That a long loop is found in mid-run, and not only when the allowance ends.
-- Memory, through the built program (test/memory.sh, test/endings.sh and test/long_rules.sh, which need GNU time). It stays level over billions of steps. The largest belt, of 100,000,000 plates, takes under 8 MB as a few patterns, unless it's watched. Otherwise it takes under 260 MB in the worst cases that were found, however the run ends, also with `--whole`, and also with 26 rules of 100,000 plates each.
+- Memory, through the built program (test/memory.sh, test/endings.sh, test/long_rules.sh and test/puzzle_files.sh, which need GNU time). It stays level over billions of steps. The largest belt, of 100,000,000 plates, takes under 8 MB as a few patterns, unless it's watched. Otherwise it takes under 260 MB in the worst cases that were found, however the run ends, also with `--whole`, and also with 26 rules of 100,000 plates each. That goes for a puzzle file too, since only one of its orders is held at a time.
 - That some long runs finish within a minute, and can be watched at their last step in that time (test/run.sh). The speeds above were measured by hand.

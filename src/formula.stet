@@ -83,7 +83,27 @@ fn settle(edit pending: List<Pending>, right: Value, rank: Int) -> Value {
   value
 }
 
+spec fn Operator.exact(self, left: Int, right: Int) -> Int? {
+  require right >= 0
+
+  match self {
+    :plus => left + right
+    :minus => left - right
+    :times => left * right
+    :quotient => if right == 0 { none } else { left.floor_div(right) }
+    :remainder => if right == 0 { none } else { left.floor_mod(right) }
+    :power => left.power(right)
+  }
+}
+
 fn Operator.apply(self, left: Value, right: Value) -> Value {
+  // Nothing wraps round or is cut off, and only a result that's out of range is refused.
+  claim if @exact(left, right) is some(exact) and 0 <= exact <= max_value {
+    succeeds and result == exact
+  } else {
+    fails
+  }
+
   if self is :quotient | :remainder and right == 0 { fail BadValue.division_by_zero }
   checked(match self {
     :plus => left + right

@@ -1,8 +1,8 @@
 // A puzzle, and the verdict on each of its orders.
 import ./belt { Capacity }
-import ./chef { Chef, Handful }
+import ./chef { Chef, Handful, Rules }
 import ./formula { Value }
-import ./notation { parse_row }
+import ./notation { parse_row, parse_rules }
 import ./row { Row }
 import ./shift { Allowance, Ending, Shift }
 
@@ -45,6 +45,25 @@ pub fn Puzzle.shift(self, chef: Chef, plates: Row) -> Shift {
   require plates.size <= @capacity
 
   Shift { chef, order: plates, capacity: @capacity, allowance: @allowance }
+}
+
+// The rules are read from the text, so that what's tried is what `sushi solution` prints.
+pub fn Puzzle.solution_rules(self) -> Rules {
+  parse_rules(@solution) catch e {
+    panic("a puzzle's solution is misspelled: {e.mistake.message()}")
+  }
+}
+
+// Whether the rules, within the puzzle's limits, stop with exactly the wanted plates.
+pub spec fn Puzzle.serves(self, rules: Rules, plates: Row, wanted: Row) -> Bool {
+  if plates.size > @capacity { return false }
+  chef = Chef { rules, handful: @handful }
+  shift = Shift { chef, order: plates, capacity: @capacity, allowance: @allowance }
+  any steps in 0..=@allowance {
+    shift.lasts(steps)
+      and shift.plates_after(steps) == wanted.plates()
+      and chef.stops_at(wanted.plates())
+  }
 }
 
 // Returns the index of the first order that the chef doesn't serve.

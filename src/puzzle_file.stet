@@ -35,6 +35,15 @@ pub fn Refusal.message(self) -> Text {
 type BadLine { reason: Text }
 
 pub fn parse(name: Str, text: Str) -> Puzzle {
+  claim if succeeds { 1 <= result.orders.size <= 1000 }
+
+  // Nobody is given a puzzle that can't be solved.
+  claim if succeeds {
+    every order in result.orders {
+      result.serves(result.solution_rules(), order.plates(), order.wanted())
+    }
+  }
+
   var draft = Draft {}
   notation.each_line(text, (line_number, line) => {
     draft.add_line(line_number, line) catch e { fail Refusal.bad_line(line_number, e.reason) }
@@ -56,6 +65,7 @@ type Draft {
   allowance: Allowance? = none,
   orders: List<PlacedOrder> = [],
 }
+  claim @orders.size <= max_orders
 
 // An order's rows are only checked at the end, since the belt may come after it.
 data PlacedOrder { line_number: Size, order: Order }
@@ -168,11 +178,19 @@ fn check_row(side: Str, text: Str, n: Value?, capacity: Capacity) {
   }
 }
 
-// The rules are read again from the text, so that it's what `sushi solution` prints that is tried.
 fn try_solution(puzzle: Puzzle) {
-  rules = notation.parse_rules(puzzle.solution) catch _ { panic("its lines were read before") }
-  chef = Chef { rules, handful: puzzle.handful }
+  claim if succeeds {
+    every order in puzzle.orders {
+      puzzle.serves(puzzle.solution_rules(), order.plates(), order.wanted())
+    }
+  }
+
+  chef = Chef { rules: puzzle.solution_rules(), handful: puzzle.handful }
   for index, order in puzzle.orders {
+    invariant every done in puzzle.orders[..index] {
+      puzzle.serves(chef.rules, done.plates(), done.wanted())
+    }
+
     (plates, wanted) = (order.plates(), order.wanted())
     shift = puzzle.shift(chef, plates)
     outcome = judge(shift, wanted)
