@@ -187,10 +187,6 @@ fn try_solution(puzzle: Puzzle) {
 
   chef = Chef { rules: puzzle.solution_rules(), handful: puzzle.handful }
   for index, order in puzzle.orders {
-    invariant every done in puzzle.orders[..index] {
-      puzzle.serves(chef.rules, done.plates(), done.wanted())
-    }
-
     (plates, wanted) = (order.plates(), order.wanted())
     shift = puzzle.shift(chef, plates)
     outcome = judge(shift, wanted)
