@@ -1,7 +1,7 @@
 # Notes
 
 ## Open questions
-There are none.
+- The ticket for `?` doesn't say what happens if the solution loops, overflows or runs out of time on such an order. It then leaves no plates to want, so the file is refused under rule 5, as in `the puzzle's solution fails order 2 (RRR => ?): looping: ...`.
 
 ## What must always hold
 1. Plates leave the belt in the order they arrived. None is lost or overwritten, even when the belt wraps round or fills.
@@ -14,6 +14,8 @@ There are none.
 8. `--whole` spells exactly the plates that the chef stopped with, in their order.
 9. The largest belt takes at most 260 MB, also with `--whole`, also with 26 rules of 100,000 plates each, and however many of a puzzle's orders fill it.
 10. A file's orders have exactly the plates that it spells, and each ends as it would in free play with the same limits.
+11. A wanted side of `?` stands for the plates that the puzzle's own solution stops with, and the puzzle plays exactly as it would with those spelled out in its file. That includes rule 9.
+12. What an order wants never depends on my rules.
 
 ## Other rules
 - Each puzzle fixes the handful, and in free play the player does.
@@ -27,6 +29,7 @@ There are none.
 - A puzzle may be named by its number. Any puzzle may be played at any time, and no progress is saved.
 - A puzzle file is refused before the player's rules are read, with exit code 2 and nothing on standard output. Its solution is only tried once the rest of it is sound.
 - In an `orders` line, a count that can't be worked out or a row that doesn't fit is reported with the lowest n that it happens for, even if it happens for every n. Parentheses may nest to any depth.
+- The plates for a `?` aren't kept, since they may fill the belt. The solution is run again whenever my chef stops on such an order, so `check` and `watch` take that much longer.
 - A `task`, `hint` or `solution` with nothing after its colon adds an empty line, so a solution may have no rules. A range has no spaces in it.
 - Orders are numbered and counted without commas, as in `Served 1000 of 1000 orders.`
 - `watch` shows the first order that isn't served, or else the first order. It shows 100 steps unless `--lines` says otherwise, and a `--from` past the end shows the last belt. In free play, those two options do nothing without `--watch`.
