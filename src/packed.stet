@@ -109,6 +109,17 @@ pub fn row_after(shift: Shift, steps: Size) -> Row {
   plates(cookbook, tape, earlier)
 }
 
+// This is `row == row_after(shift, steps)`, but it holds one tape, and writes no belt out.
+pub fn has_after(shift: Shift, steps: Size, row: Row) -> Bool {
+  claim result == (row.plates() == shift.plates_after(steps))
+
+  var cookbook = Cookbook.new(shift)
+  cookbook.prepare_leaps(large_table_bits)
+  cookbook.prepare_sweeps()
+  var tape = skip_ahead(cookbook, cookbook.start(), steps)
+  last_difference(cookbook, row, edit tape, steps) is none and tape.size == row.size
+}
+
 fn Run.new(shift: Shift, pace: Pace) -> Run {
   claim result.is_for(shift)
 
@@ -278,7 +289,8 @@ fn first_repeat(
   if cookbook.handful() > 1 {
     ahead.clear()
     row = plates(cookbook, behind, earlier.duplicate())
-    if last_difference(cookbook, row, earlier, alike + period) is some(position) {
+    var tape = skip_ahead(cookbook, earlier, alike + period)
+    if last_difference(cookbook, row, edit tape, alike + period) is some(position) {
       first += position / cookbook.handful() + 1
     }
   }
@@ -321,16 +333,19 @@ fn plates(cookbook: Cookbook, take tape: Tape, take earlier: Tape) -> Row {
   row
 }
 
-// This is `Row.last_difference` for a row and the plates after step `end`, which are as many. Each
-// of those is compared as it's appended, so that a second belt is never written out.
-fn last_difference(cookbook: Cookbook, take row: Row, take earlier: Tape, end: Size) -> Size? {
+// This is `Row.last_difference` for a row and the plates after step `end`, if they're as many. It
+// works a tape from `skip_ahead` up to that step, and compares each plate as it's appended, so that
+// a second belt is never written out.
+fn last_difference(cookbook: Cookbook, row: Row, edit tape: Tape, end: Size) -> Size? {
   spec shift = cookbook.shift
-  spec mine = (old row).plates()
+  spec mine = row.plates()
   spec theirs = shift.plates_after(end)
-  proved require cookbook.follows(earlier) and shift.lasts(end) and mine.size == theirs.size
-  claim (result else -1) == last_unlike(mine, theirs, mine.size)
+  proved require cookbook.follows(tape)
+  proved require tape.steps == 0 or tape.steps + shift.seen_after(tape.steps).size <= end
+  claim cookbook.follows(tape) and tape.steps == end
+  claim if mine.size == theirs.size { (result else -1) == last_unlike(mine, theirs, mine.size) }
 
-  var tape = skip_ahead(cookbook, earlier, end), last: Size? = none
+  var last: Size? = none
 
   // Where the next new plate will be after step `end`. If that's below 0, it will have left.
   var position = tape.size - (end - tape.steps) * cookbook.handful()
@@ -341,15 +356,13 @@ fn last_difference(cookbook: Cookbook, take row: Row, take earlier: Tape, end: S
     var order = copy cookbook.shift.order
     order.remove(order.size - position)
     last = row.last_difference(order)
-    row.remove(position)
   }
 
-  spec kept = max(position, 0)
-  var rest = row.strides(1)
+  var rest = row.strides(1, from: max(position, 0))
   while tape.steps < end {
     // The row has been compared up to `position`, and `rest` goes on from there.
     invariant position == landing(shift, tape.steps, end) and position <= mine.size
-    invariant rest.is_over(mine[kept..], 1) and kept + rest.position() == max(position, 0)
+    invariant rest.is_over(mine, 1) and rest.position() == max(position, 0)
     invariant (last else -1) == last_unlike(mine, theirs, max(position, 0))
     decreases end - tape.steps
 
@@ -357,7 +370,7 @@ fn last_difference(cookbook: Cookbook, take row: Row, take earlier: Tape, end: S
     rule = cookbook.shift.chef.rules.get(cookbook.dish_at(tape, 0)) else panic(went_differently)
     for index, dish in rule.plates {
       invariant position == landing(shift, tape.steps, end) + index
-      invariant rest.is_over(mine[kept..], 1) and kept + rest.position() == max(position, 0)
+      invariant rest.is_over(mine, 1) and rest.position() == max(position, 0)
       invariant (last else -1) == last_unlike(mine, theirs, max(position, 0))
 
       if position >= 0 and rest.next() != dish { last = position }
@@ -377,7 +390,7 @@ fn skip_ahead(cookbook: Cookbook, take earlier: Tape, end: Size) -> Tape {
   claim cookbook.follows(result)
   claim result.steps == 0 or result.steps + shift.seen_after(result.steps).size <= end
 
-  is_early_enough = earlier.steps + cookbook.lap(earlier) <= end
+  is_early_enough = earlier.steps == 0 or earlier.steps + cookbook.lap(earlier) <= end
   var behind = if is_early_enough { earlier } else { cookbook.start() }
   most_seen = max(cookbook.recipes.longest.ceil_div(cookbook.handful()), 1)
   loop {

@@ -362,8 +362,8 @@ pub fn Row.dishes(self) -> List<Dish> {
   dishes
 }
 
-// Goes over the plates at 0, `stride`, 2 * `stride` and so on. It's in the piece before `upcoming`,
-// which has `left` plates from the next of those on, and that's at `index` in its word.
+// Goes over the plates that are `stride` apart. It's in the piece before `upcoming`, which
+// has `left` plates from the next of those on, and that's at `index` in its word.
 pub type Strides {
   row: read Row,
   stride: Size,
@@ -386,11 +386,11 @@ pub spec fn Strides.is_over(self, plates: [Dish], stride: Int) -> Bool {
 // Where the next plate is in the row.
 pub spec fn Strides.position(self) -> Int { joined(@row.pieces.items()[..@upcoming]).size - @left }
 
-pub fn Row.strides(self, stride: Size) -> Strides {
+pub fn Row.strides(self, stride: Size, from: Size = 0) -> Strides {
   require stride > 0
-  claim result.is_over(@plates(), stride) and result.position() == 0
+  claim result.is_over(@plates(), stride) and result.position() == from
 
-  Strides { row: self, stride }
+  Strides { row: self, stride, left: -from }
 }
 
 pub inline fn Strides.next(edit self) -> Dish? {

@@ -103,3 +103,11 @@ test "it visits every so many plates" (parts: List<Part>, stride: Period) {
   while plates.next() is some(dish) { visited.push(dish) }
   expect visited == plates_of(parts).chunks(stride).map(chunk => chunk[0])
 }
+
+test "it can begin its visit anywhere" (parts: List<Part>, from: u8) {
+  var visited = List<Dish>()
+  row = row_of(parts)
+  var plates = row.strides(1, from)
+  while plates.next() is some(dish) { visited.push(dish) }
+  expect visited == plates_of(parts)[min(Int(from), row.size)..]
+}

@@ -112,6 +112,17 @@ pub fn Shift.row_after(self, steps: Size) -> Row {
   patterns.row_after(self, steps) catch patterns.TooIrregular {} { packed.row_after(self, steps) }
 }
 
+// This is `row == @row_after(steps)`, for when there's no room for a second row.
+pub fn Shift.has_after(self, steps: Size, row: Row) -> Bool {
+  claim result == (row.plates() == @plates_after(steps))
+
+  theirs = patterns.row_after(self, steps) catch patterns.TooIrregular {} {
+    return packed.has_after(self, steps, row)
+  }
+
+  row == theirs
+}
+
 // This is `row_after`, on a ring.
 pub fn Shift.belt_after(self, steps: Size) -> Belt {
   claim result.capacity == @capacity and result.plates() == @plates_after(steps)

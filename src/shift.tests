@@ -182,6 +182,37 @@ test "skipping to any step gives the belt that single steps do" (_seed: u64) {
   expect packed.row_after(shift, steps).to_list() == belt.to_list()
 }
 
+// Returns the plates with one more, one fewer or one changed, at either end or anywhere between.
+fn near_misses(plates: [Dish]) -> List<List<Dish>> {
+  if plates.is_empty() { return [[:avocado]] }
+  [0, Sim.below(plates.size), plates.size - 1].flat_map(at => {
+    other = Dish.all[(Int(plates[at]) + 1) % Dish.all.size]
+    (front, back) = (plates[..at], plates[at + 1..])
+    misses: List<List<Dish>> = [
+      front + [plates[at], plates[at]] + back,
+      front + back,
+      front + [other] + back,
+    ]
+    misses
+  })
+}
+
+test "only the plates that single steps leave are recognized after any step" (_seed: u64) {
+  dish_count = sim.one_of([1, 2, 2, 3, 4, 5, 26])
+  handful = sim.one_of([1, 2, 3, 7, 20, 300])
+  chef = Chef { rules: parse_rules(any_rules(dish_count, handful)), handful }
+  order = parse_row(any_order(dish_count))
+  capacity = order.size + sim.one_of([0, 50, 5000])
+  shift = Shift { chef, order, capacity, allowance: Sim.below(sim.one_of([3, 100, 3000])) }
+  var belt = shift.start(), steps: Size = 0
+  while steps < shift.allowance and chef.step(edit belt) is :worked { steps += 1 }
+  left = belt.to_list()
+  for plates in near_misses(left) + [left, []] {
+    expect shift.has_after(steps, Row.of(plates)) == (plates == left)
+    expect packed.has_after(shift, steps, Row.of(plates)) == (plates == left)
+  }
+}
+
 // Each rule appends exactly a handful, so the run can only end in a loop. It shuffles the dishes
 // that the chef sees, which makes the loop long, and the last dish never comes back, which makes it
 // start late.
