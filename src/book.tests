@@ -4,7 +4,10 @@ import ./puzzle { Verdict, judge }
 
 fn verdicts(puzzle: Puzzle, rules: Str) -> List<Verdict> {
   chef = Chef { rules: parse_rules(rules), handful: puzzle.handful }
-  puzzle.orders.map(order => judge(puzzle.shift(chef, order.plates()), order.wanted()).verdict)
+  puzzle.orders.map(order => {
+    plates = order.plates()
+    judge(puzzle.shift(chef, plates), puzzle.wanted(order, plates)).verdict
+  })
 }
 
 test "every puzzle's solution serves all of its orders" {
@@ -52,6 +55,7 @@ test "the orders ask for what the tasks say" {
 
 fn has_order(puzzle: Puzzle, plates: Str, wanted: Str) -> Bool {
   puzzle.orders.any(
-    each => each.plates() == parse_row(plates) and each.wanted() == parse_row(wanted)
+    each => each.plates() == parse_row(plates)
+      and puzzle.wanted(each, each.plates()).matches(parse_row(wanted))
   )
 }

@@ -139,10 +139,11 @@ fn watch(puzzle: Puzzle, take rules: Rules, options: Watch) -> u8 {
   }
 
   order = orders[number - 1]
-  (plates, wanted) = (order.plates(), order.wanted())
+  plates = order.plates()
+  wanted = puzzle.wanted(order, plates)
   shift = puzzle.shift(chef, plates)
   outcome = judge(shift, wanted)
-  Console.print("Order {number} of {orders.size} wants {report.plates_text(wanted)}.\n")
+  Console.print("Order {number} of {orders.size} wants {report.wanted_text(wanted)}.\n")
   verdict = report.outcome_text(shift, outcome)
   is_served = outcome.verdict is :served
 

@@ -3,8 +3,8 @@ import unicode
 import ./book
 import ./chef { Chef }
 import ./menu { Dish }
-import ./puzzle { Puzzle, judge }
-import ./report { count_text, outcome_text, plates_text, steps_text }
+import ./puzzle { Puzzle, Wanted, judge }
+import ./report { count_text, outcome_text, plates_text, steps_text, wanted_text }
 import ./row { Row }
 
 const how_to_play = """
@@ -80,7 +80,8 @@ pub fn statement(puzzle: Puzzle) -> Text {
   var rows: List<List<Text>> = [[number_cell("#", orders.size), "order", "wanted"]]
   for index, order in orders {
     if index < 6 or index == orders.size / 2 or index == orders.size - 1 {
-      rows.push(order_cells(index, orders.size, order.plates(), order.wanted()))
+      plates = order.plates()
+      rows.push(order_cells(index, orders.size, plates, puzzle.wanted(order, plates)))
     }
   }
 
@@ -106,7 +107,8 @@ pub fn marks(puzzle: Puzzle, chef: Chef) -> Marks {
   var rows: List<List<Text>> = [[number_cell("#", orders.size), "order", "wanted", "verdict"]]
   var served = 0
   for index, order in orders {
-    (plates, wanted) = (order.plates(), order.wanted())
+    plates = order.plates()
+    wanted = puzzle.wanted(order, plates)
     shift = puzzle.shift(chef, plates)
     outcome = judge(shift, wanted)
     if outcome.verdict is :served { served += 1 }
@@ -134,8 +136,8 @@ fn what_next(solved: Puzzle) -> Text {
   "Solved! Next: sushi show {next.name}"
 }
 
-fn order_cells(index: Size, count: Size, plates: Row, wanted: Row) -> List<Text> {
-  [number_cell("{index + 1}", count), plates_text(plates), plates_text(wanted)]
+fn order_cells(index: Size, count: Size, plates: Row, wanted: Wanted) -> List<Text> {
+  [number_cell("{index + 1}", count), plates_text(plates), wanted_text(wanted)]
 }
 
 // Aligns a cell of the column that numbers `count` rows.

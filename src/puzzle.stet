@@ -2,6 +2,7 @@
 import ./belt { Capacity }
 import ./chef { Chef, Handful, Rules }
 import ./formula { Value }
+import ./menu { Dish }
 import ./notation { parse_row, parse_rules }
 import ./row { Row }
 import ./shift { Allowance, Ending, Shift }
@@ -9,16 +10,42 @@ import ./shift { Allowance, Ending, Shift }
 // The plates that are on the belt at the start, and those that have to be there at the end.
 // They're kept as text, and only made into rows while the order is played or shown, so that many
 // long orders take no more room than one. The orders of a range share their text, and differ in
-// `n`.
-pub data Order { plates_text: Frozen<Text>, wanted_text: Frozen<Text>, n: Value? }
+// `n`. An order that wants `?` is given its `answer` when the puzzle's solution is tried.
+pub data Order {
+  plates_text: Frozen<Text>,
+  wanted_text: Frozen<Text>,
+  n: Value?,
+  answer: Answer? = none,
+}
+
+// The plates that the solution left may fill a belt. So this only keeps what it takes to make them
+// again, and the short text that they're shown as.
+pub data Answer { solution: Frozen<Chef>, steps: Size, text: Text }
+
+// The plates that an order wants: a row, or those that a run has after some steps.
+pub type Wanted = spelled(Row) | left_by(shift: Shift, steps: Size, text: Str)
+
+pub spec fn Wanted.plates(self) -> [Dish] {
+  match self {
+    :spelled(row) => row.plates()
+    :left_by(shift, steps, _) => shift.plates_after(steps)
+  }
+}
+
+pub fn Wanted.matches(self, plates: Row) -> Bool {
+  claim result == (plates.plates() == @plates())
+
+  match self {
+    :spelled(row) => plates == row
+    :left_by(shift, steps, _) => shift.has_after(steps, plates)
+  }
+}
 
 pub fn Order.new(plates: Str, wanted: Str) -> Order {
   Order { plates_text: Frozen.of(plates), wanted_text: Frozen.of(wanted), n: none }
 }
 
 pub fn Order.plates(self) -> Row { sound_row(@plates_text.value, @n) }
-
-pub fn Order.wanted(self) -> Row { sound_row(@wanted_text.value, @n) }
 
 fn sound_row(text: Str, n: Value?) -> Row {
   parse_row(text, n: n) catch mistake {
@@ -47,6 +74,12 @@ pub fn Puzzle.shift(self, chef: Chef, plates: Row) -> Shift {
   Shift { chef, order: plates, capacity: @capacity, allowance: @allowance }
 }
 
+// `plates` are the order's starting plates. They're borrowed, so that they're only held once.
+pub fn Puzzle.wanted(self, order: Order, plates: Row) -> Wanted {
+  answer = order.answer else return :spelled(sound_row(order.wanted_text.value, order.n))
+  :left_by(@shift(answer.solution.value, plates), answer.steps, answer.text)
+}
+
 // The rules are read from the text, so that what's tried is what `sushi solution` prints.
 pub fn Puzzle.solution_rules(self) -> Rules {
   parse_rules(@solution) catch e {
@@ -55,7 +88,7 @@ pub fn Puzzle.solution_rules(self) -> Rules {
 }
 
 // Whether the rules, within the puzzle's limits, stop with exactly the wanted plates.
-pub spec fn Puzzle.serves(self, rules: Rules, plates: Row, wanted: Row) -> Bool {
+pub spec fn Puzzle.serves(self, rules: Rules, plates: Row, wanted: Wanted) -> Bool {
   if plates.size > @capacity { return false }
   chef = Chef { rules, handful: @handful }
   shift = Shift { chef, order: plates, capacity: @capacity, allowance: @allowance }
@@ -69,11 +102,12 @@ pub spec fn Puzzle.serves(self, rules: Rules, plates: Row, wanted: Row) -> Bool 
 // Returns the index of the first order that the chef doesn't serve.
 pub fn Puzzle.first_unserved(self, chef: Chef) -> Size? {
   @orders.find_where(order => {
-    judge(@shift(chef, order.plates()), order.wanted()).verdict is not :served
+    plates = order.plates()
+    judge(@shift(chef, plates), @wanted(order, plates)).verdict is not :served
   })
 }
 
-pub fn judge(shift: Shift, wanted: Row) -> Outcome {
+pub fn judge(shift: Shift, wanted: Wanted) -> Outcome {
   claim shift.ends_with(result.ending)
 
   // Only the exact plates will do, and the chef has to have stopped.
@@ -87,7 +121,7 @@ pub fn judge(shift: Shift, wanted: Row) -> Outcome {
 
   ending = shift.run()
   verdict: Verdict = match ending {
-    :stopped(_, plates) => if plates == wanted { :served } else { :wrong_dish }
+    :stopped(_, plates) => if wanted.matches(plates) { :served } else { :wrong_dish }
     :overflowed(_) => :overflowed
     :looping(_, _) => :looping
     :out_of_time => :out_of_time

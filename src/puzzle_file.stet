@@ -6,13 +6,14 @@
 //   steps: 1000
 //   order: R*39 => T*13
 //   orders 1..12: R*(3*n) => T*n
+//   orders 13..20: R*n => ?
 //   solution: roll -> tuna
 import ./belt { Capacity, max_capacity }
 import ./chef { Chef, Handful, Rules }
 import ./formula { Value, max_value }
 import ./notation
-import ./puzzle { Order, Puzzle, judge }
-import ./report { count_text, outcome_text, plates_text }
+import ./puzzle { Answer, Order, Puzzle, judge }
+import ./report { count_text, ending_text, outcome_text, plates_text, wanted_text }
 import ./shift { Allowance, max_allowance }
 
 const max_orders = 1000
@@ -40,7 +41,7 @@ pub fn parse(name: Str, text: Str) -> Puzzle {
   // Nobody is given a puzzle that can't be solved.
   claim if succeeds {
     every order in result.orders {
-      result.serves(result.solution_rules(), order.plates(), order.wanted())
+      result.serves(result.solution_rules(), order.plates(), result.wanted(order, order.plates()))
     }
   }
 
@@ -49,9 +50,7 @@ pub fn parse(name: Str, text: Str) -> Puzzle {
     draft.add_line(line_number, line) catch e { fail Refusal.bad_line(line_number, e.reason) }
   })
 
-  puzzle = draft.finish(name)
-  try_solution(puzzle)
-  puzzle
+  try_solution(draft.finish(name))
 }
 
 // The lines that have been read so far. `rules` are the solution's.
@@ -162,8 +161,12 @@ fn Draft.finish(self, name: Str) -> Puzzle {
 
 fn check_order(order: Order, capacity: Capacity) {
   check_row("starting", order.plates_text.value, order.n, capacity)
-  check_row("wanted", order.wanted_text.value, order.n, capacity)
+  if not wants_answer(order) {
+    check_row("wanted", order.wanted_text.value, order.n, capacity)
+  }
 }
+
+fn wants_answer(order: Order) -> Bool { order.wanted_text.value.trim() == "?" }
 
 fn check_row(side: Str, text: Str, n: Value?, capacity: Capacity) {
   _ = notation.parse_row(text, capacity, n) catch mistake {
@@ -178,21 +181,45 @@ fn check_row(side: Str, text: Str, n: Value?, capacity: Capacity) {
   }
 }
 
-fn try_solution(puzzle: Puzzle) {
+// Returns the puzzle with an answer for each `?`.
+fn try_solution(puzzle: Puzzle) -> Puzzle {
   claim if succeeds {
-    every order in puzzle.orders {
-      puzzle.serves(puzzle.solution_rules(), order.plates(), order.wanted())
+    every order in result.orders {
+      result.serves(result.solution_rules(), order.plates(), result.wanted(order, order.plates()))
     }
   }
 
-  chef = Chef { rules: puzzle.solution_rules(), handful: puzzle.handful }
+  solution = Frozen.of(Chef { rules: puzzle.solution_rules(), handful: puzzle.handful })
+  var orders = List<Order>()
   for index, order in puzzle.orders {
-    (plates, wanted) = (order.plates(), order.wanted())
-    shift = puzzle.shift(chef, plates)
-    outcome = judge(shift, wanted)
-    if outcome.verdict is not :served {
-      verdict = outcome_text(shift, outcome)
-      fail Refusal.unserved(index + 1, plates_text(plates), plates_text(wanted), verdict)
+    if wants_answer(order) {
+      orders.push(Order { ..order, answer: find_answer(puzzle, solution, index + 1, order) })
+    } else {
+      try_order(puzzle, solution.value, index + 1, order)
+      orders.push(order)
     }
   }
+
+  Puzzle { ..puzzle, orders }
+}
+
+fn try_order(puzzle: Puzzle, solution: Chef, number: Size, order: Order) {
+  plates = order.plates()
+  wanted = puzzle.wanted(order, plates)
+  shift = puzzle.shift(solution, plates)
+  outcome = judge(shift, wanted)
+  if outcome.verdict is not :served {
+    verdict = outcome_text(shift, outcome)
+    fail Refusal.unserved(number, plates_text(plates), wanted_text(wanted), verdict)
+  }
+}
+
+// A solution that doesn't stop leaves no plates to want, so it fails the order.
+fn find_answer(puzzle: Puzzle, solution: Frozen<Chef>, number: Size, order: Order) -> Answer {
+  plates = order.plates()
+  shift = puzzle.shift(solution.value, plates)
+  ending = shift.run()
+  :stopped(steps, left) =
+    ending else fail Refusal.unserved(number, plates_text(plates), "?", ending_text(shift, ending))
+  Answer { solution, steps, text: plates_text(left) }
 }

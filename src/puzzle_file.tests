@@ -20,6 +20,16 @@ fn refusal(text: Str) -> Text? {
   none
 }
 
+fn wanted_rows(puzzle: Puzzle) -> List<List<Dish>> {
+  puzzle.orders.map(order => {
+    plates = order.plates()
+    match puzzle.wanted(order, plates) {
+      :spelled(row) => row.to_list()
+      :left_by(shift, steps, _) => shift.row_after(steps).to_list()
+    }
+  })
+}
+
 fn on_line(number: Int, reason: Str) -> Text { "line {number} of the puzzle: {reason}" }
 
 test "keys come in any order, and lines are read as in rules" {
@@ -98,8 +108,45 @@ test "a bad line is named, with its reason" {
 
 test "either side of an order may be empty, or fill the belt" {
   puzzle = parse("", with_lines("order:=>\norder: WW=>\nsolution: W ->\norder: egg*8 => EE*4"))
-  expect puzzle.orders.map(order => (order.plates().size, order.wanted().size))
-    == [(4, 2), (0, 0), (2, 0), (8, 8)]
+  expect puzzle.orders.map(order => order.plates().size) == [4, 0, 2, 8]
+  expect wanted_rows(puzzle).map(row => row.size) == [2, 0, 0, 8]
+}
+
+test "a lone ? wants what the solution leaves, which may be nothing" {
+  mark = each("?", " ? ", "\t?\t# a comment?", "?#")
+  lines = "order: RRR =>{mark}\norders 0..2: WW*n=>{mark}\norder: RR => T\norder: S*8 =>{mark}"
+  puzzle = parse("", with_lines("{lines}\nsolution: W ->"))
+  expect wanted_rows(puzzle)
+    == ["TT", "T", "", "", "", "T", "S*8"].map(row => parse_row(row).to_list())
+}
+
+test "a ? anywhere else in an order is a bad line" {
+  key = each("order", "orders 1..2")
+  order = each(
+    "? => T",
+    "? => ?",
+    "RR ? => ?",
+    "?",
+    "RR => T ?",
+    "RR => ? T",
+    "RR => T?",
+    "RR => ?T",
+    "RR => ? ?",
+    "RR => ??",
+    "RR => ?*1",
+    "RR => ?*0",
+    "RR => ?*n",
+    "RR => T*?",
+    "RR => T*0 ?",
+    "RR => ? => ?",
+    "RR => => ?",
+  )
+  expect refusal(with_lines("{key}: {order}"))?.starts_with(on_line(7, "")) == true
+}
+
+test "an order with a ? still has to start with plates that fit" {
+  expect refusal(with_lines("orders 1..20: R*n => ?"))
+    == on_line(7, "when n is 9, the starting plates don't fit on a belt of 8 plates")
 }
 
 test "a puzzle has up to 1,000 orders" {
@@ -171,9 +218,9 @@ test "orders have the plates that they spell, and come in the file's order" (lin
     for n in line.first..=last { rows.push(line.terms.flat_map(term => term.plates(n))) }
   }
 
-  orders = parse("", text).orders
-  expect orders.map(order => order.plates().to_list()) == rows
-  expect orders.map(order => order.wanted().to_list()) == rows
+  puzzle = parse("", text)
+  expect puzzle.orders.map(order => order.plates().to_list()) == rows
+  expect wanted_rows(puzzle) == rows
 }
 
 test "the first order that the solution fails is named" {
@@ -191,6 +238,20 @@ test "the first order that the solution fails is named" {
   )
   expect refusal(with_lines("{lines}\norder: => T"))
     == "the puzzle's solution fails order 2 {failure}"
+}
+
+test "a solution that doesn't stop fails an order with a ?, in its turn" {
+  (plates, rule, verdict) = each(
+    ("R*8", "", "out of time: still working after 3 steps"),
+    ("SS", "S -> SS", "looping: after step 1 the belt is as it was at the start"),
+    ("SS", "S -> T*9", "overflowed: step 1 needs room for more than 8 plates"),
+  )
+  lines = "order: {plates} => ?\nsolution: {rule}"
+  expect refusal(with_lines("order: R*6 => ?\n{lines}\norder: => T"))
+    == "the puzzle's solution fails order 3 ({plates} => ?): {verdict}"
+  expect refusal(with_lines("order: => T\n{lines}"))
+    == "the puzzle's solution fails order 2 (nothing => T): wrong dish: got nothing"
+  expect refusal(with_lines("{lines}\norder: => ? ?"))?.starts_with(on_line(9, "")) == true
 }
 
 test "any text is read or refused" (text: Text) {

@@ -1,6 +1,6 @@
 // Puts the ends of runs into words.
 import ./notation { row_text, write_row }
-import ./puzzle { Outcome }
+import ./puzzle { Outcome, Wanted }
 import ./row { Row }
 import ./shift { Ending, Shift }
 
@@ -44,6 +44,13 @@ fn timeout_text(shift: Shift) -> Text { "still working after {steps_text(shift.a
 
 pub fn plates_text(plates: Row) -> Text {
   if plates.size == 0 { no_plates } else { row_text(plates, row_width) }
+}
+
+pub fn wanted_text(wanted: Wanted) -> Text {
+  match wanted {
+    :spelled(plates) => plates_text(plates)
+    :left_by(_, _, text) => text
+  }
 }
 
 pub fn steps_text(steps: Int) -> Text { count_text(steps, "step") }
