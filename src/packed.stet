@@ -327,7 +327,7 @@ fn plates(cookbook: Cookbook, take tape: Tape, take earlier: Tape) -> Row {
 
   // If those are too few, the rest are what's left of the order.
   prove from == 0 or shift.size_after(from) <= (steps - from) * shift.chef.handful
-  var row = if appended.size < size { copy cookbook.shift.order } else { Row.new() }
+  var row = if appended.size < size { cookbook.shift.order.duplicate() } else { Row.new() }
   row.append_plates(appended)
   row.remove(row.size - size)
   row

@@ -69,6 +69,16 @@ pub fn Row.of(take plates: List<Dish>) -> Row {
   row
 }
 
+// This is `copy`, but it can take one more piece without growing.
+pub fn Row.duplicate(self) -> Row {
+  claim result.plates() == @plates()
+
+  var pieces = Deque<Piece>()
+  pieces.reserve(@pieces.size + 1)
+  for piece in @pieces { pieces.push_back(piece) }
+  Row { pieces, size: @size }
+}
+
 // Rows are equal if their plates are, however they're cut into pieces.
 pub Row is Equal {
   fn equals(self, other: Row) -> Bool {
