@@ -67,6 +67,7 @@ Line endings, comments and blank lines work as in rules. The keys come in any or
 - `task`, `hint` and `solution` may repeat, and each adds a line to its text.
 - `order` gives the starting plates and the wanted ones, spelled as in free play. Either side may be empty, and both must fit on the belt.
 - `orders A..B` gives an order for each n from A to B, where 0 <= A <= B <= 10^18. A puzzle has 1 to 1,000 orders in all, numbered as they come.
+- In either, the wanted side may be a lone `?`, as in `orders 1..40: R*n => ?`. It stands for the plates that the solution stops with on that order, which may be none, and the order then plays as if they were spelled out.
 
 In `orders`, a count may also be `n`, or a formula in parentheses, without spaces. It has whole numbers, `n`, more parentheses, and these operators, tightest first: `^` (from the right); `*`, `/` and `%`; `+` and `-`. Division rounds down, and 0^0 is 1. Dividing by zero is a mistake, and so is any value along the way below 0 or above 10^18.
 

@@ -538,6 +538,7 @@ test "the example and the guide's own puzzle can be solved, and the help mention
     scenarios.write_file("guide.puzzle", sample else "")
     expect run_command("solution guide.puzzle") == printed(0, "roll -> tuna")
     expect run_command("--help").stdout.contains(".puzzle")
+    expect run_command("").stdout.contains("a lone ?")
   })
 }
 

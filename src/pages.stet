@@ -43,6 +43,7 @@ const own_puzzles = """
 
   Only the hint is optional. Repeat task, hint or solution to add a line to it.
   There may be up to 1,000 orders, and the solution has to serve them all.
+  To want whatever plates the solution stops with, write a lone ? after the =>.
   In orders, a count may be n, or a formula in parentheses with no spaces, made of
   whole numbers, n and ^ * / % + -. The game comes with examples/triples.puzzle.
   """
