@@ -79,6 +79,7 @@ A file with a mistake is refused, and so is one whose solution doesn't serve eve
 - Any other belt is packed down to the plates that the chef looks at, at one to five bits each (src/packed.stet). Tables make many steps at a time: about ten billion a second for Post's example on a processor with AVX-512, and half that without. Loops are looked for between stretches of steps, with a few packed belts and up to 4,096 short notes on earlier ones, however long the run goes on.
 - The plain run, `Shift.plain_run`, makes one step at a time on a ring with a byte for each plate. Only the tests call it.
 - `watch` skips to the first step that it shows by patterns or on a packed belt, and makes the steps that it shows on the ring.
+- To judge an order with `?`, the solution is run again, and its plates are compared with the player's as they're appended.
 
 bench/load.sh has the load that the program was tuned on.
 
@@ -96,6 +97,7 @@ These hold for any rules, order and limits, and for the code that the command ru
 - A run never goes on forever, and it never keeps more than 4,096 notes on earlier belts.
 - No run is given a rule of more than 100,000 plates. That every shorter one is accepted is only tested.
 - The reader of puzzle files only gives back a puzzle that has 1 to 1,000 orders, and whose solution serves each of them within its limits. That rule is checked each time that a file is read, and what's proved is that the check is right and misses no order. That all five commands use this reader, and that every sound file is accepted, is only tested.
+- An order with `?` wants exactly the plates that the solution stops with, and a player's plates are compared with all of them. The player's rules play no part in what's wanted. Recognizing the `?`, and the wanted plates as they're printed, are only tested.
 - Each operator in a formula gives the exact result, and is refused just when that's below 0 or above 10^18, or it divides by zero. Reading a formula, and so which operator goes first, is only tested.
 
 The proofs begin with the rules, the order and the limits as they were read, and end with the verdict, before it's put into words. They allow a run to crash, or to be slow, but not to give a wrong answer.
@@ -106,6 +108,7 @@ The proofs begin with the rules, the order and the limits as they were read, and
 - That each built-in puzzle's solution serves all of its orders. Every order is tried.
 - Reading the rules and the order, passing a puzzle's limits to the run, and all that's printed. Generated files mix the three line endings, and the spelling for `--whole` is compared with a plain one, and read back.
 - That a puzzle file's orders have the plates that it spells, and end as they do in free play. Generated files are compared with plain lists of plates and with `run`, and generated formulas with their trees.
+- That a puzzle with `?` prints what it would with those plates spelled out. Generated puzzles are played both ways.
 - That a long loop is found in mid-run, and not only when the allowance ends.
-- Memory, through the built program (test/memory.sh, test/endings.sh, test/long_rules.sh and test/puzzle_files.sh, which need GNU time). It stays level over billions of steps. The largest belt, of 100,000,000 plates, takes under 8 MB as a few patterns, unless it's watched. Otherwise it takes under 260 MB in the worst cases that were found, however the run ends, also with `--whole`, and also with 26 rules of 100,000 plates each. That goes for a puzzle file too, since only one of its orders is held at a time.
+- Memory, through the built program (test/memory.sh, test/endings.sh, test/long_rules.sh, test/puzzle_files.sh and test/answers.sh, which need GNU time). It stays level over billions of steps. The largest belt, of 100,000,000 plates, takes under 8 MB as a few patterns, unless it's watched. Otherwise it takes under 260 MB in the worst cases that were found, however the run ends, also with `--whole`, and also with 26 rules of 100,000 plates each. That goes for a puzzle file too, since only one of its orders is held at a time, and the plates for a `?` aren't kept.
 - That some long runs finish within a minute, and can be watched at their last step in that time (test/run.sh). The speeds above were measured by hand.

@@ -285,6 +285,10 @@ fn first_repeat(
 
   // The tapes look alike from here on, so they're the same once any unseen difference has left.
   alike = behind.steps
+  prove shift.looks_alike(alike, alike + period) by {
+    tapes_look_as_belts_do(cookbook, behind, ahead)
+  }
+
   var first = alike
   if cookbook.handful() > 1 {
     ahead.clear()
@@ -295,7 +299,10 @@ fn first_repeat(
     }
   }
 
-  proof if shift.chef.handful == 1 { all_are_seen(shift, alike) }
+  proof if shift.chef.handful == 1 {
+    all_are_seen(shift, alike)
+    all_are_seen(shift, alike + period)
+  }
 
   proof loop_is_found(cookbook, inside, period, alike, first)
   if first + period <= cookbook.shift.allowance {
@@ -345,6 +352,8 @@ fn last_difference(cookbook: Cookbook, row: Row, edit tape: Tape, end: Size) -> 
   claim cookbook.follows(tape) and tape.steps == end
   claim if mine.size == theirs.size { (result else -1) == last_unlike(mine, theirs, mine.size) }
 
+  // That the run gets so far is only known once the tape has.
+  spec is_comparable = shift.lasts(end) and mine.size == theirs.size
   var last: Size? = none
 
   // Where the next new plate will be after step `end`. If that's below 0, it will have left.
@@ -352,7 +361,7 @@ fn last_difference(cookbook: Cookbook, row: Row, edit tape: Tape, end: Size) -> 
   if position > 0 {
     // That many plates at the front are what's left of the order.
     prove tape.steps == 0 and position == landing(shift, 0, end)
-    proof order_lands(shift, end, position, mine)
+    proof if is_comparable { order_lands(shift, end, position, mine) }
     var order = copy cookbook.shift.order
     order.remove(order.size - position)
     last = row.last_difference(order)
@@ -361,17 +370,26 @@ fn last_difference(cookbook: Cookbook, row: Row, edit tape: Tape, end: Size) -> 
   var rest = row.strides(1, from: max(position, 0))
   while tape.steps < end {
     // The row has been compared up to `position`, and `rest` goes on from there.
-    invariant position == landing(shift, tape.steps, end) and position <= mine.size
-    invariant rest.is_over(mine, 1) and rest.position() == max(position, 0)
-    invariant (last else -1) == last_unlike(mine, theirs, max(position, 0))
+    invariant cookbook.follows(tape) and tape.steps <= end and rest.is_over(mine, 1)
+    invariant if is_comparable {
+      position == landing(shift, tape.steps, end)
+        and position <= mine.size
+        and rest.position() == max(position, 0)
+        and (last else -1) == last_unlike(mine, theirs, max(position, 0))
+    }
+
     decreases end - tape.steps
 
-    proof rule_lands(shift, tape.steps, end)
+    proof if is_comparable { rule_lands(shift, tape.steps, end) }
+    if not cookbook.sees(tape, 0) { panic(went_differently) }
     rule = cookbook.shift.chef.rules.get(cookbook.dish_at(tape, 0)) else panic(went_differently)
     for index, dish in rule.plates {
-      invariant position == landing(shift, tape.steps, end) + index
-      invariant rest.is_over(mine, 1) and rest.position() == max(position, 0)
-      invariant (last else -1) == last_unlike(mine, theirs, max(position, 0))
+      invariant rest.is_over(mine, 1)
+      invariant if is_comparable {
+        position == landing(shift, tape.steps, end) + index
+          and rest.position() == max(position, 0)
+          and (last else -1) == last_unlike(mine, theirs, max(position, 0))
+      }
 
       if position >= 0 and rest.next() != dish { last = position }
       position += 1

@@ -75,7 +75,12 @@ pub fn Row.duplicate(self) -> Row {
 
   var pieces = Deque<Piece>()
   pieces.reserve(@pieces.size + 1)
-  for piece in @pieces { pieces.push_back(piece) }
+  for index, piece in @pieces {
+    invariant identical(pieces.items(), @pieces.items()[..index])
+
+    pieces.push_back(piece)
+  }
+
   Row { pieces, size: @size }
 }
 
