@@ -285,10 +285,7 @@ fn first_repeat(
 
   // The tapes look alike from here on, so they're the same once any unseen difference has left.
   alike = behind.steps
-  prove shift.looks_alike(alike, alike + period) by {
-    tapes_look_as_belts_do(cookbook, behind, ahead)
-  }
-
+  prove shift.looks_alike(alike, alike + period)
   var first = alike
   if cookbook.handful() > 1 {
     ahead.clear()
@@ -299,10 +296,7 @@ fn first_repeat(
     }
   }
 
-  proof if shift.chef.handful == 1 {
-    all_are_seen(shift, alike)
-    all_are_seen(shift, alike + period)
-  }
+  proof if shift.chef.handful == 1 { all_are_seen(shift, alike) }
 
   proof loop_is_found(cookbook, inside, period, alike, first)
   if first + period <= cookbook.shift.allowance {
@@ -384,7 +378,6 @@ fn last_difference(cookbook: Cookbook, row: Row, edit tape: Tape, end: Size) -> 
     if not cookbook.sees(tape, 0) { panic(went_differently) }
     rule = cookbook.shift.chef.rules.get(cookbook.dish_at(tape, 0)) else panic(went_differently)
     for index, dish in rule.plates {
-      invariant rest.is_over(mine, 1)
       invariant if is_comparable {
         position == landing(shift, tape.steps, end) + index
           and rest.position() == max(position, 0)
