@@ -57,4 +57,12 @@ fits 'Served 1 of 1 order' "$solution" check
 fits '^ 1 .* looping' "$solution; Z -> A" check
 write 2 "$solution" "order: U*1980 Z*12 $words => ?"
 fits 'served in 990 steps' "$solution" watch --from 1000
+
+# The worst case that was found: all of the solution's rules are long, and are held while the
+# player's, from a long file, end in a late loop.
+longest=$(for dish in ${letters#A} U V W X Y Z; do printf '%s -> T*100000; ' "$dish"; done)
+write 1 "$longest" "order: $word*1668 Z*12 => ?
+order: $word*70487 Z*12 => ?
+order: $words U*700 $word*73000 Z*12 => ?"
+fits '^ 3 .* looping' "$solution; Z -> A $(head -c 15000000 /dev/zero | tr '\0' '#')" check
 exit "$code"
