@@ -20,3 +20,43 @@ The owner has since decided all of these, and NOTES.md and README.md have the ru
 - **Should a lone carriage return end a line?** Only LF and CR LF do. In a file with just CRs, the first comment hides every rule after it, with no warning. Such a file could be accepted, or refused.
 - **Should free play print its whole result?** A verdict is cut at about 30 characters, and a drawn belt at 44 plates, so a longer irregular result can't be read. An option could print it.
 - **Are two and a half copies "a couple"?** The worst case found now takes 237 MB when watched, where a plain belt takes 95. Less would mean comparing belts without writing them out.
+
+## 2027-01-07: review after puzzle files and `?`
+
+### What was tried
+- 116,000 random puzzle files with `?`, formulas, shuffled keys and mixed line endings, through the built program, against a separate model that remembers every belt. 50,000 were sound, and were checked and watched. Refusals, wanted plates, verdicts and watched belts all agreed.
+- 1,580 random puzzles with `?` on the largest belt, with handfuls of up to 30,000,000. None crashed, or took over 20 seconds or 233 MB.
+- About 150 runs aimed at the 260 MB rule, with late loops, orders of many words and rules files of up to 60 MB. That's where the bug is.
+- A misplaced `?`, ranges and formulas at their limits, control characters, odd file names, links, a folder, a file cut short, and each solution piped into `check`.
+
+No wrong verdict was found.
+
+### Bug, not yet fixed
+1. **Checking a puzzle file can take 304 MB, where 260 is the limit.** It was seen when the player's long rules are spelled by name, and the puzzle has orders of many words that fill the belt and loop.
+
+   ```sh
+   # Usage: try DISH NAME PAIRS
+   try() {
+     others=$(echo ABCDEFGHIJKLMNOPQRSUVWXY | tr -d $1)
+     { echo "$1 -> $1; T -> T; Z -> $1"
+       for dish in $(echo $others | sed 's/./& /g'); do
+         echo "$dish ->" $(yes $2 | head -n 99999) tuna
+       done; } > big.rules
+     printf 'task:\nbelt: 100000000\nsteps: 300000000\ntake: 1\nsolution:\n' > big.puzzle
+     echo "orders 1..2:" $(yes "$1 T" | head -n $3) "$others*30 $1T*15000000 Z*12 => ?" >> big.puzzle
+     env time -f '%M KB' sushi check big.puzzle big.rules
+   }
+   try X xiaolongbao 249000   # 304 MB, with 28 MB of rules and a 996 KB puzzle
+   try X X 249000             # 259 MB, with the same rules spelled in capitals
+   try A avocado 50000        # 270 MB, with 18 MB of rules and a 200 KB puzzle
+   try A A 50000              # 234 MB
+   ```
+
+   - **The right answer:** at most 260 MB, of 1,024 KB each. Rule 9 in NOTES.md promises that "also with 26 rules of 100,000 plates each, and however many of a puzzle's orders fill it", and README.md says that it holds for a puzzle file. Both files are within every limit.
+   - **What it did:** it said that both orders loop, and peaked as shown, each time that it was run.
+   - **Also seen:** with the rules in capitals, and padded to 30 MB by a comment, such a puzzle took 313 MB. `watch` reached 302 MB on a similar one. An order of just three words took 263 MB, with 17 MB of rules that were mostly a comment. Free play stayed under 230 MB in the eight cases that were tried.
+
+### For the owner to decide
+- **Should a player be able to read all that an order wants?** With the solution `R -> T` and `order: R AB*20 => ?`, at a handful of 1, the rules `R -> E` get "wrong dish". But `check` and `watch` cut the wanted plates and the served ones to the same `ABABABABABABABABABABABABABABAB ...`. With `?` the plates aren't in the file either, so the only way to see them is to run the solution in free play. The verdict could name the first plate that differs, or `--whole` could work here too.
+- **Does a puzzle of 1,000 large orders have to open quickly?** The solution needn't make a single step for it to be slow. With `orders 1..1000: Z*n A B A B … => ?`, of 498,000 words, and no rule for Z, `hint` took 133 s, and `check` was stopped after 200. With 25 rules of 100,000 plates and `orders 1..1000: A Z*n => ?`, which is one step each, `hint` took 13 s and `check` 45. Nobody is likely to write those by hand, but a shared file could have them.
+- **Should `#` start a comment in a task or a hint?** It does, as the ticket asked. So `task: Puzzle #3: serve the rolls` is shown as `Puzzle`, with no warning, and there's no way to write a `#`.
