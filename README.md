@@ -85,28 +85,32 @@ bench/load.sh has the load that the program was tuned on.
 
 ## What's proved
 
-These hold for any rules, order and limits, and for the code that the command runs. They're measured against a plain list of plates (`Shift.ends_with` in src/shift.stet), and the lemmas are in src/proofs/.
+These hold for any rules, order and limits, and for the code that the command runs. Each run is measured against the same game on a plain list of plates (`Shift.ends_with` in src/shift.stet). The lemmas are in src/proofs/.
 
-- Plates leave in the order they arrived, and none is lost or overwritten. That's proved of a row of patterns, and of the ring when it wraps round or fills. A packed belt holds just the plates that the chef will look at, in their order, whether it's worked by single steps, by tables or in vector lanes. The rest are worked out again correctly when they're needed.
+- Plates leave in the order they arrived, and none is lost or overwritten, even when the belt wraps round or fills. That holds for each way of making a run that's described above.
 - A run is called a loop only if two of its steps had exactly the same plates, and such a run would never have ended. The repeat that's reported is the first.
 - A run is out of time only if it made every step that it was allowed, and hadn't stopped or repeated itself. So no repeat within the allowance is missed.
 - A stop is reported only if the chef stopped in time, with the plates that are reported, and an overflow only if a step's plates didn't fit.
-- Only one ending meets those rules, so the fast runs and the plain one can't disagree.
+- A run has only one right ending, so the fast ways of making it can't disagree with the plain one.
 - An order is served if the chef stopped in time with exactly the wanted plates, and only then. Each other verdict matches the ending, too.
 - When `watch` skips to a step, it starts from exactly the plates that the belt had then.
-- A run never goes on forever, and it never keeps more than 4,096 notes on earlier belts.
-- No run is given a rule of more than 100,000 plates. That every shorter one is accepted is only tested.
-- The reader of puzzle files only gives back a puzzle that has 1 to 1,000 orders, and whose solution serves each of them within its limits. That rule is checked each time that a file is read, and what's proved is that the check is right and misses no order. That all five commands use this reader, and that every sound file is accepted, is only tested.
-- An order with `?` wants exactly the plates that the solution stops with, and a player's plates are compared with all of them. The player's rules play no part in what's wanted. Recognizing the `?`, and the wanted plates as they're printed, are only tested.
-- Each operator in a formula gives the exact result, and is refused just when that's below 0 or above 10^18, or it divides by zero. Reading a formula, and so which operator goes first, is only tested.
+- A run never goes on forever. However long it is, it keeps at most 4,096 short notes on earlier belts. The rest of its memory is only tested.
+- No run is given a rule of more than 100,000 plates.
+- A puzzle file is accepted only if it has 1 to 1,000 orders, and its solution serves each of them within its limits. That's checked each time that a file is read, and the check is proved right.
+- An order with `?` wants exactly the plates that the solution stops with, so what it wants doesn't depend on the player's rules.
+- Each operator in a formula gives the exact result. It's refused just when that's below 0 or above 10^18, or it divides by zero.
 
-The proofs begin with the rules, the order and the limits as they were read, and end with the verdict, before it's put into words. They allow a run to crash, or to be slow, but not to give a wrong answer.
+The proofs allow a run to crash or to be slow, but not to give a wrong verdict. They leave out the work before and after it, which is only tested:
+
+- Reading rules, orders and puzzle files, and accepting every sound one. That includes recognizing a `?`, and which operator in a formula goes first.
+- That every command has a puzzle file checked, and that the player's rules are judged on the right order, limits and wanted plates.
+- All that's printed, including the wanted plates, the count of served orders and `Solved!`, and the exit code.
 
 ## What's only tested
 
 - That nothing crashes. Indexes and sums are checked as the program runs. When a run is replayed, to find where its loop began, to read its plates off or to show it, the program panics if a step can't be made. Generated games try every way of making a run, with the allowance on both sides of their last step. They cross each of the packed run's thresholds, both scaled down and at the real size.
 - That each built-in puzzle's solution serves all of its orders. Every order is tried.
-- Reading the rules and the order, passing a puzzle's limits to the run, and all that's printed. Generated files mix the three line endings, and the spelling for `--whole` is compared with a plain one, and read back.
+- Reading and printing, as listed above. Generated files mix the three line endings, and the spelling for `--whole` is compared with a plain one, and read back.
 - That a puzzle file's orders have the plates that it spells, and end as they do in free play. Generated files are compared with plain lists of plates and with `run`, and generated formulas with their trees.
 - That a puzzle with `?` prints what it would with those plates spelled out. Generated puzzles are played both ways.
 - That a long loop is found in mid-run, and not only when the allowance ends.
