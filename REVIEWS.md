@@ -60,3 +60,55 @@ No wrong verdict was found.
 - **Should a player be able to read all that an order wants?** With the solution `R -> T` and `order: R AB*20 => ?`, at a handful of 1, the rules `R -> E` get "wrong dish". But `check` and `watch` cut the wanted plates and the served ones to the same `ABABABABABABABABABABABABABABAB ...`. With `?` the plates aren't in the file either, so the only way to see them is to run the solution in free play. The verdict could name the first plate that differs, or `--whole` could work here too.
 - **Does a puzzle of 1,000 large orders have to open quickly?** The solution needn't make a single step for it to be slow. With `orders 1..1000: Z*n A B A B … => ?`, of 498,000 words, and no rule for Z, `hint` took 133 s, and `check` was stopped after 200. With 25 rules of 100,000 plates and `orders 1..1000: A Z*n => ?`, which is one step each, `hint` took 13 s and `check` 45. Nobody is likely to write those by hand, but a shared file could have them.
 - **Should `#` start a comment in a task or a hint?** It does, as the ticket asked. So `task: Puzzle #3: serve the rolls` is shown as `Puzzle`, with no warning, and there's no way to write a `#`.
+
+## 2027-01-07: second review, of time and long runs
+
+The review above looked at puzzle files and memory, so this one looked elsewhere. The code hasn't changed since, and that review's bug is still open.
+
+### What was tried
+- Inputs aimed at the shortcuts in looking for a loop. The proofs allow those to take any time, and that's where the bugs are.
+- 5,500 random games of 20,000 to 3,000,000 steps, against a separate model. Each was also run with the allowance at its last step, one less and one more. Verdicts, `--whole` and a watched belt all agreed. About 290 of the games ran under valgrind, which has no AVX-512.
+- 9,600 games with 30 million steps allowed, in a random search for slow ones. None crashed, or took over two seconds.
+- 25 games that make billions of steps at once by patterns. Each could be watched at its end and in the middle.
+- Output on a terminal, options at their limits, odd spaces in rules, a file given twice over or in the wrong place, and the 15 tasks against their sample orders.
+
+No wrong verdict was found.
+
+### Bugs, not yet fixed
+Both break the spec's "tens of millions of steps in seconds", which is rule 6 in NOTES.md. Both inputs were built for the purpose, and no random game came near them.
+
+1. **A loop of three million steps takes four minutes, and the time grows with the square of its length.** The order is the first 1,024 plates of the Thue-Morse sequence, in rolls and tuna, and then a row of salmon. Every plate just goes round.
+
+   ```sh
+   word=R
+   for i in $(seq 10); do word=$word$(echo $word | tr RT TR); done
+   echo 'R -> R; S -> S; T -> T' > keep.rules
+   sushi run keep.rules "$word S*300000" --take 1                       # 2.3 s
+   sushi run keep.rules "$word S*1000000" --take 1 --belt 30000000      # 26 to 36 s
+   sushi run keep.rules "$word S*3000000" --take 1 --belt 30000000      # 251 s
+   sushi run keep.rules "$word S*20000000" --take 1 --belt 30000000     # stopped after 300 s
+   sushi run keep.rules "T${word#R} S*20000000" --take 1 --belt 30000000   # 0.4 s
+   ```
+
+   - **The right answer:** `looping: after step 20,001,024 the belt is as it was at the start`, within seconds. The last line differs by one plate, and gets that answer at once.
+   - **What it did:** it gave the right verdict where it finished, in the times shown. At that rate, the 20 million steps would take about three hours. `check` is as slow on a puzzle file with such an order: 36 s with `S*1000000`.
+
+2. **96 million steps take a minute, when a long count on a short belt is followed by a very long belt.** These rules count in binary for 92 million steps on about 500 plates, and then put 96 million salmon on the belt.
+
+   ```sh
+   cat > counter.rules <<RULES
+   Z -> P Q*22; O -> U V*23; M -> X N*23
+   P -> O*25; Q -> Z*25; U -> Z*24; V -> O*24; N -> M*24
+   X -> B*23976; B -> S*96000; S -> S*24
+   RULES
+   sushi run counter.rules 'Z*504 M*24' --take 24 --belt 100000000 --steps 92000000    # 0.3 s
+   sushi run counter.rules 'Z*504 M*24' --take 24 --belt 100000000 --steps 96000000    # 57 s
+   sushi run counter.rules 'Z*504 M*24' --take 24 --belt 100000000 --steps 97000000    # 11 s
+   sushi run counter.rules 'O*504 M*24' --take 24 --belt 100000000 --steps 100000000   # 1.8 s
+   ```
+
+   - **The right answer:** out of time, within seconds. The first line is the count alone, and the last skips the count and makes more steps on the long belt, so the two together need about two seconds.
+   - **What it did:** it said out of time, in the times shown. With `Z*480 M*24`, 45 million steps took 11 s.
+
+### For the owner to decide
+- **Should `check` make a puzzle's file name safe to print?** When a puzzle isn't solved, its advice has the name as it is. A name with an escape sequence in it, such as one that clears the screen, reaches the terminal, though `show` replaces it with U+FFFD. That could matter for a stranger's file that's named by `*.puzzle`. And for `my first.puzzle`, the advice is `sushi hint my first.puzzle`, which can't be run as it's written.
