@@ -24,3 +24,60 @@ expect "$verdict" "$keep" run - "$thue_morse S*20000000" --take 1 --belt 3000000
 printf 'task:\ntake: 1\nbelt: 30000000\nsteps: 100000000\nsolution:\norder: %s => ?\n' \
   "$thue_morse S*20000000" > round.puzzle
 expect "$verdict" "$keep" check round.puzzle -
+
+# The other cases are drawn. Set SEED to draw different ones.
+seed=${SEED:-1}
+
+# Usage: draw CHOICE...
+draw() {
+  seed=$(((seed * 1103515245 + 12345) % 2147483648))
+  shift $((seed / 65536 % $#))
+  drawn=$1
+}
+
+# Usage: with_commas NUMBER
+with_commas() { echo "$1" | sed -e :a -e 's/\([0-9]\)\([0-9]\{3\}\)\($\|,\)/\1,\2\3/' -e ta; }
+
+# Usage: odd_word KIND DOUBLINGS
+# Words in R and T that resemble themselves at every scale.
+odd_word() {
+  word=R
+  last=T
+  for _ in $(seq "$2"); do
+    case $1 in
+      thue_morse) word=$word$(echo "$word" | tr RT TR) ;;
+      doubling) word=$(echo "$word" | sed 's/R/rt/g; s/T/rr/g' | tr rt RT) ;;
+      fibonacci) next=$word$last; last=$word; word=$next ;;
+    esac
+  done
+  echo "$word"
+}
+
+# Belts that look almost the same at nearly every step: long rows of one pattern, with an odd word
+# after each. The plates just go round, and the last row is the longest, so the loop is one lap. It
+# starts a step late, and the unused rule keeps it from being worked as patterns.
+for kind in thue_morse doubling fibonacci; do
+  for pattern in S SSSE SESSESESSESSE; do
+    for doublings in 2 11; do
+      odd=$(odd_word "$kind" "$doublings")
+      draw 1 2 3 40
+      row_count=$drawn
+      order=W
+      lap=1
+      for row in $(seq "$row_count"); do
+        draw 1 1 1 2 1000
+        copies=$((20000000 / row_count / ${#pattern} / drawn))
+        [ "$row" -lt "$row_count" ] || copies=$((20000000 / row_count / ${#pattern} + 2))
+        order="$order $pattern*$copies $odd"
+        lap=$((lap + ${#pattern} * copies + ${#odd}))
+      done
+
+      rules="$keep; E -> E; W -> S; Z -> Z*300"
+      verdict="looping: after step $(with_commas $((lap + 1))) the belt is as it was after step 1"
+      draw $((lap + 1)) $((lap * 3 / 2)) 1000000000000000
+      expect "$verdict" "$rules" run - "$order" --take 1 --belt "$lap" --steps "$drawn"
+      draw $lap $((lap - 1000))
+      expect 'out of time' "$rules" run - "$order" --take 1 --belt "$lap" --steps "$drawn"
+    done
+  done
+done
