@@ -113,6 +113,48 @@ pub fn Bits.duplicate(self) -> Bits {
   Bits { bytes, head: @head, tail: @tail }
 }
 
+// Whether the queues have the same bits, as far as they both go.
+pub spec fn Bits.agrees_with(self, other: Bits) -> Bool {
+  (mine, theirs) = (@items(), other.items())
+  every at in 0..min(mine.size, theirs.size) { mine[at] == theirs[at] }
+}
+
+// Whether the queues differ in the `max_bits` from `offset` on, as far as they both go.
+pub inline fn Bits.differs_near(self, other: Bits, offset: Size) -> Bool {
+  proved require @is_valid() and other.is_valid()
+  spec mine = @items()
+  spec theirs = other.items()
+  claim result == any at in offset..min(offset + max_bits, min(mine.size, theirs.size)) {
+    mine[at] != theirs[at]
+  }
+
+  count = min(min(@size(), other.size()) - offset, max_bits)
+  if count <= 0 { return false }
+  (a, b) = (@read(offset, count), other.read(offset, count))
+  proof if a != b { highest_difference(a, b, count) }
+  a != b
+}
+
+// Returns the first multiple of `max_bits` near which the queues differ.
+pub fn Bits.difference(self, other: Bits) -> Size? {
+  proved require @is_valid() and other.is_valid()
+  claim (result is none) == @agrees_with(other)
+
+  var offset: Size = 0
+  while offset < min(@size(), other.size()) {
+    invariant every at in 0..min(offset, min(@size(), other.size())) {
+      @items()[at] == other.items()[at]
+    }
+
+    decreases max(@size() - offset, 0)
+
+    if @differs_near(other, offset) { return offset }
+    offset += max_bits
+  }
+
+  none
+}
+
 // Returns the last offset at which both queues have a bit, and those bits differ.
 pub fn Bits.last_difference(self, other: Bits) -> Size? {
   proved require @is_valid() and other.is_valid()

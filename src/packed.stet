@@ -2,7 +2,7 @@
 import ./alphabet { codes_read_back, knows_every_plate }
 import ./bits { number_of }
 import ./chef { Step }
-import ./fingerprint { Fingerprint, follows_append, follows_removal }
+import ./matcher { Matcher }
 import ./menu { Dish }
 import ./recipes { recipe_is_rule }
 import ./row { Row, last_unlike, steps_apart }
@@ -186,8 +186,8 @@ fn short_period(cookbook: Cookbook, tape: Tape, longest: Size) -> Size? {
   none
 }
 
-// Returns how many steps bring the tape back, if that's no more than `longest`. The fingerprints
-// only save time: it takes the plates themselves to rule a match in.
+// Returns how many steps bring the tape back, if that's no more than `longest`. It takes about as
+// long as making those steps and reading the tape, whichever plates it has.
 fn long_period(cookbook: Cookbook, tape: Tape, longest: Size) -> Size? {
   spec shift = cookbook.shift
   proved require cookbook.follows(tape)
@@ -198,50 +198,22 @@ fn long_period(cookbook: Cookbook, tape: Tape, longest: Size) -> Size? {
   }
 
   if longest == 0 { return none }
-  var scout = tape.duplicate(), wanted = Fingerprint.of([]), covered: Size = 0
-  cover(cookbook, tape, edit wanted, edit covered)
-  var fingerprint = copy wanted
+  var scout = tape.duplicate(), matcher = Matcher.new()
   for made in 0..longest {
     invariant cookbook.follows(scout) and scout.steps == tape.steps + made
-    invariant fingerprint.is_of(shift.seen_after(scout.steps))
-      and covered == shift.seen_after(scout.steps).size
     invariant looks_away(shift, tape.steps, made)
 
     proof if not shift.lasts(scout.steps + 1) {
       ending_looks_away(cookbook, tape.steps, made, longest)
     }
 
-    if not cookbook.sees(scout, 0) { return none }
-    proof follows_removal(fingerprint, shift.seen_after(scout.steps))
-    fingerprint.remove_first(cookbook.dish_at(scout, 0))
     if cookbook.step(edit scout) is not :worked { return none }
-    covered -= 1
-    proof seen_moves_up(cookbook.recipes, shift, scout.steps - 1, 1)
-    prove shift.seen_after(scout.steps)[..covered] == shift.seen_after(scout.steps - 1)[1..]
-    cover(cookbook, scout, edit fingerprint, edit covered)
-    proof tapes_look_as_belts_do(cookbook, scout, tape)
-    if fingerprint.matches(wanted) and scout.looks_like(tape) { return made + 1 }
+    proof tapes_look_as_belts_do(cookbook, tape, scout)
+    gone = (made + 1) * cookbook.recipes.alphabet.width
+    if scout.size == tape.size and matcher.matches(tape.seen, scout.seen, gone) { return made + 1 }
   }
 
   none
-}
-
-// Adds the rest of the dishes that the chef will see to the fingerprint of the first `covered`.
-inline fn cover(cookbook: Cookbook, tape: Tape, edit fingerprint: Fingerprint, edit covered: Size) {
-  spec seen = cookbook.shift.seen_after(tape.steps)
-  proved require cookbook.follows(tape)
-    and covered <= seen.size
-    and fingerprint.is_of(seen[..covered])
-  claim covered == seen.size and fingerprint.is_of(seen)
-
-  while cookbook.sees(tape, covered) {
-    decreases seen.size - covered
-
-    next = Fingerprint.of([cookbook.dish_at(tape, covered)])
-    proof follows_append(fingerprint, seen[..covered], next, [seen[covered]])
-    fingerprint.append(next)
-    covered += 1
-  }
 }
 
 // Finds where a loop of the given length begins, by running two tapes that are that far apart. They

@@ -311,8 +311,7 @@ pub fn Tape.duplicate(self) -> Tape {
 pub fn Tape.clear(edit self) { (@seen, @lacking, @size) = (Bits.new(), 0, 0) }
 
 pub spec fn Tape.is_like(self, other: Tape) -> Bool {
-  (mine, theirs) = (@seen.items(), other.seen.items())
-  @size == other.size and every at in 0..min(mine.size, theirs.size) { mine[at] == theirs[at] }
+  @size == other.size and @seen.agrees_with(other.seen)
 }
 
 // Whether the chef will do the same from now on with both tapes. Their unseen plates may differ.
