@@ -25,6 +25,13 @@ printf 'task:\ntake: 1\nbelt: 30000000\nsteps: 100000000\nsolution:\norder: %s =
   "$thue_morse S*20000000" > round.puzzle
 expect "$verdict" "$keep" check round.puzzle -
 
+# A long count in binary on a short belt, and then 96 million salmon.
+counter='Z -> P Q*22; O -> U V*23; M -> X N*23
+P -> O*25; Q -> Z*25; U -> Z*24; V -> O*24; N -> M*24'
+expect 'out of time: still working after 96,000,000 steps' \
+  "$counter; X -> B*23976; B -> S*96000; S -> S*24" \
+  run - 'Z*504 M*24' --take 24 --belt 100000000 --steps 96000000
+
 # The other cases are drawn. Set SEED to draw different ones.
 seed=${SEED:-1}
 
