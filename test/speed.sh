@@ -88,3 +88,22 @@ for kind in thue_morse doubling fibonacci; do
     done
   done
 done
+
+# Belts that suddenly change their length. Each count ends after the given step, and the belt then
+# grows to millions of plates that nearly repeat. The allowance ends at any point after that.
+while read -r digits count_end; do
+  for row in 'S*96000' 'SSSEE*19200'; do
+    for later in 1000000 4000000 7000000; do
+      draw 100 500 999
+      rules="$counter; X -> B*$((24 * drawn)); B -> $row"
+      draw 1 2 3 4 5
+      steps=$((count_end + later * drawn / 5))
+      expect "out of time: still working after $(with_commas $steps) steps" \
+        "$rules; S -> S*24; E -> E*24" \
+        run - "Z*$((24 * digits)) M*24" --take 24 --belt 100000000 --steps "$steps"
+    done
+  done
+done <<COUNTS
+20 44040191
+21 92274687
+COUNTS
