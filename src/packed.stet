@@ -79,10 +79,10 @@ pub fn run(shift: Shift, pace: Pace = Pace {}) -> Ending {
       return :stopped(steps, plates(run.cookbook, take run.tape, take run.earlier))
     }
 
-    var period = short_period(run.cookbook, run.tape, pace.short_loop + run.laps - earlier_laps)
+    var period = find_period(run.cookbook, run.tape, pace.short_loop + run.laps - earlier_laps)
     if period is none and (is_last or next_search <= steps < shift.allowance / 2) {
       longest = run.trail.longest_loop(run.cookbook, run.tape)
-      period = long_period(run.cookbook, run.tape, longest)
+      period = find_period(run.cookbook, run.tape, longest)
       proof if period is none { is_fresh_if_it_looks_away(shift, steps, longest) }
       next_search = search_factor * steps
     }
@@ -169,26 +169,9 @@ fn Run.walk_leg(edit self, pace: Pace) -> Step {
   :worked
 }
 
-// Returns how many steps bring the tape back, if that's no more than `longest`.
-fn short_period(cookbook: Cookbook, tape: Tape, longest: Size) -> Size? {
-  proved require cookbook.follows(tape)
-  claim if result is some(period) { first_looks_back(cookbook.shift, tape.steps, period) }
-
-  var scout = tape.duplicate()
-  for made in 0..longest {
-    invariant cookbook.follows(scout) and scout.steps == tape.steps + made
-
-    if cookbook.step(edit scout) is not :worked { return none }
-    proof tapes_look_as_belts_do(cookbook, scout, tape)
-    if scout.looks_like(tape) { return made + 1 }
-  }
-
-  none
-}
-
 // Returns how many steps bring the tape back, if that's no more than `longest`. It takes about as
 // long as making those steps and reading the tape, whichever plates it has.
-fn long_period(cookbook: Cookbook, tape: Tape, longest: Size) -> Size? {
+fn find_period(cookbook: Cookbook, tape: Tape, longest: Size) -> Size? {
   spec shift = cookbook.shift
   proved require cookbook.follows(tape)
   claim if result is some(period) {
