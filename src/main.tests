@@ -801,3 +801,38 @@ test "a refused solution's first wrong plate is named, if a row is cut short" wi
     expect run_command("hint slip.puzzle") == refused(message)
   })
 }
+
+// The first plate that differs, worked out on plain text.
+fn plain_difference(got: Str, wanted: Str) -> Text {
+  var at: Size = 0
+  while got.get(at) == wanted.get(at) { at += 1 }
+  names = [got, wanted].map(row => if at < row.size { row[at..at + 1] } else { "nothing" })
+  "(plate {(at + 1).with_commas()}: got {names[0]}, wanted {names[1]})"
+}
+
+type Copies = Int where 0 <= it <= 20
+
+// Both rows begin with the copies of a word. The unused rule has the solution run on a packed belt.
+test "a wrong dish can always be told from the wanted one" (
+  word: Plates,
+  copies: Copies,
+  got_end: Plates,
+  wanted_end: Plates,
+) with scenarios {
+  front = "ET{letters(word)}".repeat(copies)
+  (got, wanted) = ("{front}{letters(got_end)}", "{front}{letters(wanted_end)}")
+  (side, unused) = each((wanted[..], ""), ("?", ""), ("?", "; Z -> Z*300"))
+  text = "task:\ntake: 1\nbelt: 200\nsteps: 1\norder: W => {side}\nsolution: W -> {wanted}{unused}"
+  with_puzzle("my.puzzle", text, () => {
+    lines = run_command("watch my.puzzle -", input: "W -> {got}").stdout.lines()
+    verdict = lines[lines.size - 1]
+    if got == wanted {
+      expect verdict == "served in 1 step"
+    } else if lines[0].contains("...") or verdict.contains("...") {
+      expect verdict.ends_with(" {plain_difference(got, wanted)}")
+    } else {
+      shown = verdict.trim_prefix("wrong dish: got ").trim_prefix("nothing")
+      expect notation.parse_row(shown) == notation.parse_row(got)
+    }
+  })
+}
