@@ -455,6 +455,71 @@ pub fn Row.each_run(self, visit: fn(Dish, Size) -> Bool) {
   if run > 0 { _ = visit(dish, run) }
 }
 
+// Returns the plate that has `position` others in front of it, if the row goes so far.
+pub fn Row.get(self, position: Size) -> Dish? {
+  claim result == @plates().get(position)
+
+  var rest = @strides(1, from: position)
+  rest.next()
+}
+
+// A place at which a row isn't as it was wanted. A row that has already ended has no plate there.
+pub data Difference { position: Size, got: Dish?, wanted: Dish? }
+
+// Whether both rows have `count` plates or more, and those are the same.
+pub spec fn begin_alike(a: [Dish], b: [Dish], count: Int) -> Bool {
+  count <= min(a.size, b.size) and every i in 0..count { a[i] == b[i] }
+}
+
+// Whether this is where the rows first differ, and what they have there. Equal rows have none.
+pub spec fn is_first_difference(difference: Difference?, got: [Dish], wanted: [Dish]) -> Bool {
+  found = difference else return got == wanted
+  begin_alike(got, wanted, found.position)
+    and found.got == got.get(found.position)
+    and found.wanted == wanted.get(found.position)
+    and found.got != found.wanted
+}
+
+pub fn Row.first_difference(self, wanted: Row) -> Difference? {
+  claim is_first_difference(result, @plates(), wanted.plates())
+
+  position = @common_size(wanted)
+  if position == @size and position == wanted.size { return none }
+  Difference { position, got: @get(position), wanted: wanted.get(position) }
+}
+
+// Returns how many plates at the front are the same in both rows.
+fn Row.common_size(self, other: Row) -> Size {
+  claim begin_alike(@plates(), other.plates(), result)
+  claim result == min(@size, other.size) or @plates()[result] != other.plates()[result]
+
+  var mine: Size = 0, my_start: Size = 0, theirs: Size = 0, their_start: Size = 0, start: Size = 0
+  while start < min(@size, other.size) {
+    invariant begin_alike(@plates(), other.plates(), start)
+    invariant is_in_piece(@pieces.items(), mine, my_start, start)
+    invariant is_in_piece(other.pieces.items(), theirs, their_start, start)
+    decreases @size - start
+
+    a = @pieces[mine]
+    b = other.pieces[theirs]
+    proof piece_in_row(@pieces.items(), mine)
+    proof piece_in_row(other.pieces.items(), theirs)
+    end = min(my_start + a.size, their_start + b.size)
+    for position in start..min(end, start + telling_size(a.word, b.word)) {
+      invariant every i in start..position { @plates()[i] == other.plates()[i] }
+
+      if a.at(position - my_start) != b.at(position - their_start) { return position }
+    }
+
+    proof fronts_tell(@plates(), a, my_start, other.plates(), b, their_start, start, end)
+    if end == my_start + a.size { (mine, my_start) = (mine + 1, end) }
+    if end == their_start + b.size { (theirs, their_start) = (theirs + 1, end) }
+    start = end
+  }
+
+  start
+}
+
 // The last position before `end` at which the plates differ, or -1.
 pub spec fn last_unlike(a: [Dish], b: [Dish], end: Int) -> Int {
   require 0 <= end <= min(a.size, b.size)

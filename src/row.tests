@@ -51,11 +51,27 @@ test "rows are compared as plain lists are" (
   expect (row_of(left + both) == row_of(right + both)) == (a == b)
 }
 
+test "the first difference is the one that plain lists have" (
+  both: List<Part>,
+  left: List<Part>,
+  right: List<Part>,
+) {
+  (got, wanted) = (plates_of(both + left), plates_of(both + right))
+  places = List.filled_by(max(got.size, wanted.size), position => {
+    Difference { position, got: got.get(position), wanted: wanted.get(position) }
+  })
+
+  first = places.first_where(place => place.got != place.wanted)
+  expect row_of(both + left).first_difference(row_of(both + right)) == first
+  expect row_of(both + left).first_difference(Row.of(wanted)) == first
+}
+
 test "one changed plate is found wherever it is" (parts: List<Part>) {
   for position in 0..min(row_of(parts).size, 40) {
     var plates = plates_of(parts)
     plates[position] = :egg
     expect row_of(parts).last_difference(Row.of(plates)) == position
+    expect row_of(parts).first_difference(Row.of(plates))?.position == position
   }
 }
 

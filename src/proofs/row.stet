@@ -62,6 +62,42 @@ proof fn ends_tell(
   }
 }
 
+// Whether the piece at `index` starts at `offset` and has the plate at `position`, or else all of
+// those are just past the end.
+spec fn is_in_piece(pieces: [Piece], index: Int, offset: Int, position: Int) -> Bool {
+  0 <= index <= pieces.size
+    and offset == joined(pieces[..index]).size
+    and offset <= position
+    and if index < pieces.size {
+      position < offset + pieces[index].size
+    } else {
+      position == offset
+    }
+}
+
+// This is `ends_tell` for their first few plates.
+proof fn fronts_tell(
+  mine: [Dish],
+  a: Piece,
+  a_offset: Int,
+  theirs: [Dish],
+  b: Piece,
+  b_offset: Int,
+  start: Int,
+  end: Int,
+) {
+  require lies_at(mine, a, a_offset) and lies_at(theirs, b, b_offset)
+  require max(a_offset, b_offset) <= start <= end <= min(a_offset + a.size, b_offset + b.size)
+  require every i in start..min(end, start + a.word.size + b.word.size - 1) { mine[i] == theirs[i] }
+  claim every i in start..end { mine[i] == theirs[i] }
+
+  base = a.start - a_offset
+  offset = b.start - b_offset - base
+  if start + a.word.size + b.word.size - 1 < end {
+    words.fine_and_wilf(a.word, b.word, offset, base + start, base + start, base + end)
+  }
+}
+
 // Plates that begin with a whole word repeat for just as long as they go on spelling it.
 proof fn followed_word_repeats(plates: [Dish], word: [Dish], start: Int, count: Int) {
   require 0 < word.size <= plates.size and 0 <= count <= plates.size
