@@ -9,13 +9,14 @@
 3. A run that merely uses up its steps is out of time, and gets no other verdict.
 4. An order is served only when the chef stops with exactly the plates that were wanted, and overflows only when the plates really don't fit.
 5. Every puzzle can be solved: it comes with a solution that passes its own orders. No command accepts a puzzle file whose solution doesn't serve all of them, within its limits.
-6. Tens of millions of steps take seconds, and a long run keeps only a couple of copies of the belt. Two and a half plain belts count as a couple, so long as memory doesn't grow with the steps.
+6. Tens of millions of steps take seconds, whichever plates are on the belt, and a long run keeps only a couple of copies of the belt. Two and a half plain belts count as a couple, so long as memory doesn't grow with the steps.
 7. The same rules, or the same puzzle, give the same answer, whichever line endings their file has.
 8. `--whole` spells exactly the plates that the chef stopped with, in their order.
 9. The largest belt takes at most 260 MB, also with `--whole`, also with 26 rules of 100,000 plates each, and however many of a puzzle's orders fill it.
 10. A file's orders have exactly the plates that it spells, and each ends as it would in free play with the same limits.
 11. A wanted side of `?` stands for the plates that the puzzle's own solution stops with, and the puzzle plays exactly as it would with those spelled out in its file. That includes rule 9.
 12. What an order wants never depends on my rules.
+13. The plate that a verdict names is the first that differs.
 
 ## Other rules
 - Each puzzle fixes the handful, and in free play the player does.

@@ -44,7 +44,7 @@ Write one rule on each line, or put `;` between them. Lines may end in LF, CR LF
 
 The last one takes 148 million steps, in about a millisecond.
 
-A long result is cut short with `...`. To print all of the plates that the chef stopped with, add `--whole`.
+A long result is cut short with `...`. To print all of the plates that the chef stopped with, add `--whole`. If a wrong dish or the wanted one is cut short, the verdict ends with the first plate that differs, counted from 1 at the front, as in `(plate 41: got F, wanted M)`. A row that has already ended has `nothing` there.
 
 The exit code is 0 if every order was served, or in free play if the chef stopped. Otherwise it's 1, or 2 for a mistake in the command, the puzzle or the rules.
 
@@ -93,6 +93,7 @@ These hold for any rules, order and limits, and for the code that the command ru
 - A stop is reported only if the chef stopped in time, with the plates that are reported, and an overflow only if a step's plates didn't fit.
 - A run has only one right ending, so the fast ways of making it can't disagree with the plain one.
 - An order is served if the chef stopped in time with exactly the wanted plates, and only then. Each other verdict matches the ending, too.
+- For a wrong dish, the plate that's found is the first that differs, with what each row has there. Putting it into words is only tested.
 - When `watch` skips to a step, it starts from exactly the plates that the belt had then.
 - A run never goes on forever. However long it is, it keeps at most 4,096 short notes on earlier belts. The rest of its memory is only tested.
 - No run is given a rule of more than 100,000 plates.

@@ -17,7 +17,9 @@ test "every puzzle's solution serves all of its orders" {
 }
 
 test "no puzzle is solved by doing nothing" {
-  for puzzle in puzzles() { expect verdicts(puzzle, "").has(:wrong_dish) }
+  for puzzle in puzzles() {
+    expect verdicts(puzzle, "").any(verdict => verdict is :wrong_dish(_))
+  }
 }
 
 test "each puzzle is found by its name and by its number" {
@@ -31,7 +33,8 @@ test "each puzzle is found by its name and by its number" {
 
 test "too few plates, too many, or the right ones out of order are the wrong dish" {
   rules = each("R -> A; A -> T; S ->", "R -> A; A -> TT; S -> E", "R -> T; S -> E")
-  expect verdicts(Puzzle { ..eggs(), capacity: 33 }, rules).all(verdict => verdict is :wrong_dish)
+  expect verdicts(Puzzle { ..eggs(), capacity: 33 }, rules)
+    .all(verdict => verdict is :wrong_dish(_))
 }
 
 test "the right plates aren't served until the chef stops" {
@@ -56,6 +59,6 @@ test "the orders ask for what the tasks say" {
 fn has_order(puzzle: Puzzle, plates: Str, wanted: Str) -> Bool {
   puzzle.orders.any(
     each => each.plates() == parse_row(plates)
-      and puzzle.wanted(each, each.plates()).matches(parse_row(wanted))
+      and puzzle.wanted(each, each.plates()).first_difference(parse_row(wanted)) is none
   )
 }

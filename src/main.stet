@@ -144,7 +144,7 @@ fn watch(puzzle: Puzzle, take rules: Rules, options: Watch) -> u8 {
   shift = puzzle.shift(chef, plates)
   outcome = judge(shift, wanted)
   Console.print("Order {number} of {orders.size} wants {report.wanted_text(wanted)}.\n")
-  verdict = report.outcome_text(shift, outcome)
+  verdict = report.outcome_text(shift, wanted, outcome)
   is_served = outcome.verdict is :served
 
   // As in free play, the ending's plates are freed before the film's belt is made.

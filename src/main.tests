@@ -734,9 +734,13 @@ test "a ? wants all of its plates, and not just those that are shown" with scena
   shown = "{"TE".repeat(15)} ..."
   with_puzzle("long.puzzle", text, () => {
     expect run_command("check long.puzzle -", input: "R -> TE; S -> G").exit_code == 0
-    for last in ["", "W", "GG"] {
+    for (last, difference) in [
+      ("", "101: got nothing, wanted G"),
+      ("W", "101: got W, wanted G"),
+      ("GG", "102: got G, wanted nothing"),
+    ] {
       marks = run_command("check long.puzzle -", input: "R -> TE; S -> {last}").stdout
-      expect marks.lines()[1] == " 1  R*50 S  {shown}  wrong dish: got {shown}"
+      expect marks.lines()[1] == " 1  R*50 S  {shown}  wrong dish: got {shown} (plate {difference})"
     }
   })
 }

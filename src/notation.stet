@@ -137,13 +137,15 @@ fn Spelling.add(edit self, dish: Dish, run: Size) {
   @last_run = run
 }
 
-// Writes plates as `parse_row` reads them, such as "R*12 GW". It stops with " ..." if it's run past
-// `width` characters.
+pub const cut_mark = " ..."
+
+// Writes plates as `parse_row` reads them, such as "R*12 GW". It stops with `cut_mark` if it's run
+// past `width` characters.
 pub fn row_text(plates: Row, width: Size) -> Text {
   var spelling = Spelling {}
   plates.each_run((dish, run) => {
     if spelling.text.size >= width {
-      spelling.text.add(" ...")
+      spelling.text.add(cut_mark)
       return false
     }
 

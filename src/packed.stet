@@ -5,7 +5,7 @@ import ./chef { Step }
 import ./matcher { Matcher }
 import ./menu { Dish }
 import ./recipes { recipe_is_rule }
-import ./row { Row, last_unlike, steps_apart }
+import ./row { Difference, Row, begin_alike, is_first_difference, last_unlike, steps_apart }
 import ./shift {
   Ending, Shift, belts_stay_apart, comes_back_later, is_fresh_if_new, lasts_fewer, loop_starts_late,
   loops_forever, one_more_is_added, plates_move_up,
@@ -109,15 +109,16 @@ pub fn row_after(shift: Shift, steps: Size) -> Row {
   plates(cookbook, tape, earlier)
 }
 
-// This is `row == row_after(shift, steps)`, but it holds one tape, and writes no belt out.
-pub fn has_after(shift: Shift, steps: Size, row: Row) -> Bool {
-  claim result == (row.plates() == shift.plates_after(steps))
+// This is `row.first_difference(row_after(shift, steps))`, but it holds one tape, and writes no
+// belt out.
+pub fn difference_after(shift: Shift, steps: Size, row: Row) -> Difference? {
+  claim is_first_difference(result, row.plates(), shift.plates_after(steps))
 
   var cookbook = Cookbook.new(shift)
   cookbook.prepare_leaps(large_table_bits)
   cookbook.prepare_sweeps()
   var tape = skip_ahead(cookbook, cookbook.start(), steps)
-  last_difference(cookbook, row, edit tape, steps) is none and tape.size == row.size
+  compare(cookbook, row, edit tape, steps).first
 }
 
 fn Run.new(shift: Shift, pace: Pace) -> Run {
@@ -246,7 +247,7 @@ fn first_repeat(
     ahead.clear()
     row = plates(cookbook, behind, earlier.duplicate())
     var tape = skip_ahead(cookbook, earlier, alike + period)
-    if last_difference(cookbook, row, edit tape, alike + period) is some(position) {
+    if compare(cookbook, row, edit tape, alike + period).last is some(position) {
       first += position / cookbook.handful() + 1
     }
   }
@@ -289,64 +290,92 @@ fn plates(cookbook: Cookbook, take tape: Tape, take earlier: Tape) -> Row {
   row
 }
 
-// This is `Row.last_difference` for a row and the plates after step `end`, if they're as many. It
-// works a tape from `skip_ahead` up to that step, and compares each plate as it's appended, so that
-// a second belt is never written out.
-fn last_difference(cookbook: Cookbook, row: Row, edit tape: Tape, end: Size) -> Size? {
+// These are as in `Row.first_difference` and `Row.last_difference`, but `last` is only right for
+// rows of one size.
+data Differences { first: Difference?, last: Size? }
+
+// Compares a row with the plates after step `end`. It works a tape from `skip_ahead` up to that
+// step, and compares each plate as it's appended, so that a second belt is never written out.
+fn compare(cookbook: Cookbook, row: Row, edit tape: Tape, end: Size) -> Differences {
   spec shift = cookbook.shift
   spec mine = row.plates()
   spec theirs = shift.plates_after(end)
   proved require cookbook.follows(tape)
   proved require tape.steps == 0 or tape.steps + shift.seen_after(tape.steps).size <= end
   claim cookbook.follows(tape) and tape.steps == end
-  claim if mine.size == theirs.size { (result else -1) == last_unlike(mine, theirs, mine.size) }
+  claim is_first_difference(result.first, mine, theirs)
+  claim if mine.size == theirs.size {
+    (result.last else -1) == last_unlike(mine, theirs, mine.size)
+  }
 
   // That the run gets so far is only known once the tape has.
   spec is_comparable = shift.lasts(end) and mine.size == theirs.size
-  var last: Size? = none
+  var first: Difference? = none, last: Size? = none
 
   // Where the next new plate will be after step `end`. If that's below 0, it will have left.
   var position = tape.size - (end - tape.steps) * cookbook.handful()
   if position > 0 {
     // That many plates at the front are what's left of the order.
     prove tape.steps == 0 and position == landing(shift, 0, end)
-    proof if is_comparable { order_lands(shift, end, position, mine) }
+    proof if shift.lasts(end) { order_lands(shift, end, position, mine) }
     var order = copy cookbook.shift.order
     order.remove(order.size - position)
     last = row.last_difference(order)
+    if row.first_difference(order) is some(found) and found.position < position { first = found }
   }
 
   var rest = row.strides(1, from: max(position, 0))
   while tape.steps < end {
     // The row has been compared up to `position`, and `rest` goes on from there.
     invariant cookbook.follows(tape) and tape.steps <= end and rest.is_over(mine, 1)
-    invariant if is_comparable {
+    invariant if shift.lasts(end) {
       position == landing(shift, tape.steps, end)
-        and position <= mine.size
+        and is_first_so_far(first, mine, theirs, position)
+        and (first is not none or rest.position() == max(position, 0))
+    }
+
+    invariant if is_comparable {
+      position <= mine.size
         and rest.position() == max(position, 0)
         and (last else -1) == last_unlike(mine, theirs, max(position, 0))
     }
 
     decreases end - tape.steps
 
-    proof if is_comparable { rule_lands(shift, tape.steps, end) }
+    proof if shift.lasts(end) { rule_lands(shift, tape.steps, end) }
     if not cookbook.sees(tape, 0) { panic(went_differently) }
     rule = cookbook.shift.chef.rules.get(cookbook.dish_at(tape, 0)) else panic(went_differently)
     for index, dish in rule.plates {
-      invariant if is_comparable {
+      invariant if shift.lasts(end) {
         position == landing(shift, tape.steps, end) + index
-          and rest.position() == max(position, 0)
+          and is_first_so_far(first, mine, theirs, position)
+          and (first is not none or rest.position() == max(position, 0))
+      }
+
+      invariant if is_comparable {
+        rest.position() == max(position, 0)
           and (last else -1) == last_unlike(mine, theirs, max(position, 0))
       }
 
-      if position >= 0 and rest.next() != dish { last = position }
+      if position >= 0 {
+        got = rest.next()
+        if got != dish {
+          if first is none { first = Difference { position, got, wanted: dish } }
+          last = position
+        }
+      }
+
       position += 1
     }
 
     if cookbook.step(edit tape) is not :worked { panic(went_differently) }
   }
 
-  last
+  if first is none and row.size > tape.size {
+    first = Difference { position: tape.size, got: row.get(tape.size), wanted: none }
+  }
+
+  Differences { first, last }
 }
 
 // Returns a late tape whose plates have all left by step `end`, or else the first tape.

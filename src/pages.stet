@@ -113,7 +113,9 @@ pub fn marks(puzzle: Puzzle, chef: Chef) -> Marks {
     shift = puzzle.shift(chef, plates)
     outcome = judge(shift, wanted)
     if outcome.verdict is :served { served += 1 }
-    rows.push(order_cells(index, orders.size, plates, wanted) + [outcome_text(shift, outcome)])
+    rows.push(
+      order_cells(index, orders.size, plates, wanted) + [outcome_text(shift, wanted, outcome)]
+    )
   }
 
   is_solved = served == orders.size

@@ -4,7 +4,7 @@ import ./chef { Chef, Handful, Rules }
 import ./formula { Value }
 import ./menu { Dish }
 import ./notation { parse_row, parse_rules }
-import ./row { Row }
+import ./row { Difference, Row, is_first_difference }
 import ./shift { Allowance, Ending, Shift }
 
 // The plates that are on the belt at the start, and those that have to be there at the end.
@@ -32,12 +32,13 @@ pub spec fn Wanted.plates(self) -> [Dish] {
   }
 }
 
-pub fn Wanted.matches(self, plates: Row) -> Bool {
-  claim result == (plates.plates() == @plates())
+// Returns none if these are just the plates that are wanted.
+pub fn Wanted.first_difference(self, got: Row) -> Difference? {
+  claim is_first_difference(result, got.plates(), @plates())
 
   match self {
-    :spelled(row) => plates == row
-    :left_by(shift, steps, _) => shift.has_after(steps, plates)
+    :spelled(row) => got.first_difference(row)
+    :left_by(shift, steps, _) => shift.difference_after(steps, got)
   }
 }
 
@@ -64,7 +65,7 @@ pub data Puzzle {
   orders: List<Order>,
 }
 
-pub type Verdict = served | wrong_dish | overflowed | looping | out_of_time
+pub type Verdict = served | wrong_dish(Difference) | overflowed | looping | out_of_time
 
 pub data Outcome { verdict: Verdict, ending: Ending }
 
@@ -113,7 +114,9 @@ pub fn judge(shift: Shift, wanted: Wanted) -> Outcome {
   // Only the exact plates will do, and the chef has to have stopped.
   claim match result.verdict {
     :served => result.ending is :stopped(_, plates) and plates.plates() == wanted.plates()
-    :wrong_dish => result.ending is :stopped(_, plates) and plates.plates() != wanted.plates()
+    :wrong_dish(difference) => result.ending is :stopped(_, plates)
+      and plates.plates() != wanted.plates()
+      and is_first_difference(difference, plates.plates(), wanted.plates())
     :overflowed => result.ending is :overflowed(_)
     :looping => result.ending is :looping(_, _)
     :out_of_time => result.ending is :out_of_time
@@ -121,7 +124,10 @@ pub fn judge(shift: Shift, wanted: Wanted) -> Outcome {
 
   ending = shift.run()
   verdict: Verdict = match ending {
-    :stopped(_, plates) => if wanted.matches(plates) { :served } else { :wrong_dish }
+    :stopped(_, plates) => match wanted.first_difference(plates) {
+      some(difference) => :wrong_dish(difference)
+      none => :served
+    }
     :overflowed(_) => :overflowed
     :looping(_, _) => :looping
     :out_of_time => :out_of_time

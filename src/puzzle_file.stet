@@ -209,7 +209,7 @@ fn try_order(puzzle: Puzzle, solution: Chef, number: Size, order: Order) {
   shift = puzzle.shift(solution, plates)
   outcome = judge(shift, wanted)
   if outcome.verdict is not :served {
-    verdict = outcome_text(shift, outcome)
+    verdict = outcome_text(shift, wanted, outcome)
     fail Refusal.unserved(number, plates_text(plates), wanted_text(wanted), verdict)
   }
 }

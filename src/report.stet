@@ -1,7 +1,8 @@
 // Puts the ends of runs into words.
-import ./notation { row_text, write_row }
+import ./menu { Dish }
+import ./notation { cut_mark, row_text, write_row }
 import ./puzzle { Outcome, Wanted }
-import ./row { Row }
+import ./row { Difference, Row }
 import ./shift { Ending, Shift }
 
 const row_width = 30
@@ -23,10 +24,25 @@ pub fn write_whole_stop(steps: Size, plates: Row, write: fn(Str)) {
   write("\n")
 }
 
-pub fn outcome_text(shift: Shift, outcome: Outcome) -> Text {
+pub fn outcome_text(shift: Shift, wanted: Wanted, outcome: Outcome) -> Text {
   :stopped(steps, plates) = outcome.ending else return ending_text(shift, outcome.ending)
-  if outcome.verdict is :served { return "served in {steps_text(steps)}" }
-  "wrong dish: got {plates_text(plates)}"
+  :wrong_dish(difference) = outcome.verdict else return "served in {steps_text(steps)}"
+  got = plates_text(plates)
+  is_cut = got.ends_with(cut_mark) or wanted_text(wanted).ends_with(cut_mark)
+  if is_cut {
+    "wrong dish: got {got} {difference_text(difference)}"
+  } else {
+    "wrong dish: got {got}"
+  }
+}
+
+fn difference_text(difference: Difference) -> Text {
+  number = (difference.position + 1).with_commas()
+  "(plate {number}: got {plate_text(difference.got)}, wanted {plate_text(difference.wanted)})"
+}
+
+fn plate_text(plate: Dish?) -> Text {
+  if plate is some(dish) { "{Char(dish.letter())}" } else { no_plates }
 }
 
 fn stop_text(steps: Size) -> Text { "stopped after {steps_text(steps)} with" }

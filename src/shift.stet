@@ -4,7 +4,7 @@ import ./chef { Chef }
 import ./menu { Dish }
 import ./packed
 import ./patterns
-import ./row { Row }
+import ./row { Difference, Row, is_first_difference }
 
 part proofs/shift, proofs/stretch
 
@@ -112,15 +112,15 @@ pub fn Shift.row_after(self, steps: Size) -> Row {
   patterns.row_after(self, steps) catch patterns.TooIrregular {} { packed.row_after(self, steps) }
 }
 
-// This is `row == @row_after(steps)`, for when there's no room for a second row.
-pub fn Shift.has_after(self, steps: Size, row: Row) -> Bool {
-  claim result == (row.plates() == @plates_after(steps))
+// This is `row.first_difference(@row_after(steps))`, for when there's no room for a second row.
+pub fn Shift.difference_after(self, steps: Size, row: Row) -> Difference? {
+  claim is_first_difference(result, row.plates(), @plates_after(steps))
 
   theirs = patterns.row_after(self, steps) catch patterns.TooIrregular {} {
-    return packed.has_after(self, steps, row)
+    return packed.difference_after(self, steps, row)
   }
 
-  row == theirs
+  row.first_difference(theirs)
 }
 
 // This is `row_after`, on a ring.

@@ -208,8 +208,10 @@ test "only the plates that single steps leave are recognized after any step" (_s
   while steps < shift.allowance and chef.step(edit belt) is :worked { steps += 1 }
   left = belt.to_list()
   for plates in near_misses(left) + [left, []] {
-    expect shift.has_after(steps, Row.of(plates)) == (plates == left)
-    expect packed.has_after(shift, steps, Row.of(plates)) == (plates == left)
+    first = Row.of(plates).first_difference(Row.of(left))
+    expect (first is none) == (plates == left)
+    expect shift.difference_after(steps, Row.of(plates)) == first
+    expect packed.difference_after(shift, steps, Row.of(plates)) == first
   }
 }
 

@@ -203,11 +203,22 @@ proof fn rule_lands(shift: Shift, step: Int, end: Int) {
 
 // The `left` plates of the order that are still there at step `end` are at the front.
 proof fn order_lands(shift: Shift, end: Int, left: Int, other: [Dish]) {
-  require end >= 0 and shift.lasts(end) and other.size == shift.size_after(end)
-  require left > 0 and left == landing(shift, 0, end)
-  claim left <= shift.order.size and left <= other.size
-  claim last_unlike(other, shift.order.plates()[shift.order.size - left..], left)
-    == last_unlike(other, shift.plates_after(end), left)
+  require end >= 0 and shift.lasts(end) and left > 0 and left == landing(shift, 0, end)
+  claim left <= shift.order.size and left <= shift.size_after(end)
+  claim shift.order.plates()[shift.order.size - left..] == shift.plates_after(end)[..left]
+  claim if other.size == shift.size_after(end) {
+    last_unlike(other, shift.order.plates()[shift.order.size - left..], left)
+      == last_unlike(other, shift.plates_after(end), left)
+  }
 
   plates_move_up(shift, 0, end)
+}
+
+// Whether this is the rows' first difference, or there's none in their first `count` plates.
+spec fn is_first_so_far(first: Difference?, got: [Dish], wanted: [Dish], count: Int) -> Bool {
+  if first is none {
+    begin_alike(got, wanted, count)
+  } else {
+    is_first_difference(first, got, wanted)
+  }
 }
