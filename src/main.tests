@@ -840,3 +840,45 @@ test "a wrong dish can always be told from the wanted one" (
     }
   })
 }
+
+const tuna_for_rolls = "task: Serve a tuna for each roll.\ntake: 1\nbelt: 10\nsteps: 10\n"
+  + "order: RR => TT\nsolution: R -> T\n"
+
+test "check's advice quotes a name that has a space" with scenarios {
+  expected = """
+     #  order  wanted  verdict
+     1  RR     TT      wrong dish: got EE
+
+    Served 0 of 1 order. Not solved yet.
+    To see the first that went wrong: sushi watch 'my first.puzzle' FILE
+    For a nudge: sushi hint 'my first.puzzle'
+    """
+  with_puzzle("my first.puzzle", tuna_for_rolls, () => {
+    expect run_command("check 'my first.puzzle' -", input: "R -> E\n") == printed(1, expected)
+  })
+}
+
+test "show's advice spells a single quote for the shell" with scenarios {
+  expected = """
+    Serve a tuna for each roll.
+
+    The chef takes 1 plate at a time, and the belt holds 10.
+    There is 1 order, with 10 steps allowed for each. Some of them:
+
+     #  order  wanted
+     1  RR     TT
+
+    Write your rules in a file, and try them: sushi check 'chef'\\''s.puzzle' FILE
+    """
+  with_puzzle("chef's.puzzle", tuna_for_rolls, () => {
+    expect run_command(`show "chef's.puzzle"`) == printed(0, expected)
+  })
+}
+
+test "check keeps an escape sequence in a name from a terminal" with scenarios {
+  with_puzzle("\u{1b}[2J.puzzle", tuna_for_rolls, () => {
+    command = "check '\u{1b}[2J.puzzle' -"
+    expect run_command(command, has_terminal: true).stdout.ends_with(" '\u{fffd}[2J.puzzle'\n")
+    expect run_command(command).stdout.ends_with(" '\u{1b}[2J.puzzle'\n")
+  })
+}
