@@ -1,4 +1,5 @@
 // These tests run the real main on a simulated machine.
+import shlex
 import server/scenarios { CommandResult, run_command }
 import ./menu { Dish }
 
@@ -880,5 +881,61 @@ test "check keeps an escape sequence in a name from a terminal" with scenarios {
     command = "check '\u{1b}[2J.puzzle' -"
     expect run_command(command, has_terminal: true).stdout.ends_with(" '\u{fffd}[2J.puzzle'\n")
     expect run_command(command).stdout.ends_with(" '\u{1b}[2J.puzzle'\n")
+  })
+}
+
+// Each ASCII character that a name can have, and some others.
+const name_chars: List<Char> = List
+    .filled_by(127, index => Char(u8(index + 1)))
+    .filter(char => char != '/')
+  + "é寿\u{9b}\u{202e}".char_list()
+
+// Runs a command on a puzzle of any name, which may begin with a dash.
+fn run_on(name: Str, command: Str, rest: Str, has_terminal: Bool) -> CommandResult {
+  run_command("{command} {shlex.quote("./{name}")} {rest}", has_terminal: has_terminal)
+}
+
+// Advice has to read back in a shell, and has quotes just if the name needs them.
+fn expect_sound_advice(name: Str) {
+  path = "./{name}"
+  is_plain = path.bytes.all(byte => byte.is_letter() or byte.is_digit() or "._-/".has(byte))
+  shown = run_on(name, "show", "", false).stdout.cut_text("try them: ").1 else ""
+  expect shlex.split(shown) == ["sushi", "check", path, "FILE"]
+  expect shown.starts_with("sushi check '") == not is_plain
+  marks = run_on(name, "check", "-", false).stdout.cut_text("went wrong: ").1 else ""
+  (to_watch, to_hint) = marks.cut_text("For a nudge: ")
+  expect shlex.split(to_watch) == ["sushi", "watch", path, "FILE"]
+  expect shlex.split(to_hint else "") == ["sushi", "hint", path]
+  expect marks.count("'") == 2 * shown.count("'")
+}
+
+// No command may print a control character that it was given, other than a tab or a line break.
+fn expect_safe_terminal(name: Str) {
+  for (command, rest) in puzzle_commands + [("watch", "- --order 2")] {
+    result = run_on(name, "NO_COLOR=1 {command}", rest, true)
+    expect "{result.stdout}{result.stderr}".char_list()
+      .all(char => char is '\t' | '\n' or not char.is_unsafe_to_print())
+  }
+}
+
+test "any character in a name gives advice that can be run, and is safe on a terminal"
+    with scenarios {
+  with_tool(() => {
+    for char in name_chars {
+      scenarios.write_file("a{char}b.puzzle", tuna_for_rolls)
+      expect_sound_advice("a{char}b.puzzle")
+      expect_safe_terminal("a{char}b.puzzle")
+    }
+  })
+}
+
+test "any mix of awkward characters gives advice that can be run, and is safe on a terminal" (
+  picks: List<u8>,
+) with scenarios {
+  awkward = "'' \\\"$\n\u{1b}-a".char_list()
+  name = "{picks.first_items(8).map(pick => "{awkward[pick % 10]}").join("")}.puzzle"
+  with_puzzle(name, tuna_for_rolls, () => {
+    expect_sound_advice(name)
+    expect_safe_terminal(name)
   })
 }
