@@ -35,5 +35,5 @@
 - Orders are numbered and counted without commas, as in `Served 1000 of 1000 orders.`
 - `watch` shows the first order that isn't served, or else the first order. It shows 100 steps unless `--lines` says otherwise, and a `--from` past the end shows the last belt. In free play, those two options do nothing without `--watch`.
 - A belt of more than 44 plates is drawn without its middle, and a long row in a verdict is cut short with `...`. `run --whole` changes only the verdict of a chef who stopped, and no exit code or drawn belt.
-- On a terminal, control characters in a task or a hint, other than tabs, are shown as U+FFFD.
+- On a terminal, control characters in a task, a hint or a puzzle's name, other than tabs and line feeds, are shown as U+FFFD. Advice with such a name only runs as it's printed to a pipe or a file.
 - Plates are colored on a terminal, unless NO_COLOR is set.

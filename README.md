@@ -50,7 +50,7 @@ The exit code is 0 if every order was served, or in free play if the chef stoppe
 
 ## Writing a puzzle
 
-For `show`, `check`, `watch`, `hint` and `solution`, a name that ends in `.puzzle` is a file, of up to 1,000,000 bytes. One comes with the game: try `sushi show examples/triples.puzzle`.
+For `show`, `check`, `watch`, `hint` and `solution`, a name that ends in `.puzzle` is a file, of up to 1,000,000 bytes. One comes with the game: try `sushi show examples/triples.puzzle`. In the commands that `show` and `check` suggest, the name is in single quotes if it has anything but ASCII letters, digits, `.`, `_`, `-` and `/`.
 
     task: Serve a tuna for every three rolls.
     take: 3

@@ -126,7 +126,7 @@ fn find_puzzle(operand: cli.Setting) -> Puzzle {
 
 fn check(puzzle: Puzzle, take rules: Rules) -> u8 {
   marks = pages.marks(puzzle, Chef { rules, handful: puzzle.handful })
-  Console.print(marks.text)
+  print_prose(marks.text)
   if marks.is_solved { 0 } else { 1 }
 }
 
@@ -153,7 +153,8 @@ fn watch(puzzle: Puzzle, take rules: Rules, options: Watch) -> u8 {
   if is_served { 0 } else { 1 }
 }
 
-// A task or a hint may come from a stranger's file, which mustn't be able to drive the terminal.
+// A task, a hint or a puzzle's name may come from a stranger, who mustn't be able to drive the
+// terminal.
 fn print_prose(text: Str) {
   if not Terminal.is_terminal(:output) { return Console.print(text) }
   for line in text.split('\n') {

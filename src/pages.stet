@@ -96,7 +96,7 @@ pub fn statement(puzzle: Puzzle) -> Text {
 
     {columns(rows, "")}
 
-    Write your rules in a file, and try them: sushi check {puzzle.name} FILE
+    Write your rules in a file, and try them: sushi check {shell_word(puzzle.name)} FILE
     """
 }
 
@@ -127,8 +127,8 @@ pub fn marks(puzzle: Puzzle, chef: Chef) -> Marks {
 fn what_to_try(unsolved: Puzzle) -> Text {
   """
     Not solved yet.
-    To see the first that went wrong: sushi watch {unsolved.name} FILE
-    For a nudge: sushi hint {unsolved.name}
+    To see the first that went wrong: sushi watch {shell_word(unsolved.name)} FILE
+    For a nudge: sushi hint {shell_word(unsolved.name)}
     """
 }
 
@@ -136,7 +136,16 @@ fn what_next(solved: Puzzle) -> Text {
   puzzles = book.puzzles()
   index = puzzles.find_where(puzzle => puzzle.name == solved.name) else return "Solved!"
   next = puzzles.get(index + 1) else return "Solved! That was the last puzzle. Gochisousama!"
-  "Solved! Next: sushi show {next.name}"
+  "Solved! Next: sushi show {shell_word(next.name)}"
+}
+
+const unquoted =
+  ascii_set_where(c => c is 'a'..='z' | 'A'..='Z' | '0'..='9' | '.' | '_' | '-' | '/')
+
+// Spells a puzzle's name for a command that the player may paste into a shell. `shlex.quote` leaves
+// a few more characters bare than README.md allows, such as + and @.
+fn shell_word(name: Str) -> Text {
+  if name.bytes.all(byte => unquoted.has(byte)) { name } else { "'{name.replace("'", `'\''`)}'" }
 }
 
 fn order_cells(index: Size, count: Size, plates: Row, wanted: Wanted) -> List<Text> {
