@@ -98,12 +98,13 @@ These hold for any rules, order and limits, and for the code that the command ru
 - A run never goes on forever. However long it is, it keeps at most 4,096 short notes on earlier belts. The rest of its memory is only tested.
 - No run is given a rule of more than 100,000 plates.
 - A puzzle file is accepted only if it has 1 to 1,000 orders, and its solution serves each of them within its limits. That's checked each time that a file is read, and the check is proved right.
+- Trying the solution drops no order that was read, and changes none. Only a lone `?` takes its plates from the solution, and every other order wants the plates that were read for it.
 - An order with `?` wants exactly the plates that the solution stops with, so what it wants doesn't depend on the player's rules.
 - Each operator in a formula gives the exact result. It's refused just when that's below 0 or above 10^18, or it divides by zero.
 
 The proofs allow a run to crash or to be slow, but not to give a wrong verdict. They leave out the work before and after it, which is only tested:
 
-- Reading rules, orders and puzzle files, and accepting every sound one. That includes recognizing a `?`, and which operator in a formula goes first.
+- Reading rules, orders and puzzle files, and accepting every sound one. That includes which operator in a formula goes first.
 - That every command has a puzzle file checked, and that the player's rules are judged on the right order, limits and wanted plates.
 - All that's printed, including the wanted plates, the count of served orders and `Solved!`, and the exit code.
 

@@ -48,6 +48,9 @@ pub fn Order.new(plates: Str, wanted: Str) -> Order {
 
 pub fn Order.plates(self) -> Row { sound_row(@plates_text.value, @n) }
 
+// The wanted plates of an order that spells them out.
+pub fn Order.spelled(self) -> Row { sound_row(@wanted_text.value, @n) }
+
 fn sound_row(text: Str, n: Value?) -> Row {
   parse_row(text, n: n) catch mistake {
     panic("a puzzle's order is misspelled: {mistake.message()}")
@@ -77,7 +80,9 @@ pub fn Puzzle.shift(self, chef: Chef, plates: Row) -> Shift {
 
 // `plates` are the order's starting plates. They're borrowed, so that they're only held once.
 pub fn Puzzle.wanted(self, order: Order, plates: Row) -> Wanted {
-  answer = order.answer else return :spelled(sound_row(order.wanted_text.value, order.n))
+  claim if order.answer is none { result.plates() == order.spelled().plates() }
+
+  answer = order.answer else return :spelled(order.spelled())
   :left_by(@shift(answer.solution.value, plates), answer.steps, answer.text)
 }
 

@@ -12,7 +12,7 @@ import ./belt { Capacity, max_capacity }
 import ./chef { Chef, Handful, Rules }
 import ./formula { Value, max_value }
 import ./notation
-import ./puzzle { Answer, Order, Puzzle, judge }
+import ./puzzle { Answer, Order, Puzzle, Wanted, judge }
 import ./report { count_text, ending_text, outcome_text, plates_text, wanted_text }
 import ./shift { Allowance, max_allowance }
 
@@ -45,12 +45,35 @@ pub fn parse(name: Str, text: Str) -> Puzzle {
     }
   }
 
+  // It's the puzzle that the file has.
+  claim if succeeds { is_settled_from(result, as_written(name, text)) }
+
+  try_solution(as_written(name, text))
+}
+
+// Returns the puzzle as it's written, with its solution untried.
+fn as_written(name: Str, text: Str) -> Puzzle {
+  claim if succeeds { 1 <= result.orders.size <= max_orders }
+
   var draft = Draft {}
   notation.each_line(text, (line_number, line) => {
     draft.add_line(line_number, line) catch e { fail Refusal.bad_line(line_number, e.reason) }
   })
 
-  try_solution(draft.finish(name))
+  draft.finish(name)
+}
+
+// Whether the puzzle is just as it was written, with every order in its place, but for an answer to
+// each lone `?`. Any other order has none, so it wants the plates that it spells.
+spec fn is_settled_from(puzzle: Puzzle, written: Puzzle) -> Bool {
+  identical(puzzle, Puzzle { ..written, orders: puzzle.orders })
+    and puzzle.orders.size == written.orders.size
+    and every index, order in puzzle.orders { is_settled_order(order, written.orders[index]) }
+}
+
+spec fn is_settled_order(order: Order, written: Order) -> Bool {
+  identical(order, Order { ..written, answer: order.answer })
+    and (order.answer is not none) == (written.wanted_text.value.trim() == "?")
 }
 
 // The lines that have been read so far. `rules` are the solution's.
@@ -189,6 +212,8 @@ fn try_solution(puzzle: Puzzle) -> Puzzle {
     }
   }
 
+  claim if succeeds { is_settled_from(result, puzzle) }
+
   solution = Frozen.of(Chef { rules: puzzle.solution_rules(), handful: puzzle.handful })
   var orders = List<Order>()
   for index, order in puzzle.orders {
@@ -196,7 +221,7 @@ fn try_solution(puzzle: Puzzle) -> Puzzle {
       orders.push(Order { ..order, answer: find_answer(puzzle, solution, index + 1, order) })
     } else {
       try_order(puzzle, solution.value, index + 1, order)
-      orders.push(order)
+      orders.push(Order { ..order, answer: none })
     }
   }
 
@@ -205,7 +230,7 @@ fn try_solution(puzzle: Puzzle) -> Puzzle {
 
 fn try_order(puzzle: Puzzle, solution: Chef, number: Size, order: Order) {
   plates = order.plates()
-  wanted = puzzle.wanted(order, plates)
+  wanted = Wanted.spelled(order.spelled())
   shift = puzzle.shift(solution, plates)
   outcome = judge(shift, wanted)
   if outcome.verdict is not :served {
