@@ -1,7 +1,7 @@
 # Notes
 
 ## Open questions
-- The ticket for `?` doesn't say what happens if the solution loops, overflows or runs out of time on such an order. It then leaves no plates to want, so the file is refused under rule 5, as in `the puzzle's solution fails order 2 (RRR => ?): looping: ...`.
+- A puzzle whose name begins with `-`, as in `sushi show -- -x.puzzle`, gets advice such as `sushi check -x.puzzle FILE`, which is read as an option. The ticket's rule for quotes leaves that name as it is. Should advice write `./-x.puzzle`?
 
 ## What must always hold
 1. Plates leave the belt in the order they arrived. None is lost or overwritten, even when the belt wraps round or fills.

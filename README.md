@@ -61,7 +61,7 @@ For `show`, `check`, `watch`, `hint` and `solution`, a name that ends in `.puzzl
     hint: One rule will do.
     solution: roll -> tuna
 
-Line endings, comments and blank lines work as in rules. The keys come in any order, and only `hint` is optional.
+Line endings, comments and blank lines work as in rules, so `#` starts a comment in a task or a hint too. The keys come in any order, and only `hint` is optional.
 
 - `take`, `belt` and `steps` come once each, in digits. The first two go from 1 to 100,000,000, and `steps` from 0 to 10^15.
 - `task`, `hint` and `solution` may repeat, and each adds a line to its text.
@@ -71,7 +71,7 @@ Line endings, comments and blank lines work as in rules. The keys come in any or
 
 In `orders`, a count may also be `n`, or a formula in parentheses, without spaces. It has whole numbers, `n`, more parentheses, and these operators, tightest first: `^` (from the right); `*`, `/` and `%`; `+` and `-`. Division rounds down, and 0^0 is 1. Dividing by zero is a mistake, and so is any value along the way below 0 or above 10^18.
 
-A file with a mistake is refused, and so is one whose solution doesn't serve every order. Each command tries the solution first, so a puzzle whose solution takes long is slow to open.
+A file with a mistake is refused, and so is one whose solution doesn't serve every order, or loops, overflows or runs out of time on a `?`. Each command tries the solution first, so a puzzle whose solution takes long is slow to open. A puzzle of many very large orders may take minutes to open, even if its solution makes no steps.
 
 ## How a run is made
 
