@@ -29,7 +29,7 @@ The last of those prints:
 
 If you're stuck, there are `sushi hint halves` and `sushi solution halves`.
 
-Write one rule on each line, or put `;` between them. Lines may end in LF, CR LF or CR, in any mix. The menu has a dish for each letter. A rule may append at most 100,000 plates, counted over all its words. To read rules from standard input, name the file `-`.
+Write one rule on each line, or put `;` between them. Lines may end in LF, CR LF or CR, in any mix. The menu has a dish for each letter. A rule may append at most 100,000 plates, counted over all its words. To read rules from standard input, name the file `-`. Either way they may have up to 32,000,000 bytes, comments included.
 
     roll -> tuna tuna egg    # dishes by name
     S -> TTE                 # or by their capitals

@@ -54,8 +54,18 @@ FreePlay is cli.Cli { handful as "--take" }
 
 type BadInput { message: Text }
 
+// `what` begins the refusal of input that's too large.
+fn read_input(file: Path?, max_bytes: Size, what: Str) -> List<u8> {
+  io.reader_or_stdin(file).read_all(max_bytes) catch e {
+    if e.reason is not :too_large { fail BadInput { message: "{e}" } }
+    fail BadInput { message: "{what} over {max_bytes.with_commas()} bytes" }
+  }
+}
+
+const max_rules_bytes = 32_000_000
+
 fn read_rules(file: cli.FileOrDash) -> Rules {
-  bytes = io.reader_or_stdin(file.path()).read_all() catch e { fail BadInput { message: "{e}" } }
+  bytes = read_input(file.path(), max_rules_bytes, "the rules are")
   notation.parse_rules(bytes.utf8_lossy()) catch e {
     fail BadInput { message: "line {e.line_number} of the rules: {e.mistake.message()}" }
   }
@@ -108,11 +118,8 @@ fn free_play(take rules: Rules, order_text: Str, options: FreePlay) -> u8 {
 const max_puzzle_bytes = 1_000_000
 
 fn read_puzzle(file: cli.Setting) -> Puzzle {
-  bytes = io.reader("{file.setting()}").read_all(max_puzzle_bytes) catch e {
-    if e.reason is not :too_large { fail BadInput { message: "{e}" } }
-    fail BadInput { message: "the puzzle is over {max_puzzle_bytes.with_commas()} bytes" }
-  }
-
+  path: Path = "{file.setting()}"
+  bytes = read_input(path, max_puzzle_bytes, "the puzzle is")
   puzzle_file.parse(file.text(), bytes.utf8_lossy()) catch refusal {
     fail BadInput { message: refusal.message() }
   }
