@@ -8,7 +8,7 @@ import ./belt { max_capacity }
 import ./chef { Rules, max_rule_size }
 import ./formula { BadValue, Value }
 import ./menu { Dish }
-import ./row { Row }
+import ./row { Piece, Row }
 
 pub type Mistake =
   | unknown_dish(Text)
@@ -70,14 +70,35 @@ pub fn add_rules(edit rules: Rules, line: Str) {
   }
 }
 
+// No row is built here, since it would take 56 bytes for each of the rule's words.
 fn add_rule(edit rules: Rules, rule: Str) {
   (front, some(appended)) = rule.cut_text("->") else fail Mistake.no_arrow
-  dishes = parse_row(front)
-  if dishes.size != 1 { fail Mistake.not_one_dish }
-  dish = dishes.to_list()[0]
+  dish = parse_front(front)
   if rules.get(dish) is not none { fail Mistake.second_rule(dish) }
-  plates = parse_row(appended, max_rule_size) catch :too_long { fail Mistake.rule_too_long }
-  rules.set(dish, plates.to_list())
+  var plates = List<Dish>()
+  for word in appended.words() {
+    invariant plates.size <= max_rule_size
+
+    piece = parse_word(word, max_rule_size - plates.size) catch :too_long {
+      fail Mistake.rule_too_long
+    }
+
+    if piece is some(found) {
+      plates.extend(found.word.repeat(found.size / found.word.size))
+    }
+  }
+
+  rules.set(dish, plates)
+}
+
+fn parse_front(text: Str) -> Dish {
+  var dish: Dish? = none, size: Size = 0
+  for word in text.words() {
+    piece = parse_word(word, max_capacity - size) else continue
+    (dish, size) = (piece.at(0), size + piece.size)
+  }
+
+  if size == 1 and dish is some(only) { only } else { fail Mistake.not_one_dish }
 }
 
 // If there's an `n`, a count may also be n or a formula.
@@ -86,14 +107,23 @@ pub fn parse_row(text: Str, max_size: Size = max_capacity, n: Value? = none) -> 
 
   var plates = Row.with_room(text.words().count())
   for word in text.words() {
-    (spelling, count_text) = word.cut('*')
-    dishes = parse_dishes(spelling) else fail Mistake.unknown_dish(word)
-    count = parse_count(count_text else "1", word, n)
-    if count > (max_size - plates.size) / dishes.size { fail Mistake.too_long }
-    plates.append(dishes, count * dishes.size)
+    piece = parse_word(word, max_size - plates.size, n) else continue
+    plates.append(piece.word, piece.size)
   }
 
   plates
+}
+
+// Returns none for a word of no plates.
+fn parse_word(word: Str, room: Size, n: Value? = none) -> Piece? {
+  claim if succeeds and result is some(piece) { piece.size <= room }
+
+  (spelling, count_text) = word.cut('*')
+  dishes = parse_dishes(spelling) else fail Mistake.unknown_dish(word)
+  count = parse_count(count_text else "1", word, n)
+  if count > room / dishes.size { fail Mistake.too_long }
+  if count == 0 { return none }
+  Piece { size: count * dishes.size, word: dishes }
 }
 
 // Names are in lower case, so that a misspelled one is never read as a row of capitals.
