@@ -81,7 +81,11 @@ pub inline fn Bits.make_room(edit self, count: Size) {
   if ((@tail + count) >> 3) + 8 > @bytes.size { @move_to_start(count) }
 }
 
-// A quarter more than the bits need is kept free, so that they're seldom moved.
+// A run may hold three of the largest queues, and a quarter more for each wouldn't leave room in
+// 260 MB for an order of many words.
+const max_spare_bytes = 8 << 20
+
+// Up to a quarter more than the bits need is kept free, so that they're seldom moved.
 fn Bits.move_to_start(edit self, room: Size) {
   proved require @is_valid()
   claim @is_valid() and @items() == (old self).items() and (@tail + room) / 8 + 8 <= @bytes.size
@@ -90,17 +94,19 @@ fn Bits.move_to_start(edit self, room: Size) {
   used = (@tail >> 3) + 1 - gone
   @bytes.copy_items(gone, 0, used)
   (@head, @tail) = (@head - 8 * gone, @tail - 8 * gone)
-  needed = used + used / 4 + room / 8 + 256
+  needed = used + min(used / 4, max_spare_bytes) + room / 8 + 256
   if needed > @bytes.size {
     @bytes.reserve_exact(block_size(needed) - @bytes.size)
     @bytes.grow_to(needed, 0)
   }
 }
 
-// The allocator holds on to freed blocks of up to 32 MB, which add up as a queue and its copies
-// outgrow them. So any large queue reserves more than that. What's never written takes no memory.
+// The allocator keeps freed blocks of up to 32 MB, such as the rules' text, in a heap. It serves
+// any block from there that fits, and only gives the heap's free memory back when it maps a new
+// one. So a large queue reserves more than that heap has room for. What's never written takes no
+// memory.
 fn block_size(needed: Size) -> Size {
-  if needed < 4 << 20 { needed } else { max(needed, 33 << 20) }
+  if needed < 4 << 20 { needed } else { max(needed, 256 << 20) }
 }
 
 // This is `copy`, into a block of `block_size`.
