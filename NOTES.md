@@ -12,7 +12,7 @@
 6. Tens of millions of steps take seconds, whichever plates are on the belt, and a long run keeps only a couple of copies of the belt. Two and a half plain belts count as a couple, so long as memory doesn't grow with the steps.
 7. The same rules, or the same puzzle, give the same answer, whichever line endings their file has.
 8. `--whole` spells exactly the plates that the chef stopped with, in their order.
-9. The largest belt takes at most 260 MB, also with `--whole`, also with 26 rules of 100,000 plates each, and however many of a puzzle's orders fill it.
+9. The largest belt takes at most 260 MB, also with `--whole`, also with 26 rules of 100,000 plates each, however many of a puzzle's orders fill it, and however the rules and the puzzle are spelled, comments included.
 10. A file's orders have exactly the plates that it spells, and each ends as it would in free play with the same limits.
 11. A wanted side of `?` stands for the plates that the puzzle's own solution stops with, and the puzzle plays exactly as it would with those spelled out in its file. That includes rule 9.
 12. What an order wants never depends on my rules.
@@ -26,6 +26,7 @@
 - To tell a late repeat from none, a run that uses up its steps is followed a little further, and at worst for about as many steps again.
 - A belt holds at most 100,000,000 plates, and no order may be longer than that. An allowance is at most 10^15 steps. In free play, an order that doesn't fit on its belt is refused.
 - A rule that's over its limit is refused even if it would never be used. One that's within it, and doesn't fit on the belt, overflows.
+- Rules of too many bytes are refused for that, whatever other mistakes they have.
 - Names of dishes are in lower case, and their letters are capitals. A second rule for a dish is refused.
 - A puzzle may be named by its number. Any puzzle may be played at any time, and no progress is saved.
 - A puzzle file is refused before the player's rules are read, with exit code 2 and nothing on standard output. Its solution is only tried once the rest of it is sound.

@@ -76,7 +76,7 @@ A file with a mistake is refused, and so is one whose solution doesn't serve eve
 ## How a run is made
 
 - While the belt is a few repeating patterns, such as `A*77031`, the chef works through each pattern in one move (src/patterns.stet). The time and the memory then don't depend on how often the patterns repeat. This needs every rule, and each word of the order, to have at most 256 plates.
-- Any other belt is packed down to the plates that the chef looks at, at one to five bits each (src/packed.stet). Tables make many steps at a time: about ten billion a second for Post's example on a processor with AVX-512, and half that without. Loops are looked for between stretches of steps, with a few packed belts and up to 4,096 short notes on earlier ones, however long the run goes on.
+- Any other belt is packed down to the plates that the chef looks at, at one to five bits each (src/packed.stet). Tables make many steps at a time: about ten billion a second for Post's example on a processor with AVX-512, and half that without. Loops are looked for between stretches of steps, with a few packed belts and up to 4,096 short notes on earlier ones, however long the run goes on. A search takes about as long as making its steps and reading the belt, whichever plates it has (src/matcher.stet).
 - The plain run, `Shift.plain_run`, makes one step at a time on a ring with a byte for each plate. Only the tests call it.
 - `watch` skips to the first step that it shows by patterns or on a packed belt, and makes the steps that it shows on the ring.
 - To judge an order with `?`, the solution is run again, and its plates are compared with the player's as they're appended.
@@ -115,6 +115,7 @@ The proofs allow a run to crash or to be slow, but not to give a wrong verdict. 
 - Reading and printing, as listed above. Generated files mix the three line endings, and the spelling for `--whole` is compared with a plain one, and read back.
 - That a puzzle file's orders have the plates that it spells, and end as they do in free play. Generated files are compared with plain lists of plates and with `run`, and generated formulas with their trees.
 - That a puzzle with `?` prints what it would with those plates spelled out. Generated puzzles are played both ways.
+- That a verdict names its plate whenever a row is cut short, and that a shell reads a suggested command's name back. Generated rows and names are tried.
 - That a long loop is found in mid-run, and not only when the allowance ends.
-- Memory, through the built program (test/memory.sh, test/endings.sh, test/long_rules.sh, test/puzzle_files.sh and test/answers.sh, which need GNU time). It stays level over billions of steps. The largest belt, of 100,000,000 plates, takes under 8 MB as a few patterns, unless it's watched. Otherwise it takes under 260 MB in the worst cases that were found, however the run ends, also with `--whole`, and also with 26 rules of 100,000 plates each. That goes for a puzzle file too, since only one of its orders is held at a time, and the plates for a `?` aren't kept.
-- That some long runs finish within a minute, and can be watched at their last step in that time (test/run.sh). The speeds above were measured by hand.
+- Memory, through the built program (test/memory.sh, test/endings.sh, test/long_rules.sh, test/puzzle_files.sh, test/answers.sh, test/spelling.sh and test/padding.sh, which need GNU time). It stays level over billions of steps. The largest belt, of 100,000,000 plates, takes under 8 MB as a few patterns, unless it's watched. Otherwise it takes under 260 MB in the worst cases that were found, however the run ends, also with `--whole`, and also with 26 rules of 100,000 plates each. That goes for a puzzle file too, since only one of its orders is held at a time, and the plates for a `?` aren't kept. It also goes for rules that are drawn out to 32,000,000 bytes by names, comments or empty words, and for their refusal if they have a mistake.
+- That some long runs finish within a minute, and can be watched at their last step in that time (test/run.sh). That tens of millions of steps take seconds on belts that nearly repeat, or that suddenly grow long (test/speed.sh). The speeds above were measured by hand.

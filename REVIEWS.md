@@ -31,7 +31,7 @@ The owner has since decided all of these, and NOTES.md and README.md have the ru
 
 No wrong verdict was found.
 
-### Bug, not yet fixed
+### Bug, since fixed
 1. **Checking a puzzle file can take 304 MB, where 260 is the limit.** It was seen when the player's long rules are spelled by name, and the puzzle has orders of many words that fill the belt and loop.
 
    ```sh
@@ -57,13 +57,14 @@ No wrong verdict was found.
    - **Also seen:** with the rules in capitals, and padded to 30 MB by a comment, such a puzzle took 313 MB. `watch` reached 302 MB on a similar one. An order of just three words took 263 MB, with 17 MB of rules that were mostly a comment. Free play stayed under 230 MB in the eight cases that were tried.
 
 ### For the owner to decide
+The owner has since decided all of these, and README.md has the rules.
 - **Should a player be able to read all that an order wants?** With the solution `R -> T` and `order: R AB*20 => ?`, at a handful of 1, the rules `R -> E` get "wrong dish". But `check` and `watch` cut the wanted plates and the served ones to the same `ABABABABABABABABABABABABABABAB ...`. With `?` the plates aren't in the file either, so the only way to see them is to run the solution in free play. The verdict could name the first plate that differs, or `--whole` could work here too.
 - **Does a puzzle of 1,000 large orders have to open quickly?** The solution needn't make a single step for it to be slow. With `orders 1..1000: Z*n A B A B … => ?`, of 498,000 words, and no rule for Z, `hint` took 133 s, and `check` was stopped after 200. With 25 rules of 100,000 plates and `orders 1..1000: A Z*n => ?`, which is one step each, `hint` took 13 s and `check` 45. Nobody is likely to write those by hand, but a shared file could have them.
 - **Should `#` start a comment in a task or a hint?** It does, as the ticket asked. So `task: Puzzle #3: serve the rolls` is shown as `Puzzle`, with no warning, and there's no way to write a `#`.
 
 ## 2027-01-07: second review, of time and long runs
 
-The review above looked at puzzle files and memory, so this one looked elsewhere. The code hasn't changed since, and that review's bug is still open.
+The review above looked at puzzle files and memory, so this one looked elsewhere. The code hadn't changed since.
 
 ### What was tried
 - Inputs aimed at the shortcuts in looking for a loop. The proofs allow those to take any time, and that's where the bugs are.
@@ -74,7 +75,7 @@ The review above looked at puzzle files and memory, so this one looked elsewhere
 
 No wrong verdict was found.
 
-### Bugs, not yet fixed
+### Bugs, since fixed
 Both break the spec's "tens of millions of steps in seconds", which is rule 6 in NOTES.md. Both inputs were built for the purpose, and no random game came near them.
 
 1. **A loop of three million steps takes four minutes, and the time grows with the square of its length.** The order is the first 1,024 plates of the Thue-Morse sequence, in rolls and tuna, and then a row of salmon. Every plate just goes round.
@@ -111,4 +112,5 @@ Both break the spec's "tens of millions of steps in seconds", which is rule 6 in
    - **What it did:** it said out of time, in the times shown. With `Z*480 M*24`, 45 million steps took 11 s.
 
 ### For the owner to decide
+The owner has since decided this, and NOTES.md and README.md have the rules.
 - **Should `check` make a puzzle's file name safe to print?** When a puzzle isn't solved, its advice has the name as it is. A name with an escape sequence in it, such as one that clears the screen, reaches the terminal, though `show` replaces it with U+FFFD. That could matter for a stranger's file that's named by `*.puzzle`. And for `my first.puzzle`, the advice is `sushi hint my first.puzzle`, which can't be run as it's written.
