@@ -137,7 +137,6 @@ pub inline fn Bits.differs_near(self, other: Bits, offset: Size) -> Bool {
   count = min(min(@size(), other.size()) - offset, max_bits)
   if count <= 0 { return false }
   (a, b) = (@read(offset, count), other.read(offset, count))
-  proof if a != b { highest_difference(a, b, count) }
   a != b
 }
 

@@ -77,8 +77,6 @@ fn add_rule(edit rules: Rules, rule: Str) {
   if rules.get(dish) is not none { fail Mistake.second_rule(dish) }
   var plates = List<Dish>()
   for word in appended.words() {
-    invariant plates.size <= max_rule_size
-
     piece = parse_word(word, max_rule_size - plates.size) catch :too_long {
       fail Mistake.rule_too_long
     }

@@ -185,6 +185,8 @@ fn find_period(cookbook: Cookbook, tape: Tape, longest: Size) -> Size? {
   var scout = tape.duplicate(), matcher = Matcher.new()
   for made in 0..longest {
     invariant cookbook.follows(scout) and scout.steps == tape.steps + made
+
+    // The tape hasn't come back any sooner.
     invariant looks_away(shift, tape.steps, made)
 
     proof if not shift.lasts(scout.steps + 1) {
