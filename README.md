@@ -27,9 +27,11 @@ The last of those prints:
        3       2   TT..............................   stops: no rule for tuna
     served in 3 steps
 
+A puzzle may be named by its number, too. Without `--order`, `watch` shows the first order that isn't served. It shows 100 steps unless `--lines` says otherwise.
+
 If you're stuck, there are `sushi hint halves` and `sushi solution halves`.
 
-Write one rule on each line, or put `;` between them. Lines may end in LF, CR LF or CR, in any mix. The menu has a dish for each letter. A rule may append at most 100,000 plates, counted over all its words. To read rules from standard input, name the file `-`. Either way they may have up to 32,000,000 bytes, comments included.
+Write one rule on each line, or put `;` between them. Lines may end in LF, CR LF or CR, in any mix. The menu has a dish for each letter. Names are in lower case, and letters are capitals. A dish has at most one rule. A rule may append at most 100,000 plates, counted over all its words. To read rules from standard input, name the file `-`. Either way they may have up to 32,000,000 bytes, comments included.
 
     roll -> tuna tuna egg    # dishes by name
     S -> TTE                 # or by their capitals
@@ -42,7 +44,7 @@ Write one rule on each line, or put `;` between them. Lines may end in LF, CR LF
     sushi run examples/post.rules 'TRR*24' --take 3    # loops after 4 million steps
     sushi run examples/collatz.rules 'A*77031' --belt 11000000 --steps 200000000
 
-The last one takes 148 million steps, in about a millisecond.
+A belt holds at most 100,000,000 plates, the order has to fit on it, and at most 10^15 steps may be allowed. The last one takes 148 million steps, in about a millisecond.
 
 A long result is cut short with `...`. To print all of the plates that the chef stopped with, add `--whole`. If a wrong dish or the wanted one is cut short, the verdict ends with the first plate that differs, counted from 1 at the front, as in `(plate 41: got F, wanted M)`. A row that has already ended has `nothing` there.
 
@@ -50,7 +52,7 @@ The exit code is 0 if every order was served, or in free play if the chef stoppe
 
 ## Writing a puzzle
 
-For `show`, `check`, `watch`, `hint` and `solution`, a name that ends in `.puzzle` is a file, of up to 1,000,000 bytes. One comes with the game: try `sushi show examples/triples.puzzle`. In the commands that `show` and `check` suggest, the name is in single quotes if it has anything but ASCII letters, digits, `.`, `_`, `-` and `/`.
+For `show`, `check`, `watch`, `hint` and `solution`, a name that ends in `.puzzle` is a file, of up to 1,000,000 bytes. One comes with the game: try `sushi show examples/triples.puzzle`. In the commands that `show` and `check` suggest, the name is as you typed it, and in single quotes if it has anything but ASCII letters, digits, `.`, `_`, `-` and `/`. Write a name that begins with `-` as `./-x.puzzle`, so that it isn't read as an option.
 
     task: Serve a tuna for every three rolls.
     take: 3
@@ -79,7 +81,7 @@ A file with a mistake is refused, and so is one whose solution doesn't serve eve
 - Any other belt is packed down to the plates that the chef looks at, at one to five bits each (src/packed.stet). Tables make many steps at a time: about ten billion a second for Post's example on a processor with AVX-512, and half that without. Loops are looked for between stretches of steps, with a few packed belts and up to 4,096 short notes on earlier ones, however long the run goes on. A search takes about as long as making its steps and reading the belt, whichever plates it has (src/matcher.stet).
 - The plain run, `Shift.plain_run`, makes one step at a time on a ring with a byte for each plate. Only the tests call it.
 - `watch` skips to the first step that it shows by patterns or on a packed belt, and makes the steps that it shows on the ring.
-- To judge an order with `?`, the solution is run again, and its plates are compared with the player's as they're appended.
+- To judge an order with `?`, the solution is run again, and its plates are compared with the player's as they're appended. So `check` and `watch` take that much longer.
 
 bench/load.sh has the load that the program was tuned on.
 
