@@ -119,5 +119,5 @@ The proofs allow a run to crash or to be slow, but not to give a wrong verdict. 
 - That a puzzle with `?` prints what it would with those plates spelled out. Generated puzzles are played both ways.
 - That a verdict names its plate whenever a row is cut short, and that a shell reads a suggested command's name back. Generated rows and names are tried.
 - That a long loop is found in mid-run, and not only when the allowance ends.
-- Memory, through the built program (test/memory.sh, test/endings.sh, test/long_rules.sh, test/puzzle_files.sh, test/answers.sh, test/spelling.sh and test/padding.sh, which need GNU time). It stays level over billions of steps. The largest belt, of 100,000,000 plates, takes under 8 MB as a few patterns, unless it's watched. Otherwise it takes under 260 MB in the worst cases that were found, however the run ends, also with `--whole`, and also with 26 rules of 100,000 plates each. That goes for a puzzle file too, since only one of its orders is held at a time, and the plates for a `?` aren't kept. It also goes for rules that are drawn out to 32,000,000 bytes by names, comments or empty words, and for their refusal if they have a mistake.
+- Memory, through the built program (test/memory_of_*.sh, which need GNU time). It stays level over billions of steps. The largest belt, of 100,000,000 plates, takes under 8 MB as a few patterns, unless it's watched. Otherwise it takes under 260 MB in the worst cases that were found, however the run ends, also with `--whole`, and also with 26 rules of 100,000 plates each. That goes for a puzzle file too, since only one of its orders is held at a time, and the plates for a `?` aren't kept. It also goes for rules that are drawn out to 32,000,000 bytes by names, comments or empty words, and for their refusal if they have a mistake.
 - That some long runs finish within a minute, and can be watched at their last step in that time (test/run.sh). That tens of millions of steps take seconds on belts that nearly repeat, or that suddenly grow long (test/speed.sh). The speeds above were measured by hand.
