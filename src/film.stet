@@ -4,7 +4,7 @@
 //      0       5  [RR]RRR...  R -> T
 import ./belt { Belt }
 import ./menu { Dish }
-import ./notation { row_text }
+import ./notation { excerpt }
 import ./report { steps_text }
 import ./row { Row }
 import ./shift { Ending, Shift }
@@ -102,5 +102,5 @@ fn action(shift: Shift, belt: Belt) -> Text {
   if belt.size < shift.chef.handful { return "stops: less than a handful" }
   dish = belt.at(0)
   rule = shift.chef.rules.get(dish) else return "stops: no rule for {dish.name}"
-  "{Char(dish.letter())} -> {row_text(Row.of(rule.plates), rule_width)}".trim_end()
+  "{Char(dish.letter())} -> {excerpt(Row.of(rule.plates), rule_width).text}".trim_end()
 }

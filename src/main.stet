@@ -150,7 +150,7 @@ fn watch(puzzle: Puzzle, take rules: Rules, options: Watch) -> u8 {
   wanted = puzzle.wanted(order, plates)
   shift = puzzle.shift(chef, plates)
   outcome = judge(shift, wanted)
-  Console.print("Order {number} of {orders.size} wants {report.wanted_text(wanted)}.\n")
+  Console.print("Order {number} of {orders.size} wants {report.wanted_excerpt(wanted).text}.\n")
   verdict = report.outcome_text(shift, wanted, outcome)
   is_served = outcome.verdict is :served
 

@@ -165,26 +165,23 @@ fn Spelling.add(edit self, dish: Dish, run: Size) {
   @last_run = run
 }
 
-pub const cut_mark = " ..."
+// A row as it's shown. If it's cut short, its text ends in "...".
+pub data Excerpt { text: Text, is_cut: Bool }
 
-// Writes plates as `parse_row` reads them, such as "R*12 GW". It stops with `cut_mark` if it's run
-// past `width` characters.
-pub fn row_text(plates: Row, width: Size) -> Text {
-  var spelling = Spelling {}
+// Writes plates as `parse_row` reads them, such as "R*12 GW". It's cut short if it has run past
+// `width` characters.
+pub fn excerpt(plates: Row, width: Size) -> Excerpt {
+  var spelling = Spelling {}, is_cut = false
   plates.each_run((dish, run) => {
-    if spelling.text.size >= width {
-      spelling.text.add(cut_mark)
-      return false
-    }
-
-    spelling.add(dish, run)
-    true
+    is_cut = spelling.text.size >= width
+    if is_cut { spelling.text.add(" ...") } else { spelling.add(dish, run) }
+    not is_cut
   })
 
-  spelling.text
+  Excerpt { text: spelling.text, is_cut }
 }
 
-// This is `row_text` with no limit. The text may be as large as the belt, so it's passed to `write`
+// This is `excerpt` with no limit. The text may be as large as the belt, so it's passed to `write`
 // in parts of about `part_size` characters.
 pub fn write_row(plates: Row, write: fn(Str), part_size: Size = 65_536) {
   var spelling = Spelling {}

@@ -100,14 +100,14 @@ test "a bad rule is reported with its line" {
 }
 
 test "long runs are written with a count, and long rows are cut" {
-  expect row_text(parse_row("R*6 G T*7 E*8 W"), 80) == "RRRRRRG T*7 E*8 W"
-  expect row_text(parse_row("RT*3"), 6) == "RTRTRT"
-  expect row_text(parse_row("RT*4"), 6) == "RTRTRT ..."
+  expect excerpt(parse_row("R*6 G T*7 E*8 W"), 80).text == "RRRRRRG T*7 E*8 W"
+  expect excerpt(parse_row("RT*3"), 6) == Excerpt { text: "RTRTRT", is_cut: false }
+  expect excerpt(parse_row("RT*4"), 6) == Excerpt { text: "RTRTRT ...", is_cut: true }
 }
 
 test "a row reads back as it was written" (runs: List<(Dish, u8)>) {
   plates = runs.flat_map(((dish, count)) => List.filled(count % 12, dish))
-  expect parse_row(row_text(Row.of(plates), 2 * plates.size)).to_list() == plates
+  expect parse_row(excerpt(Row.of(plates), 2 * plates.size).text).to_list() == plates
 }
 
 // With so few dishes, runs often go on from one word into the next.
@@ -137,7 +137,7 @@ test "a whole row is spelled exactly, wherever its parts end" (words: List<Word>
     text.add(part)
   }, part_size)
 
-  expect text == spell_plainly(row.to_list()) and text == row_text(row, row.size)
+  expect text == spell_plainly(row.to_list()) and text == excerpt(row, row.size).text
   expect parse_row(text) == row
 }
 

@@ -4,7 +4,7 @@ import ./book
 import ./chef { Chef }
 import ./menu { Dish }
 import ./puzzle { Puzzle, Wanted, judge }
-import ./report { count_text, outcome_text, plates_text, steps_text, wanted_text }
+import ./report { count_text, outcome_text, plates_excerpt, steps_text, wanted_excerpt }
 import ./row { Row }
 
 const how_to_play = """
@@ -149,7 +149,7 @@ fn shell_word(name: Str) -> Text {
 }
 
 fn order_cells(index: Size, count: Size, plates: Row, wanted: Wanted) -> List<Text> {
-  [number_cell("{index + 1}", count), plates_text(plates), wanted_text(wanted)]
+  [number_cell("{index + 1}", count), plates_excerpt(plates).text, wanted_excerpt(wanted).text]
 }
 
 // Aligns a cell of the column that numbers `count` rows.

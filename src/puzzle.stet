@@ -3,7 +3,7 @@ import ./belt { Capacity }
 import ./chef { Chef, Handful, Rules }
 import ./formula { Value }
 import ./menu { Dish }
-import ./notation { parse_row, parse_rules }
+import ./notation { Excerpt, parse_row, parse_rules }
 import ./row { Difference, Row, is_first_difference }
 import ./shift { Allowance, Ending, Shift }
 
@@ -19,11 +19,11 @@ pub data Order {
 }
 
 // The plates that the solution left may fill a belt. So this only keeps what it takes to make them
-// again, and the short text that they're shown as.
-pub data Answer { solution: Frozen<Chef>, steps: Size, text: Text }
+// again, and what's shown of them.
+pub data Answer { solution: Frozen<Chef>, steps: Size, excerpt: Excerpt }
 
 // The plates that an order wants: a row, or those that a run has after some steps.
-pub type Wanted = spelled(Row) | left_by(shift: Shift, steps: Size, text: Str)
+pub type Wanted = spelled(Row) | left_by(shift: Shift, steps: Size, excerpt: Excerpt)
 
 pub spec fn Wanted.plates(self) -> [Dish] {
   match self {
@@ -83,7 +83,7 @@ pub fn Puzzle.wanted(self, order: Order, plates: Row) -> Wanted {
   claim if order.answer is none { result.plates() == order.spelled().plates() }
 
   answer = order.answer else return :spelled(order.spelled())
-  :left_by(@shift(answer.solution.value, plates), answer.steps, answer.text)
+  :left_by(@shift(answer.solution.value, plates), answer.steps, answer.excerpt)
 }
 
 // The rules are read from the text, so that what's tried is what `sushi solution` prints.

@@ -13,7 +13,7 @@ import ./chef { Chef, Handful, Rules }
 import ./formula { Value, max_value }
 import ./notation
 import ./puzzle { Answer, Order, Puzzle, Wanted, judge }
-import ./report { count_text, ending_text, outcome_text, plates_text, wanted_text }
+import ./report { count_text, ending_text, outcome_text, plates_excerpt, wanted_excerpt }
 import ./shift { Allowance, max_allowance }
 
 const max_orders = 1000
@@ -235,7 +235,7 @@ fn try_order(puzzle: Puzzle, solution: Chef, number: Size, order: Order) {
   outcome = judge(shift, wanted)
   if outcome.verdict is not :served {
     verdict = outcome_text(shift, wanted, outcome)
-    fail Refusal.unserved(number, plates_text(plates), wanted_text(wanted), verdict)
+    fail Refusal.unserved(number, plates_excerpt(plates).text, wanted_excerpt(wanted).text, verdict)
   }
 }
 
@@ -244,7 +244,7 @@ fn find_answer(puzzle: Puzzle, solution: Frozen<Chef>, number: Size, order: Orde
   plates = order.plates()
   shift = puzzle.shift(solution.value, plates)
   ending = shift.run()
-  :stopped(steps, left) =
-    ending else fail Refusal.unserved(number, plates_text(plates), "?", ending_text(shift, ending))
-  Answer { solution, steps, text: plates_text(left) }
+  :stopped(steps, left) = ending
+    else fail Refusal.unserved(number, plates_excerpt(plates).text, "?", ending_text(shift, ending))
+  Answer { solution, steps, excerpt: plates_excerpt(left) }
 }

@@ -1,6 +1,6 @@
 // Puts the ends of runs into words.
 import ./menu { Dish }
-import ./notation { cut_mark, row_text, write_row }
+import ./notation { Excerpt, excerpt, write_row }
 import ./puzzle { Outcome, Wanted }
 import ./row { Difference, Row }
 import ./shift { Ending, Shift }
@@ -10,7 +10,7 @@ const no_plates = "nothing"
 
 pub fn ending_text(shift: Shift, ending: Ending) -> Text {
   match ending {
-    :stopped(steps, plates) => "{stop_text(steps)} {plates_text(plates)}"
+    :stopped(steps, plates) => "{stop_text(steps)} {plates_excerpt(plates).text}"
     :overflowed(steps) => "overflowed: {overflow_text(shift, steps)}"
     :looping(first, again) => "looping: {loop_text(first, again)}"
     :out_of_time => "out of time: {timeout_text(shift)}"
@@ -27,12 +27,11 @@ pub fn write_whole_stop(steps: Size, plates: Row, write: fn(Str)) {
 pub fn outcome_text(shift: Shift, wanted: Wanted, outcome: Outcome) -> Text {
   :stopped(steps, plates) = outcome.ending else return ending_text(shift, outcome.ending)
   :wrong_dish(difference) = outcome.verdict else return "served in {steps_text(steps)}"
-  got = plates_text(plates)
-  is_cut = got.ends_with(cut_mark) or wanted_text(wanted).ends_with(cut_mark)
-  if is_cut {
-    "wrong dish: got {got} {difference_text(difference)}"
+  got = plates_excerpt(plates)
+  if got.is_cut or wanted_excerpt(wanted).is_cut {
+    "wrong dish: got {got.text} {difference_text(difference)}"
   } else {
-    "wrong dish: got {got}"
+    "wrong dish: got {got.text}"
   }
 }
 
@@ -58,14 +57,15 @@ fn loop_text(first: Size, again: Size) -> Text {
 
 fn timeout_text(shift: Shift) -> Text { "still working after {steps_text(shift.allowance)}" }
 
-pub fn plates_text(plates: Row) -> Text {
-  if plates.size == 0 { no_plates } else { row_text(plates, row_width) }
+pub fn plates_excerpt(plates: Row) -> Excerpt {
+  if plates.size == 0 { return Excerpt { text: no_plates, is_cut: false } }
+  excerpt(plates, row_width)
 }
 
-pub fn wanted_text(wanted: Wanted) -> Text {
+pub fn wanted_excerpt(wanted: Wanted) -> Excerpt {
   match wanted {
-    :spelled(plates) => plates_text(plates)
-    :left_by(_, _, text) => text
+    :spelled(plates) => plates_excerpt(plates)
+    :left_by(_, _, shown) => shown
   }
 }
 
