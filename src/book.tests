@@ -1,13 +1,10 @@
 import ./chef { Chef }
 import ./notation { parse_row, parse_rules }
-import ./puzzle { Verdict, judge }
+import ./puzzle { Verdict }
 
 fn verdicts(puzzle: Puzzle, rules: Str) -> List<Verdict> {
   chef = Chef { rules: parse_rules(rules), handful: puzzle.handful }
-  puzzle.orders.map(order => {
-    plates = order.plates()
-    judge(puzzle.shift(chef, plates), puzzle.wanted(order, plates)).verdict
-  })
+  puzzle.orders.map(order => puzzle.open(order).judge(chef).verdict)
 }
 
 test "every puzzle's solution serves all of its orders" {
@@ -57,8 +54,8 @@ test "the orders ask for what the tasks say" {
 }
 
 fn has_order(puzzle: Puzzle, plates: Str, wanted: Str) -> Bool {
-  puzzle.orders.any(
-    each => each.plates() == parse_row(plates)
-      and puzzle.wanted(each, each.plates()).first_difference(parse_row(wanted)) is none
-  )
+  puzzle.orders.any(order => {
+    open = puzzle.open(order)
+    open.plates == parse_row(plates) and open.first_difference(parse_row(wanted)) is none
+  })
 }

@@ -10,7 +10,7 @@ import ./chef { Chef, Handful, Rules }
 import ./film { Lines, Window }
 import ./notation
 import ./pages
-import ./puzzle { Puzzle, judge }
+import ./puzzle { Puzzle }
 import ./puzzle_file
 import ./report
 import ./row { Row }
@@ -145,17 +145,15 @@ fn watch(puzzle: Puzzle, take rules: Rules, options: Watch) -> u8 {
     fail BadInput { message: "{puzzle.name} has orders 1 to {orders.size}" }
   }
 
-  order = orders[number - 1]
-  plates = order.plates()
-  wanted = puzzle.wanted(order, plates)
-  shift = puzzle.shift(chef, plates)
-  outcome = judge(shift, wanted)
-  Console.print("Order {number} of {orders.size} wants {report.wanted_excerpt(wanted).text}.\n")
-  verdict = report.outcome_text(shift, wanted, outcome)
+  order = puzzle.open(orders[number - 1])
+  outcome = order.judge(chef)
+  wanted = report.wanted_excerpt(order.wanted)
+  Console.print("Order {number} of {orders.size} wants {wanted.text}.\n")
+  verdict = report.outcome_text(order.wanted, outcome)
   is_served = outcome.verdict is :served
 
   // As in free play, the ending's plates are freed before the film's belt is made.
-  show_film(shift, take outcome.ending, options.from, options.lines)
+  show_film(outcome.shift, take outcome.ending, options.from, options.lines)
   Console.print(verdict)
   if is_served { 0 } else { 1 }
 }

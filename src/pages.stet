@@ -3,9 +3,8 @@ import unicode
 import ./book
 import ./chef { Chef }
 import ./menu { Dish }
-import ./puzzle { Puzzle, Wanted, judge }
+import ./puzzle { OpenOrder, Puzzle }
 import ./report { count_text, outcome_text, plates_excerpt, steps_text, wanted_excerpt }
-import ./row { Row }
 
 const how_to_play = """
   SUSHI BELT PUZZLES
@@ -81,8 +80,7 @@ pub fn statement(puzzle: Puzzle) -> Text {
   var rows: List<List<Text>> = [[number_cell("#", orders.size), "order", "wanted"]]
   for index, order in orders {
     if index < 6 or index == orders.size / 2 or index == orders.size - 1 {
-      plates = order.plates()
-      rows.push(order_cells(index, orders.size, plates, puzzle.wanted(order, plates)))
+      rows.push(order_cells(index, puzzle.open(order)))
     }
   }
 
@@ -108,14 +106,10 @@ pub fn marks(puzzle: Puzzle, chef: Chef) -> Marks {
   var rows: List<List<Text>> = [[number_cell("#", orders.size), "order", "wanted", "verdict"]]
   var served = 0
   for index, order in orders {
-    plates = order.plates()
-    wanted = puzzle.wanted(order, plates)
-    shift = puzzle.shift(chef, plates)
-    outcome = judge(shift, wanted)
+    open = puzzle.open(order)
+    outcome = open.judge(chef)
     if outcome.verdict is :served { served += 1 }
-    rows.push(
-      order_cells(index, orders.size, plates, wanted) + [outcome_text(shift, wanted, outcome)]
-    )
+    rows.push(order_cells(index, open) + [outcome_text(open.wanted, outcome)])
   }
 
   is_solved = served == orders.size
@@ -148,8 +142,9 @@ fn shell_word(name: Str) -> Text {
   if name.bytes.all(byte => unquoted.has(byte)) { name } else { "'{name.replace("'", `'\''`)}'" }
 }
 
-fn order_cells(index: Size, count: Size, plates: Row, wanted: Wanted) -> List<Text> {
-  [number_cell("{index + 1}", count), plates_excerpt(plates).text, wanted_excerpt(wanted).text]
+fn order_cells(index: Size, order: OpenOrder) -> List<Text> {
+  number = number_cell("{index + 1}", order.puzzle.orders.size)
+  [number, plates_excerpt(order.plates).text, wanted_excerpt(order.wanted).text]
 }
 
 // Aligns a cell of the column that numbers `count` rows.

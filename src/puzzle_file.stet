@@ -12,8 +12,9 @@ import ./belt { Capacity, max_capacity }
 import ./chef { Chef, Handful, Rules }
 import ./formula { Value, max_value }
 import ./notation
-import ./puzzle { Answer, Order, Puzzle, Wanted, judge }
+import ./puzzle { Answer, OpenOrder, Order, Puzzle, RowText }
 import ./report { count_text, ending_text, outcome_text, plates_excerpt, wanted_excerpt }
+import ./row { Row }
 import ./shift { Allowance, max_allowance }
 
 const max_orders = 1000
@@ -41,7 +42,8 @@ pub fn parse(name: Str, text: Str) -> Puzzle {
   // Nobody is given a puzzle that can't be solved.
   claim if succeeds {
     every order in result.orders {
-      result.serves(result.solution_rules(), order.plates(), result.wanted(order, order.plates()))
+      order.plates.row().size <= result.capacity
+        and result.open(order).is_served_by(result.solution_rules())
     }
   }
 
@@ -51,8 +53,19 @@ pub fn parse(name: Str, text: Str) -> Puzzle {
   try_solution(as_written(name, text))
 }
 
-// Returns the puzzle as it's written, with its solution untried.
-fn as_written(name: Str, text: Str) -> Puzzle {
+// A puzzle as it's written, with its solution untried. `heading` is all of it but the orders.
+data WrittenPuzzle { heading: Puzzle, orders: List<WrittenOrder> }
+
+// `wanted` may be a `?`, which only becomes an `Order` once the solution has been tried.
+data WrittenOrder { line_number: Size, plates: RowText, wanted: RowText }
+
+fn WrittenOrder.wants_answer(self) -> Bool { @wanted.text.value.trim() == "?" }
+
+fn WrittenOrder.with_n(self, n: Value) -> WrittenOrder {
+  WrittenOrder { ..self, plates: RowText { ..@plates, n }, wanted: RowText { ..@wanted, n } }
+}
+
+fn as_written(name: Str, text: Str) -> WrittenPuzzle {
   claim if succeeds { 1 <= result.orders.size <= max_orders }
 
   var draft = Draft {}
@@ -65,15 +78,18 @@ fn as_written(name: Str, text: Str) -> Puzzle {
 
 // Whether the puzzle is just as it was written, with every order in its place, but for an answer to
 // each lone `?`. Any other order has none, so it wants the plates that it spells.
-spec fn is_settled_from(puzzle: Puzzle, written: Puzzle) -> Bool {
-  identical(puzzle, Puzzle { ..written, orders: puzzle.orders })
+spec fn is_settled_from(puzzle: Puzzle, written: WrittenPuzzle) -> Bool {
+  identical(puzzle, Puzzle { ..written.heading, orders: puzzle.orders })
     and puzzle.orders.size == written.orders.size
     and every index, order in puzzle.orders { is_settled_order(order, written.orders[index]) }
 }
 
-spec fn is_settled_order(order: Order, written: Order) -> Bool {
-  identical(order, Order { ..written, answer: order.answer })
-    and (order.answer is not none) == (written.wanted_text.value.trim() == "?")
+spec fn is_settled_order(order: Order, written: WrittenOrder) -> Bool {
+  is_question = written.wanted.text.value.trim() == "?"
+  identical(order.plates, written.plates) and match order.wanted {
+    :spelled(text) => not is_question and identical(text, written.wanted)
+    :left_by(_) => is_question
+  }
 }
 
 // The lines that have been read so far. `rules` are the solution's.
@@ -85,12 +101,9 @@ type Draft {
   handful: Handful? = none,
   capacity: Capacity? = none,
   allowance: Allowance? = none,
-  orders: List<PlacedOrder> = [],
+  orders: List<WrittenOrder> = [],
 }
   claim @orders.size <= max_orders
-
-// An order's rows are only checked at the end, since the belt may come after it.
-data PlacedOrder { line_number: Size, order: Order }
 
 fn Draft.add_line(edit self, line_number: Size, line: Str) {
   (before, some(after)) = line.cut(':')
@@ -106,11 +119,11 @@ fn Draft.add_line(edit self, line_number: Size, line: Str) {
     "take" => @handful = parse_limit(key, value, @handful, 1, max_capacity)
     "belt" => @capacity = parse_limit(key, value, @capacity, 1, max_capacity)
     "steps" => @allowance = parse_limit(key, value, @allowance, 0, max_allowance)
-    "order" => @add_order(line_number, parse_order(value))
+    "order" => @add_order(parse_order(line_number, value))
     else => {
       (first, last) = parse_range(key)
-      order = parse_order(value)
-      for n in first..=last { @add_order(line_number, Order { ..order, n }) }
+      order = parse_order(line_number, value)
+      for n in first..=last { @add_order(order.with_n(n)) }
     }
   }
 }
@@ -146,23 +159,23 @@ fn parse_range(key: Str) -> (Value, Value) {
   fail BadLine { reason: "orders needs a range A..B, such as 1..12, with 0 <= A <= B <= 10^18" }
 }
 
-fn parse_order(value: Str) -> Order {
+fn parse_order(line_number: Size, value: Str) -> WrittenOrder {
   (plates, some(wanted)) = value.cut_text("=>")
     else fail BadLine { reason: "an order needs => before the wanted plates, as in: RR => T" }
-  Order(plates, wanted)
+  WrittenOrder { line_number, plates: RowText(plates), wanted: RowText(wanted) }
 }
 
-fn Draft.add_order(edit self, line_number: Size, take order: Order) {
+fn Draft.add_order(edit self, take order: WrittenOrder) {
   if @orders.size == max_orders {
     fail BadLine { reason: "a puzzle has at most {max_orders.with_commas()} orders" }
   }
 
-  @orders.push(PlacedOrder { line_number, order })
+  @orders.push(order)
 }
 
-fn Draft.finish(self, name: Str) -> Puzzle {
+fn Draft.finish(self, name: Str) -> WrittenPuzzle {
   if @orders.is_empty() { fail Refusal.missing("orders") }
-  puzzle = Puzzle {
+  heading = Puzzle {
     name,
     task: @task else fail Refusal.missing("task"),
     hint: @hint else "This puzzle has no hint.",
@@ -170,30 +183,27 @@ fn Draft.finish(self, name: Str) -> Puzzle {
     handful: @handful else fail Refusal.missing("take"),
     capacity: @capacity else fail Refusal.missing("belt"),
     allowance: @allowance else fail Refusal.missing("steps"),
-    orders: @orders.map(placed => placed.order),
+    orders: [],
   }
 
-  for placed in @orders {
-    check_order(placed.order, puzzle.capacity) catch e {
-      fail Refusal.bad_line(placed.line_number, e.reason)
+  // An order's rows are only checked now, since the belt may come after it.
+  for order in @orders {
+    check_order(order, heading.capacity) catch e {
+      fail Refusal.bad_line(order.line_number, e.reason)
     }
   }
 
-  puzzle
+  WrittenPuzzle { heading, orders: @orders }
 }
 
-fn check_order(order: Order, capacity: Capacity) {
-  check_row("starting", order.plates_text.value, order.n, capacity)
-  if not wants_answer(order) {
-    check_row("wanted", order.wanted_text.value, order.n, capacity)
-  }
+fn check_order(order: WrittenOrder, capacity: Capacity) {
+  check_row("starting", order.plates, capacity)
+  if not order.wants_answer() { check_row("wanted", order.wanted, capacity) }
 }
 
-fn wants_answer(order: Order) -> Bool { order.wanted_text.value.trim() == "?" }
-
-fn check_row(side: Str, text: Str, n: Value?, capacity: Capacity) {
-  _ = notation.parse_row(text, capacity, n) catch mistake {
-    when = if n is some(value) { "when n is {value}, " } else { "" }
+fn check_row(side: Str, row: RowText, capacity: Capacity) {
+  _ = notation.parse_row(row.text.value, capacity, row.n) catch mistake {
+    when = if row.n is some(value) { "when n is {value}, " } else { "" }
     reason = match mistake {
       :too_long => "{when}the {side} plates don't fit on a belt of {count_text(capacity, "plate")}"
       :bad_value(_, _) => "{when}{mistake.message()}"
@@ -205,46 +215,66 @@ fn check_row(side: Str, text: Str, n: Value?, capacity: Capacity) {
 }
 
 // Returns the puzzle with an answer for each `?`.
-fn try_solution(puzzle: Puzzle) -> Puzzle {
+fn try_solution(written: WrittenPuzzle) -> Puzzle {
   claim if succeeds {
     every order in result.orders {
-      result.serves(result.solution_rules(), order.plates(), result.wanted(order, order.plates()))
+      order.plates.row().size <= result.capacity
+        and result.open(order).is_served_by(result.solution_rules())
     }
   }
 
-  claim if succeeds { is_settled_from(result, puzzle) }
+  claim if succeeds { is_settled_from(result, written) }
 
+  puzzle = written.heading
   solution = Frozen.of(Chef { rules: puzzle.solution_rules(), handful: puzzle.handful })
   var orders = List<Order>()
-  for index, order in puzzle.orders {
-    if wants_answer(order) {
-      orders.push(Order { ..order, answer: find_answer(puzzle, solution, index + 1, order) })
-    } else {
-      try_order(puzzle, solution.value, index + 1, order)
-      orders.push(Order { ..order, answer: none })
+  for index, order in written.orders {
+    invariant orders.size == index
+    invariant every i, settled in orders { is_settled_order(settled, written.orders[i]) }
+    invariant every settled in orders {
+      settled.plates.row().size <= puzzle.capacity
+        and puzzle.open(settled).is_served_by(solution.value.rules)
     }
+
+    orders.push(settle(puzzle, solution, index + 1, order))
   }
 
   Puzzle { ..puzzle, orders }
 }
 
-fn try_order(puzzle: Puzzle, solution: Chef, number: Size, order: Order) {
-  plates = order.plates()
-  wanted = Wanted.spelled(order.spelled())
-  shift = puzzle.shift(solution, plates)
-  outcome = judge(shift, wanted)
+// Tries the solution on one order.
+fn settle(puzzle: Puzzle, solution: Frozen<Chef>, number: Size, written: WrittenOrder) -> Order {
+  proved require solution.value.handful == puzzle.handful
+  claim if succeeds {
+    is_settled_order(result, written) and result.plates.row().size <= puzzle.capacity
+  }
+
+  claim if succeeds { puzzle.open(result).is_served_by(solution.value.rules) }
+
+  if written.wants_answer() {
+    answer = find_answer(puzzle, solution, number, written.plates.row())
+    return Order { plates: written.plates, wanted: :left_by(answer) }
+  }
+
+  order = Order { plates: written.plates, wanted: :spelled(written.wanted) }
+  try_order(puzzle.open(order), solution.value, number)
+  order
+}
+
+fn try_order(order: OpenOrder, solution: Chef, number: Size) {
+  outcome = order.judge(solution)
   if outcome.verdict is not :served {
-    verdict = outcome_text(shift, wanted, outcome)
-    fail Refusal.unserved(number, plates_excerpt(plates).text, wanted_excerpt(wanted).text, verdict)
+    (plates, wanted) = (plates_excerpt(order.plates), wanted_excerpt(order.wanted))
+    fail Refusal.unserved(number, plates.text, wanted.text, outcome_text(order.wanted, outcome))
   }
 }
 
 // A solution that doesn't stop leaves no plates to want, so it fails the order.
-fn find_answer(puzzle: Puzzle, solution: Frozen<Chef>, number: Size, order: Order) -> Answer {
-  plates = order.plates()
+fn find_answer(puzzle: Puzzle, solution: Frozen<Chef>, number: Size, plates: Row) -> Answer {
   shift = puzzle.shift(solution.value, plates)
   ending = shift.run()
   :stopped(steps, left) = ending
     else fail Refusal.unserved(number, plates_excerpt(plates).text, "?", ending_text(shift, ending))
+
   Answer { solution, steps, excerpt: plates_excerpt(left) }
 }

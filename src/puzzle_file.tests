@@ -22,10 +22,10 @@ fn refusal(text: Str) -> Text? {
 
 fn wanted_rows(puzzle: Puzzle) -> List<List<Dish>> {
   puzzle.orders.map(order => {
-    plates = order.plates()
-    match puzzle.wanted(order, plates) {
+    open = puzzle.open(order)
+    match open.wanted {
       :spelled(row) => row.to_list()
-      :left_by(shift, steps, _) => shift.row_after(steps).to_list()
+      :left_by(answer) => open.shift(answer.solution.value).row_after(answer.steps).to_list()
     }
   })
 }
@@ -41,7 +41,7 @@ test "keys come in any order, and lines are read as in rules" {
   expect puzzle.name == "my.puzzle" and puzzle.task == "Halve the rolls."
   expect (puzzle.handful, puzzle.capacity, puzzle.allowance) == (2, 8, 3)
   expect puzzle.solution == "R -> T" and puzzle.hint == "This puzzle has no hint."
-  expect puzzle.orders.size == 1 and puzzle.orders[0].plates() == parse_row("RRRR")
+  expect puzzle.orders.size == 1 and puzzle.orders[0].plates.row() == parse_row("RRRR")
   expect refusal("{text}oops")
     == on_line(if end.size > 2 { 19 } else { 7 }, "a line needs a key and a colon, as in: take: 2")
 }
@@ -108,7 +108,7 @@ test "a bad line is named, with its reason" {
 
 test "either side of an order may be empty, or fill the belt" {
   puzzle = parse("", with_lines("order:=>\norder: WW=>\nsolution: W ->\norder: egg*8 => EE*4"))
-  expect puzzle.orders.map(order => order.plates().size) == [4, 0, 2, 8]
+  expect puzzle.orders.map(order => order.plates.row().size) == [4, 0, 2, 8]
   expect wanted_rows(puzzle).map(row => row.size) == [2, 0, 0, 8]
 }
 
@@ -219,7 +219,7 @@ test "orders have the plates that they spell, and come in the file's order" (lin
   }
 
   puzzle = parse("", text)
-  expect puzzle.orders.map(order => order.plates().to_list()) == rows
+  expect puzzle.orders.map(order => order.plates.row().to_list()) == rows
   expect wanted_rows(puzzle) == rows
 }
 

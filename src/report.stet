@@ -24,8 +24,8 @@ pub fn write_whole_stop(steps: Size, plates: Row, write: fn(Str)) {
   write("\n")
 }
 
-pub fn outcome_text(shift: Shift, wanted: Wanted, outcome: Outcome) -> Text {
-  :stopped(steps, plates) = outcome.ending else return ending_text(shift, outcome.ending)
+pub fn outcome_text(wanted: Wanted<Row>, outcome: Outcome) -> Text {
+  :stopped(steps, plates) = outcome.ending else return ending_text(outcome.shift, outcome.ending)
   :wrong_dish(difference) = outcome.verdict else return "served in {steps_text(steps)}"
   got = plates_excerpt(plates)
   if got.is_cut or wanted_excerpt(wanted).is_cut {
@@ -62,10 +62,10 @@ pub fn plates_excerpt(plates: Row) -> Excerpt {
   excerpt(plates, row_width)
 }
 
-pub fn wanted_excerpt(wanted: Wanted) -> Excerpt {
+pub fn wanted_excerpt(wanted: Wanted<Row>) -> Excerpt {
   match wanted {
     :spelled(plates) => plates_excerpt(plates)
-    :left_by(_, _, shown) => shown
+    :left_by(answer) => answer.excerpt
   }
 }
 
