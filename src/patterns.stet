@@ -7,6 +7,7 @@ import ./row { Piece, Row, repeats_until }
 import ./shift {
   Ending, Shift, belts_stay_apart, handfuls_are_seen, is_fresh_if_it_grows,
   is_fresh_if_it_stays_away, lasts_fewer, loop_starts_late, plates_move_up, stretch_lasts,
+  went_differently,
 }
 import ./words { letter, spelled }
 
@@ -284,8 +285,8 @@ fn Runner.replay(edit self, edit belt: Row, from: ProofOnly<Int>, steps: Size) {
   while left > 0 {
     decreases left
 
-    :worked(made) = @move(edit belt, proof_only(from + steps - left), left)
-      else panic("a replay went differently from its run")
+    :worked(made) =
+      @move(edit belt, proof_only(from + steps - left), left) else panic(went_differently)
     left -= made
   }
 }

@@ -4,6 +4,7 @@ import ./chef { Chef }
 import ./menu { Dish }
 import ./packed
 import ./patterns
+import ./rebuild
 import ./row { Difference, Row, is_first_difference }
 
 part proofs/shift, proofs/stretch
@@ -109,7 +110,7 @@ pub fn Shift.run(self) -> Ending {
 pub fn Shift.row_after(self, steps: Size) -> Row {
   claim result.plates() == @plates_after(steps)
 
-  patterns.row_after(self, steps) catch patterns.TooIrregular {} { packed.row_after(self, steps) }
+  patterns.row_after(self, steps) catch patterns.TooIrregular {} { rebuild.row_after(self, steps) }
 }
 
 // This is `row.first_difference(@row_after(steps))`, for when there's no room for a second row.
@@ -117,7 +118,7 @@ pub fn Shift.difference_after(self, steps: Size, row: Row) -> Difference? {
   claim is_first_difference(result, row.plates(), @plates_after(steps))
 
   theirs = patterns.row_after(self, steps) catch patterns.TooIrregular {} {
-    return packed.difference_after(self, steps, row)
+    return rebuild.difference_after(self, steps, row)
   }
 
   row.first_difference(theirs)
@@ -261,7 +262,10 @@ fn Shift.first_repeat(
   :looping(first, first + period)
 }
 
+// The panic for a step that can't be made again.
+pub const went_differently = "a replay went differently from its run"
+
 // Makes a step that an earlier pass over the same order has already made.
 pub inline fn Shift.replay_step(self, edit belt: Belt) {
-  if @chef.step(edit belt) is not :worked { panic("a replay went differently from its run") }
+  if @chef.step(edit belt) is not :worked { panic(went_differently) }
 }

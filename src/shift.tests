@@ -179,7 +179,7 @@ test "skipping to any step gives the belt that single steps do" (_seed: u64) {
   var belt = shift.start(), steps: Size = 0
   while steps < shift.allowance and chef.step(edit belt) is :worked { steps += 1 }
   expect shift.belt_after(steps).to_list() == belt.to_list()
-  expect packed.row_after(shift, steps).to_list() == belt.to_list()
+  expect rebuild.row_after(shift, steps).to_list() == belt.to_list()
 }
 
 // Returns the plates with one more, one fewer or one changed, at either end or anywhere between.
@@ -211,7 +211,7 @@ test "only the plates that single steps leave are recognized after any step" (_s
     first = Row.of(plates).first_difference(Row.of(left))
     expect (first is none) == (plates == left)
     expect shift.difference_after(steps, Row.of(plates)) == first
-    expect packed.difference_after(shift, steps, Row.of(plates)) == first
+    expect rebuild.difference_after(shift, steps, Row.of(plates)) == first
   }
 }
 

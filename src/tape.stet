@@ -16,6 +16,7 @@ import ./recipes {
 import ./row { Strides }
 import ./shift {
   Shift, handfuls_are_seen, lasts_fewer, one_more_is_added, plates_move_up, stretch_lasts,
+  went_differently,
 }
 import ./sweeps { Sweeps, word_bits }
 
@@ -236,6 +237,14 @@ pub simd fn Cookbook.advance(self, edit tape: Tape, steps: Size) -> Step {
   }
 
   :worked
+}
+
+// Makes steps that the run is known to make.
+pub fn Cookbook.replay(self, edit tape: Tape, steps: Size) {
+  proved require @follows(tape)
+  claim @follows(tape) and tape.steps == old tape.steps + steps
+
+  if @advance(edit tape, steps) is not :worked { panic(went_differently) }
 }
 
 // Returns how many steps, up to `max_steps`, surely have a handful to take and room for their

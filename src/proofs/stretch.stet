@@ -22,6 +22,11 @@ pub proof fn handfuls_are_seen(shift: Shift, step: Int, count: Int) {
   claim count <= shift.seen_after(step).size
 }
 
+pub proof fn all_are_seen(shift: Shift, step: Int) {
+  require shift.chef.handful == 1
+  claim shift.seen_after(step) == shift.plates_after(step)
+}
+
 pub proof fn one_more_is_added(shift: Shift, step: Int, count: Int) {
   require 0 <= count < shift.seen_after(step).size
   claim shift.added(step, count + 1)
