@@ -7,7 +7,9 @@ import ./shift {
   Ending, Shift, all_are_seen, belts_stay_apart, comes_back_later, is_fresh_if_new, lasts_fewer,
   loop_starts_late, plates_move_up,
 }
-import ./tape { Cookbook, Tape, seen_moves_up, tapes_look_as_belts_do }
+import ./tape {
+  Cookbook, Tape, large_table_bits, seen_moves_up, small_table_bits, tapes_look_as_belts_do,
+}
 import ./trail { Trail }
 
 part proofs/packed
@@ -37,8 +39,6 @@ pub data Pace {
 
 type Steps = Size where it > 0
 
-const small_table_bits = 10
-pub const large_table_bits = 14
 const search_factor = 8
 
 // A belt that has shrunk is slow, and likely to be in a loop. So a leg also ends once it has added
@@ -96,9 +96,7 @@ pub fn run(shift: Shift, pace: Pace = Pace {}) -> Ending {
 fn Run.new(shift: Shift, pace: Pace) -> Run {
   claim result.is_for(shift)
 
-  var cookbook = Cookbook.new(shift)
-  cookbook.prepare_leaps(small_table_bits)
-  cookbook.prepare_sweeps()
+  cookbook = Cookbook.with_tables(shift, small_table_bits)
   tape = cookbook.start()
   Run {
     trail: Trail.new(proof_only(cookbook), tape, pace.first_spacing),
@@ -220,8 +218,7 @@ fn first_repeat(
   if cookbook.handful() > 1 {
     ahead.clear()
     row = rebuild.plates(cookbook, behind, earlier.duplicate())
-    var tape = rebuild.skip_ahead(cookbook, earlier, alike + period)
-    if rebuild.compare(cookbook, row, edit tape, alike + period).last is some(position) {
+    if rebuild.last_difference(cookbook, row, earlier, alike + period) is some(position) {
       first += position / cookbook.handful() + 1
     }
   }

@@ -3,13 +3,12 @@
 import ./alphabet { codes_read_back, knows_every_plate }
 import ./bits { number_of }
 import ./menu { Dish }
-import ./packed { large_table_bits }
 import ./recipes { recipe_is_rule }
 import ./row { Difference, Row, begin_alike, is_first_difference, last_unlike }
 import ./shift {
   Shift, all_are_seen, lasts_fewer, one_more_is_added, plates_move_up, went_differently,
 }
-import ./tape { Cookbook, Tape, seen_moves_up }
+import ./tape { Cookbook, Tape, large_table_bits, seen_moves_up }
 
 part proofs/rebuild
 
@@ -17,25 +16,11 @@ part proofs/rebuild
 pub fn row_after(shift: Shift, steps: Size) -> Row {
   claim result.plates() == shift.plates_after(steps)
 
-  var cookbook = Cookbook.new(shift)
-  cookbook.prepare_leaps(large_table_bits)
-  cookbook.prepare_sweeps()
+  cookbook = Cookbook.with_tables(shift, large_table_bits)
   earlier = skip_ahead(cookbook, cookbook.start(), steps)
   var tape = earlier.duplicate()
   cookbook.replay(edit tape, steps - earlier.steps)
   plates(cookbook, tape, earlier)
-}
-
-// This is `row.first_difference(row_after(shift, steps))`, but it holds one tape, and writes no
-// belt out.
-pub fn difference_after(shift: Shift, steps: Size, row: Row) -> Difference? {
-  claim is_first_difference(result, row.plates(), shift.plates_after(steps))
-
-  var cookbook = Cookbook.new(shift)
-  cookbook.prepare_leaps(large_table_bits)
-  cookbook.prepare_sweeps()
-  var tape = skip_ahead(cookbook, cookbook.start(), steps)
-  compare(cookbook, row, edit tape, steps).first
 }
 
 // Returns all of the tape's plates, seen or not, by making the steps that appended them again.
@@ -66,43 +51,29 @@ pub fn plates(cookbook: Cookbook, take tape: Tape, take earlier: Tape) -> Row {
   row
 }
 
-// These are as in `Row.first_difference` and `Row.last_difference`, but `last` is only right for
-// rows of one size.
-pub data Differences { first: Difference?, last: Size? }
-
-// Compares a row with the plates after step `end`. It works a tape from `skip_ahead` up to that
-// step, and compares each plate as it's appended, so that a second belt is never written out.
-pub fn compare(cookbook: Cookbook, row: Row, edit tape: Tape, end: Size) -> Differences {
-  spec shift = cookbook.shift
+// This is `row.first_difference(row_after(shift, end))`. It holds one tape, and compares each plate
+// as it's appended, so that a second belt is never written out.
+pub fn difference_after(shift: Shift, end: Size, row: Row) -> Difference? {
   spec mine = row.plates()
   spec theirs = shift.plates_after(end)
-  proved require cookbook.follows(tape)
-  proved require tape.steps == 0 or tape.steps + shift.seen_after(tape.steps).size <= end
-  claim cookbook.follows(tape) and tape.steps == end
-  claim is_first_difference(result.first, mine, theirs)
-  claim if mine.size == theirs.size {
-    (result.last else -1) == last_unlike(mine, theirs, mine.size)
-  }
+  claim is_first_difference(result, mine, theirs)
 
-  // That the run gets so far is only known once the tape has.
-  spec is_comparable = shift.lasts(end) and mine.size == theirs.size
-  var first: Difference? = none, last: Size? = none
-
-  // Where the next new plate will be after step `end`. If that's below 0, it will have left.
-  var position = tape.size - (end - tape.steps) * cookbook.handful()
+  cookbook = Cookbook.with_tables(shift, large_table_bits)
+  var tape = skip_ahead(cookbook, cookbook.start(), end), first: Difference? = none
+  var position = next_landing(cookbook, tape, end)
   if position > 0 {
-    // That many plates at the front are what's left of the order.
-    prove tape.steps == 0 and position == landing(shift, 0, end)
+    prove tape.steps == 0
     proof if shift.lasts(end) { order_lands(shift, end, position, mine) }
-    var order = copy cookbook.shift.order
-    order.remove(order.size - position)
-    last = row.last_difference(order)
-    if row.first_difference(order) is some(found) and found.position < position { first = found }
+    if row.first_difference(end_of_order(shift, position)) is some(found)
+        and found.position < position {
+      first = found
+    }
   }
 
   var rest = row.strides(1, from: max(position, 0))
   while tape.steps < end {
-    // The row has been compared up to `position`, and `rest` goes on from there.
+    // The row has been compared up to `position`, and `rest` goes on from there. That the run gets
+    // as far as `end` is only known once the tape has.
     invariant cookbook.follows(tape) and tape.steps <= end and rest.is_over(mine, 1)
     invariant if shift.lasts(end) {
       position == landing(shift, tape.steps, end)
@@ -110,52 +81,94 @@ pub fn compare(cookbook: Cookbook, row: Row, edit tape: Tape, end: Size) -> Diff
         and (first is not none or rest.position() == max(position, 0))
     }
 
-    invariant if is_comparable {
-      position <= mine.size
-        and rest.position() == max(position, 0)
-        and (last else -1) == last_unlike(mine, theirs, max(position, 0))
-    }
-
     decreases end - tape.steps
 
-    proof if shift.lasts(end) { rule_lands(shift, tape.steps, end) }
-    if not cookbook.sees(tape, 0) { panic(went_differently) }
-    rule = cookbook.shift.chef.rules.get(cookbook.dish_at(tape, 0)) else panic(went_differently)
-    for index, dish in rule.plates {
+    spec step = tape.steps
+    proof if shift.lasts(end) { rule_lands(shift, step, end) }
+    for index, dish in replay_step(cookbook, edit tape) {
       invariant if shift.lasts(end) {
-        position == landing(shift, tape.steps, end) + index
+        position == landing(shift, step, end) + index
           and is_first_so_far(first, mine, theirs, position)
           and (first is not none or rest.position() == max(position, 0))
       }
 
-      invariant if is_comparable {
-        rest.position() == max(position, 0)
-          and (last else -1) == last_unlike(mine, theirs, max(position, 0))
-      }
-
-      if position >= 0 {
+      if position >= 0 and first is none {
         got = rest.next()
-        if got != dish {
-          if first is none { first = Difference { position, got, wanted: dish } }
-          last = position
-        }
+        if got != dish { first = Difference { position, got, wanted: dish } }
       }
 
       position += 1
     }
-
-    if cookbook.step(edit tape) is not :worked { panic(went_differently) }
   }
 
   if first is none and row.size > tape.size {
     first = Difference { position: tape.size, got: row.get(tape.size), wanted: none }
   }
 
-  Differences { first, last }
+  first
+}
+
+// This is `row.last_difference` with the plates after step `end`, which have to be as many as the
+// row's. It doesn't write them out either. `earlier` is as in `plates`.
+pub fn last_difference(cookbook: Cookbook, row: Row, take earlier: Tape, end: Size) -> Size? {
+  spec shift = cookbook.shift
+  spec mine = row.plates()
+  spec theirs = shift.plates_after(end)
+  proved require cookbook.follows(earlier) and shift.lasts(end) and mine.size == theirs.size
+  claim (result else -1) == last_unlike(mine, theirs, mine.size)
+
+  var tape = skip_ahead(cookbook, earlier, end), last: Size? = none
+  var position = next_landing(cookbook, tape, end)
+  if position > 0 {
+    prove tape.steps == 0
+    proof order_lands(shift, end, position, mine)
+    last = row.last_difference(end_of_order(cookbook.shift, position))
+  }
+
+  var rest = row.strides(1, from: max(position, 0))
+  while tape.steps < end {
+    invariant cookbook.follows(tape) and tape.steps <= end and rest.is_over(mine, 1)
+    invariant position == landing(shift, tape.steps, end) and position <= mine.size
+    invariant rest.position() == max(position, 0)
+    invariant (last else -1) == last_unlike(mine, theirs, max(position, 0))
+    decreases end - tape.steps
+
+    spec step = tape.steps
+    proof rule_lands(shift, step, end)
+    for index, dish in replay_step(cookbook, edit tape) {
+      invariant position == landing(shift, step, end) + index
+      invariant rest.position() == max(position, 0)
+      invariant (last else -1) == last_unlike(mine, theirs, max(position, 0))
+
+      if position >= 0 and rest.next() != dish { last = position }
+      position += 1
+    }
+  }
+
+  last
+}
+
+// Returns where the tape's next new plate will be after step `end`. If that's below 0, it will have
+// left. If it's above, the plates in front of it are what's left of the order.
+inline fn next_landing(cookbook: Cookbook, tape: Tape, end: Size) -> Int {
+  proved require cookbook.follows(tape)
+  claim result == landing(cookbook.shift, tape.steps, end)
+
+  tape.size - (end - tape.steps) * cookbook.handful()
+}
+
+// Returns the order's last `count` plates.
+fn end_of_order(shift: Shift, count: Size) -> Row {
+  require count <= shift.order.size
+  claim result.plates() == shift.order.plates()[shift.order.size - count..]
+
+  var order = copy shift.order
+  order.remove(order.size - count)
+  order
 }
 
 // Returns a late tape whose plates have all left by step `end`, or else the first tape.
-pub fn skip_ahead(cookbook: Cookbook, take earlier: Tape, end: Size) -> Tape {
+fn skip_ahead(cookbook: Cookbook, take earlier: Tape, end: Size) -> Tape {
   spec shift = cookbook.shift
   proved require cookbook.follows(earlier)
   claim cookbook.follows(result)
@@ -192,10 +205,21 @@ fn replay_appending(cookbook: Cookbook, edit tape: Tape, end: Size, size: Size) 
 
     proof lasts_fewer(shift, tape.steps + 1, end)
     proof one_more_is_appended(shift, from, tape.steps, appended)
-    rule = cookbook.shift.chef.rules.get(cookbook.dish_at(tape, 0)) else panic(went_differently)
-    appended.extend(rule.plates)
-    if cookbook.step(edit tape) is not :worked { panic(went_differently) }
+    appended.extend(replay_step(cookbook, edit tape))
   }
 
   appended
+}
+
+// Makes one step again, and returns the plates that it appends.
+inline fn replay_step(cookbook: Cookbook, edit tape: Tape) -> [Dish] {
+  spec shift = cookbook.shift
+  proved require cookbook.follows(tape)
+  claim cookbook.follows(tape) and tape.steps == old tape.steps + 1
+  claim result == shift.chef.rule(shift.seen_after(old tape.steps)[0])
+
+  if not cookbook.sees(tape, 0) { panic(went_differently) }
+  rule = cookbook.shift.chef.rules.get(cookbook.dish_at(tape, 0)) else panic(went_differently)
+  if cookbook.step(edit tape) is not :worked { panic(went_differently) }
+  rule.plates
 }

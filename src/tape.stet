@@ -22,6 +22,10 @@ import ./sweeps { Sweeps, word_bits }
 
 part proofs/tape
 
+// A table of leaps has up to 2 to the power of one of these slots.
+pub const small_table_bits = 10
+pub const large_table_bits = 14
+
 // This bounds the room that a tape sets aside for new codes.
 const max_steps_at_once = 16_384
 
@@ -67,6 +71,16 @@ pub fn Cookbook.new(shift: Shift) -> Cookbook {
   claim identical(result.shift, shift)
 
   Cookbook { shift, recipes: Recipes.new(shift), capacity: shift.capacity }
+}
+
+// This is `new`, with leaps and with any sweeps that the rules allow.
+pub fn Cookbook.with_tables(shift: Shift, table_bits: Size) -> Cookbook {
+  claim identical(result.shift, shift)
+
+  var cookbook = Cookbook.new(shift)
+  cookbook.prepare_leaps(table_bits)
+  cookbook.prepare_sweeps()
+  cookbook
 }
 
 pub inline fn Cookbook.handful(self) -> Handful { @recipes.handful }
