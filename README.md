@@ -79,7 +79,7 @@ A file with a mistake is refused, and so is one whose solution doesn't serve eve
 
 - While the belt is a few repeating patterns, such as `A*77031`, the chef works through each pattern in one move (src/patterns.stet). The time and the memory then don't depend on how often the patterns repeat. This needs every rule, and each word of the order, to have at most 256 plates.
 - Any other belt is packed down to the plates that the chef looks at, at one to five bits each (src/packed.stet). Tables make many steps at a time: about ten billion a second for Post's example on a processor with AVX-512, and half that without. Loops are looked for between stretches of steps, with a few packed belts and up to 4,096 short notes on earlier ones, however long the run goes on. A search takes about as long as making its steps and reading the belt, whichever plates it has (src/matcher.stet).
-- The plain run, `Shift.plain_run`, makes one step at a time on a ring with a byte for each plate. Only the tests call it.
+- The plain run, in src/plain/, makes one step at a time on a ring with a byte for each plate. Only the tests call it.
 - `watch` skips to the first step that it shows by patterns or on a packed belt, and makes the steps that it shows on the ring.
 - To judge an order with `?`, the solution is run again, and its plates are compared with the player's as they're appended. So `check` and `watch` take that much longer.
 

@@ -1,5 +1,5 @@
-// The belt: a bounded queue of plates, kept in a ring.
-import ./fingerprint { Fingerprint }
+// The belt: a bounded queue of plates, kept in a ring. `watch` makes the steps that it shows on
+// one.
 import ./menu { Dish }
 
 pub const max_capacity = 100_000_000
@@ -14,20 +14,15 @@ const filler = Dish.avocado
 
 // A row of plates that's made ready once, to be appended many times. `tray` has the first few
 // again, padded to a fixed size.
-pub type Batch {
-  pub readonly plates: List<Dish>,
-  tray: [Dish; tray_size],
-  fingerprint: Fingerprint,
-}
+pub type Batch { pub readonly plates: List<Dish>, tray: [Dish; tray_size] }
   claim every i in 0..min(@plates.size, tray_size) { @tray[i] == @plates[i] }
-  claim @fingerprint.is_of(@plates)
 
 pub fn Batch.new(take plates: List<Dish>) -> Batch {
   claim result.plates == old plates
 
   var tray = [filler; tray_size]
   for i in 0..min(plates.size, tray_size) { tray[i] = plates[i] }
-  Batch { fingerprint: Fingerprint.of(plates), plates, tray }
+  Batch { plates, tray }
 }
 
 // The plates start at slot `head`, and wrap round to slot 0. The ring is a tray longer than the
@@ -37,10 +32,8 @@ pub type Belt {
   head: Size,
   pub readonly size: Size,
   pub readonly capacity: Capacity,
-  fingerprint: Fingerprint,
 }
   claim @slots.size == @capacity + tray_size and @head < @slots.size and @size <= @capacity
-  claim @fingerprint.is_of(around(@slots, @head, @size))
 
 // The plates from front to back, which is all that other modules' claims know about a belt.
 pub spec fn Belt.plates(self) -> [Dish] {
@@ -60,7 +53,7 @@ pub fn Belt.new(capacity: Capacity) -> Belt {
   claim result.size == 0 and result.capacity == capacity
 
   slots = List.filled(capacity + tray_size, filler)
-  Belt { slots, head: 0, size: 0, capacity, fingerprint: Fingerprint.of([]) }
+  Belt { slots, head: 0, size: 0, capacity }
 }
 
 // Returns the plate that has `position` others in front of it.
@@ -77,11 +70,6 @@ pub inline fn Belt.remove(edit self, count: Size) {
   // The plates that leave are the ones that came first, and the rest keep their order.
   claim @plates() == (old self).plates()[count..]
   claim @capacity == old @capacity
-
-  for position in 0..count {
-    proof fingerprint.follows_removal(@fingerprint, (old self).plates()[position..])
-    @fingerprint.remove_first(@slots[wrapped(@head + position, @slots.size)])
-  }
 
   @head = wrapped(@head + count, @slots.size)
   @size -= count
@@ -106,58 +94,19 @@ pub inline fn Belt.append(edit self, batch: Batch) {
 
   @size += batch.plates.size
   prove around(@slots, @head, @size) == (old self).plates() + batch.plates
-  proof fingerprint.follows_append(
-    @fingerprint,
-    (old self).plates(),
-    batch.fingerprint,
-    batch.plates,
-  )
-  @fingerprint.append(batch.fingerprint)
 }
 
-// Replaces the plates with the batch's.
-pub fn Belt.load(edit self, batch: Batch) {
-  require batch.plates.size <= @capacity
-  claim @plates() == batch.plates and @capacity == old @capacity
+// Replaces the belt's plates.
+pub fn Belt.load(edit self, plates: [Dish]) {
+  require plates.size <= @capacity
+  claim @plates() == plates and @capacity == old @capacity
 
-  @slots[..batch.plates.size].copy_from(batch.plates)
+  @slots[..plates.size].copy_from(plates)
   @head = 0
-  @size = batch.plates.size
-  @fingerprint = batch.fingerprint
+  @size = plates.size
 }
 
-// Replaces the plates with another belt's. Unlike an assignment, it doesn't copy the empty slots.
-pub fn Belt.copy_from(edit self, other: Belt) {
-  require other.size <= @capacity
-  claim @plates() == other.plates() and @capacity == old @capacity
-
-  before_end = min(other.size, other.slots.size - other.head)
-  @slots[..before_end].copy_from(other.slots[other.head..other.head + before_end])
-  @slots[before_end..other.size].copy_from(other.slots[..other.size - before_end])
-  @head = 0
-  @size = other.size
-  @fingerprint = other.fingerprint
-}
-
-// Whether two belts have the same plates in the same order. The fingerprints only save time: they
-// can rule a match out, but it takes the plates themselves to rule one in.
-pub inline fn Belt.matches(self, other: Belt) -> Bool {
-  claim result == (@plates() == other.plates())
-
-  @fingerprint.matches(other.fingerprint) and @has_same_plates(other)
-}
-
-fn Belt.has_same_plates(self, other: Belt) -> Bool {
-  claim result == (@plates() == other.plates())
-
-  if @size != other.size { return false }
-  for position in 0..@size {
-    if @at(position) != other.at(position) { return false }
-  }
-
-  true
-}
-
+// Only the tests and their plain run call this.
 pub fn Belt.to_list(self) -> List<Dish> {
   claim result == @plates()
 

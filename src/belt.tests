@@ -1,9 +1,9 @@
 type SmallCapacity = Int where 1 <= it <= 30
 type Change = append(List<Dish>) | fill(Dish) | remove(u8) | swap_for_copy
 
-fn belt_of(plates: List<Dish>, capacity: Capacity) -> Belt {
+pub fn belt_of(plates: List<Dish>, capacity: Capacity) -> Belt {
   var belt = Belt.new(capacity)
-  belt.load(Batch.new(plates))
+  belt.load(plates)
   belt
 }
 
@@ -26,14 +26,13 @@ test "it acts like a plain list" (capacity: SmallCapacity, changes: List<Change>
         model.remove_range(0, count)
       }
       :swap_for_copy => {
-        spare.copy_from(belt)
+        spare.load(belt.to_list())
         swap(edit belt, edit spare)
       }
     }
 
     expect belt.to_list() == model
     expect List.filled_by(belt.size, position => belt.at(position)) == model
-    expect belt.matches(belt_of(model, capacity))
   }
 }
 
@@ -48,19 +47,4 @@ test "a full belt goes round and round without losing a plate" {
     belt.append(Batch.new(dishes[start + capacity - count..start + capacity]))
     expect belt.to_list() == dishes[start..start + capacity]
   }
-}
-
-test "belts match only if their plates do" (a: List<Dish>, b: List<Dish>) {
-  capacity = a.size + b.size + 1
-  expect belt_of(a, capacity).matches(belt_of(b, capacity)) == (a == b)
-}
-
-// A Thue-Morse row and its opposite are known to collide under every hash of this kind.
-test "belts with the same fingerprint and different plates don't match" {
-  rows = [0, 1].map(parity => {
-    List.filled_by(2048, i => if u64(i).count_ones() % 2 == parity { Dish.roll } else { Dish.tuna })
-  })
-
-  expect Fingerprint.of(rows[0]) == Fingerprint.of(rows[1])
-  expect not belt_of(rows[0], 2048).matches(belt_of(rows[1], 2048))
 }

@@ -2,7 +2,7 @@
 fn step_on(plates: List<Dish>, capacity: Capacity) -> (Step, List<Dish>) {
   var rules = Rules.new(), belt = Belt.new(capacity)
   rules.set(:roll, [:tuna, :tuna, :egg])
-  belt.load(Batch.new(plates))
+  belt.load(plates)
   step = Chef { rules, handful: 2 }.step(edit belt)
   (step, belt.to_list())
 }

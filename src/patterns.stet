@@ -70,7 +70,7 @@ spec fn Runner.has_made(self, belt: Row, step: Int, count: Int) -> Bool {
 
 type Move = worked(steps: Size) | stopped | overflowed
 
-// This is Brent's method, as in `Shift.plain_run`, but it's the legs' moves that double.
+// This is Brent's method, as in plain/plain_run.stet, but it's the legs' moves that double.
 pub fn run(shift: Shift) -> Ending {
   claim if succeeds { shift.ends_with(result) }
   claim terminates

@@ -1,5 +1,5 @@
 // Runs the chef on one order, and finds out how that ends. It holds a few belts and no history.
-import ./belt { Batch, Belt, Capacity }
+import ./belt { Belt, Capacity }
 import ./chef { Chef }
 import ./menu { Dish }
 import ./packed
@@ -93,10 +93,6 @@ pub proof fn there_is_one_ending(shift: Shift, a: Ending, b: Ending) {
   ends_no_sooner(shift, b, a)
 }
 
-spec fn Shift.is_at(self, belt: Belt, steps: Int) -> Bool {
-  belt.capacity == @capacity and @lasts(steps) and belt.plates() == @plates_after(steps)
-}
-
 // Works on repeating patterns if the belt is regular, or else starts over on a packed belt.
 pub fn Shift.run(self) -> Ending {
   claim @ends_with(result)
@@ -129,137 +125,15 @@ pub fn Shift.belt_after(self, steps: Size) -> Belt {
   claim result.capacity == @capacity and result.plates() == @plates_after(steps)
 
   var belt = Belt.new(@capacity)
-  belt.load(@batch_after(steps))
+  belt.load(@list_after(steps))
   belt
 }
 
 // The row is freed when this returns, so it never takes room alongside the loaded belt.
-fn Shift.batch_after(self, steps: Size) -> Batch {
-  claim result.plates == @plates_after(steps)
+fn Shift.list_after(self, steps: Size) -> List<Dish> {
+  claim result == @plates_after(steps)
 
-  Batch.new(@row_after(steps).to_list())
-}
-
-// The plain version of `run`, which has the same claims. Only the tests call it.
-//
-// This is Brent's method. The run is cut into legs that double in length, and each step is compared
-// with a landmark, which is the belt as that leg began. A loop is caught once a leg begins inside
-// it and is as long as it.
-pub fn Shift.plain_run(self) -> Ending {
-  claim @ends_with(result)
-  claim terminates
-
-  var belt = @start(), landmark = Belt.new(@capacity), steps: Size = 0
-  while steps < @allowance {
-    // The ring holds what a plain list would, after this many steps.
-    invariant steps <= @allowance and @is_at(belt, steps) and landmark.capacity == @capacity
-    decreases @allowance - steps
-
-    landmark.copy_from(belt)
-    leg = @walk(edit belt, landmark, steps, min(2 * steps + 1, @allowance))
-    match leg.end {
-      :stopped => return :stopped(leg.steps, Row.of(belt.to_list()))
-      :overflowed => return :overflowed(leg.steps)
-      :came_back => {
-        return @first_repeat(leg.steps - steps, proof_only(steps), edit belt, edit landmark)
-          else panic("the belt came back, so it has a first repeat")
-      }
-      :arrived => steps = leg.steps
-    }
-  }
-
-  if @chef.is_done(belt) { return :stopped(steps, Row.of(belt.to_list())) }
-
-  // A repeat can be too late or too long for any leg to have caught it. But then the belt is in its
-  // loop by now, and one more leg brings it back. Nothing else that happens in that leg counts.
-  landmark.copy_from(belt)
-  leg = @walk(edit belt, landmark, steps, 2 * steps)
-  if leg.end is not :came_back {
-    proof is_fresh_if_it_stays_away(self, steps, leg.steps - steps)
-    return :out_of_time
-  }
-
-  @first_repeat(leg.steps - steps, proof_only(steps), edit belt, edit landmark) else :out_of_time
-}
-
-pub fn Shift.start(self) -> Belt {
-  claim result.capacity == @capacity and result.plates() == @order.plates()
-
-  var belt = Belt.new(@capacity)
-  belt.load(Batch.new(@order.to_list()))
-  belt
-}
-
-type LegEnd = arrived | came_back | stopped | overflowed
-
-// `steps` counts from the start of the run.
-data Leg { end: LegEnd, steps: Size }
-
-// Works from step `from` to step `to`, unless the run ends or the belt matches the landmark first.
-fn Shift.walk(self, edit belt: Belt, landmark: Belt, from: Size, to: Size) -> Leg {
-  proved require from <= to and @is_at(belt, from) and landmark.plates() == belt.plates()
-  claim from <= result.steps <= to and @is_at(belt, result.steps)
-  claim match result.end {
-    :arrived => result.steps == to
-    :came_back => @first_comes_back(from, result.steps - from)
-    :stopped => @chef.stops_at(belt.plates())
-    :overflowed => result.steps < to and @plates_after(result.steps + 1).size > @capacity
-  }
-
-  claim result.end is :came_back or @stays_away(from, result.steps - from)
-  claim never allocates
-
-  for steps in from..to {
-    match @chef.step(edit belt) {
-      :stopped => return Leg { end: :stopped, steps }
-      :overflowed => return Leg { end: :overflowed, steps }
-      :worked => if belt.matches(landmark) { return Leg { end: :came_back, steps: steps + 1 } }
-    }
-  }
-
-  Leg { end: :arrived, steps: to }
-}
-
-// Finds where a loop of the given length begins, by running the order again on two belts that are
-// that far apart. Returns none if they don't meet within the allowance. `inside` is any step of the
-// loop.
-fn Shift.first_repeat(
-  self,
-  period: Size,
-  inside: ProofOnly<Size>,
-  edit ahead: Belt,
-  edit behind: Belt,
-) -> Ending? {
-  proved require period <= @allowance and @first_comes_back(inside, period)
-  proved require ahead.capacity == @capacity and behind.capacity == @capacity
-  claim @ends_with(result else :out_of_time)
-
-  ahead.load(Batch.new(@order.to_list()))
-  behind.load(Batch.new(@order.to_list()))
-  for steps in 0..period {
-    invariant @is_at(ahead, steps)
-
-    @replay_step(edit ahead)
-  }
-
-  var first: Size = 0
-  while not ahead.matches(behind) {
-    invariant first + period <= @allowance and @is_at(behind, first)
-    invariant @is_at(ahead, first + period)
-
-    // The loop hasn't begun any sooner.
-    invariant not @comes_back(first - 1, period)
-    decreases @allowance - first
-
-    proof loop_starts_late(self, inside, period, first + 1)
-    if first + period == @allowance { return none }
-    @replay_step(edit ahead)
-    @replay_step(edit behind)
-    first += 1
-  }
-
-  proof loop_starts_late(self, inside, period, first)
-  :looping(first, first + period)
+  @row_after(steps).to_list()
 }
 
 // The panic for a step that can't be made again.

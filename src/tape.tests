@@ -1,3 +1,4 @@
+import ./belt { belt_of }
 import ./chef { Chef, Rules }
 import ./notation { parse_row, parse_rules }
 import ./row { Row }
@@ -17,7 +18,7 @@ test "a tape has the plates that the chef sees on a plain belt" (game: Game) {
   order = Row.of(game.order)
   shift = Shift { chef, order, capacity: order.size + game.spare_room + 1, allowance: 0 }
   cookbook = Cookbook.new(shift)
-  var belt = shift.start(), tape = cookbook.start()
+  var belt = belt_of(game.order, shift.capacity), tape = cookbook.start()
   for _ in 0..60 {
     expect tape.size == belt.size and cookbook.is_done(tape) == chef.is_done(belt)
     expect List.filled_by(cookbook.lap(tape), steps => cookbook.dish_at(tape, steps))

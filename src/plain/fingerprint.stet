@@ -1,6 +1,6 @@
 // A rolling hash of a row of plates, which follows the belt at a fixed cost for each plate. Equal
 // rows have equal fingerprints. Different rows may have them too, so a match proves nothing.
-import ./menu { Dish }
+import ../menu { Dish }
 
 // The base is odd, so it has an inverse modulo 2^64, and multiplying by that divides by it.
 const base: u64 = 0x9e37_79b9_7f4a_7c15
