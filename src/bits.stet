@@ -1,4 +1,6 @@
 // A queue of bits. The first bit of a number is its lowest.
+import ./memory
+
 part proofs/bits
 
 // This many bits can be read or written at once, wherever in a byte they start.
@@ -81,11 +83,6 @@ pub inline fn Bits.make_room(edit self, count: Size) {
   if ((@tail + count) >> 3) + 8 > @bytes.size { @move_to_start(count) }
 }
 
-// A run may hold three of the largest queues, and a quarter more for each wouldn't leave room in
-// 260 MB for an order of many words.
-const max_spare_bytes = 8 << 20
-
-// Up to a quarter more than the bits need is kept free, so that they're seldom moved.
 fn Bits.move_to_start(edit self, room: Size) {
   proved require @is_valid()
   claim @is_valid() and @items() == (old self).items() and (@tail + room) / 8 + 8 <= @bytes.size
@@ -94,29 +91,15 @@ fn Bits.move_to_start(edit self, room: Size) {
   used = (@tail >> 3) + 1 - gone
   @bytes.copy_items(gone, 0, used)
   (@head, @tail) = (@head - 8 * gone, @tail - 8 * gone)
-  needed = used + min(used / 4, max_spare_bytes) + room / 8 + 256
-  if needed > @bytes.size {
-    @bytes.reserve_exact(block_size(needed) - @bytes.size)
-    @bytes.grow_to(needed, 0)
-  }
+  needed = used + memory.spare_bytes(used) + room / 8 + 256
+  if needed > @bytes.size { memory.grow_block(edit @bytes, needed) }
 }
 
-// The allocator keeps freed blocks of up to 32 MB, such as the rules' text, in a heap. It serves
-// any block from there that fits, and only gives the heap's free memory back when it maps a new
-// one. So a large queue reserves more than that heap has room for. What's never written takes no
-// memory.
-fn block_size(needed: Size) -> Size {
-  if needed < 4 << 20 { needed } else { max(needed, 256 << 20) }
-}
-
-// This is `copy`, into a block of `block_size`.
+// This is `copy`, for `Tape.duplicate`.
 pub fn Bits.duplicate(self) -> Bits {
   claim identical(result, self)
 
-  var bytes = List<u8>()
-  bytes.reserve_exact(block_size(@bytes.size))
-  bytes.extend(@bytes)
-  Bits { bytes, head: @head, tail: @tail }
+  Bits { bytes: memory.copy_block(@bytes), head: @head, tail: @tail }
 }
 
 // Whether the queues have the same bits, as far as they both go.

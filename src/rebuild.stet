@@ -45,8 +45,12 @@ pub fn plates(cookbook: Cookbook, take tape: Tape, take earlier: Tape) -> Row {
 
   // If those are too few, the rest are what's left of the order.
   prove from == 0 or shift.size_after(from) <= (steps - from) * shift.chef.handful
-  var row = if appended.size < size { cookbook.shift.order.duplicate() } else { Row.new() }
-  row.append_plates(appended)
+  var row = if appended.size < size {
+    cookbook.shift.order.followed_by(appended)
+  } else {
+    Row.of(appended)
+  }
+
   row.remove(row.size - size)
   row
 }

@@ -1,4 +1,5 @@
 // A row of plates, kept as repeating patterns, so that R*50000000 takes no more room than R.
+import ./memory
 import ./menu { Dish }
 import ./words { agree, letter, spelled }
 
@@ -51,14 +52,11 @@ pub fn Row.new() -> Row {
   Row { pieces: Deque(), size: 0 }
 }
 
-// Returns an empty row that can take this many pieces without growing, which would leave freed
-// blocks with the allocator.
+// Returns an empty row that can take this many pieces without growing.
 pub fn Row.with_room(piece_count: Size) -> Row {
   claim result.size == 0
 
-  var pieces = Deque<Piece>()
-  pieces.reserve(piece_count)
-  Row { pieces, size: 0 }
+  Row { pieces: memory.deque_with_room<Piece>(piece_count), size: 0 }
 }
 
 pub fn Row.of(take plates: List<Dish>) -> Row {
@@ -69,19 +67,20 @@ pub fn Row.of(take plates: List<Dish>) -> Row {
   row
 }
 
-// This is `copy`, but it can take one more piece without growing.
-pub fn Row.duplicate(self) -> Row {
-  claim result.plates() == @plates()
+// Returns a new row, of this one's plates and then those.
+pub fn Row.followed_by(self, take plates: List<Dish>) -> Row {
+  claim result.plates() == @plates() + old plates
 
-  var pieces = Deque<Piece>()
-  pieces.reserve(@pieces.size + 1)
+  var pieces = memory.deque_with_room<Piece>(@pieces.size + 1)
   for index, piece in @pieces {
     invariant identical(pieces.items(), @pieces.items()[..index])
 
     pieces.push_back(piece)
   }
 
-  Row { pieces, size: @size }
+  var row = Row { pieces, size: @size }
+  row.append_plates(plates)
+  row
 }
 
 // Rows are equal if their plates are, however they're cut into pieces.
@@ -107,7 +106,7 @@ pub inline fn Row.first_piece(self) -> read Piece {
   @pieces[0]
 }
 
-pub fn Row.append_plates(edit self, take plates: List<Dish>) {
+fn Row.append_plates(edit self, take plates: List<Dish>) {
   claim @plates() == (old self).plates() + old plates
 
   prove spelled(plates, 0, plates.size) == plates

@@ -37,7 +37,7 @@ const steps_between_leaps = 16
 
 // `seen` has the codes of the plates at 0, 1, 2 … handfuls from the front. `lacking` is how many
 // plates the last handful is short of, so that many new ones will go on before one that's seen.
-pub type Tape {
+pub unique type Tape {
   pub readonly seen: Bits,
   pub readonly lacking: Size,
   pub readonly size: Size,
@@ -323,7 +323,7 @@ pub fn Cookbook.prepare_sweeps(edit self) { @sweeps = Sweeps.new(@recipes) }
 
 pub fn Cookbook.has_sweeps(self) -> Bool { @sweeps is not none }
 
-// Use this in place of `copy`, whose memory may not go back to the system when it's freed.
+// A tape is `unique`, so that this is the only way to copy it. memory.stet says why.
 pub fn Tape.duplicate(self) -> Tape {
   claim identical(result, self)
 
