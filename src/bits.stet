@@ -123,21 +123,28 @@ pub inline fn Bits.differs_near(self, other: Bits, offset: Size) -> Bool {
   a != b
 }
 
-// Returns the first multiple of `max_bits` near which the queues differ.
-pub fn Bits.difference(self, other: Bits) -> Size? {
+// Returns the first offset at which both queues have a bit, and those bits differ.
+pub fn Bits.first_difference(self, other: Bits) -> Size? {
   proved require @is_valid() and other.is_valid()
-  claim (result is none) == @agrees_with(other)
+  spec mine = @items()
+  spec theirs = other.items()
+  claim if result is some(at) { at < min(mine.size, theirs.size) and mine[at] != theirs[at] }
+  claim every at in 0..(result else min(mine.size, theirs.size)) { mine[at] == theirs[at] }
 
-  var offset: Size = 0
-  while offset < min(@size(), other.size()) {
-    invariant every at in 0..min(offset, min(@size(), other.size())) {
-      @items()[at] == other.items()[at]
+  size = min(@size(), other.size())
+  var start: Size = 0
+  while start < size {
+    invariant start <= size and every at in 0..start { mine[at] == theirs[at] }
+    decreases size - start
+
+    count = min(size - start, max_bits)
+    (a, b) = (@read(start, count), other.read(start, count))
+    if a != b {
+      proof lowest_difference(a, b, count)
+      return start + (a ^ b).trailing_zeros()
     }
 
-    decreases max(@size() - offset, 0)
-
-    if @differs_near(other, offset) { return offset }
-    offset += max_bits
+    start += count
   }
 
   none

@@ -1,6 +1,6 @@
 type Change = push(u64, BitCount) | push_many(u64) | drop(u8)
 
-fn queue_of(model: [Bool]) -> Bits {
+pub fn queue_of(model: [Bool]) -> Bits {
   var bits = Bits.new()
   for bit in model { bits.push(u64(Int(bit)), 1) }
   bits
@@ -30,12 +30,14 @@ test "bits leave in the order they arrived, however often they're moved" (change
   }
 }
 
-test "the last difference is found wherever it is" {
+test "the first and the last difference are found wherever they are" {
   model = List.filled_by(130, i => i % 3 == 0)
   changed = each(0..130)
   var other = model + [true]
   other[changed] = not other[changed]
   other[changed / 2] = not model[changed / 2]
+  expect queue_of(model).first_difference(queue_of(other)) == changed / 2
+  expect queue_of(model).first_difference(queue_of(model[..changed])) is none
   expect queue_of(model).last_difference(queue_of(other)) == changed
   expect queue_of(model).last_difference(queue_of(model[..changed])) is none
 }

@@ -28,7 +28,7 @@ pub inline fn Matcher.matches(edit self, fixed: Bits, moving: Bits, gone: Size) 
     if miss.place >= gone and fixed.differs_near(moving, miss.place - gone) { return false }
   }
 
-  offset = fixed.difference(moving) else return true
+  offset = fixed.first_difference(moving) else return true
   @misses.retain(miss => miss.place >= gone)
   @misses.push(Miss { offset, place: gone + offset })
   false

@@ -1,3 +1,5 @@
+import ./bits { queue_of }
+
 // Each level repeats the word so far, and adds a few bits. The result nearly repeats at every
 // scale.
 data Level { copies: Int where 1 <= it <= 40, tail: List<Bool> where it.size <= 3 }
@@ -11,12 +13,6 @@ fn stream_of(levels: [Level]) -> List<Bool> {
   }
 
   word.repeat(stream_size.ceil_div(word.size))
-}
-
-fn queue_of(model: [Bool]) -> Bits {
-  var bits = Bits.new()
-  for bit in model { bits.push(u64(Int(bit)), 1) }
-  bits
 }
 
 type WindowSize = Int where 0 <= it <= 4000
