@@ -7,7 +7,7 @@ import ./bits {
   Bits, bits_in, bits_in_split, bits_join, bits_of, bits_split, ends_at, fits, joined,
   load_has_bits, mask_keeps, max_bits, store_appends,
 }
-import ./recipes { Recipes, lacking_adds_up, turn_moves_on, work_goes_on, work_starts, yields_join }
+import ./recipes { Recipes, turn_moves_on, work_goes_on, yields_join }
 
 part proofs/leaps
 

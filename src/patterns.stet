@@ -5,9 +5,8 @@ import ./chef { Chef, Handful }
 import ./menu { Dish }
 import ./row { Piece, Row, repeats_until }
 import ./shift {
-  Ending, Shift, belts_stay_apart, handfuls_are_seen, is_fresh_if_it_grows,
-  is_fresh_if_it_stays_away, lasts_fewer, loop_starts_late, plates_move_up, stretch_lasts,
-  went_differently,
+  Ending, Shift, belts_stay_apart, is_fresh_if_it_grows, is_fresh_if_it_stays_away, lasts_fewer,
+  loop_starts_late, plates_move_up, stretch_lasts, went_differently,
 }
 import ./words { letter, spelled }
 

@@ -1,12 +1,11 @@
 // A shift's rules, in codes. Which of a rule's plates the chef will see depends on how many the
 // belt's last handful is lacking, so each rule is written out for every such number.
 import ./alphabet { Alphabet, packed_joins, unpacked_joins }
-import ./bits { BitCount, Bits, bits_of, fits, has_one_number, holds }
+import ./bits { BitCount, Bits, bits_of, fits, has_one_number }
 import ./chef { Chef, Handful }
 import ./leaps { max_chunk_bits }
 import ./menu { Dish }
 import ./shift { Shift }
-import ./words
 
 part proofs/recipes
 

@@ -7,10 +7,7 @@ import ./bits {
   Bits, bit_in, bits_in, bits_of, bits_split, byte_of_load, ends_at, fits, joined, mask_keeps,
   max_bits, store_appends,
 }
-import ./recipes {
-  Effect, Recipes, lacking_adds_up, nothing_works, turn_moves_on, work_goes_on, work_starts,
-  works_join, yields_join,
-}
+import ./recipes { Effect, Recipes, work_goes_on, work_starts, works_join, yields_join }
 
 part proofs/sweeps
 

@@ -11,7 +11,6 @@ import ./leaps { Leaps }
 import ./menu { Dish }
 import ./recipes {
   Recipes, encoded_joins, handfuls_are_whole, lacking_adds_up, recipe_has_codes, recipe_is_rule,
-  work_starts,
 }
 import ./row { Strides }
 import ./shift {

@@ -16,11 +16,6 @@ pub spec fn spelled(word: [Dish], start: Int, size: Int) -> [Dish] {
   range_list(0, size).map(i => letter(word, start + i))
 }
 
-pub proof fn same_place(a: Int, b: Int, more: Int, size: Int) {
-  require size > 0 and a.floor_mod(size) == b.floor_mod(size)
-  claim (a + more).floor_mod(size) == (b + more).floor_mod(size)
-}
-
 pub proof fn next_place(position: Int, size: Int) {
   require size > 0
 

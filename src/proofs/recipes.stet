@@ -200,12 +200,6 @@ pub spec fn Recipes.yields(self, input: [Bool], lacking: Int, codes: u64, count:
   fits(codes, count) and @works(input, lacking, bits_of(codes, count))
 }
 
-pub proof fn nothing_works(recipes: Recipes, lacking: Int) {
-  require 0 <= lacking < recipes.handful
-  claim recipes.works([], lacking, []) and recipes.weight([]) == 0
-  claim recipes.lacking_after(lacking, 0) == lacking
-}
-
 proof fn one_code_works(recipes: Recipes, input: [Bool], dish: Dish, lacking: Int) {
   require input.size == recipes.alphabet.width and recipes.alphabet.dish_of(input) == dish
   require recipes.chef.has_rule(dish) and recipes.chef.rule(dish).size <= recipes.longest_quick

@@ -52,17 +52,6 @@ proof fn lacking_turns(recipes: Recipes, lacking: Int, size: Int) {
     == lacking + Int(lacking < extra) * recipes.handful - extra
 }
 
-// The tape's size says how many codes it has.
-pub proof fn has_a_code_for_each_handful(cookbook: Cookbook, tape: Tape) {
-  require cookbook.follows(tape)
-
-  spec count = cookbook.shift.seen_after(tape.steps).size
-  claim tape.seen.items().size == count * cookbook.recipes.alphabet.width
-  claim tape.size + tape.lacking == count * cookbook.recipes.handful
-
-  handfuls_are_whole(cookbook.recipes, cookbook.shift.plates_after(tape.steps), 0)
-}
-
 proof fn quick_rules_add_little(shift: Shift, step: Int, count: Int, longest: Int) {
   require 0 <= count <= shift.seen_after(step).size
   require every i in 0..count { shift.chef.rule(shift.seen_after(step)[i]).size <= longest }
