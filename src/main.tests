@@ -10,6 +10,17 @@ fn with_tool(scene: fn()) {
   scenarios.run(main, autostart: false, files: [("collatz", collatz.utf8_lossy())], scene)
 }
 
+fn with_puzzle(name: Str, text: Str, scene: fn()) {
+  with_tool(() => {
+    scenarios.write_file(name, text)
+    scene()
+  })
+}
+
+// This rule is never used, but it's too long for patterns. So rules that have it are run on a
+// packed belt.
+const packing_rule = "Z -> Z*300"
+
 fn printed(exit_code: u8, lines: Str) -> CommandResult {
   CommandResult { exit_code, stdout: "{lines}\n" }
 }
@@ -249,8 +260,7 @@ const halving = """
   """
 
 test "a name that ends in .puzzle is a file, and is played like any other puzzle" with scenarios {
-  with_tool(() => {
-    scenarios.write_file("halves.puzzle", halving)
+  with_puzzle("halves.puzzle", halving, () => {
     expect run_command("hint halves.puzzle") == printed(0, "One rule will do.\nIt's for the roll.")
     expect run_command("solution halves.puzzle") == printed(0, "roll -> tuna")
     expect run_command("show ./halves.puzzle").stdout.ends_with("check ./halves.puzzle FILE\n")
@@ -260,8 +270,11 @@ test "a name that ends in .puzzle is a file, and is played like any other puzzle
     expect watched.exit_code == 0 and watched.stdout.starts_with("Order 1 of 2 wants T.\n")
     expect run_command("watch halves.puzzle - --order 3")
       == refused("halves.puzzle has orders 1 to 2")
+  })
+}
 
-    scenarios.write_file("mine.txt", halving)
+test "a file with any other name isn't a puzzle" with scenarios {
+  with_puzzle("mine.txt", halving, () => {
     expect run_command("show mine.txt")
       == refused("there's no puzzle \"mine.txt\". Try: sushi list")
   })
@@ -270,44 +283,37 @@ test "a name that ends in .puzzle is a file, and is played like any other puzzle
 test "a puzzle's file needs no hint" with scenarios {
   text =
     "task: Clear the belt.\ntake: 1\nbelt: 1\nsteps: 1\norder: wasabi =>\nsolution: wasabi ->\n"
-  with_tool(() => {
-    scenarios.write_file("one.puzzle", text)
+  with_puzzle("one.puzzle", text, () => {
     expect run_command("hint one.puzzle") == printed(0, "This puzzle has no hint.")
   })
 }
 
 test "every command refuses a bad puzzle, before it reads the rules" with scenarios {
   (command, rules) = puzzle_commands[each(0..puzzle_commands.size)]
-  with_tool(() => {
+  (text, message) = each(
+    ("{halving}\nbelt: 4", "line 10 of the puzzle: the puzzle already has a line for belt"),
+    (halving.replace("belt", "# belt"), "the puzzle has no belt"),
+    (
+      halving.replace("RRRR", "RR"),
+      "the puzzle's solution fails order 2 (RR => TT): wrong dish: got T",
+    ),
+  )
+
+  with_puzzle("bad.puzzle", text, () => {
+    expect run_command("{command} bad.puzzle {rules}", input: "no arrow") == refused(message)
     expect run_command("{command} lost.puzzle {rules}", input: "no arrow")
       == refused("\"lost.puzzle\": no such file or folder")
-    for (text, message) in [
-      ("{halving}\nbelt: 4", "line 10 of the puzzle: the puzzle already has a line for belt"),
-      (halving.replace("belt", "# belt"), "the puzzle has no belt"),
-      (
-        halving.replace("RRRR", "RR"),
-        "the puzzle's solution fails order 2 (RR => TT): wrong dish: got T",
-      ),
-    ] {
-      scenarios.write_file("bad.puzzle", text)
-      expect run_command("{command} bad.puzzle {rules}", input: "no arrow") == refused(message)
-    }
   })
 }
 
 test "a puzzle's file has up to 1,000,000 bytes" with scenarios {
-  with_tool(() => {
-    scenarios.write_file("big.puzzle", halving.pad_end(1_000_000))
-    expect run_command("solution big.puzzle") == printed(0, "roll -> tuna")
-    scenarios.write_file("big.puzzle", halving.pad_end(1_000_001))
-    expect run_command("solution big.puzzle") == refused("the puzzle is over 1,000,000 bytes")
-  })
-}
+  (size, expected) = each(
+    (1_000_000, printed(0, "roll -> tuna")),
+    (1_000_001, refused("the puzzle is over 1,000,000 bytes")),
+  )
 
-fn with_puzzle(name: Str, text: Str, scene: fn()) {
-  with_tool(() => {
-    scenarios.write_file(name, text)
-    scene()
+  with_puzzle("big.puzzle", halving.pad_end(size), () => {
+    expect run_command("solution big.puzzle") == expected
   })
 }
 
@@ -668,20 +674,19 @@ test "every command refuses a misplaced ?, and one that the solution doesn't sto
     with scenarios {
   (command, rules) = puzzle_commands[each(0..puzzle_commands.size)]
   misplaced = "\" isn't on the menu. Write a name such as tuna, or capitals such as TTE"
-  with_tool(() => {
-    for (lines, message) in [
-      ("order: RRRR => T ?", "line 8 of the puzzle: \"?{misplaced}"),
-      ("order: ? => T", "line 8 of the puzzle: \"?{misplaced}"),
-      ("orders 1..2: RR*n => ?*n", "line 8 of the puzzle: \"?*n{misplaced}"),
-      (
-        "order: SS => ?\nsolution: S -> SS",
-        "the puzzle's solution fails order 6 (SS => ?): "
-          + "looping: after step 1 the belt is as it was at the start",
-      ),
-    ] {
-      scenarios.write_file("bad.puzzle", "{solution_first}\n{lines}\n")
-      expect run_command("{command} bad.puzzle {rules}", input: "no arrow") == refused(message)
-    }
+  (lines, message) = each(
+    ("order: RRRR => T ?", "line 8 of the puzzle: \"?{misplaced}"),
+    ("order: ? => T", "line 8 of the puzzle: \"?{misplaced}"),
+    ("orders 1..2: RR*n => ?*n", "line 8 of the puzzle: \"?*n{misplaced}"),
+    (
+      "order: SS => ?\nsolution: S -> SS",
+      "the puzzle's solution fails order 6 (SS => ?): "
+        + "looping: after step 1 the belt is as it was at the start",
+    ),
+  )
+
+  with_puzzle("bad.puzzle", "{solution_first}\n{lines}\n", () => {
+    expect run_command("{command} bad.puzzle {rules}", input: "no arrow") == refused(message)
   })
 }
 
@@ -695,7 +700,6 @@ fn plainly_left(order: Str, for_roll: Str, for_salmon: Str, handful: Few) -> Tex
   belt
 }
 
-// The unused rule is too long for patterns, so the solution is then run on a packed belt.
 test "a puzzle with ? plays as it does with the plates spelled out" (
   word: Plates,
   for_roll: Plates,
@@ -705,7 +709,7 @@ test "a puzzle with ? plays as it does with the plates spelled out" (
   is_packed: Bool,
 ) with scenarios {
   (roll, salmon) = (letters(for_roll).replace("R", "S"), "T".repeat(tuna_count))
-  solution = "R -> {roll}; S -> {salmon}{if is_packed { "; Z -> Z*300" } else { "" }}"
+  solution = "R -> {roll}; S -> {salmon}; {if is_packed { packing_rule } else { "" }}"
   head = "task:\ntake: {handful}\nbelt: 1000\nsteps: 1000\nsolution: {solution}"
   var spelled = ""
   for n in 0..=2 {
@@ -714,24 +718,24 @@ test "a puzzle with ? plays as it does with the plates spelled out" (
   }
 
   rules = "R -> {letters(players_roll)}; S -> {salmon}"
-  with_tool(() => {
-    for (command, input) in [
+  with_puzzle("my.puzzle", "{head}{spelled}", () => {
+    plays = [
       ("show my.puzzle", ""),
       ("check my.puzzle -", solution),
       ("check my.puzzle -", rules),
       ("watch my.puzzle - --lines 2", rules),
-    ] {
-      scenarios.write_file("my.puzzle", "{head}{spelled}")
-      expected = run_command(command, input: input)
-      scenarios.write_file("my.puzzle", "{head}\norders 0..2: R{letters(word)}*(n^3) => ?")
-      expect run_command(command, input: input) == expected and expected.exit_code < 2
-    }
+    ]
+
+    expected = plays.map(((command, input)) => run_command(command, input: input))
+    expect expected.all(result => result.exit_code < 2)
+    scenarios.write_file("my.puzzle", "{head}\norders 0..2: R{letters(word)}*(n^3) => ?")
+    expect plays.map(((command, input)) => run_command(command, input: input)) == expected
   })
 }
 
 test "a ? wants all of its plates, and not just those that are shown" with scenarios {
   text = "task:\ntake: 1\nbelt: 1000\nsteps: 100\norder: R*50 S => ?\n"
-    + "solution: R -> TE; S -> G{each("", "; Z -> Z*300")}"
+    + "solution: R -> TE; S -> G; {each("", packing_rule)}"
   shown = "{"TE".repeat(15)} ..."
   with_puzzle("long.puzzle", text, () => {
     expect run_command("check long.puzzle -", input: "R -> TE; S -> G").exit_code == 0
@@ -817,7 +821,7 @@ fn plain_difference(got: Str, wanted: Str) -> Text {
 
 type Copies = Int where 0 <= it <= 20
 
-// Both rows begin with the copies of a word. The unused rule has the solution run on a packed belt.
+// Both rows begin with the copies of a word.
 test "a wrong dish can always be told from the wanted one" (
   word: Plates,
   copies: Copies,
@@ -826,8 +830,9 @@ test "a wrong dish can always be told from the wanted one" (
 ) with scenarios {
   front = "ET{letters(word)}".repeat(copies)
   (got, wanted) = ("{front}{letters(got_end)}", "{front}{letters(wanted_end)}")
-  (side, unused) = each((wanted[..], ""), ("?", ""), ("?", "; Z -> Z*300"))
-  text = "task:\ntake: 1\nbelt: 200\nsteps: 1\norder: W => {side}\nsolution: W -> {wanted}{unused}"
+  (side, unused) = each((wanted[..], ""), ("?", ""), ("?", packing_rule))
+  text =
+    "task:\ntake: 1\nbelt: 200\nsteps: 1\norder: W => {side}\nsolution: W -> {wanted}; {unused}"
   with_puzzle("my.puzzle", text, () => {
     lines = run_command("watch my.puzzle -", input: "W -> {got}").stdout.lines()
     verdict = lines[lines.size - 1]
@@ -920,12 +925,10 @@ fn expect_safe_terminal(name: Str) {
 
 test "any character in a name gives advice that can be run, and is safe on a terminal"
     with scenarios {
-  with_tool(() => {
-    for char in name_chars {
-      scenarios.write_file("a{char}b.puzzle", tuna_for_rolls)
-      expect_sound_advice("a{char}b.puzzle")
-      expect_safe_terminal("a{char}b.puzzle")
-    }
+  name = "a{name_chars[each(0..name_chars.size)]}b.puzzle"
+  with_puzzle(name, tuna_for_rolls, () => {
+    expect_sound_advice(name)
+    expect_safe_terminal(name)
   })
 }
 

@@ -29,7 +29,9 @@ pub fn any_order(dish_count: Size) -> Text {
     .join(" ")
 }
 
-test "skipping to any step gives the belt that single steps do" (_seed: u64) {
+// Makes single steps in a generated game. `scene` gets the game, how many steps were made, and the
+// plates that they left.
+fn after_any_steps(scene: fn(Shift, Size, List<Dish>)) {
   dish_count = sim.one_of([1, 2, 2, 3, 4, 5, 26])
   handful = sim.one_of([1, 2, 3, 7, 20, 300])
   chef = Chef { rules: parse_rules(any_rules(dish_count, handful)), handful }
@@ -38,8 +40,14 @@ test "skipping to any step gives the belt that single steps do" (_seed: u64) {
   shift = Shift { chef, order, capacity, allowance: Sim.below(sim.one_of([3, 100, 3000])) }
   var belt = belt_of(order.to_list(), capacity), steps: Size = 0
   while steps < shift.allowance and chef.step(edit belt) is :worked { steps += 1 }
-  expect shift.belt_after(steps).to_list() == belt.to_list()
-  expect rebuild.row_after(shift, steps).to_list() == belt.to_list()
+  scene(shift, steps, belt.to_list())
+}
+
+test "skipping to any step gives the belt that single steps do" (_seed: u64) {
+  after_any_steps((shift, steps, left) => {
+    expect shift.belt_after(steps).to_list() == left
+    expect rebuild.row_after(shift, steps).to_list() == left
+  })
 }
 
 // Returns the plates with one more, one fewer or one changed, at either end or anywhere between.
@@ -58,19 +66,12 @@ fn near_misses(plates: [Dish]) -> List<List<Dish>> {
 }
 
 test "only the plates that single steps leave are recognized after any step" (_seed: u64) {
-  dish_count = sim.one_of([1, 2, 2, 3, 4, 5, 26])
-  handful = sim.one_of([1, 2, 3, 7, 20, 300])
-  chef = Chef { rules: parse_rules(any_rules(dish_count, handful)), handful }
-  order = parse_row(any_order(dish_count))
-  capacity = order.size + sim.one_of([0, 50, 5000])
-  shift = Shift { chef, order, capacity, allowance: Sim.below(sim.one_of([3, 100, 3000])) }
-  var belt = belt_of(order.to_list(), capacity), steps: Size = 0
-  while steps < shift.allowance and chef.step(edit belt) is :worked { steps += 1 }
-  left = belt.to_list()
-  for plates in near_misses(left) + [left, []] {
-    first = Row.of(plates).first_difference(Row.of(left))
-    expect (first is none) == (plates == left)
-    expect shift.difference_after(steps, Row.of(plates)) == first
-    expect rebuild.difference_after(shift, steps, Row.of(plates)) == first
-  }
+  after_any_steps((shift, steps, left) => {
+    for plates in near_misses(left) + [left, []] {
+      first = Row.of(plates).first_difference(Row.of(left))
+      expect (first is none) == (plates == left)
+      expect shift.difference_after(steps, Row.of(plates)) == first
+      expect rebuild.difference_after(shift, steps, Row.of(plates)) == first
+    }
+  })
 }

@@ -60,9 +60,12 @@ odd_word() {
   echo "$word"
 }
 
+# This rule is never used, but it's too long for patterns, so the run is made on a packed belt.
+packing_rule='Z -> Z*300'
+
 # Belts that look almost the same at nearly every step: long rows of one pattern, with an odd word
 # after each. The plates just go round, and the last row is the longest, so the loop is one lap. It
-# starts a step late, and the unused rule keeps it from being worked as patterns.
+# starts a step late.
 for kind in thue_morse doubling fibonacci; do
   for pattern in S SSSE SESSESESSESSE; do
     for doublings in 2 11; do
@@ -79,7 +82,7 @@ for kind in thue_morse doubling fibonacci; do
         lap=$((lap + ${#pattern} * copies + ${#odd}))
       done
 
-      rules="$keep; E -> E; W -> S; Z -> Z*300"
+      rules="$keep; E -> E; W -> S; $packing_rule"
       verdict="looping: after step $(with_commas $((lap + 1))) the belt is as it was after step 1"
       draw $((lap + 1)) $((lap * 3 / 2)) 1000000000000000
       expect "$verdict" "$rules" run - "$order" --take 1 --belt "$lap" --steps "$drawn"
