@@ -34,6 +34,21 @@ test "show's advice spells a single quote for the shell" with scenarios {
   })
 }
 
+test "advice gives a name as it was typed" with scenarios {
+  expected = """
+     #  order  wanted  verdict
+     1  RR     TT      wrong dish: got nothing
+
+    Served 0 of 1 order. Not solved yet.
+    To see the first that went wrong: sushi watch ./-x.puzzle FILE
+    For a nudge: sushi hint ./-x.puzzle
+    """
+  text = tuna_for_rolls.replace("=> TT", "=> ?")
+  with_puzzle("-x.puzzle", text, () => {
+    expect run_command("check ./-x.puzzle -", input: "R ->\n") == printed(1, expected)
+  })
+}
+
 // Each ASCII character that a name can have, and some others.
 pub const name_chars: List<Char> = List
     .filled_by(127, index => Char(u8(index + 1)))

@@ -47,6 +47,21 @@ test "free play can be watched" with scenarios {
   })
 }
 
+test "a loop is watched up to its first repeat" with scenarios {
+  expected = """
+    step  plates  belt    chef
+       0       2  [R]E..  R -> T
+       1       2  [E]T..  E -> E  (the loop starts here)
+       2       2  [T]E..  T -> T
+       3       2  [E]T..  E -> E  (same as step 1)
+    looping: after step 3 the belt is as it was after step 1
+    """
+  with_tool(() => {
+    expect run_command("run - RE --take 1 --belt 4 --watch", input: "R -> T; E -> E; T -> T\n")
+      == printed(1, expected)
+  })
+}
+
 test "--whole prints every plate that the chef stopped with" with scenarios {
   with_tool(() => {
     expect run_command("run - R*30 --take 1", input: "R -> TE")
