@@ -131,20 +131,24 @@ pub fn Bits.first_difference(self, other: Bits) -> Size? {
   claim if result is some(at) { at < min(mine.size, theirs.size) and mine[at] != theirs[at] }
   claim every at in 0..(result else min(mine.size, theirs.size)) { mine[at] == theirs[at] }
 
-  size = min(@size(), other.size())
-  var start: Size = 0
-  while start < size {
-    invariant start <= size and every at in 0..start { mine[at] == theirs[at] }
-    decreases size - start
+  var offset: Size = 0
+  while offset < min(@size(), other.size()) {
+    invariant every at in 0..min(offset, min(mine.size, theirs.size)) { mine[at] == theirs[at] }
+    decreases max(@size() - offset, 0)
 
-    count = min(size - start, max_bits)
-    (a, b) = (@read(start, count), other.read(start, count))
-    if a != b {
-      proof lowest_difference(a, b, count)
-      return start + (a ^ b).trailing_zeros()
+    if @differs_near(other, offset) {
+      while @read(offset, 1) == other.read(offset, 1) {
+        invariant offset < min(mine.size, theirs.size) and not @agrees_with(other)
+        invariant every at in 0..offset { mine[at] == theirs[at] }
+        decreases mine.size - offset
+
+        offset += 1
+      }
+
+      return offset
     }
 
-    start += count
+    offset += max_bits
   }
 
   none

@@ -152,15 +152,6 @@ pub proof fn bits_in_split(bytes: [u8], from: Int, to: Int) {
   claim bits_in(bytes, from, to) == bits_in(bytes, 0, to)[from..]
 }
 
-// The lowest bit in which two numbers differ.
-proof fn lowest_difference(a: u64, b: u64, count: Int) {
-  require count < 64 and fits(a, count) and fits(b, count) and a != b
-
-  spec bottom = (a ^ b).trailing_zeros()
-  claim 0 <= bottom < count and has_bit(a, bottom) != has_bit(b, bottom) by bits
-  claim every i in 0..64 { i >= bottom or has_bit(a, i) == has_bit(b, i) } by bits
-}
-
 // The highest bit in which two numbers differ.
 proof fn highest_difference(a: u64, b: u64, count: Int) {
   require count < 64 and fits(a, count) and fits(b, count) and a != b
