@@ -87,22 +87,24 @@ pub fn difference_after(shift: Shift, end: Size, row: Row) -> Difference? {
 
     decreases end - tape.steps
 
-    spec step = tape.steps
-    proof if shift.lasts(end) { rule_lands(shift, step, end) }
-    for index, dish in replay_step(cookbook, edit tape) {
+    proof if shift.lasts(end) { rule_lands(shift, tape.steps, end) }
+    if not cookbook.sees(tape, 0) { panic(went_differently) }
+    for index, dish in next_plates(cookbook, tape) {
       invariant if shift.lasts(end) {
-        position == landing(shift, step, end) + index
+        position == landing(shift, tape.steps, end) + index
           and is_first_so_far(first, mine, theirs, position)
           and (first is not none or rest.position() == max(position, 0))
       }
 
-      if position >= 0 and first is none {
+      if position >= 0 {
         got = rest.next()
-        if got != dish { first = Difference { position, got, wanted: dish } }
+        if got != dish and first is none { first = Difference { position, got, wanted: dish } }
       }
 
       position += 1
     }
+
+    replay_step(cookbook, edit tape)
   }
 
   if first is none and row.size > tape.size {
@@ -137,16 +139,17 @@ pub fn last_difference(cookbook: Cookbook, row: Row, take earlier: Tape, end: Si
     invariant (last else -1) == last_unlike(mine, theirs, max(position, 0))
     decreases end - tape.steps
 
-    spec step = tape.steps
-    proof rule_lands(shift, step, end)
-    for index, dish in replay_step(cookbook, edit tape) {
-      invariant position == landing(shift, step, end) + index
+    proof rule_lands(shift, tape.steps, end)
+    for index, dish in next_plates(cookbook, tape) {
+      invariant position == landing(shift, tape.steps, end) + index
       invariant rest.position() == max(position, 0)
       invariant (last else -1) == last_unlike(mine, theirs, max(position, 0))
 
       if position >= 0 and rest.next() != dish { last = position }
       position += 1
     }
+
+    replay_step(cookbook, edit tape)
   }
 
   last
@@ -209,21 +212,27 @@ fn replay_appending(cookbook: Cookbook, edit tape: Tape, end: Size, size: Size) 
 
     proof lasts_fewer(shift, tape.steps + 1, end)
     proof one_more_is_appended(shift, from, tape.steps, appended)
-    appended.extend(replay_step(cookbook, edit tape))
+    appended.extend(next_plates(cookbook, tape))
+    replay_step(cookbook, edit tape)
   }
 
   appended
 }
 
-// Makes one step again, and returns the plates that it appends.
-inline fn replay_step(cookbook: Cookbook, edit tape: Tape) -> [Dish] {
+// Returns the plates that the tape's next step appends.
+inline fn next_plates(cookbook: Cookbook, tape: Tape) -> [Dish] {
   spec shift = cookbook.shift
+  proved require cookbook.follows(tape) and shift.seen_after(tape.steps).size > 0
+  claim result == shift.chef.rule(shift.seen_after(tape.steps)[0])
+
+  rule = cookbook.shift.chef.rules.get(cookbook.dish_at(tape, 0)) else panic(went_differently)
+  rule.plates
+}
+
+// This is `Cookbook.replay` for a single step, which is too few for its tables.
+inline fn replay_step(cookbook: Cookbook, edit tape: Tape) {
   proved require cookbook.follows(tape)
   claim cookbook.follows(tape) and tape.steps == old tape.steps + 1
-  claim result == shift.chef.rule(shift.seen_after(old tape.steps)[0])
 
-  if not cookbook.sees(tape, 0) { panic(went_differently) }
-  rule = cookbook.shift.chef.rules.get(cookbook.dish_at(tape, 0)) else panic(went_differently)
   if cookbook.step(edit tape) is not :worked { panic(went_differently) }
-  rule.plates
 }
