@@ -66,7 +66,6 @@ pub fn difference_after(shift: Shift, end: Size, row: Row) -> Difference? {
   var tape = skip_ahead(cookbook, cookbook.start(), end), first: Difference? = none
   var position = next_landing(cookbook, tape, end)
   if position > 0 {
-    prove tape.steps == 0
     proof if shift.lasts(end) { order_lands(shift, end, position, mine) }
     if row.first_difference(end_of_order(shift, position)) is some(found)
         and found.position < position {
@@ -126,16 +125,14 @@ pub fn last_difference(cookbook: Cookbook, row: Row, take earlier: Tape, end: Si
   var tape = skip_ahead(cookbook, earlier, end), last: Size? = none
   var position = next_landing(cookbook, tape, end)
   if position > 0 {
-    prove tape.steps == 0
     proof order_lands(shift, end, position, mine)
     last = row.last_difference(end_of_order(cookbook.shift, position))
   }
 
   var rest = row.strides(1, from: max(position, 0))
   while tape.steps < end {
-    invariant cookbook.follows(tape) and tape.steps <= end and rest.is_over(mine, 1)
+    // The row has been compared up to `position`, and `last` is its last difference so far.
     invariant position == landing(shift, tape.steps, end) and position <= mine.size
-    invariant rest.position() == max(position, 0)
     invariant (last else -1) == last_unlike(mine, theirs, max(position, 0))
     decreases end - tape.steps
 

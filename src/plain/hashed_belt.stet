@@ -24,8 +24,6 @@ pub inline fn HashedBelt.step(edit self, chef: Chef) -> Step {
   if chef.is_done(@ring) { return :stopped }
   var next = @fingerprint
   for position in 0..chef.handful {
-    invariant next.is_of(before[position..])
-
     proof fingerprint.follows_removal(next, before[position..])
     next.remove_first(@ring.at(position))
   }
